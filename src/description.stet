@@ -1,0 +1,126 @@
+// Reads the text in which teachers describe a game. README.md has the format.
+import unicode
+import ./game { Amount, Game, Kind, Track }
+
+// line is none if the mistake is that something's missing.
+pub data Mistake { line: Int?, message: Text }
+
+const chalk = "chalk"
+const reserved_words: List<Text> = ["any", "and", "or", "then", "rest", "using", "after"]
+
+// A line that isn't blank, without its comment, in lower case.
+type Line { number: Int, keyword: Text, words: List<Text> }
+
+fn Line.mistake(self, take message: Text) -> Mistake { Mistake { line: @number, message } }
+
+pub fn parse(text: Str) -> Game {
+  var track_lines = List<Line>(), have_lines = List<Line>()
+  for line in take split_lines(text) {
+    match line.keyword {
+      "pile" | "path" | "storm" => track_lines.push(line)
+      "have" => have_lines.push(line)
+      else => fail line.mistake("a line starts with pile, path, storm or have")
+    }
+  }
+
+  var tracks = List<Track>()
+  for line in track_lines { tracks.push(parse_track(line, tracks)) }
+  owned = parse_owned(have_lines, tracks)
+
+  if not tracks.any(track => track.kind is :pile) { fail missing("pile pinecones 4") }
+  if not tracks.any(track => track.kind is :storm) { fail missing("storm rain 6") }
+
+  Game { tracks, owned }
+}
+
+fn missing(example: Str) -> Mistake {
+  Mistake { line: none, message: "the game needs a line such as '{example}'" }
+}
+
+fn split_lines(text: Str) -> List<Line> {
+  var lines = List<Line>()
+  for index, line in text.trim_prefix("\u{feff}").lines() {
+    var words = line.cut('#').0.words().map(word => unicode.name_key(word))
+    if words.is_empty() { continue }
+    keyword = words.remove(0)
+    lines.push(Line { number: index + 1, keyword, words })
+  }
+
+  lines
+}
+
+// Reads a line such as "pile berries 3 using pebbles after bridge".
+fn parse_track(line: Line, earlier: [Track]) -> Track {
+  kind = Kind.from_name(line.keyword) else panic("parse picks these lines by their keyword")
+  [name, size, ..] = line.words else fail line.mistake("write '{kind.name} NAME NUMBER'")
+  check_name(line, name)
+  if earlier.any(track => track.name == name) { fail line.mistake("'{name}' is named twice") }
+
+  var track = Track { name, kind, size: parse_amount(line, size) }
+  if kind is :pile { track.objects = objects_named(name) }
+
+  var rest = line.words[2..]
+  if rest is ["using", objects, ..] {
+    check_name(line, objects)
+    track.objects = objects_named(objects)
+    rest = rest[2..]
+  }
+
+  // The path has to come first, so that two paths can't wait for each other.
+  if kind.is_job and rest is ["after", path, ..] {
+    track.after = earlier.find_where(other => other.name == path and other.kind is :path)
+      else fail line.mistake("there's no path called '{path}' above this line")
+    rest = rest[2..]
+  }
+
+  if not rest.is_empty() {
+    allowed = if kind.is_job { "'using OBJECTS' and then 'after PATH'" } else { "'using OBJECTS'" }
+    fail line.mistake("only {allowed} can follow the number")
+  }
+
+  track
+}
+
+fn objects_named(name: Str) -> Text? {
+  if name == chalk { none } else { name }
+}
+
+fn check_name(line: Line, name: Str) {
+  if reserved_words.has(name) or is_number(name) { fail line.mistake("'{name}' can't be a name") }
+  if name.char_list().any(char => char.is_unsafe_to_print()) {
+    fail line.mistake("a name can't have a control character")
+  }
+}
+
+fn is_number(word: Str) -> Bool { word.bytes.all(byte => byte.is_digit()) }
+
+fn parse_amount(line: Line, word: Str) -> Amount {
+  if word.parse_digits(10) is some(number) and Amount.of(number) is some(amount) { return amount }
+  fail line.mistake("'{word}' isn't a number from 1 to {game.max_amount.with_commas()}")
+}
+
+// Reads the lines such as "have 12 pinecones". Without one, there are just enough for the game.
+fn parse_owned(lines: [Line], tracks: [Track]) -> Map<Text, Int> {
+  var owned = Map<Text, Int>()
+  for line in lines {
+    [number, objects] = line.words else fail line.mistake("write 'have NUMBER OBJECTS'")
+    count = parse_amount(line, number)
+    needed = game.needed(tracks, objects)
+    if objects == chalk { fail line.mistake("chalk isn't counted") }
+    if needed == 0 { fail line.mistake("nothing in the game uses '{objects}'") }
+    if owned.has(objects) { fail line.mistake("'{objects}' are counted twice") }
+    if count < needed {
+      fail line.mistake("the game needs {needed} {objects}, not {count}")
+    }
+
+    owned[objects] = count
+  }
+
+  for track in tracks {
+    if track.objects is some(objects) and not owned.has(objects) {
+      owned[objects] = game.needed(tracks, objects)
+    }
+  }
+
+  owned
+}
