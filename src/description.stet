@@ -1,6 +1,6 @@
 // Reads the text in which teachers describe a game. README.md has the format.
 import unicode
-import ./game { Amount, Game, Kind, Track }
+import ./game { Action, Amount, Choice, Decision, Face, Game, Kind, Track, Verb }
 
 // line is none if the mistake is that something's missing.
 pub data Mistake { line: Int?, message: Text }
@@ -14,23 +14,26 @@ type Line { number: Int, keyword: Text, words: List<Text> }
 fn Line.mistake(self, take message: Text) -> Mistake { Mistake { line: @number, message } }
 
 pub fn parse(text: Str) -> Game {
-  var track_lines = List<Line>(), have_lines = List<Line>()
+  var track_lines = List<Line>(), face_lines = List<Line>(), have_lines = List<Line>()
   for line in take split_lines(text) {
     match line.keyword {
       "pile" | "path" | "storm" => track_lines.push(line)
+      "face" => face_lines.push(line)
       "have" => have_lines.push(line)
-      else => fail line.mistake("a line starts with pile, path, storm or have")
+      else => fail line.mistake("a line starts with pile, path, storm, face or have")
     }
   }
 
   var tracks = List<Track>()
   for line in track_lines { tracks.push(parse_track(line, tracks)) }
+  faces = face_lines.map(line => parse_face(line, tracks))
   owned = parse_owned(have_lines, tracks)
 
   if not tracks.any(track => track.kind is :pile) { fail missing("pile pinecones 4") }
   if not tracks.any(track => track.kind is :storm) { fail missing("storm rain 6") }
+  if faces.is_empty() { fail missing("face gather any") }
 
-  Game { tracks, owned }
+  Game { tracks, faces, owned }
 }
 
 fn missing(example: Str) -> Mistake {
@@ -79,6 +82,70 @@ fn parse_track(line: Line, earlier: [Track]) -> Track {
   }
 
   track
+}
+
+// Reads a line such as "face gather any or gather 2 cones and advance rain then walk bridge".
+// "and" binds most tightly, and "then" least.
+fn parse_face(line: Line, tracks: [Track]) -> Face {
+  decisions = split_at(line.words, "then").map(words => {
+    Decision { choices: split_at(words, "or").flat_map(part => parse_choices(line, part, tracks)) }
+  })
+
+  Face { text: line.words.join(" "), decisions }
+}
+
+// Keeps the empty parts, so that a stray separator is noticed.
+fn split_at(words: [Text], separator: Str) -> List<List<Text>> {
+  var parts: List<List<Text>> = [[]]
+  for word in words {
+    if word == separator { parts.push([]) } else { parts[parts.size - 1].push(word) }
+  }
+
+  parts
+}
+
+// Returns one choice, or if the words have "any", one for each track that it could mean.
+fn parse_choices(line: Line, words: [Text], tracks: [Track]) -> List<Choice> {
+  if words is ["rest"] { return [Choice { actions: [] }] }
+  if words.count(word => word == "any") > 1 {
+    fail line.mistake("to pick twice, put 'then' between the two 'any's")
+  }
+
+  var choices: List<Choice> = [Choice { actions: [] }]
+  for part in split_at(words, "and") {
+    meanings = parse_actions(line, part, tracks)
+    choices = choices.flat_map(choice => {
+      meanings.map(action => Choice { actions: choice.actions + [action] })
+    })
+  }
+
+  choices
+}
+
+// Reads words such as "gather 2 cones", and returns each action that they could mean.
+fn parse_actions(line: Line, words: [Text], tracks: [Track]) -> List<Action> {
+  if not 2 <= words.size <= 3 {
+    fail line.mistake("expected 'rest', or an action such as 'gather any' or 'advance 2 rain'")
+  }
+
+  verb = Verb.from_name(words[0])
+    else fail line.mistake("'{words[0]}' isn't one of {Verb.all.map(verb => verb.name).join(", ")}")
+  amount = if words.size == 3 { parse_amount(line, words[1]) } else { 1 }
+  name = words[words.size - 1]
+
+  var actions = List<Action>()
+  for index, track in tracks {
+    if track.kind == verb.kind and (name == "any" or name == track.name) {
+      actions.push(Action { verb, track: index, amount })
+    }
+  }
+
+  if actions.is_empty() {
+    which = if name == "any" { "" } else { " called '{name}'" }
+    fail line.mistake("there's no {verb.kind.name}{which} to {verb.name}")
+  }
+
+  actions
 }
 
 fn objects_named(name: Str) -> Text? {

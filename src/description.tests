@@ -1,4 +1,4 @@
-const smallest_game = "pile cones 2\nstorm rain 3\n"
+const smallest_game = "pile cones 2\nstorm rain 3\nface rest\n"
 
 // Returns what's wrong with a line that's added to a good game.
 fn mistake_in(line: Str) -> Text {
@@ -18,6 +18,7 @@ test "piles are made of objects, and paths of chalk, unless the line says otherw
     pile berries 3 using stones after hill
     pile drawings 2 using chalk
     storm rain 6
+    face rest
     """)
 
   expect described.tracks == [
@@ -36,12 +37,12 @@ test "a have line counts the objects in play too, and can come first" {
 }
 
 test "capitals, comments, blank lines and a byte-order mark make no difference" {
-  expect parse("\u{feff}# Ours\r\n\r\n Pile\tCÖNES 2 # big ones\r\nSTORM rain 3").tracks
-    == parse("pile cönes 2\nstorm rain 3").tracks
+  expect parse("\u{feff}# Ours\r\n\r\n Pile\tCÖNES 2 # big ones\r\nSTORM rain 3\nFace Rest").tracks
+    == parse("pile cönes 2\nstorm rain 3\nface rest").tracks
 }
 
 test "a mistake in a pile or a path is explained" {
-  expect mistake_in("heap sticks 2") == "a line starts with pile, path, storm or have"
+  expect mistake_in("heap sticks 2") == "a line starts with pile, path, storm, face or have"
   expect mistake_in("pile sticks") == "write 'pile NAME NUMBER'"
   expect mistake_in("pile 2 sticks") == "'2' can't be a name"
   expect mistake_in("pile any 2") == "'any' can't be a name"
@@ -69,7 +70,53 @@ test "a mistake in what the teachers have is explained" {
   expect mistake_in("have 5 cones\nhave 6 cones") == "'cones' are counted twice"
 }
 
-test "a game needs a pile and a storm" {
-  expect parse("") fails Mistake { line: none, .. }
-  expect parse("pile cones 2") fails Mistake { line: none, .. }
+test "and binds more tightly than or, and or than then" {
+  text = "gather 2 cones and advance rain or rest then calm rain"
+  gamble = Choice {
+    actions: [
+      Action { verb: :gather, track: 0, amount: 2 },
+      Action { verb: :advance, track: 1, amount: 1 },
+    ],
+  }
+
+  calm = Choice { actions: [Action { verb: :calm, track: 1, amount: 1 }] }
+  decisions: List<Decision> = [
+    Decision { choices: [gamble, Choice { actions: [] }] },
+    Decision { choices: [calm] },
+  ]
+
+  expect parse("{smallest_game}face {text}").faces[1] == Face { text, decisions }
+}
+
+test "any is a choice among the tracks that its verb can act on" {
+  tracks = "{smallest_game}path lane 2\npile sticks 2\n"
+  spelled_out = "face walk lane and spill 2 cones or walk lane and spill 2 sticks"
+  expect parse("{tracks}face walk lane and spill 2 any").faces[1].decisions
+    == parse("{tracks}{spelled_out}").faces[1].decisions
+}
+
+test "a mistake in a face is explained" {
+  expect mistake_in(each("face", "face gather", "face gather any or", "face rest and calm rain"))
+    == "expected 'rest', or an action such as 'gather any' or 'advance 2 rain'"
+  expect mistake_in("face eat cones")
+    == "'eat' isn't one of gather, spill, walk, slip, advance, calm"
+  expect mistake_in("face gather rain") == "there's no pile called 'rain' to gather"
+  expect mistake_in("face walk any") == "there's no path to walk"
+  expect mistake_in("face gather 0 cones") == "'0' isn't a number from 1 to 1,000,000,000"
+  expect mistake_in("face gather any and spill any")
+    == "to pick twice, put 'then' between the two 'any's"
+}
+
+test "a game needs a pile, a storm and a face" {
+  expect parse("storm rain 1\nface rest") fails Mistake { line: none, .. }
+  expect parse("pile cones 2\nface rest") fails Mistake { line: none, .. }
+  expect parse("pile cones 2\nstorm rain 1") fails Mistake { line: none, .. }
+}
+
+test "a damaged description is read or refused, and never crashes" (position: u8, byte: u8?) {
+  var text = copy "path p 2\npile c 3 using s after p\nstorm r 2\nhave 4 s\n".bytes
+  text.extend("face gather 2 any and advance r or rest then walk p")
+  at = Int(position) % text.size
+  if byte is some(other) { text[at] = other } else { text.truncate(at) }
+  _ = parse(text.utf8_lossy()) catch mistake { expect not mistake.message.is_empty() }
 }

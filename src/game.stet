@@ -21,8 +21,30 @@ pub data Track {
   after: Size? = none,    // The path that has to be walked before this job can be started.
 }
 
+// A verb that counts down takes its track nearer to the end, and the others undo that.
+pub table Verb | kind: Kind | counts_down: Bool {
+  gather       | :pile      | true
+  spill        | :pile      | false
+  walk         | :path      | true
+  slip         | :path      | false
+  advance      | :storm     | true
+  calm         | :storm     | false
+}
+
+pub data Action { verb: Verb, track: Size, amount: Amount }
+
+// The actions are all done, in order. A rest has none.
+pub data Choice { actions: List<Action> }
+
+// The child picks one of the choices.
+pub data Decision { choices: List<Choice> }
+
+// The child makes each decision in turn. text is how the teachers put it.
+pub data Face { text: Text, decisions: List<Decision> }
+
 pub data Game {
   tracks: List<Track>,
+  faces: List<Face>,
   owned: Map<Text, Int>,  // How many of each object the teachers have, including those in play.
 }
 

@@ -1,7 +1,7 @@
 // These tests run the real main on a simulated machine.
 import server/scenarios { CommandResult, run_command, write_file }
 
-const tiny_game = "pile cones 1\nstorm rain 2\n"
+const tiny_game = "pile cones 1\nstorm rain 2\nface gather cones\nface advance rain\n"
 
 fn with_tool(scene: fn()) {
   scenarios.run(main, autostart: false, files: [("tiny", tiny_game)], scene)
