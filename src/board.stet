@@ -1,0 +1,71 @@
+// What the pieces may do. A State holds how much is left of each track. The board knows nothing of
+// the die.
+import ./game { Action, Amount, Choice, Kind, Track }
+import ./packing { Field, State }
+
+pub type Status = playing | won | lost
+
+// The tracks don't fit in one word.
+pub data TooManyTracks {}
+
+// gate is the mask of the path that has to be walked first, or 0.
+type Slot { field: Field, size: Amount, gate: u64 }
+
+pub type Board {
+  slots: List<Slot>,
+  job_mask: u64,
+  pub readonly jobs: List<Field>,
+  pub readonly storms: List<Field>,
+  pub readonly start: State,
+}
+
+pub fn Board.new(tracks: [Track]) -> Board {
+  fields = packing.lay_out(tracks.map(track => Int(track.size))) else fail TooManyTracks {}
+
+  var board = Board { slots: [], job_mask: 0, jobs: [], storms: [], start: 0 }
+  for index, track in tracks {
+    field = fields[index]
+    gate = if track.after is some(path) { fields[path].mask } else { 0 }
+    board.slots.push(Slot { field, size: track.size, gate })
+    board.start = field.set(board.start, track.size)
+    if track.kind.is_job {
+      board.jobs.push(field)
+      board.job_mask |= field.mask
+    } else {
+      board.storms.push(field)
+    }
+  }
+
+  board
+}
+
+pub inline fn Board.status(self, state: State) -> Status {
+  if @storms.any(storm => state & storm.mask == 0) { return :lost }
+  if state & @job_mask == 0 { :won } else { :playing }
+}
+
+// Returns the state after a choice, or none if it isn't open, because its first action can do
+// nothing. The game ends at once when it's won or lost, even partway through the actions.
+pub fn Board.after(self, state: State, choice: Choice) -> State? {
+  first = choice.actions.first() else return state
+  var now = @act(state, first)
+  if now == state { return none }
+
+  for action in choice.actions[1..] {
+    if @status(now) is not :playing { break }
+    now = @act(now, action)
+  }
+
+  now
+}
+
+// Does as much of the action as there's room for.
+inline fn Board.act(self, state: State, action: Action) -> State {
+  slot = @slots[action.track]
+  left = slot.field.get(state)
+  if not action.verb.counts_down {
+    return slot.field.set(state, min(left + action.amount, slot.size))
+  }
+
+  if state & slot.gate != 0 { state } else { slot.field.set(state, max(left - action.amount, 0)) }
+}
