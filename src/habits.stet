@@ -1,0 +1,66 @@
+// How children choose. A child is shown the board and the decision at hand, and never the die, the
+// turn's number or the counts, so there's no way for a later roll to reach a choice.
+import ./board { Board }
+import ./game { Decision }
+import ./packing { State }
+
+pub type Habit = random | greedy | careful
+
+// Fills picks with the states that the child may bring about, each as likely as the others. If no
+// choice is open, the board stays as it is.
+pub fn Habit.choose(self, board: Board, state: State, decision: Decision, edit picks: List<State>)
+    uses nothing {
+  picks.clear()
+  for choice in decision.choices {
+    if board.after(state, choice) is some(next) { picks.push(next) }
+  }
+
+  if picks.is_empty() { picks.push(state) }
+  if picks.size > 1 and self is not :random { @keep_best(board, edit picks) }
+}
+
+fn Habit.keep_best(self, board: Board, edit picks: List<State>) {
+  var best = @appeal(board, picks[0]), kept = 1
+  for at in 1..picks.size {
+    appeal = @appeal(board, picks[at])
+    if appeal < best { continue }
+    if appeal > best { (best, kept) = (appeal, 0) }
+    picks[kept] = picks[at]
+    kept += 1
+  }
+
+  picks.truncate(kept)
+}
+
+// How much a child likes a position. The parts are compared in order, and more is better.
+type Appeal = (Int, Int, Int, Int, Int)
+
+inline fn Habit.appeal(self, board: Board, state: State) -> Appeal {
+  match board.status(state) {
+    :won => return (1, 0, 0, 0, 0)
+    :lost => return (-1, 0, 0, 0, 0)
+    :playing => {}
+  }
+
+  // For the same amount of work, the sum of squares is less when the jobs are more even.
+  var work = 0, unevenness = 0
+  for job in board.jobs {
+    left = job.get(state)
+    work += left
+    unevenness += left * left
+  }
+
+  match self {
+    :random => (0, 0, 0, 0, 0)
+    :greedy => (0, 0, 0, -work, unevenness)
+    :careful => {
+      var nearest_storm = Int.max_value(), all_storms = 0
+      for storm in board.storms {
+        nearest_storm = min(nearest_storm, storm.get(state))
+        all_storms += storm.get(state)
+      }
+
+      (0, nearest_storm, all_storms, -work, -unevenness)
+    }
+  }
+}
