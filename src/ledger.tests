@@ -1,0 +1,38 @@
+import ./description
+
+fn count(text: Str, habit: Habit, turns: Size) -> Ledger {
+  Ledger.count(Rules.new(description.parse(text)), habit, turns)
+}
+
+fn rows(ledger: Ledger) -> List<Text> {
+  ledger.tallies.map(tally => "{tally.won} + {tally.lost} + {tally.unfinished} = {tally.whole}")
+}
+
+test "a race that can be counted by hand, and stops when every game has ended" {
+  race = "pile cones 1\nstorm rain 2\nface gather cones\nface advance rain"
+  expect rows(count(race, :random, 99)) == ["0 + 0 + 1 = 1", "1 + 0 + 1 = 2", "3 + 1 + 0 = 4"]
+}
+
+// Of the 3^n ways to roll, one is all rests, and the others are won or lost equally often.
+test "counts stay exact as they grow past several blocks" {
+  toss = "pile cones 1\nstorm rain 1\nface gather cones\nface advance rain\nface rest"
+  ledger = count(toss, :careful, 400)
+  expect ledger.tallies.size == 401
+  for turn, tally in ledger.tallies {
+    expect tally.whole == Nat.from_u64(3).pow(turn)
+    expect tally.won == tally.lost and tally.unfinished == Nat.from_u64(1)
+  }
+}
+
+test "a game that can't end stays unfinished" {
+  expect rows(count("pile cones 1\nstorm rain 1\nface rest", :greedy, 2))
+    == List.filled(3, "0 + 0 + 1 = 1")
+}
+
+// Winning takes twelve gathers in a row, in any order.
+test "a game with more positions than one part holds" {
+  piles = "abcdefghijkl".char_list().map(name => "pile {name} 1\n").join("")
+  ledger = count("{piles}storm rain 1\nface gather any\nface advance rain", :random, 12)
+  expect ledger.positions == 4095
+  expect ledger.last().won.mul(Nat.from_u64(4096)) == ledger.last().whole
+}
