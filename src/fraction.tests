@@ -1,0 +1,16 @@
+test "fractions compare by their value" (a: u8, b: u8, c: u8, d: u8) {
+  expect Fraction.of(a, Int(b) + 1).compare(Fraction.of(c, Int(d) + 1)).sign()
+    == (Int(a) * (Int(d) + 1) - Int(c) * (Int(b) + 1)).sign()
+}
+
+test "a half rounds up" {
+  expect Fraction.of(1, 4).decimal(1) == "0.3"
+  expect Fraction.of(249, 1000).decimal(1) == "0.2"
+  expect Fraction.of(1999, 200).decimal(2) == "10.00"
+  expect Fraction.of(2, 3).percent() == "66.67%"
+}
+
+test "only what's impossible is 0%, and only what's certain is 100%" {
+  expect [0, 1, 50, 999_949, 999_999, 1_000_000].map(top => Fraction.of(top, 1_000_000).percent())
+    == ["0%", "<0.01%", "0.01%", "99.99%", ">99.99%", "100%"]
+}
