@@ -47,7 +47,7 @@ type Piece {
 // The same edges, once their targets have numbers.
 type Links { edges: List<Edge>, targets: List<u32> }
 
-pub fn Graph.explore(rules: Rules, habit: Habit, turns: Size) -> Graph {
+pub fn Graph.explore(rules: Rules, habit: Habit, turns: Int) -> Graph {
   var numbering = Numbering.new(), links = List<Links>()
   var wins = List<Edge>(), losses = List<Edge>(), reached: List<Int> = [1], explored = 0
   _ = numbering.number(rules.board.start)

@@ -21,7 +21,7 @@ pub fn Tally.unfinished_chance(self) -> Fraction { Fraction { top: @unfinished, 
 // ended.
 pub data Ledger { tallies: List<Tally>, positions: Int } where tallies.size > 0
 
-pub fn Ledger.count(rules: Rules, habit: Habit, turns: Size) -> Ledger {
+pub fn Ledger.count(rules: Rules, habit: Habit, turns: Int) -> Ledger {
   moves = Graph.explore(rules, habit, turns)
   ways = Nat.from_u64(moves.ways_per_turn)
   one = Nat.from_u64(1)
@@ -43,7 +43,7 @@ pub fn Ledger.count(rules: Rules, habit: Habit, turns: Size) -> Ledger {
     tallies.push(Tally { won, lost, unfinished: flow.unfinished, whole })
   }
 
-  Ledger { tallies, positions: moves.reached_by(turns) }
+  Ledger { tallies, positions: moves.reached_by(tallies.size - 1) }
 }
 
 pub fn Ledger.last(self) -> read Tally { @tallies[@tallies.size - 1] }

@@ -1,23 +1,40 @@
-// pinecone GAME
+// pinecone GAME [OPTIONS]
 //
-// Exits with 1 for a mistake in the game, and with 2 for a wrong option or a file that can't be
-// read.
+// Exits with 1 if the game has a mistake or can't be counted, and with 2 for a wrong option, a file
+// that can't be read or output that can't be written.
 import cli
 import io
 import system
+import ./board { TooManyTracks }
 import ./description { Mistake }
+import ./habits { Habit }
+import ./ledger { Ledger }
+import ./report { Forecast }
+import ./turn { Rules, TooManyChoices }
 
-// Checks the description of a cooperative game.
-data Options { file: cli.FileOrDash }
+// Works out the exact chances of winning a cooperative game.
+data Options {
+  file: cli.FileOrDash,
+  turns: Turns = 100,  // stop counting after N turns
+  children: Habit?,    // count only children with this habit
+  ledger: Bool,        // print every turn's exact counts, as CSV
+}
 
-Options is cli.Cli { file as "GAME" }
+type Turns = Int where 1 <= it
+
+Options is cli.Cli { file as "GAME", children as "--children" }
 
 fn run(options: Options) {
   bytes = io.reader_or_stdin(options.file.path()).read_all()
   text = bytes.utf8() else fail Mistake { line: none, message: "save the game as plain UTF-8 text" }
-  for track in description.parse(text).tracks {
-    Console.print("{track.kind.name} {track.name}: {track.size.with_noun(track.kind.piece)}")
-  }
+  rules = Rules.new(description.parse(text))
+
+  turns = options.turns
+  habits = Habit.all.filter(habit => options.children is none or options.children == habit)
+  forecasts = habits.map(habit => Forecast { habit, ledger: Ledger.count(rules, habit, turns) })
+  if options.ledger { return io.write_stdout(report.ledgers(forecasts)) }
+
+  io.write_stdout("{report.chances(forecasts, turns)}\n{report.lengths(forecasts, turns)}")
 }
 
 fn report_error(exit_code: u8, message: Str) -> u8 {
@@ -30,6 +47,12 @@ fn main() -> u8 {
     return match failure {
       Mistake { line: some(line), message } => report_error(1, "line {line}: {message}")
       Mistake { line: none, message } => report_error(1, message)
+      TooManyTracks(_) => report_error(
+        1,
+        "the piles, paths and storms don't fit in 64 bits: use fewer or smaller ones",
+      )
+      TooManyChoices(_) =>
+        report_error(1, "one turn can go too many ways to count: put fewer choices on a face")
       io.Error(error) => report_error(2, "{error}")
     }
   }

@@ -3,6 +3,22 @@ import server/scenarios { CommandResult, run_command, write_file }
 
 const tiny_game = "pile cones 1\nstorm rain 2\nface gather cones\nface advance rain\n"
 
+// It's lost by two rolls of rain in a row, and takes one turn or two.
+const tiny_report = """
+  Chances within 100 turns
+  children     win    lose  unfinished  positions
+  random    75.00%  25.00%          0%          2
+  greedy    75.00%  25.00%          0%          2
+  careful   75.00%  25.00%          0%          2
+
+  Length in turns
+  children  average  quickest win  half over by  9 in 10 over by
+  random        1.5             1             1                2
+  greedy        1.5             1             1                2
+  careful       1.5             1             1                2
+
+  """
+
 fn with_tool(scene: fn()) {
   scenarios.run(main, autostart: false, files: [("tiny", tiny_game)], scene)
 }
@@ -13,7 +29,7 @@ fn refusal(exit_code: u8, message: Str) -> CommandResult {
 
 test "a game is read from a file or from standard input" with scenarios {
   with_tool(() => {
-    expect run_command("tiny").stdout == "pile cones: 1 piece\nstorm rain: 2 steps\n"
+    expect run_command("tiny") == CommandResult { stdout: tiny_report }
     expect run_command("-", input: tiny_game) == run_command("tiny")
   })
 }
@@ -27,5 +43,46 @@ test "a game that can't be read is refused" with scenarios {
 
     write_file("binary", [u8(0xff)])
     expect run_command("binary") == refusal(1, "save the game as plain UTF-8 text")
+  })
+}
+
+test "a game that's cut short is reported as unfinished" with scenarios {
+  expected = """
+    Chances within 1 turn
+    children  win  lose  unfinished  positions
+    greedy     0%    0%        100%          2
+
+    Length in turns (an unfinished game counts as 1)
+    children  average  quickest win  half over by  9 in 10 over by
+    greedy        1.0          none         later            later
+
+    """
+
+  with_tool(() => {
+    game = "pile cones 2\nstorm rain 1\nface gather cones"
+    expect run_command("- --turns 1 --children greedy", input: game).stdout == expected
+  })
+}
+
+test "the ledger has every turn's exact counts" with scenarios {
+  with_tool(() => {
+    expect run_command("tiny --ledger --children careful --turns {Int.max_value()}").stdout
+      == "children,turn,won,lost,unfinished,whole\n"
+        + "careful,0,0,0,1,1\ncareful,1,1,0,1,2\ncareful,2,3,1,0,4\n"
+  })
+}
+
+test "a game that's too large to count is refused" with scenarios {
+  with_tool(() => {
+    expect run_command("-", input: "{tiny_game}pile a 1000000000\npile b 1000000000\npile c 2")
+      == refusal(1, "the piles, paths and storms don't fit in 64 bits: use fewer or smaller ones")
+    expect run_command("-", input: "{tiny_game}face rest{" or rest".repeat(22)}")
+      == refusal(1, "one turn can go too many ways to count: put fewer choices on a face")
+  })
+}
+
+test "a wrong option is refused" with scenarios {
+  with_tool(() => {
+    expect run_command(each("", "tiny --turns 0", "tiny --children sleepy")).exit_code == 2
   })
 }

@@ -1,0 +1,64 @@
+// The text that's printed.
+import unicode { Align }
+import ./habits { Habit }
+import ./ledger { Ledger }
+
+// How the game goes for children with one habit.
+pub data Forecast { habit: Habit, ledger: Ledger }
+
+pub fn chances(forecasts: [Forecast], turns: Int) -> Text {
+  var rows: List<List<Text>> = [["children", "win", "lose", "unfinished", "positions"]]
+  for Forecast { habit, ledger } in forecasts {
+    last = ledger.last()
+    rows.push([
+      habit.name,
+      last.win_chance().percent(),
+      last.loss_chance().percent(),
+      last.unfinished_chance().percent(),
+      ledger.positions.with_commas(),
+    ])
+  }
+
+  "Chances within {turns.with_noun("turn")}\n{format_table(rows)}"
+}
+
+pub fn lengths(forecasts: [Forecast], turns: Int) -> Text {
+  var rows: List<List<Text>> = [
+    ["children", "average", "quickest win", "half over by", "9 in 10 over by"],
+  ]
+  for Forecast { habit, ledger } in forecasts {
+    rows.push([
+      habit.name,
+      ledger.average_turns().decimal(1),
+      ledger.quickest_win().map(turn => "{turn}") else "none",
+      ledger.over_by(50).map(turn => "{turn}") else "later",
+      ledger.over_by(90).map(turn => "{turn}") else "later",
+    ])
+  }
+
+  is_cut_short = forecasts.any(forecast => not forecast.ledger.last().unfinished.is_zero())
+  remark = if is_cut_short { " (an unfinished game counts as {turns})" } else { "" }
+  "Length in turns{remark}\n{format_table(rows)}"
+}
+
+// The first column is words, and the rest are numbers.
+fn format_table(rows: [List<Text>]) -> Text {
+  unicode.format_table(rows, List.filled_by(rows[0].size, column => if column == 0 {
+    Align.left
+  } else {
+    Align.right
+  }))
+}
+
+// Returns every turn's counts as CSV.
+pub fn ledgers(forecasts: [Forecast]) -> Text {
+  var text = "children,turn,won,lost,unfinished,whole\n"
+  for Forecast { habit, ledger } in forecasts {
+    for turn, tally in ledger.tallies {
+      counts = [tally.won, tally.lost, tally.unfinished, tally.whole].map(count => count.decimal())
+      text.add("{habit.name},{turn},{counts.join(",")}\n")
+    }
+  }
+
+  text
+}
