@@ -1,0 +1,93 @@
+// The one-piece changes that the teachers could make with what they have.
+import ./game { Amount, Game, Track }
+
+// Each number is the position of a track, or in redraw of a face.
+pub type Change =
+  | remove(Size)
+  | add(Size)
+  | move(from: Size, to: Size)
+  | redraw(face: Size, like: Size)
+
+// game is what the change makes of the original.
+pub data Candidate { change: Change, game: Game }
+
+pub fn candidates(original: Game) -> List<Candidate> {
+  var found = List<Candidate>()
+  for change in all_changes(original) {
+    changed = apply(original, change) else continue
+    if has_enough(changed.tracks, original.owned) {
+      found.push(Candidate { change, game: changed })
+    }
+  }
+
+  found
+}
+
+fn has_enough(tracks: [Track], owned: Map<Text, Int>) -> Bool {
+  tracks.all(track => {
+    objects = track.objects else return true
+    owned.get(objects) is some(count) and game.needed(tracks, objects) <= count
+  })
+}
+
+// Those that need no more objects come first, so that they win a tie.
+fn all_changes(original: Game) -> List<Change> {
+  tracks = original.tracks
+  var changes = List.filled_by(tracks.size, track => Change.remove(track))
+  for from, source in tracks {
+    for to, target in tracks {
+      if from != to and source.objects is not none and source.objects == target.objects {
+        changes.push(:move(from, to))
+      }
+    }
+  }
+
+  different = different_faces(original)
+  for face in different {
+    for like in different {
+      if face != like { changes.push(:redraw(face, like)) }
+    }
+  }
+
+  changes + List.filled_by(tracks.size, track => Change.add(track))
+}
+
+// Faces that do the same thing would give the same changes, so only the first of them is returned.
+fn different_faces(original: Game) -> List<Size> {
+  var different = List<Size>()
+  for index, face in original.faces {
+    if not original.faces[..index].any(earlier => earlier.decisions == face.decisions) {
+      different.push(index)
+    }
+  }
+
+  different
+}
+
+// Returns none if a track would be left empty, or be too long.
+fn apply(original: Game, change: Change) -> Game? {
+  var tracks = original.tracks, faces = original.faces
+  match change {
+    :remove(track) => tracks[track].size = try Amount.of(tracks[track].size - 1)
+    :add(track) => tracks[track].size = try Amount.of(tracks[track].size + 1)
+    :move(from, to) => {
+      tracks[from].size = try Amount.of(tracks[from].size - 1)
+      tracks[to].size = try Amount.of(tracks[to].size + 1)
+    }
+    :redraw(face, like) => faces[face] = original.faces[like]
+  }
+
+  Game { tracks, faces, owned: original.owned }
+}
+
+pub fn Change.describe(self, original: Game) -> Text {
+  tracks = original.tracks
+  match self {
+    :remove(at) => "take a {tracks[at].kind.piece} from {resized(tracks[at], -1)}"
+    :add(at) => "add a {tracks[at].kind.piece} to {resized(tracks[at], 1)}"
+    :move(from, to) => "move one from {resized(tracks[from], -1)} to {resized(tracks[to], 1)}"
+    :redraw(face, like) => "redraw face {face + 1} as '{original.faces[like].text}'"
+  }
+}
+
+fn resized(track: Track, by: Int) -> Text { "{track.name} ({track.size} to {track.size + by})" }

@@ -1,0 +1,75 @@
+import ./description
+
+fn described(text: Str) -> List<Text> {
+  original = description.parse(text)
+  candidates(original).map(candidate => candidate.change.describe(original))
+}
+
+test "each kind of change is offered, but nothing is left empty" {
+  text = "path creek 2 using stones\npile gems 1 using stones\nstorm rain 1\nhave 4 stones\n"
+    + "face gather any\nface gather gems\nface walk creek"
+  expect described(text) == [
+    "take a step from creek (2 to 1)",
+    "move one from creek (2 to 1) to gems (1 to 2)",
+    "redraw face 1 as 'walk creek'",
+    "redraw face 3 as 'gather any'",
+    "add a step to creek (2 to 3)",
+    "add a piece to gems (1 to 2)",
+    "add a step to rain (1 to 2)",
+  ]
+}
+
+test "with nothing to spare, only chalk can be added" {
+  stock = each("", "have 1 cones\nhave 1 sticks")
+  expect described("pile cones 1\nstorm rain 1 using sticks\nstorm wind 1\nface rest\n{stock}")
+    == ["add a step to wind (1 to 2)"]
+}
+
+test "a track at the largest size doesn't grow" {
+  expect described("pile cones 1\nstorm rain 1000000000\nface rest")
+    == ["take a step from rain (1000000000 to 999999999)"]
+}
+
+type Material = chalk | cones | stones
+type Few = Int where 0 <= it <= 2
+
+test "a change alters one piece, and is offered just when there's enough for it" (
+  others: [(Material, Few); 4],
+  spare_cones: Few,
+  spare_stones: Few,
+) {
+  parts = [(Material.cones, 0), (Material.stones, 0)] + others.map(((kind, n)) => (kind, Int(n)))
+  var text = "face rest\n"
+  var have =
+    Map.of_pairs([(Material.cones, Int(spare_cones)), (Material.stones, Int(spare_stones))])
+  for i, (material, extra) in parts {
+    text.add("{if i % 2 == 0 { "pile" } else { "storm" }} t{i} {1 + extra} using {material.name}\n")
+    if material is not :chalk { have[material] += 1 + extra }
+  }
+
+  for material, count in have { text.add("have {count} {material.name}\n") }
+  original = description.parse(text)
+  offered = candidates(original)
+
+  for candidate in offered {
+    var left = copy have, added = 0, removed = 0
+    for i, track in candidate.game.tracks {
+      if parts[i].0 is not :chalk { left[parts[i].0] -= track.size }
+      added += max(track.size - original.tracks[i].size, 0)
+      removed += max(original.tracks[i].size - track.size, 0)
+    }
+
+    expect left.all((_, count) => count >= 0)
+    expect max(added, removed) == 1
+  }
+
+  for i, (material, _) in parts {
+    has_spare = match material {
+      :chalk => true
+      :cones => spare_cones > 0
+      :stones => spare_stones > 0
+    }
+
+    expect offered.any(candidate => candidate.change == :add(i)) == has_spare
+  }
+}
