@@ -13,6 +13,24 @@ pub fn Fraction.compare(self, other: Fraction) -> Int {
   @top.mul(other.bottom).compare(other.top.mul(@bottom))
 }
 
+pub fn Fraction.distance(self, other: Fraction) -> Fraction {
+  (mine, theirs) = (@top.mul(other.bottom), other.top.mul(@bottom))
+  top = mine.to_integer().sub(theirs.to_integer()).magnitude
+  Fraction { top, bottom: @bottom.mul(other.bottom) }
+}
+
+pub fn average(fractions: [Fraction]) -> Fraction {
+  require fractions.size > 0
+
+  var top = Nat.zero(), bottom = Nat.from_u64(1)
+  for fraction in fractions {
+    top = top.mul(fraction.bottom).add(fraction.top.mul(bottom))
+    bottom = bottom.mul(fraction.bottom)
+  }
+
+  Fraction { top, bottom: bottom.mul(Nat.from_u64(u64(fractions.size))) }
+}
+
 // Rounds to the nearest, and a half goes up.
 pub fn Fraction.decimal(self, places: Int) -> Text {
   require places > 0

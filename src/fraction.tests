@@ -3,6 +3,13 @@ test "fractions compare by their value" (a: u8, b: u8, c: u8, d: u8) {
     == (Int(a) * (Int(d) + 1) - Int(c) * (Int(b) + 1)).sign()
 }
 
+test "distances and averages" {
+  (third, half) = (Fraction.of(1, 3), Fraction.of(1, 2))
+  expect third.distance(half).compare(Fraction.of(1, 6)) == 0
+  expect half.distance(third).compare(Fraction.of(1, 6)) == 0
+  expect average([third, half, Fraction.of(0, 7)]).compare(Fraction.of(5, 18)) == 0
+}
+
 test "a half rounds up" {
   expect Fraction.of(1, 4).decimal(1) == "0.3"
   expect Fraction.of(249, 1000).decimal(1) == "0.2"

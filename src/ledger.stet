@@ -46,6 +46,13 @@ pub fn Ledger.count(rules: Rules, habit: Habit, turns: Int) -> Ledger {
   Ledger { tallies, positions: moves.reached_by(tallies.size - 1) }
 }
 
+// How the game goes for children with one habit.
+pub data Forecast { habit: Habit, ledger: Ledger }
+
+pub fn forecast(rules: Rules, habits: [Habit], turns: Int) -> List<Forecast> {
+  habits.map(habit => Forecast { habit, ledger: Ledger.count(rules, habit, turns) })
+}
+
 pub fn Ledger.last(self) -> read Tally { @tallies[@tallies.size - 1] }
 
 pub fn Ledger.quickest_win(self) -> Int? { @tallies.find_where(tally => not tally.won.is_zero()) }

@@ -8,8 +8,8 @@ import system
 import ./board { TooManyTracks }
 import ./description { Mistake }
 import ./habits { Habit }
-import ./ledger { Ledger }
-import ./report { Forecast }
+import ./ledger
+import ./report
 import ./turn { Rules, TooManyChoices }
 
 // Works out the exact chances of winning a cooperative game.
@@ -31,7 +31,7 @@ fn run(options: Options) {
 
   turns = options.turns
   habits = Habit.all.filter(habit => options.children is none or options.children == habit)
-  forecasts = habits.map(habit => Forecast { habit, ledger: Ledger.count(rules, habit, turns) })
+  forecasts = ledger.forecast(rules, habits, turns)
   if options.ledger { return io.write_stdout(report.ledgers(forecasts)) }
 
   io.write_stdout("{report.chances(forecasts, turns)}\n{report.lengths(forecasts, turns)}")

@@ -1,10 +1,6 @@
 // The text that's printed.
 import unicode { Align }
-import ./habits { Habit }
-import ./ledger { Ledger }
-
-// How the game goes for children with one habit.
-pub data Forecast { habit: Habit, ledger: Ledger }
+import ./ledger { Forecast }
 
 pub fn chances(forecasts: [Forecast], turns: Int) -> Text {
   var rows: List<List<Text>> = [["children", "win", "lose", "unfinished", "positions"]]

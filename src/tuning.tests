@@ -1,0 +1,58 @@
+import ./description
+import ./habits { Habit }
+
+fn ranking_for(text: Str, target: Percent, turns: Int = 20) -> (Game, Ranking) {
+  original = description.parse(text)
+  forecasts = ledger.forecast(Rules.new(original), Habit.all, turns)
+  ranking = rank(original, forecasts, turns, target)
+  (original, ranking)
+}
+
+fn ranked(text: Str, target: Percent) -> List<Text> {
+  (original, ranking) = ranking_for(text, target)
+  ranking.trials.map(trial => {
+    "{trial.chance.percent()} {trial.change.map(change => change.describe(original)) else "as it is"}"
+  })
+}
+
+// With a fair coin, the chances are sums from Pascal's triangle.
+const coin_race = "pile cones 2\nstorm rain 2\nface gather cones\nface advance rain\n"
+
+test "changes are ranked by their distance from the target, on either side" {
+  expect ranked("{coin_race}have 3 cones", 70) == [
+    "68.75% add a step to rain (2 to 3)",
+    "75.00% take a piece from cones (2 to 1)",
+    "50.00% as it is",
+    "100% redraw face 2 as 'gather cones'",
+    "31.25% add a piece to cones (2 to 3)",
+    "25.00% take a step from rain (2 to 1)",
+  ]
+}
+
+test "the best change isn't suggested if it needs an object that isn't there" {
+  expect ranked("{coin_race}have 3 cones", 31)[0] == "31.25% add a piece to cones (2 to 3)"
+  expect not ranked(coin_race, 31).any(line => line.contains("add a piece"))
+}
+
+test "a game that can't be won is never suggested" {
+  expect ranked(coin_race, 0)[0] == "25.00% take a step from rain (2 to 1)"
+}
+
+test "leaving the game alone wins a tie" {
+  expect ranked("{coin_race}storm wind 2", 50)[..3] == [
+    "50.00% as it is",
+    "50.00% take a step from wind (2 to 1)",
+    "50.00% add a step to wind (2 to 3)",
+  ]
+}
+
+test "the target is for the average of the habits" {
+  (_, ranking) = ranking_for("pile cones 1\nstorm rain 1\nface gather cones or advance rain", 80)
+  expect ranking.trials[0].by_habit.map(chance => chance.percent()) == ["50.00%", "100%", "100%"]
+  expect ranking.trials[0].miss.compare(Fraction.of(1, 30)) == 0
+}
+
+test "a change that wouldn't fit in a word is set aside" {
+  text = "pile cones 1\nstorm a 999999999\nstorm b 999999999\nstorm c 7\nface gather cones"
+  expect ranking_for(text, 50).1.too_large == [Change.add(3)]
+}
