@@ -10,31 +10,40 @@ import ./description { Mistake }
 import ./habits { Habit }
 import ./ledger
 import ./report
+import ./tuning { Percent }
 import ./turn { Rules, TooManyChoices }
 
-// Works out the exact chances of winning a cooperative game.
+// Works out the exact chances of winning a cooperative game, and suggests small changes.
 data Options {
   file: cli.FileOrDash,
-  turns: Turns = 100,  // stop counting after N turns
-  children: Habit?,    // count only children with this habit
-  ledger: Bool,        // print every turn's exact counts, as CSV
-}
+  target: Percent?,       // rank one-piece changes against winning N% of games
+  top: Positive = 10,     // show the N best changes
+  children: Habit?,       // count only children with this habit
+  turns: Positive = 100,  // stop counting after N turns
+  ledger: Bool,           // print every turn's exact counts as CSV, and nothing else
+} where not ledger or target is none, "--ledger can't be used with --target"
 
-type Turns = Int where 1 <= it
+type Positive = Int where 1 <= it
 
 Options is cli.Cli { file as "GAME", children as "--children" }
 
 fn run(options: Options) {
   bytes = io.reader_or_stdin(options.file.path()).read_all()
   text = bytes.utf8() else fail Mistake { line: none, message: "save the game as plain UTF-8 text" }
-  rules = Rules.new(description.parse(text))
+  game = description.parse(text)
 
   turns = options.turns
   habits = Habit.all.filter(habit => options.children is none or options.children == habit)
-  forecasts = ledger.forecast(rules, habits, turns)
+  forecasts = ledger.forecast(Rules.new(game), habits, turns)
   if options.ledger { return io.write_stdout(report.ledgers(forecasts)) }
 
+  // This is printed first, since ranking takes many times as long.
   io.write_stdout("{report.chances(forecasts, turns)}\n{report.lengths(forecasts, turns)}")
+
+  if options.target is some(target) {
+    ranking = tuning.rank(game, forecasts, turns, target)
+    io.write_stdout("\n{report.suggestions(ranking, game, habits, target, options.top)}")
+  }
 }
 
 fn report_error(exit_code: u8, message: Str) -> u8 {

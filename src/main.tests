@@ -81,8 +81,49 @@ test "a game that's too large to count is refused" with scenarios {
   })
 }
 
+test "a target adds the ranked changes to the report" with scenarios {
+  expected = """
+
+    Changes nearest to winning 85% of games, averaged over the habits
+    change                                 win  off by  turns  random  greedy  careful
+    1. add a step to rain (2 to 3)      87.50%   2.50%    1.8  87.50%  87.50%   87.50%
+    (leave it as it is)                 75.00%  10.00%    1.5  75.00%  75.00%   75.00%
+    2. redraw face 2 as 'gather cones'    100%  15.00%    1.0    100%    100%     100%
+    3. take a step from rain (2 to 1)   50.00%  35.00%    1.0  50.00%  50.00%   50.00%
+
+    """
+
+  with_tool(() => {
+    expect run_command("tiny --target 85").stdout == tiny_report + expected
+  })
+}
+
+test "the game as it is is shown even when it's below the top changes" with scenarios {
+  expected = """
+    Changes nearest to winning 100% of games, for random children
+    change                                 win  off by  turns
+    1. redraw face 2 as 'gather cones'    100%      0%    1.0
+    (leave it as it is)                 75.00%  25.00%    1.5
+
+    """
+
+  with_tool(() => {
+    expect run_command("tiny --target 100 --top 1 --children random").stdout.ends_with(expected)
+  })
+}
+
+test "a change that couldn't be tried is mentioned" with scenarios {
+  with_tool(() => {
+    game = "{tiny_game}storm a 999999999\nstorm b 999999999\nstorm c 1"
+    expect run_command("- --target 50", input: game).stdout
+      .ends_with("\nNot tried, as it wouldn't fit in 64 bits: add a step to c (1 to 2)\n")
+  })
+}
+
 test "a wrong option is refused" with scenarios {
   with_tool(() => {
     expect run_command(each("", "tiny --turns 0", "tiny --children sleepy")).exit_code == 2
+    expect run_command("tiny --target {each("101", "-1", "5 --ledger", "5 --top 0")}").exit_code
+      == 2
   })
 }

@@ -1,6 +1,9 @@
 // The text that's printed.
 import unicode { Align }
+import ./game { Game }
+import ./habits { Habit }
 import ./ledger { Forecast }
+import ./tuning { Percent, Ranking }
 
 pub fn chances(forecasts: [Forecast], turns: Int) -> Text {
   var rows: List<List<Text>> = [["children", "win", "lose", "unfinished", "positions"]]
@@ -35,6 +38,44 @@ pub fn lengths(forecasts: [Forecast], turns: Int) -> Text {
   is_cut_short = forecasts.any(forecast => not forecast.ledger.last().unfinished.is_zero())
   remark = if is_cut_short { " (an unfinished game counts as {turns})" } else { "" }
   "Length in turns{remark}\n{format_table(rows)}"
+}
+
+// Shows the top changes, and the game as it is in its place among them or after them.
+pub fn suggestions(
+  ranking: Ranking,
+  original: Game,
+  habits: [Habit],
+  target: Percent,
+  top: Int,
+) -> Text {
+  var heading: List<Text> = ["change", "win", "off by", "turns"]
+  if habits.size > 1 { heading.append(habits.map(habit => Text(habit.name))) }
+
+  var rows: List<List<Text>> = [heading], shown = 0
+  for trial in ranking.trials {
+    var row: List<Text> = [
+      "(leave it as it is)",
+      trial.chance.percent(),
+      trial.miss.percent(),
+      trial.turns.decimal(1),
+    ]
+    if trial.change is some(change) {
+      if shown == top { continue }
+      shown += 1
+      row[0] = "{shown}. {change.describe(original)}"
+    }
+
+    if habits.size > 1 { row.append(trial.by_habit.map(chance => chance.percent())) }
+    rows.push(row)
+  }
+
+  whose = if habits is [only] { "for {only.name} children" } else { "averaged over the habits" }
+  var text = "Changes nearest to winning {target}% of games, {whose}\n{format_table(rows)}"
+  for change in ranking.too_large {
+    text.add("Not tried, as it wouldn't fit in 64 bits: {change.describe(original)}\n")
+  }
+
+  text
 }
 
 // The first column is words, and the rest are numbers.
