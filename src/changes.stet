@@ -12,6 +12,14 @@ pub type Change =
 pub data Candidate { change: Change, game: Game }
 
 pub fn candidates(original: Game) -> List<Candidate> {
+  // The game that's counted has the sizes that the change says.
+  claim every candidate in result {
+    is_made_by(candidate.change, original.tracks, candidate.game.tracks)
+  }
+
+  // No suggestion needs more of anything than the teachers have.
+  claim every candidate in result { can_be_set_up(candidate.game.tracks, original.owned) }
+
   var found = List<Candidate>()
   for change in all_changes(original) {
     changed = apply(original, change) else continue
@@ -23,7 +31,34 @@ pub fn candidates(original: Game) -> List<Candidate> {
   found
 }
 
+spec fn can_be_set_up(tracks: [Track], owned: Map<Text, Int>) -> Bool {
+  every track in tracks {
+    if track.objects is some(objects) {
+      tracks.sum(other => if other.objects == objects { other.size } else { 0 })
+        <= (owned.get(objects) else 0)
+    }
+  }
+}
+
+spec fn is_made_by(change: Change, before: [Track], after: [Track]) -> Bool {
+  after.size == before.size and every at in 0..before.size {
+    after[at].objects == before[at].objects
+      and after[at].size == before[at].size + growth(change, at)
+  }
+}
+
+spec fn growth(change: Change, at: Int) -> Int {
+  match change {
+    :remove(track) => -Int(at == track)
+    :add(track) => Int(at == track)
+    :move(from, to) => Int(at == to) - Int(at == from)
+    :redraw(_, _) => 0
+  }
+}
+
 fn has_enough(tracks: [Track], owned: Map<Text, Int>) -> Bool {
+  claim result == can_be_set_up(tracks, owned)
+
   tracks.all(track => {
     objects = track.objects else return true
     owned.get(objects) is some(count) and game.needed(tracks, objects) <= count
@@ -66,6 +101,8 @@ fn different_faces(original: Game) -> List<Size> {
 
 // Returns none if a track would be left empty, or be too long.
 fn apply(original: Game, change: Change) -> Game? {
+  claim if result is some(changed) { is_made_by(change, original.tracks, changed.tracks) }
+
   var tracks = original.tracks, faces = original.faces
   match change {
     :remove(track) => tracks[track].size = try Amount.of(tracks[track].size - 1)

@@ -10,6 +10,26 @@ pub type Habit = random | greedy | careful
 // choice is open, the board stays as it is.
 pub fn Habit.choose(self, board: Board, state: State, decision: Decision, edit picks: List<State>)
     uses nothing {
+  claim 0 < picks.size <= max(decision.choices.size, 1)
+
+  // A pick is what one of the choices at hand does to the present position.
+  spec open = decision.choices.filter_map(choice => board.after(state, choice))
+  claim if open.is_empty() {
+    picks == [state]
+  } else {
+    every pick in picks { open.has(pick) }
+  }
+
+  // A random child may pick any of them. The others never pass up a win, and never pick a loss if
+  // there's another way.
+  claim if self is :random {
+    open.is_empty() or picks == open
+  } else {
+    every pick in picks {
+      every other in open { ending(board, pick) >= ending(board, other) }
+    }
+  }
+
   picks.clear()
   for choice in decision.choices {
     if board.after(state, choice) is some(next) { picks.push(next) }
@@ -19,9 +39,32 @@ pub fn Habit.choose(self, board: Board, state: State, decision: Decision, edit p
   if picks.size > 1 and self is not :random { @keep_best(board, edit picks) }
 }
 
+spec fn ending(board: Board, state: State) -> Int {
+  match board.status(state) {
+    :won => 1
+    :playing => 0
+    :lost => -1
+  }
+}
+
 fn Habit.keep_best(self, board: Board, edit picks: List<State>) {
+  require picks.size > 0
+  claim 0 < picks.size <= (old picks).size
+  claim every pick in picks { (old picks).has(pick) }
+  claim every pick in picks {
+    every other in old picks { ending(board, pick) >= ending(board, other) }
+  }
+
   var best = @appeal(board, picks[0]), kept = 1
   for at in 1..picks.size {
+    invariant 0 < kept <= at and picks.size == (old picks).size
+    invariant every i in at..picks.size { picks[i] == (old picks)[i] }
+    invariant every i in 0..kept {
+      (old picks).has(picks[i]) and ending(board, picks[i]) == best.0
+    }
+
+    invariant every i in 0..at { ending(board, (old picks)[i]) <= best.0 }
+
     appeal = @appeal(board, picks[at])
     if appeal < best { continue }
     if appeal > best { (best, kept) = (appeal, 0) }
@@ -36,6 +79,8 @@ fn Habit.keep_best(self, board: Board, edit picks: List<State>) {
 type Appeal = (Int, Int, Int, Int, Int)
 
 inline fn Habit.appeal(self, board: Board, state: State) -> Appeal {
+  claim result.0 == ending(board, state)
+
   match board.status(state) {
     :won => return (1, 0, 0, 0, 0)
     :lost => return (-1, 0, 0, 0, 0)

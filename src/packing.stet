@@ -6,6 +6,12 @@ pub type State = u64
 
 // Where one count is kept. The mask has a 1 for each of its bits.
 pub type Field { shift: Shift, pub readonly mask: u64 }
+  claim is_run_from(@mask, @shift)
+
+// The mask's bits are next to each other, and none is below shift.
+spec fn is_run_from(mask: u64, shift: Shift) -> Bool {
+  (mask >> shift) <<% shift == mask and (mask >> shift) & ((mask >> shift) +% 1) == 0
+}
 
 type Shift = Int where 0 <= it < word_bits
 
@@ -13,22 +19,51 @@ type Shift = Int where 0 <= it < word_bits
 // them all.
 pub fn lay_out(largest: [Int]) -> List<Field>? {
   require largest.all(count => count > 0)
+  claim if result is some(fields) { fields.size == largest.size }
+
+  // No two counts share a bit.
+  claim if result is some(fields) {
+    every i in 0..fields.size {
+      every j in 0..i { fields[i].mask & fields[j].mask == 0 }
+    }
+  }
 
   var fields = List<Field>(), used = 0
   for count in largest {
+    invariant 0 <= used <= word_bits and every field in fields { is_below(field.mask, used) }
+    invariant every i in 0..fields.size {
+      every j in 0..i { fields[i].mask & fields[j].mask == 0 }
+    }
+
     width = count.bit_width()
     if used + width > word_bits { return none }
-    fields.push(Field { shift: used, mask: ((u64(1) << width) - 1) << used })
+    fields.push(Field { shift: used, mask: mask_for(used, width) })
     used += width
   }
 
   fields
 }
 
+fn mask_for(shift: Shift, width: Int) -> u64 {
+  require 0 < width < word_bits, shift + width <= word_bits
+  claim is_run_from(result, shift) and is_below(result, shift + width)
+  claim every lower: u64 {
+    if is_below(lower, shift) { result & lower == 0 and is_below(lower, shift + width) }
+  }
+
+  ((u64(1) << width) - 1) << shift
+}
+
+spec fn is_below(mask: u64, bit: Int) -> Bool {
+  bit >= word_bits or (bit >= 0 and mask >> bit == 0)
+}
+
 pub inline fn Field.get(self, state: State) -> Int { Int((state & @mask) >> @shift) }
 
 pub inline fn Field.set(self, state: State, count: Int) -> State {
   require 0 <= count <= @mask >> @shift
+  claim @get(result) == count
+  claim result & ~@mask == state & ~@mask
 
   (state & ~@mask) | (u64(count) << @shift)
 }
