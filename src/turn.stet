@@ -3,6 +3,8 @@
 // A turn can go a fixed number of equally likely ways. Each face gets the same share of them, and a
 // child who likes several choices equally splits a share evenly. The number is chosen so that every
 // such split comes out whole.
+part proofs/splitting
+
 import ./board { Board }
 import ./game { Decision, Face, Game }
 import ./habits { Habit }
@@ -15,15 +17,25 @@ pub data Move { state: State, ways: u32 }
 pub data TooManyChoices {}
 
 pub type Rules { pub readonly board: Board, faces: List<Face>, pub readonly ways_per_face: u32 }
+  claim every face in @faces { splits_evenly(@ways_per_face, face.decisions, 0) }
 
 pub fn Rules.new(game: Game) -> Rules {
   var ways_per_face: u32 = 1
-  for face in game.faces {
-    ways_per_face = common_multiple(ways_per_face, ways_to_split(face))
+  for at, face in game.faces {
+    invariant ways_per_face > 0
+    invariant every i in 0..at { splits_evenly(ways_per_face, game.faces[i].decisions, 0) }
+
+    needed = ways_to_split(face)
+    common = common_multiple(ways_per_face, needed)
+    proof multiple_splits(needed, common, face.decisions, 0)
+    prove every i in 0..at { splits_evenly(common, game.faces[i].decisions, 0) } by {
+      multiple_splits(ways_per_face, common, game.faces[i].decisions, 0)
+    }
+
+    ways_per_face = common
   }
 
-  _ = multiply(ways_per_face, game.faces.size)
-
+  _ = multiply(ways_per_face, game.faces.size)  // A whole turn's ways have to fit too.
   Rules { board: Board.new(game.tracks), faces: game.faces, ways_per_face }
 }
 
@@ -31,17 +43,48 @@ pub fn Rules.ways_per_turn(self) -> u32 { u32(@faces.size * @ways_per_face) }
 
 // Returns a number that splits evenly at each decision, however many of its choices are picked.
 fn ways_to_split(face: Face) -> u32 {
+  claim if succeeds { result > 0 and splits_evenly(result, face.decisions, 0) }
+
   var ways: u32 = 1
-  for decision in face.decisions {
-    var multiple: u32 = 1
-    for picks in 2..=decision.choices.size { multiple = common_multiple(multiple, picks) }
+  for at, decision in reverse face.decisions {
+    invariant ways > 0 and splits_evenly(ways, face.decisions, at)
+
+    multiple = multiple_of_all_up_to(max(decision.choices.size, 1))
+    proof one_more_decision(ways, multiple, face.decisions, at)
     ways = multiply(ways, multiple)
   }
 
   ways
 }
 
-fn common_multiple(a: u32, b: Int) -> u32 { multiply(a, b / Int(a).gcd(b)) }
+fn multiple_of_all_up_to(most: Size) -> u32 {
+  claim if succeeds {
+    result > 0 and every picks in 1..most + 1 { result % picks == 0 }
+  }
+
+  var multiple: u32 = 1
+  for picks in 1..most + 1 {
+    invariant multiple > 0 and every fewer in 1..picks { multiple % fewer == 0 }
+
+    next = common_multiple(multiple, picks)
+    prove every fewer in 1..picks { next % fewer == 0 } by {
+      divides_multiple(fewer, multiple, next)
+    }
+
+    multiple = next
+  }
+
+  multiple
+}
+
+fn common_multiple(a: u32, b: Int) -> u32 {
+  require a > 0, b > 0
+  claim if succeeds { result > 0 and result % a == 0 and result % b == 0 }
+
+  factor = Int(a).gcd(b)
+  prove a * (b / factor) == (a / factor) * b
+  multiply(a, b / factor)
+}
 
 fn multiply(a: u32, b: Int) -> u32 { u32.of(i128(a) * b) else fail TooManyChoices {} }
 
@@ -52,45 +95,87 @@ pub fn Scratch.new() -> Scratch { Scratch {} }
 
 // Fills moves with each state that one turn can lead to, and its share of the ways.
 pub fn Rules.play(self, habit: Habit, state: State, edit moves: List<Move>, edit scratch: Scratch) {
+  // No way is lost or counted twice.
+  claim total(moves) == @faces.size * @ways_per_face
+
   moves.clear()
-  for face in @faces {
+  for faces_done, face in @faces {
+    invariant total(moves) == faces_done * @ways_per_face
+
     scratch.after.clear()
     scratch.after.push(Move { state, ways: @ways_per_face })
-    for decision in face.decisions {
+    for at in 0..face.decisions.size {
+      invariant total(scratch.after) == @ways_per_face
+      invariant all_split(scratch.after, face.decisions, at)
+
       swap(edit scratch.before, edit scratch.after)
-      decide(@board, habit, decision, scratch.before, edit scratch.after, edit scratch.picks)
+      decide(@board, habit, face, at, scratch.before, edit scratch.after, edit scratch.picks)
     }
 
-    for move in scratch.after { merge(edit moves, move) }
+    for done, move in scratch.after {
+      invariant total(moves) == faces_done * @ways_per_face + total(scratch.after[..done])
+
+      merge(edit moves, move)
+    }
   }
 }
 
-// Fills after with where the moves in before lead once the decision is made.
+// Fills after with where the moves in before lead, once the face's decision number at is made.
 fn decide(
   board: Board,
   habit: Habit,
-  decision: Decision,
+  face: Face,
+  at: Size,
   before: [Move],
   edit after: List<Move>,
   edit picks: List<State>,
 ) {
+  proved require at < face.decisions.size and all_split(before, face.decisions, at)
+  claim total(after) == total(before) and all_split(after, face.decisions, at + 1)
+
+  proof sums_split(face.decisions, at + 1)
   after.clear()
-  for move in before {
+  for done, move in before {
+    invariant total(after) == total(before[..done]) and all_split(after, face.decisions, at + 1)
+
     if board.status(move.state) is not :playing {
+      proof one_split(move.ways, 1, face.decisions, at)
       merge(edit after, move)
       continue
     }
 
-    habit.choose(board, move.state, decision, edit picks)
+    habit.choose(board, move.state, face.decisions[at], edit picks)
     ways = move.ways / u32(picks.size)
-    for state in picks { merge(edit after, Move { state, ways }) }
+    proof one_split(move.ways, picks.size, face.decisions, at)
+    for given, state in picks {
+      invariant total(after) == total(before[..done]) + given * ways
+      invariant all_split(after, face.decisions, at + 1)
+
+      merge(edit after, Move { state, ways })
+    }
   }
 }
 
 inline fn merge(edit moves: List<Move>, move: Move) {
+  claim total(moves) == total(old moves) + move.ways
+
   if moves.find_where(other => other.state == move.state) is some(at) {
     moves[at].ways += move.ways
   } else {
     moves.push(move)
   }
+}
+
+spec fn total(moves: [Move]) -> Int { moves.sum(move => move.ways) }
+
+// However many choices are picked at each decision from this one on, no share has a remainder.
+spec fn splits_evenly(ways: Int, decisions: [Decision], from: Int) -> Bool {
+  if from < 0 or from >= decisions.size { return true }
+  every picks in 1..max(decisions[from].choices.size, 1) + 1 {
+    ways % picks == 0 and splits_evenly(ways / picks, decisions, from + 1)
+  }
+}
+
+spec fn all_split(moves: [Move], decisions: [Decision], from: Int) -> Bool {
+  every move in moves { splits_evenly(move.ways, decisions, from) }
 }
