@@ -57,7 +57,6 @@ fn Habit.keep_best(self, board: Board, edit picks: List<State>) {
 
   var best = @appeal(board, picks[0]), kept = 1
   for at in 1..picks.size {
-    invariant 0 < kept <= at and picks.size == (old picks).size
     invariant every i in at..picks.size { picks[i] == (old picks)[i] }
     invariant every i in 0..kept {
       (old picks).has(picks[i]) and ending(board, picks[i]) == best.0

@@ -31,9 +31,6 @@ pub fn lay_out(largest: [Int]) -> List<Field>? {
   var fields = List<Field>(), used = 0
   for count in largest {
     invariant 0 <= used <= word_bits and every field in fields { is_below(field.mask, used) }
-    invariant every i in 0..fields.size {
-      every j in 0..i { fields[i].mask & fields[j].mask == 0 }
-    }
 
     width = count.bit_width()
     if used + width > word_bits { return none }

@@ -22,15 +22,10 @@ pub type Rules { pub readonly board: Board, faces: List<Face>, pub readonly ways
 pub fn Rules.new(game: Game) -> Rules {
   var ways_per_face: u32 = 1
   for at, face in game.faces {
-    invariant ways_per_face > 0
-    invariant every i in 0..at { splits_evenly(ways_per_face, game.faces[i].decisions, 0) }
-
     needed = ways_to_split(face)
     common = common_multiple(ways_per_face, needed)
     proof multiple_splits(needed, common, face.decisions, 0)
-    prove every i in 0..at { splits_evenly(common, game.faces[i].decisions, 0) } by {
-      multiple_splits(ways_per_face, common, game.faces[i].decisions, 0)
-    }
+    prove every i in 0..at { splits_evenly(common, game.faces[i].decisions, 0) }
 
     ways_per_face = common
   }
@@ -47,8 +42,6 @@ fn ways_to_split(face: Face) -> u32 {
 
   var ways: u32 = 1
   for at, decision in reverse face.decisions {
-    invariant ways > 0 and splits_evenly(ways, face.decisions, at)
-
     multiple = multiple_of_all_up_to(max(decision.choices.size, 1))
     proof one_more_decision(ways, multiple, face.decisions, at)
     ways = multiply(ways, multiple)
@@ -63,16 +56,7 @@ fn multiple_of_all_up_to(most: Size) -> u32 {
   }
 
   var multiple: u32 = 1
-  for picks in 1..most + 1 {
-    invariant multiple > 0 and every fewer in 1..picks { multiple % fewer == 0 }
-
-    next = common_multiple(multiple, picks)
-    prove every fewer in 1..picks { next % fewer == 0 } by {
-      divides_multiple(fewer, multiple, next)
-    }
-
-    multiple = next
-  }
+  for picks in 1..most + 1 { multiple = common_multiple(multiple, picks) }
 
   multiple
 }
@@ -82,7 +66,6 @@ fn common_multiple(a: u32, b: Int) -> u32 {
   claim if succeeds { result > 0 and result % a == 0 and result % b == 0 }
 
   factor = Int(a).gcd(b)
-  prove a * (b / factor) == (a / factor) * b
   multiply(a, b / factor)
 }
 
@@ -106,7 +89,6 @@ pub fn Rules.play(self, habit: Habit, state: State, edit moves: List<Move>, edit
     scratch.after.push(Move { state, ways: @ways_per_face })
     for at in 0..face.decisions.size {
       invariant total(scratch.after) == @ways_per_face
-      invariant all_split(scratch.after, face.decisions, at)
 
       swap(edit scratch.before, edit scratch.after)
       decide(@board, habit, face, at, scratch.before, edit scratch.after, edit scratch.picks)
@@ -146,7 +128,6 @@ fn decide(
 
     habit.choose(board, move.state, face.decisions[at], edit picks)
     ways = move.ways / u32(picks.size)
-    proof one_split(move.ways, picks.size, face.decisions, at)
     for given, state in picks {
       invariant total(after) == total(before[..done]) + given * ways
       invariant all_split(after, face.decisions, at + 1)

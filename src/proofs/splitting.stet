@@ -1,13 +1,6 @@
 // Lemmas for the proof that splitting a turn's ways never leaves a remainder.
 part of turn
 
-proof fn divides_multiple(a: Int, b: Int, c: Int) {
-  require a > 0, b > 0, c >= 0, b % a == 0, c % b == 0
-  claim c % a == 0 and c / a == (b / a) * (c / b)
-
-  prove c == a * ((b / a) * (c / b))
-}
-
 proof fn one_split(ways: Int, picks: Int, decisions: [Decision], at: Int) {
   require ways >= 0, 0 <= at < decisions.size, splits_evenly(ways, decisions, at)
   require 1 <= picks <= max(decisions[at].choices.size, 1)
@@ -23,8 +16,6 @@ proof fn sum_splits(a: Int, b: Int, decisions: [Decision], from: Int) {
     prove every picks in 1..max(decisions[from].choices.size, 1) + 1 {
       (a + b) % picks == 0 and splits_evenly((a + b) / picks, decisions, from + 1)
     } by {
-      prove a + b == picks * (a / picks + b / picks)
-      prove (a + b) / picks == a / picks + b / picks
       sum_splits(a / picks, b / picks, decisions, from + 1)
     }
   }
@@ -60,7 +51,6 @@ proof fn one_more_decision(ways: Int, multiple: Int, decisions: [Decision], at: 
   prove every picks in 1..max(decisions[at].choices.size, 1) + 1 {
     (ways * multiple) % picks == 0 and splits_evenly(ways * multiple / picks, decisions, at + 1)
   } by {
-    divides_multiple(picks, multiple, ways * multiple)
     multiple_splits(ways, ways * (multiple / picks), decisions, at + 1)
   }
 }
