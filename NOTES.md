@@ -21,3 +21,20 @@ SPEC.md is a short brief, so these were decided here. Each could be decided anot
    until it's printed, and two different positions are never taken for the same one.
 5. Changes are ranked by how near they really come to our target, and each alters just one piece.
 6. A mistake in our description is pointed out, and never guessed at.
+
+## Other rules
+- Capitals don't matter, and `#` starts a comment. A name is one word, and `stone` isn't `stones`.
+- A size or an amount is from 1 to a billion. A game needs at least one pile, one storm and one face.
+- A `have` line is a mistake if it counts chalk, something that the game doesn't use, or fewer than the game needs.
+- One choice can have only one `any`.
+- Pieces can be spilled onto a pile that's out of reach. Slipping back on a path puts what's after it out of reach again.
+- The game ends the moment that it's won or lost, even partway through a face.
+- Each percentage is rounded by itself, so a row may seem to be 0.01 off. Only what's impossible shows as 0%, and only what's certain as 100%.
+- In the average length, an unfinished game counts for the turns that it has had.
+- "positions" counts the unfinished positions that those children can reach within the turns.
+- In the ledger, a game that has ended goes on being counted, so the whole grows by the same factor each turn. That factor is the number of faces, times what it takes to split ties evenly. The ledger stops once every game has ended.
+- An unfinished game isn't a win, so `--turns` also sets how long a game may take to count toward the target.
+- A change is never suggested if it empties a pile, path or storm, or leaves no way to win. One that leaves no way to lose may be.
+- In a tie, leaving the game alone comes first, then taking away, moving, redrawing and adding.
+- Of faces that do the same thing, only the first is offered for redrawing.
+- A change that wouldn't fit in the word is listed as not tried.
