@@ -2,6 +2,9 @@
 // compare and not ==.
 import big { Nat }
 
+// How a chance is printed if it would round to nothing.
+pub const tiny = "<0.01%"
+
 pub data Fraction { top: Nat, bottom: Nat } where not bottom.is_zero()
 
 pub fn Fraction.of(top: Size, bottom: Size) -> Fraction {
@@ -47,7 +50,7 @@ pub fn Fraction.percent(self) -> Text {
   if @top == @bottom { return "100%" }
 
   match Fraction { top: @top.mul(Nat.from_u64(100)), bottom: @bottom }.decimal(2) {
-    "0.00" => "<0.01%"
+    "0.00" => tiny
     "100.00" => ">99.99%"
     rounded => "{rounded}%"
   }

@@ -1,5 +1,6 @@
 // The exact count of won, lost and unfinished outcomes after each turn.
 import big { Nat }
+import ./bounds { Bounds }
 import ./counts { Counts }
 import ./fraction { Fraction }
 import ./graph { Graph }
@@ -13,47 +14,84 @@ import ./turn { Rules }
 pub data Tally { won: Nat, lost: Nat, unfinished: Nat, whole: Nat }
   where won.add(lost).add(unfinished) == whole
 
-pub fn Tally.win_chance(self) -> Fraction { Fraction { top: @won, bottom: @whole } }
-pub fn Tally.loss_chance(self) -> Fraction { Fraction { top: @lost, bottom: @whole } }
 pub fn Tally.unfinished_chance(self) -> Fraction { Fraction { top: @unfinished, bottom: @whole } }
 
-// tallies has one for the start, and one for each turn until the last or until every game has
-// ended.
-pub data Ledger { tallies: List<Tally>, positions: Int } where tallies.size > 0
+// The turns are counted one at a time, so that a caller can stop as soon as it knows enough.
+pub type Ledger {
+  pub readonly habit: Habit,
+  pub readonly turns: Int,            // How many turns a game may take.
+  pub readonly positions: Int,        // How many unfinished positions those turns can reach.
+  pub readonly tallies: List<Tally>,  // One for the start, and one for each turn so far.
+  turns_taken: Nat,                   // The turns that all of the last tally's outcomes have had.
+  graph: Graph,
+  counts: Counts,
+  spare: Counts,
+} where tallies.size > 0
 
-pub fn Ledger.count(rules: Rules, habit: Habit, turns: Int) -> Ledger {
-  moves = Graph.explore(rules, habit, turns)
-  ways = Nat.from_u64(moves.ways_per_turn)
+pub fn Ledger.open(rules: Rules, habit: Habit, turns: Int) -> Ledger {
+  graph = Graph.explore(rules, habit, turns)
   one = Nat.from_u64(1)
-
-  var tallies: List<Tally> = [
-    Tally { won: Nat.zero(), lost: Nat.zero(), unfinished: one, whole: one },
-  ]
-  var before = Counts.start(), after = Counts.start()
-  for turn in 1..=turns {
-    last = tallies[turn - 1]
-    if last.unfinished.is_zero() { break }
-
-    whole = last.whole.mul(ways)
-    flow = after.follow(before, moves, turn, whole)
-    swap(edit before, edit after)
-
-    won = last.won.mul(ways).add(flow.won)
-    lost = last.lost.mul(ways).add(flow.lost)
-    tallies.push(Tally { won, lost, unfinished: flow.unfinished, whole })
+  Ledger {
+    habit,
+    turns,
+    positions: graph.reached_by(turns),
+    tallies: [Tally { won: Nat.zero(), lost: Nat.zero(), unfinished: one, whole: one }],
+    turns_taken: Nat.zero(),
+    graph,
+    counts: Counts.start(),
+    spare: Counts.start(),
   }
-
-  Ledger { tallies, positions: moves.reached_by(tallies.size - 1) }
 }
 
-// How the game goes for children with one habit.
-pub data Forecast { habit: Habit, ledger: Ledger }
+// Returns a complete ledger.
+pub fn Ledger.count(rules: Rules, habit: Habit, turns: Int) -> Ledger {
+  var ledger = Ledger.open(rules, habit, turns)
+  ledger.complete()
+  ledger
+}
 
-pub fn forecast(rules: Rules, habits: [Habit], turns: Int) -> List<Forecast> {
-  habits.map(habit => Forecast { habit, ledger: Ledger.count(rules, habit, turns) })
+// Whether the last turn has been counted, or every game has ended.
+pub fn Ledger.is_complete(self) -> Bool { @turns_left() == 0 or @last().unfinished.is_zero() }
+
+pub fn Ledger.complete(edit self) {
+  while not @is_complete() { @add_turn() }
+}
+
+pub fn Ledger.add_turn(edit self) {
+  require not @is_complete()
+
+  last = copy @last()
+  ways = Nat.from_u64(@graph.ways_per_turn)
+  whole = last.whole.mul(ways)
+  flow = @spare.follow(@counts, @graph, @tallies.size, whole)
+  swap(edit @counts, edit @spare)
+
+  won = last.won.mul(ways).add(flow.won)
+  lost = last.lost.mul(ways).add(flow.lost)
+  @turns_taken = @turns_taken.add(last.unfinished).mul(ways)
+  @tallies.push(Tally { won, lost, unfinished: flow.unfinished, whole })
 }
 
 pub fn Ledger.last(self) -> read Tally { @tallies[@tallies.size - 1] }
+
+fn Ledger.turns_left(self) -> Int { @turns - (@tallies.size - 1) }
+
+// These three are for all the turns, counted or not. In a complete ledger their ends meet.
+pub fn Ledger.win_chance(self) -> Bounds { @bounds(@last().won, min(@turns_left(), 1)) }
+pub fn Ledger.loss_chance(self) -> Bounds { @bounds(@last().lost, min(@turns_left(), 1)) }
+
+// A game that's unfinished at the end counts for the turns that it has had.
+pub fn Ledger.average_turns(self) -> Bounds { @bounds(@turns_taken, @turns_left()) }
+
+// Bounds a total to which each outcome that's unfinished now can add at most so much.
+fn Ledger.bounds(self, so_far: Nat, most_each: Int) -> Bounds {
+  last = @last()
+  most = so_far.add(last.unfinished.mul(Nat.from_u64(u64(most_each))))
+  Bounds {
+    low: Fraction { top: so_far, bottom: last.whole },
+    high: Fraction { top: most, bottom: last.whole },
+  }
+}
 
 pub fn Ledger.quickest_win(self) -> Int? { @tallies.find_where(tally => not tally.won.is_zero()) }
 
@@ -61,16 +99,4 @@ pub fn Ledger.quickest_win(self) -> Int? { @tallies.find_where(tally => not tall
 pub fn Ledger.over_by(self, percent: Int) -> Int? {
   still_going = Fraction.of(100 - percent, 100)
   @tallies.find_where(tally => tally.unfinished_chance().compare(still_going) <= 0)
-}
-
-// A game that's unfinished counts for the turns that it has had.
-pub fn Ledger.average_turns(self) -> Fraction {
-  // Each game that's unfinished before a turn takes that turn. Every whole is the one before it
-  // times the first turn's, which brings the sum so far over the same bottom.
-  var turns_taken = Nat.zero()
-  for tally in @tallies[..@tallies.size - 1] {
-    turns_taken = turns_taken.add(tally.unfinished).mul(@tallies[1].whole)
-  }
-
-  Fraction { top: turns_taken, bottom: @last().whole }
 }

@@ -40,7 +40,8 @@ test "a game with more positions than one part holds" {
 // Half of the games end on the first turn, a quarter on the second, and so on.
 test "game lengths" {
   ledger = count("pile cones 1\nstorm rain 9\nface gather cones\nface advance rain", :random, 4)
-  expect ledger.average_turns().compare(Fraction.of(8 + 4 + 2 + 1, 8)) == 0
+  expect ledger.average_turns().low.compare(Fraction.of(8 + 4 + 2 + 1, 8)) == 0
+  expect ledger.average_turns().high == ledger.average_turns().low
   expect ledger.quickest_win() == 1
   expect ledger.over_by(50) == 1 and ledger.over_by(51) == 2 and ledger.over_by(90) == 4
   expect ledger.over_by(95) is none

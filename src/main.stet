@@ -4,11 +4,13 @@
 // that can't be read or output that can't be written.
 import cli
 import io
+import parallel
 import system
 import ./board { TooManyTracks }
 import ./description { Mistake }
+import ./forecast { Forecast }
 import ./habits { Habit }
-import ./ledger
+import ./ledger { Ledger }
 import ./report
 import ./tuning { Percent }
 import ./turn { Rules, TooManyChoices }
@@ -34,14 +36,21 @@ fn run(options: Options) {
 
   turns = options.turns
   habits = Habit.all.filter(habit => options.children is none or options.children == habit)
-  forecasts = ledger.forecast(Rules.new(game), habits, turns)
-  if options.ledger { return io.write_stdout(report.ledgers(forecasts)) }
+  rules = Rules.new(game)
+  if options.ledger {
+    rows = habits.map(habit => report.ledger_rows(Ledger.count(rules, habit, turns)))
+    return io.write_stdout("{report.ledger_heading}{rows.join("")}")
+  }
+
+  var ledgers = parallel.map(habits, habit => Ledger.open(rules, habit, turns))
+  var forecasts = List<Forecast>()
+  for edit ledger in ledgers { forecasts.push(Forecast.settle(rules, edit ledger)) }
 
   // This is printed first, since ranking takes many times as long.
   io.write_stdout("{report.chances(forecasts, turns)}\n{report.lengths(forecasts, turns)}")
 
   if options.target is some(target) {
-    ranking = tuning.rank(game, forecasts, turns, target)
+    ranking = tuning.rank(game, ledgers, turns, target)
     io.write_stdout("\n{report.suggestions(ranking, game, habits, target, options.top)}")
   }
 }

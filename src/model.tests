@@ -194,3 +194,21 @@ test "no habit guesses the next roll better than a coin does" {
   last = Ledger.count(Rules.new(description.parse(game)), each(Habit.all), 2).last()
   expect last.won.mul(Nat.from_u64(9)) == last.whole  // Seeing ahead would make it 2 in 9.
 }
+
+test "the bounds after each turn hold what the last turn gives" (seed: u64, habit: Habit) {
+  rules = Rules.new(description.parse(random_toy(seed).text()))
+  end = Ledger.count(rules, habit, 9)
+  var ledger = Ledger.open(rules, habit, 9)
+  while not ledger.is_complete() {
+    for (now, later) in [
+      (ledger.win_chance(), end.win_chance()),
+      (ledger.loss_chance(), end.loss_chance()),
+      (ledger.average_turns(), end.average_turns()),
+    ] {
+      expect later.low == later.high
+      expect now.low.compare(later.low) <= 0 and later.low.compare(now.high) <= 0
+    }
+
+    ledger.add_turn()
+  }
+}

@@ -1,21 +1,15 @@
 // The text that's printed.
 import unicode { Align }
+import ./forecast { Forecast }
 import ./game { Game }
 import ./habits { Habit }
-import ./ledger { Forecast }
+import ./ledger { Ledger }
 import ./tuning { Percent, Ranking }
 
 pub fn chances(forecasts: [Forecast], turns: Int) -> Text {
   var rows: List<List<Text>> = [["children", "win", "lose", "unfinished", "positions"]]
-  for Forecast { habit, ledger } in forecasts {
-    last = ledger.last()
-    rows.push([
-      habit.name,
-      last.win_chance().percent(),
-      last.loss_chance().percent(),
-      last.unfinished_chance().percent(),
-      ledger.positions.with_commas(),
-    ])
+  for Forecast { habit, win, loss, unfinished, positions, .. } in forecasts {
+    rows.push([habit.name, win, loss, unfinished, positions.with_commas()])
   }
 
   "Chances within {turns.with_noun("turn")}\n{format_table(rows)}"
@@ -25,17 +19,17 @@ pub fn lengths(forecasts: [Forecast], turns: Int) -> Text {
   var rows: List<List<Text>> = [
     ["children", "average", "quickest win", "half over by", "9 in 10 over by"],
   ]
-  for Forecast { habit, ledger } in forecasts {
+  for forecast in forecasts {
     rows.push([
-      habit.name,
-      ledger.average_turns().decimal(1),
-      ledger.quickest_win().map(turn => "{turn}") else "none",
-      ledger.over_by(50).map(turn => "{turn}") else "later",
-      ledger.over_by(90).map(turn => "{turn}") else "later",
+      forecast.habit.name,
+      forecast.average_turns,
+      forecast.quickest_win.map(turn => "{turn}") else "none",
+      forecast.half_over_by.map(turn => "{turn}") else "later",
+      forecast.nine_in_ten_over_by.map(turn => "{turn}") else "later",
     ])
   }
 
-  is_cut_short = forecasts.any(forecast => not forecast.ledger.last().unfinished.is_zero())
+  is_cut_short = forecasts.any(forecast => forecast.is_cut_short)
   remark = if is_cut_short { " (an unfinished game counts as {turns})" } else { "" }
   "Length in turns{remark}\n{format_table(rows)}"
 }
@@ -87,14 +81,14 @@ fn format_table(rows: [List<Text>]) -> Text {
   }))
 }
 
+pub const ledger_heading = "children,turn,won,lost,unfinished,whole\n"
+
 // Returns every turn's counts as CSV.
-pub fn ledgers(forecasts: [Forecast]) -> Text {
-  var text = "children,turn,won,lost,unfinished,whole\n"
-  for Forecast { habit, ledger } in forecasts {
-    for turn, tally in ledger.tallies {
-      counts = [tally.won, tally.lost, tally.unfinished, tally.whole].map(count => count.decimal())
-      text.add("{habit.name},{turn},{counts.join(",")}\n")
-    }
+pub fn ledger_rows(ledger: Ledger) -> Text {
+  var text = ""
+  for turn, tally in ledger.tallies {
+    counts = [tally.won, tally.lost, tally.unfinished, tally.whole].map(count => count.decimal())
+    text.add("{ledger.habit.name},{turn},{counts.join(",")}\n")
   }
 
   text

@@ -3,7 +3,7 @@ import ./board { TooManyTracks }
 import ./changes { Change }
 import ./fraction { Fraction }
 import ./game { Game }
-import ./ledger { Forecast }
+import ./ledger { Ledger }
 import ./turn { Rules }
 
 pub type Percent = Int where 0 <= it <= 100
@@ -21,10 +21,11 @@ pub data Ranking {
   too_large: List<Change>,  // These would take the board past one word, so they weren't tried.
 }
 
-// as_it_is has the original's forecasts, for the habits that the target is for. A change that
+// as_it_is has the original's ledgers, for the habits that the target is for. A change that
 // leaves those children no way to win isn't worth suggesting, however low the target is.
-pub fn rank(original: Game, as_it_is: [Forecast], turns: Int, target: Percent) -> Ranking {
-  habits = as_it_is.map(forecast => forecast.habit)
+pub fn rank(original: Game, take as_it_is: List<Ledger>, turns: Int, target: Percent) -> Ranking {
+  habits = as_it_is.map(ledger => ledger.habit)
+  for edit ledger in as_it_is { ledger.complete() }
   var trials: List<Trial> = [judge(none, as_it_is, target)], too_large = List<Change>()
   for candidate in changes.candidates(original) {
     rules = Rules.new(candidate.game) catch TooManyTracks(_) {
@@ -32,7 +33,8 @@ pub fn rank(original: Game, as_it_is: [Forecast], turns: Int, target: Percent) -
       continue
     }
 
-    trial = judge(candidate.change, ledger.forecast(rules, habits, turns), target)
+    ledgers = habits.map(habit => Ledger.count(rules, habit, turns))
+    trial = judge(candidate.change, ledgers, target)
     if not trial.chance.top.is_zero() { trials.push(trial) }
   }
 
@@ -40,9 +42,9 @@ pub fn rank(original: Game, as_it_is: [Forecast], turns: Int, target: Percent) -
   Ranking { trials, too_large }
 }
 
-fn judge(change: Change?, forecasts: [Forecast], target: Percent) -> Trial {
-  by_habit = forecasts.map(forecast => forecast.ledger.last().win_chance())
+fn judge(change: Change?, ledgers: [Ledger], target: Percent) -> Trial {
+  by_habit = ledgers.map(ledger => ledger.win_chance().low)
   chance = fraction.average(by_habit)
-  turns = fraction.average(forecasts.map(forecast => forecast.ledger.average_turns()))
+  turns = fraction.average(ledgers.map(ledger => ledger.average_turns().low))
   Trial { change, by_habit, chance, miss: chance.distance(Fraction.of(target, 100)), turns }
 }

@@ -3,8 +3,8 @@ import ./habits { Habit }
 
 fn ranking_for(text: Str, target: Percent, turns: Int = 20) -> (Game, Ranking) {
   original = description.parse(text)
-  forecasts = ledger.forecast(Rules.new(original), Habit.all, turns)
-  ranking = rank(original, forecasts, turns, target)
+  ledgers = Habit.all.map(habit => Ledger.open(Rules.new(original), habit, turns))
+  ranking = rank(original, ledgers, turns, target)
   (original, ranking)
 }
 

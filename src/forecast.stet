@@ -1,0 +1,76 @@
+// What the report says about one habit.
+//
+// Late turns cost the most to count and matter the least. So counting stops once the games that are
+// still going are too few to change anything that's printed, however they end.
+import ./fraction
+import ./habits { Habit }
+import ./ledger { Ledger }
+import ./packing { State }
+import ./turn { Move, Rules, Scratch }
+
+pub data Forecast {
+  habit: Habit,
+  win: Text,
+  loss: Text,
+  unfinished: Text,
+  is_cut_short: Bool,  // Whether any game is unfinished after the last turn.
+  positions: Int,
+  average_turns: Text,
+  quickest_win: Int?,
+  half_over_by: Int?,
+  nine_in_ten_over_by: Int?,
+}
+
+// Adds as many turns to the ledger as it takes.
+pub fn Forecast.settle(rules: Rules, edit ledger: Ledger) -> Forecast {
+  is_sure_to_last = slowest_game_lasts(rules, ledger.habit, ledger.turns)
+  loop {
+    if Forecast.if_settled(ledger, is_sure_to_last) is some(forecast) { return forecast }
+    ledger.add_turn()
+  }
+}
+
+fn Forecast.if_settled(ledger: Ledger, is_sure_to_last: Bool) -> Forecast? {
+  // The unfinished share only shrinks, so this text is final unless it shrinks to nothing.
+  unfinished = ledger.last().unfinished_chance().percent()
+  if not ledger.is_complete() and not (is_sure_to_last and unfinished == fraction.tiny) {
+    return none
+  }
+
+  // Nine games in ten have ended by now. If none was won but one still could be, win has no text.
+  Forecast {
+    habit: ledger.habit,
+    win: try ledger.win_chance().percent(),
+    loss: try ledger.loss_chance().percent(),
+    unfinished,
+    is_cut_short: not ledger.last().unfinished.is_zero(),
+    positions: ledger.positions,
+    average_turns: try ledger.average_turns().decimal(1),
+    quickest_win: ledger.quickest_win(),
+    half_over_by: ledger.over_by(50),
+    nine_in_ten_over_by: ledger.over_by(90),
+  }
+}
+
+// Plays the game in which each turn leaves the most to do. If it's unfinished after the last turn,
+// then that can happen. If it isn't, another game might be.
+fn slowest_game_lasts(rules: Rules, habit: Habit, turns: Int) -> Bool {
+  board = rules.board
+  var state = board.start, seen = Set<State>(), moves = List<Move>(), scratch = Scratch.new()
+  for _ in 0..turns {
+    if seen.has(state) { break }  // It can go around that circle for ever.
+    seen.add(state)
+
+    rules.play(habit, state, edit moves, edit scratch)
+    moves.retain(move => board.status(move.state) is :playing)
+    slowest = moves.max_by(
+      move => (
+        board.storms.sum(storm => storm.get(move.state)),
+        board.jobs.sum(job => job.get(move.state)),
+      )
+    ) else return false
+    state = slowest.state
+  }
+
+  true
+}

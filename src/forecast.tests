@@ -1,0 +1,44 @@
+import ./description
+
+fn rules_for(text: Str) -> Rules { Rules.new(description.parse(text)) }
+
+// Returns the forecast and the turns that it took, having compared it with a complete ledger's.
+fn settled(text: Str, turns: Int) -> (Forecast, Int) {
+  rules = rules_for(text)
+  var ledger = Ledger.open(rules, :random, turns)
+  forecast = Forecast.settle(rules, edit ledger)
+  expect forecast == Forecast.if_settled(Ledger.count(rules, :random, turns), false)
+  (forecast, ledger.tallies.size - 1)
+}
+
+const toss = "pile cones 1\nstorm rain 1\nface gather cones\nface advance rain\n"
+
+test "counting stops when the games that are left can't change the report" {
+  (forecast, turns) = settled("{toss}face rest", 100)
+  expect forecast.win == "50.00%" and forecast.unfinished == "<0.01%" and turns == 10
+}
+
+test "it goes on while all of those games might end in time" {
+  race = "pile cones 1\nstorm rain 30\nface gather cones\nface advance rain"
+  expect settled(race, 100).0.unfinished == "0%"
+  expect settled(race, 29).0.unfinished == "<0.01%"
+}
+
+test "it goes on while a first win or loss might yet come" {
+  far_win = "pile cones 25\nstorm rain 1\nface gather cones\nface advance rain\nface rest"
+  expect settled(far_win, 25).0.quickest_win == 25
+  expect settled(far_win, 24).0.win == "0%"
+
+  far_loss = "pile cones 1\nstorm rain 25\nface gather cones\nface advance rain\nface rest"
+  expect settled(far_loss, 25).0.loss == "<0.01%"
+  expect settled(far_loss, 24).0.loss == "0%"
+}
+
+test "the slowest game lasts only if it can be played" {
+  expect not slowest_game_lasts(rules_for(toss), :random, 1)
+  expect slowest_game_lasts(rules_for("{toss}face rest"), :random, Int.max_value())
+
+  rules = rules_for("pile cones 2\nstorm rain 1\nface gather cones or rest")
+  expect slowest_game_lasts(rules, :random, 9) and slowest_game_lasts(rules, :greedy, 1)
+  expect not slowest_game_lasts(rules, :greedy, 2)
+}
