@@ -16,3 +16,26 @@ pub fn Bounds.decimal(self, places: Int) -> Text? {
 fn if_same(take low: Text, high: Str) -> Text? {
   if low == high { low } else { none }
 }
+
+pub fn Bounds.is_exact(self) -> Bool { @low.compare(@high) == 0 }
+
+// Whether this number is less than the other, wherever each is between its ends.
+pub fn Bounds.is_below(self, other: Bounds) -> Bool { @high.compare(other.low) < 0 }
+
+pub fn Bounds.distance(self, point: Fraction) -> Bounds {
+  (from_low, from_high) = (@low.distance(point), @high.distance(point))
+  if point.compare(@low) <= 0 { return Bounds { low: from_low, high: from_high } }
+  if point.compare(@high) >= 0 { return Bounds { low: from_high, high: from_low } }
+
+  high = if from_low.compare(from_high) > 0 { from_low } else { from_high }
+  Bounds { low: Fraction.of(0, 1), high }
+}
+
+pub fn average(all: [Bounds]) -> Bounds {
+  require all.size > 0
+
+  Bounds {
+    low: fraction.average(all.map(one => one.low)),
+    high: fraction.average(all.map(one => one.high)),
+  }
+}

@@ -32,6 +32,8 @@ pub type Graph {
 // Returns how many positions can be reached in this many turns or fewer.
 pub fn Graph.reached_by(self, turns: Int) -> Int { @reached[min(turns, @reached.size - 1)] }
 
+pub fn Graph.edge_count(self) -> Int { @edges.size + @wins.size + @losses.size }
+
 pub inline fn Graph.edges_into(self, position: Int) -> [Edge] {
   @edges[@starts[position]..@starts[position + 1]]
 }

@@ -72,6 +72,11 @@ pub fn Ledger.add_turn(edit self) {
   @tallies.push(Tally { won, lost, unfinished: flow.unfinished, whole })
 }
 
+// Roughly how many vectors the next turn has to add up.
+pub fn Ledger.effort(self) -> Int {
+  @graph.edge_count() * @last().whole.bit_length().ceil_div(256)
+}
+
 pub fn Ledger.last(self) -> read Tally { @tallies[@tallies.size - 1] }
 
 fn Ledger.turns_left(self) -> Int { @turns - (@tallies.size - 1) }

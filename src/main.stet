@@ -12,7 +12,7 @@ import ./forecast { Forecast }
 import ./habits { Habit }
 import ./ledger { Ledger }
 import ./report
-import ./tuning { Percent }
+import ./tuning { Goal, Percent }
 import ./turn { Rules, TooManyChoices }
 
 // Works out the exact chances of winning a cooperative game, and suggests small changes.
@@ -50,8 +50,8 @@ fn run(options: Options) {
   io.write_stdout("{report.chances(forecasts, turns)}\n{report.lengths(forecasts, turns)}")
 
   if options.target is some(target) {
-    ranking = tuning.rank(game, ledgers, turns, target)
-    io.write_stdout("\n{report.suggestions(ranking, game, habits, target, options.top)}")
+    goal = Goal { target, habits, turns, top: options.top }
+    io.write_stdout("\n{report.suggestions(tuning.rank(game, ledgers, goal), game, goal)}")
   }
 }
 

@@ -2,9 +2,8 @@
 import unicode { Align }
 import ./forecast { Forecast }
 import ./game { Game }
-import ./habits { Habit }
 import ./ledger { Ledger }
-import ./tuning { Percent, Ranking }
+import ./tuning { Goal, Ranking, Row }
 
 pub fn chances(forecasts: [Forecast], turns: Int) -> Text {
   var rows: List<List<Text>> = [["children", "win", "lose", "unfinished", "positions"]]
@@ -34,32 +33,28 @@ pub fn lengths(forecasts: [Forecast], turns: Int) -> Text {
   "Length in turns{remark}\n{format_table(rows)}"
 }
 
-// Shows the top changes, and the game as it is in its place among them or after them.
-pub fn suggestions(
-  ranking: Ranking,
-  original: Game,
-  habits: [Habit],
-  target: Percent,
-  top: Int,
-) -> Text {
+pub fn suggestions(ranking: Ranking, original: Game, goal: Goal) -> Text {
+  Goal { habits, target, .. } = goal
   var heading: List<Text> = ["change", "win", "off by", "turns"]
   if habits.size > 1 { heading.append(habits.map(habit => Text(habit.name))) }
 
   var rows: List<List<Text>> = [heading], shown = 0
-  for trial in ranking.trials {
+  for Row { change, trial } in ranking.rows {
     var row: List<Text> = [
       "(leave it as it is)",
-      trial.chance.percent(),
-      trial.miss.percent(),
-      trial.turns.decimal(1),
+      settled(trial.chance.percent()),
+      settled(trial.miss.percent()),
+      settled(trial.turns.decimal(1)),
     ]
-    if trial.change is some(change) {
-      if shown == top { continue }
+    if change is some(made) {
       shown += 1
-      row[0] = "{shown}. {change.describe(original)}"
+      row[0] = "{shown}. {made.describe(original)}"
     }
 
-    if habits.size > 1 { row.append(trial.by_habit.map(chance => chance.percent())) }
+    if habits.size > 1 {
+      row.append(trial.by_habit.map(chance => settled(chance.percent())))
+    }
+
     rows.push(row)
   }
 
@@ -71,6 +66,8 @@ pub fn suggestions(
 
   text
 }
+
+fn settled(take figure: Text?) -> Text { figure else panic("only settled trials are ranked") }
 
 // The first column is words, and the rest are numbers.
 fn format_table(rows: [List<Text>]) -> Text {

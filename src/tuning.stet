@@ -1,50 +1,132 @@
-// Counts the game again with each change, and ranks the changes against a target.
+// Ranks the changes against a target.
+//
+// Only the nearest are shown. So the likeliest are counted first, and each of the others only until
+// its exact bounds show that enough changes are nearer.
+import parallel
 import ./board { TooManyTracks }
+import ./bounds { Bounds }
 import ./changes { Change }
 import ./fraction { Fraction }
 import ./game { Game }
+import ./habits { Habit }
+import ./hunch
 import ./ledger { Ledger }
+import ./trial { Trial }
 import ./turn { Rules }
 
 pub type Percent = Int where 0 <= it <= 100
 
-pub data Trial {
-  change: Change?,           // This is none for the game as it is.
-  by_habit: List<Fraction>,  // Each habit's chance of winning.
-  chance: Fraction,          // The average of those.
-  miss: Fraction,            // How far that is from the target.
-  turns: Fraction,           // The average length.
-}
+// The target is for the average of these habits, and top is how many changes are wanted.
+pub data Goal { target: Percent, habits: List<Habit>, turns: Int, top: Int }
 
+// change is none for the game as it is.
+pub data Row { change: Change?, trial: Trial }
+
+// The nearest row comes first. The game as it is wins a tie, and is there even if it's below the
+// top changes.
 pub data Ranking {
-  trials: List<Trial>,      // The nearest comes first, and the game as it is wins a tie.
+  rows: List<Row>,
   too_large: List<Change>,  // These would take the board past one word, so they weren't tried.
 }
 
-// as_it_is has the original's ledgers, for the habits that the target is for. A change that
-// leaves those children no way to win isn't worth suggesting, however low the target is.
-pub fn rank(original: Game, take as_it_is: List<Ledger>, turns: Int, target: Percent) -> Ranking {
-  habits = as_it_is.map(ledger => ledger.habit)
-  for edit ledger in as_it_is { ledger.complete() }
-  var trials: List<Trial> = [judge(none, as_it_is, target)], too_large = List<Change>()
-  for candidate in changes.candidates(original) {
+// A game to be ranked. Of two that tie, the one with the lower number comes first.
+type Entry { number: Int, change: Change?, rules: Rules }
+type Placing { entry: Entry, trial: Trial }
+
+// as_it_is has the original's ledgers, for the goal's habits.
+pub fn rank(original: Game, take as_it_is: List<Ledger>, goal: Goal) -> Ranking {
+  trial = Trial.settle(as_it_is, goal.chance(), none) else panic("it has no rival")
+  unchanged = Entry { number: 0, change: none, rules: Rules.new(original) }
+
+  var entries = List<Entry>(), too_large = List<Change>()
+  for index, candidate in changes.candidates(original) {
     rules = Rules.new(candidate.game) catch TooManyTracks(_) {
       too_large.push(candidate.change)
       continue
     }
 
-    ledgers = habits.map(habit => Ledger.count(rules, habit, turns))
-    trial = judge(candidate.change, ledgers, target)
-    if not trial.chance.top.is_zero() { trials.push(trial) }
+    entries.push(Entry { number: index + 1, change: candidate.change, rules })
   }
 
-  trials.sort_with((a, b) => a.miss.compare(b.miss) < 0)
-  Ranking { trials, too_large }
+  var placings = contenders(likeliest_first(entries, goal), goal)
+  placings.push(Placing { entry: unchanged, trial })
+  Ranking { rows: top_rows(placings, goal), too_large }
 }
 
-fn judge(change: Change?, ledgers: [Ledger], target: Percent) -> Trial {
-  by_habit = ledgers.map(ledger => ledger.win_chance().low)
-  chance = fraction.average(by_habit)
-  turns = fraction.average(ledgers.map(ledger => ledger.average_turns().low))
-  Trial { change, by_habit, chance, miss: chance.distance(Fraction.of(target, 100)), turns }
+fn Goal.chance(self) -> Fraction { Fraction.of(@target, 100) }
+
+fn likeliest_first(take entries: List<Entry>, goal: Goal) -> List<Entry> {
+  if entries.size <= goal.top { return entries }
+
+  misses = parallel.map(entries, entry => {
+    guess = hunch.win_chance(entry.rules.board, entry.rules.faces, goal.habits, goal.turns)
+    (guess - F64(goal.target)).abs()
+  })
+
+  List.filled_by(entries.size, at => at).sorted_by(at => misses[at]).map(at => entries[at])
+}
+
+// Returns every entry that may be among the top. A change that leaves the children no way to win
+// isn't worth suggesting, however low the target is.
+fn contenders(take entries: List<Entry>, goal: Goal) -> List<Placing> {
+  var placings = List<Placing>()
+  for entry in take entries {
+    ledgers = parallel.map(goal.habits, habit => Ledger.open(entry.rules, habit, goal.turns))
+    trial = Trial.settle(ledgers, goal.chance(), miss_to_beat(placings, goal.top)) else continue
+    if not trial.chance.high.top.is_zero() { placings.push(Placing { entry, trial }) }
+  }
+
+  placings
+}
+
+// Returns a miss such that top of these are surely nearer than anything that's surely farther.
+fn miss_to_beat(placings: [Placing], top: Int) -> Bounds? {
+  var misses = placings.map(placing => placing.trial.miss)
+  misses.sort_with((a, b) => a.high.compare(b.high) < 0)
+  if misses.size < top { none } else { misses.swap_remove(top - 1) }
+}
+
+// Where bounds are too close to give the order, those games are counted again to the last turn.
+fn top_rows(take placings: List<Placing>, goal: Goal) -> List<Row> {
+  loop {
+    placings.sort_with((a, b) => {
+      (a.trial.miss.low.compare(b.trial.miss.low), a.entry.number) < (0, b.entry.number)
+    })
+
+    shown = shown_count(placings, goal.top)
+    if find_doubtful(placings, shown) is some(at) {
+      edit placing = placings[at]
+      rules = placing.entry.rules
+      ledgers = parallel.map(goal.habits, habit => Ledger.count(rules, habit, goal.turns))
+      placing.trial = Trial.of(ledgers, goal.chance())
+      continue
+    }
+
+    kept = placings.first_items(shown) + placings[shown..].filter(last => last.entry.change is none)
+    return kept.map(placing => Row { change: placing.entry.change, trial: placing.trial })
+  }
+}
+
+// Returns how many placings it takes to show the top changes.
+fn shown_count(placings: [Placing], top: Int) -> Int {
+  var changes = 0
+  for at, placing in placings {
+    if changes == top { return at }
+    if placing.entry.change is not none { changes += 1 }
+  }
+
+  placings.size
+}
+
+// Returns a placing that has to be exact before the first few are known to be in order.
+fn find_doubtful(placings: [Placing], shown: Int) -> Int? {
+  for at in 0..shown {
+    for later in at + 1..placings.size {
+      if placings[at].trial.miss.is_below(placings[later].trial.miss) { break }
+      if not placings[at].trial.chance.is_exact() { return at }
+      if not placings[later].trial.chance.is_exact() { return later }
+    }
+  }
+
+  none
 }

@@ -1,17 +1,18 @@
 import ./description
-import ./habits { Habit }
 
-fn ranking_for(text: Str, target: Percent, turns: Int = 20) -> (Game, Ranking) {
+fn ranking_for(text: Str, target: Percent, top: Int = 99) -> (Game, Ranking) {
   original = description.parse(text)
-  ledgers = Habit.all.map(habit => Ledger.open(Rules.new(original), habit, turns))
-  ranking = rank(original, ledgers, turns, target)
+  goal = Goal { target, habits: Habit.all.list(), turns: 20, top }
+  ledgers = goal.habits.map(habit => Ledger.open(Rules.new(original), habit, goal.turns))
+  ranking = rank(original, ledgers, goal)
   (original, ranking)
 }
 
-fn ranked(text: Str, target: Percent) -> List<Text> {
-  (original, ranking) = ranking_for(text, target)
-  ranking.trials.map(trial => {
-    "{trial.chance.percent()} {trial.change.map(change => change.describe(original)) else "as it is"}"
+fn ranked(text: Str, target: Percent, top: Int = 99) -> List<Text> {
+  (original, ranking) = ranking_for(text, target, top)
+  ranking.rows.map(row => {
+    chance = row.trial.chance.percent() else "unsettled"
+    "{chance} {row.change.map(change => change.describe(original)) else "as it is"}"
   })
 }
 
@@ -48,11 +49,23 @@ test "leaving the game alone wins a tie" {
 
 test "the target is for the average of the habits" {
   (_, ranking) = ranking_for("pile cones 1\nstorm rain 1\nface gather cones or advance rain", 80)
-  expect ranking.trials[0].by_habit.map(chance => chance.percent()) == ["50.00%", "100%", "100%"]
-  expect ranking.trials[0].miss.compare(Fraction.of(1, 30)) == 0
+  trial = ranking.rows[0].trial
+  expect trial.by_habit.filter_map(chance => chance.percent()) == ["50.00%", "100%", "100%"]
+  expect trial.miss.is_exact() and trial.miss.low.compare(Fraction.of(1, 30)) == 0
 }
 
 test "a change that wouldn't fit in a word is set aside" {
   text = "pile cones 1\nstorm a 999999999\nstorm b 999999999\nstorm c 7\nface gather cones"
   expect ranking_for(text, 50).1.too_large == [Change.add(3)]
+}
+
+// The chances differ by less than a millionth, and only from the twelfth turn on.
+test "changes that print the same are still in their true order" {
+  text = "pile cones 1\nstorm rain 1\nstorm wind 13\n"
+    + "face gather cones\nface advance rain\nface advance wind"
+  expect ranked(text, 50, top: 2) == [
+    "50.00% add a step to wind (13 to 14)",
+    "50.00% as it is",
+    "50.00% take a step from wind (13 to 12)",
+  ]
 }

@@ -16,7 +16,11 @@ pub data Move { state: State, ways: u32 }
 // The ways that a turn can go don't fit in 32 bits.
 pub data TooManyChoices {}
 
-pub type Rules { pub readonly board: Board, faces: List<Face>, pub readonly ways_per_face: u32 }
+pub type Rules {
+  pub readonly board: Board,
+  pub readonly faces: List<Face>,
+  pub readonly ways_per_face: u32,
+}
   claim every face in @faces { splits_evenly(@ways_per_face, face.decisions, 0) }
 
 pub fn Rules.new(game: Game) -> Rules {
