@@ -39,6 +39,9 @@ pub fn Board.new(tracks: [Track]) -> Board {
   board
 }
 
+// Returns where each track is kept.
+pub fn Board.fields(self) -> List<Field> { @slots.map(slot => slot.field) }
+
 pub inline fn Board.status(self, state: State) -> Status {
   if @storms.any(storm => state & storm.mask == 0) { return :lost }
   if state & @job_mask == 0 { :won } else { :playing }

@@ -14,7 +14,7 @@ pub data Forecast {
   loss: Text,
   unfinished: Text,
   is_cut_short: Bool,  // Whether any game is unfinished after the last turn.
-  positions: Int,
+  positions: u64,
   average_turns: Text,
   quickest_win: Int?,
   half_over_by: Int?,

@@ -21,6 +21,8 @@ pub data Edge { from: u32, ways: u32 }
 // Only unfinished ones have numbers. Every list of edges is in order of from.
 pub type Graph {
   pub readonly ways_per_turn: u32,
+  // This counts mirror images too, which have no numbers of their own.
+  pub readonly positions: u64,
   pub readonly wins: List<Edge>,
   pub readonly losses: List<Edge>,
   // How many positions each number of turns can reach, until that stops growing.
@@ -40,6 +42,7 @@ pub inline fn Graph.edges_into(self, position: Int) -> [Edge] {
 
 // The moves out of some positions. targets has the state that each of edges leads to.
 type Piece {
+  unit: u32,  // The largest number that divides the ways of a face, and of each move.
   edges: List<Edge> = [],
   targets: List<State> = [],
   wins: List<Edge> = [],
@@ -52,6 +55,7 @@ type Links { edges: List<Edge>, targets: List<u32> }
 pub fn Graph.explore(rules: Rules, habit: Habit, turns: Int) -> Graph {
   var numbering = Numbering.new(), links = List<Links>()
   var wins = List<Edge>(), losses = List<Edge>(), reached: List<Int> = [1], explored = 0
+  var unit = rules.ways_per_face
   _ = numbering.number(rules.board.start)
 
   while reached.size <= turns and explored < numbering.states.size {
@@ -64,6 +68,7 @@ pub fn Graph.explore(rules: Rules, habit: Habit, turns: Int) -> Graph {
       })
 
       for piece in take pieces {
+        unit = unit.gcd(piece.unit)
         wins.extend(piece.wins)
         losses.extend(piece.losses)
         targets = number_all(edit numbering, piece.targets)
@@ -76,23 +81,35 @@ pub fn Graph.explore(rules: Rules, habit: Habit, turns: Int) -> Graph {
   }
 
   (edges, starts) = sort_by_target(links, numbering.states.size)
-  var graph = Graph { ways_per_turn: rules.ways_per_turn(), wins, losses, reached, edges, starts }
-  graph.reduce(rules.ways_per_face)
+  var positions: u64 = 0
+  for state in numbering.states { positions += rules.symmetry.images(state) }
+
+  ways_per_turn = rules.ways_per_turn()
+  var graph = Graph { ways_per_turn, positions, wins, losses, reached, edges, starts }
+  graph.reduce(unit)
   graph
 }
 
 fn expand(rules: Rules, habit: Habit, first: Int, states: [State]) -> Piece {
-  var piece = Piece {}, moves = List<Move>(), scratch = Scratch.new()
+  var piece = Piece { unit: rules.ways_per_face }, moves = List<Move>(), scratch = Scratch.new()
   for offset, state in states {
     rules.play(habit, state, edit moves, edit scratch)
+    first_edge = piece.edges.size
     for move in moves {
+      if move.ways % piece.unit != 0 { piece.unit = piece.unit.gcd(move.ways) }
       edge = Edge { from: u32(first + offset), ways: move.ways }
       match rules.board.status(move.state) {
         :won => piece.wins.push(edge)
         :lost => piece.losses.push(edge)
         :playing => {
+          target = rules.symmetry.sorted(move.state)
+          if not rules.symmetry.is_none() and piece.targets[first_edge..].find(target) is some(at) {
+            piece.edges[first_edge + at].ways += move.ways
+            continue
+          }
+
           piece.edges.push(edge)
-          piece.targets.push(move.state)
+          piece.targets.push(target)
         }
       }
     }
@@ -133,22 +150,11 @@ fn sort_by_target(links: [Links], positions: Int) -> (List<Edge>, List<Int>) {
 
 // The rules allow for every split that could happen. Dividing out those that these children never
 // make keeps the counts shorter, and leaves every chance as it was.
-fn Graph.reduce(edit self, ways_per_face: u32) {
-  unit = common_factor(common_factor(common_factor(ways_per_face, @wins), @losses), @edges)
+fn Graph.reduce(edit self, unit: u32) {
   if unit == 1 { return }
 
   @ways_per_turn /= unit
   for edit edge in @wins { edge.ways /= unit }
   for edit edge in @losses { edge.ways /= unit }
   for edit edge in @edges { edge.ways /= unit }
-}
-
-fn common_factor(start: u32, edges: [Edge]) -> u32 {
-  var factor = start
-  for edge in edges {
-    if factor == 1 { break }
-    if edge.ways % factor != 0 { factor = factor.gcd(edge.ways) }
-  }
-
-  factor
 }

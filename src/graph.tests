@@ -29,7 +29,10 @@ test "splits that never happen aren't counted" {
 // The last turn starts from many pieces of positions.
 test "all of a turn's ways leave each position, in a large game too" {
   piles = "abcdefghijklmnop".char_list().map(name => "pile {name} 1\n").join("")
-  text = "{piles}storm rain 3\nstorm wind 3\nface gather any\nface advance any"
+
+  // No two are alike.
+  spills = "abcdefghijklmnop".char_list().map(name => "spill {name}").join(" and ")
+  text = "{piles}storm rain 3\nstorm wind 3\nface gather any\nface advance any\nface {spills}"
   graph = explore(text, :random, 6)
   expect graph.reached_by(5) - graph.reached_by(4) > piece_size
 

@@ -20,7 +20,7 @@ pub fn Tally.unfinished_chance(self) -> Fraction { Fraction { top: @unfinished, 
 pub type Ledger {
   pub readonly habit: Habit,
   pub readonly turns: Int,            // How many turns a game may take.
-  pub readonly positions: Int,        // How many unfinished positions those turns can reach.
+  pub readonly positions: u64,        // How many unfinished positions those turns can reach.
   pub readonly tallies: List<Tally>,  // One for the start, and one for each turn so far.
   turns_taken: Nat,                   // The turns that all of the last tally's outcomes have had.
   graph: Graph,
@@ -34,7 +34,7 @@ pub fn Ledger.open(rules: Rules, habit: Habit, turns: Int) -> Ledger {
   Ledger {
     habit,
     turns,
-    positions: graph.reached_by(turns),
+    positions: graph.positions,
     tallies: [Tally { won: Nat.zero(), lost: Nat.zero(), unfinished: one, whole: one }],
     turns_taken: Nat.zero(),
     graph,

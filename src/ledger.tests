@@ -32,7 +32,10 @@ test "a game that can't end stays unfinished" {
 // Winning takes twelve gathers in a row, in any order.
 test "a game with more positions than one part holds" {
   piles = "abcdefghijkl".char_list().map(name => "pile {name} 1\n").join("")
-  ledger = count("{piles}storm rain 1\nface gather any\nface advance rain", :random, 12)
+
+  // The spills come too late to matter, but with them no two piles are alike.
+  spills = each("", "abcdefghijkl".char_list().map(name => " and spill {name}").join(""))
+  ledger = count("{piles}storm rain 1\nface gather any\nface advance rain{spills}", :random, 12)
   expect ledger.positions == 4095
   expect ledger.last().won.mul(Nat.from_u64(4096)) == ledger.last().whole
 }
@@ -45,4 +48,10 @@ test "game lengths" {
   expect ledger.quickest_win() == 1
   expect ledger.over_by(50) == 1 and ledger.over_by(51) == 2 and ledger.over_by(90) == 4
   expect ledger.over_by(95) is none
+}
+
+test "mirror images are counted as positions, however many there are" {
+  piles = List.filled_by(60, at => "pile p{at} 1\nface gather p{at}\n").join("")
+  ledger = count("{piles}storm rain 15\nface advance rain", :greedy, 73)
+  expect ledger.positions == ((u64(1) << 60) - 1) * 15
 }

@@ -127,3 +127,11 @@ test "a wrong option is refused" with scenarios {
       == 2
   })
 }
+
+test "positions are printed in groups of three digits" with scenarios {
+  piles = List.filled_by(10, at => "pile p{at} 1\n").join("")
+  with_tool(() => {
+    expect run_command("-", input: "{piles}storm rain 1\nface gather any").stdout
+      .contains(" 1,023\n")
+  })
+}

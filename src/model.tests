@@ -150,7 +150,9 @@ fn count(toy: Toy, habit: Habit, turns: Size) -> Ledger {
 }
 
 fn expect_agreement(toy: Toy, habit: Habit, turns: Size) {
-  tallies = count(toy, habit, turns).tallies
+  ledger = count(toy, habit, turns)
+  tallies = ledger.tallies
+  var reached = Set.of([toy.sizes])
   var counts = Map.of_pairs([(toy.sizes, Nat.from_u64(1))])
   for turn in 1..=turns {
     counts = toy.next_turn(habit, counts)
@@ -159,12 +161,35 @@ fn expect_agreement(toy: Toy, habit: Habit, turns: Size) {
     expect tally.won.mul(whole) == total(counts, is_won).mul(tally.whole)
     expect tally.lost.mul(whole) == total(counts, is_lost).mul(tally.whole)
     expect tally.unfinished.mul(whole) == total(counts, left => not is_over(left)).mul(tally.whole)
+    reached.extend(counts.keys().filter(left => not is_over(left)))
   }
+
+  expect ledger.positions == reached.size
 }
 
 test "every turn's chances are the plain version's" (seed: u64, habit: Habit) {
   set_time_limit(120s)
   expect_agreement(random_toy(seed), habit, 7)
+}
+
+// Gives each side a twin, with the cones and the nuts swapped.
+fn Toy.mirrored(self) -> Toy {
+  var toy = copy self
+  toy.sizes[2] = toy.sizes[1]
+  for side in @die {
+    toy.die.push(side.map(options => options.map(option => option.map(act => {
+      Act { ..act, track: [0, 2, 1, 3, 4, 5][act.track] }
+    }))))
+  }
+
+  toy
+}
+
+test "and are when two piles share their counts" (seed: u64, habit: Habit) {
+  set_time_limit(120s)
+  toy = random_toy(seed).mirrored()
+  expect not Rules.new(description.parse(toy.text())).symmetry.is_none()
+  expect_agreement(toy, habit, 5)
 }
 
 test "and still are when the counts are several blocks wide" {

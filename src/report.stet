@@ -8,10 +8,18 @@ import ./tuning { Goal, Ranking, Row }
 pub fn chances(forecasts: [Forecast], turns: Int) -> Text {
   var rows: List<List<Text>> = [["children", "win", "lose", "unfinished", "positions"]]
   for Forecast { habit, win, loss, unfinished, positions, .. } in forecasts {
-    rows.push([habit.name, win, loss, unfinished, positions.with_commas()])
+    rows.push([habit.name, win, loss, unfinished, with_commas(positions)])
   }
 
   "Chances within {turns.with_noun("turn")}\n{format_table(rows)}"
+}
+
+fn with_commas(number: u64) -> Text {
+  if number < 1000 {
+    "{number}"
+  } else {
+    "{with_commas(number / 1000)},{(number % 1000).zero_pad(3)}"
+  }
 }
 
 pub fn lengths(forecasts: [Forecast], turns: Int) -> Text {

@@ -9,6 +9,7 @@ import ./board { Board }
 import ./game { Decision, Face, Game }
 import ./habits { Habit }
 import ./packing { State }
+import ./symmetry { Symmetry }
 
 // So many of a turn's ways lead to this state.
 pub data Move { state: State, ways: u32 }
@@ -18,6 +19,7 @@ pub data TooManyChoices {}
 
 pub type Rules {
   pub readonly board: Board,
+  pub readonly symmetry: Symmetry,
   pub readonly faces: List<Face>,
   pub readonly ways_per_face: u32,
 }
@@ -35,7 +37,8 @@ pub fn Rules.new(game: Game) -> Rules {
   }
 
   _ = multiply(ways_per_face, game.faces.size)  // A whole turn's ways have to fit too.
-  Rules { board: Board.new(game.tracks), faces: game.faces, ways_per_face }
+  board = Board.new(game.tracks)
+  Rules { board, symmetry: Symmetry.new(game, board.fields()), faces: game.faces, ways_per_face }
 }
 
 pub fn Rules.ways_per_turn(self) -> u32 { u32(@faces.size * @ways_per_face) }

@@ -1,0 +1,91 @@
+// Finds piles that differ only in name. Swapping two of them turns a position into one that plays
+// in just the same way, since the habits treat all piles alike. So such positions can share one
+// count, which is the sum of theirs.
+import ./game { Choice, Face, Game, Verb }
+import ./packing { Field, State }
+
+// All that affects how a game with given kinds of track is played. The order of faces doesn't, and
+// nor does the order of a decision's choices, so both are sorted.
+pub type Shape { sizes: List<Int>, faces: List<List<List<ChoiceShape>>> }
+
+// Each action's verb, track and amount.
+type ChoiceShape = List<(Int, Int, Int)>
+
+pub fn Shape.of(game: Game) -> Shape { Shape.swapping(game, 0, 0) }
+
+// Returns the shape that the game would have if these two tracks swapped names.
+pub fn Shape.swapping(game: Game, a: Int, b: Int) -> Shape {
+  var sizes = game.tracks.map(track => Int(track.size))
+  sizes.swap(a, b)
+  faces = game.faces.map(face => {
+    face.decisions.map(decision => decision.choices.map(choice => shape_of(choice, a, b)).sorted())
+  })
+
+  Shape { sizes, faces: faces.sorted() }
+}
+
+fn shape_of(choice: Choice, a: Int, b: Int) -> ChoiceShape {
+  choice.actions.map(action => {
+    track = if action.track == a { b } else if action.track == b { a } else { Int(action.track) }
+    (Int(action.verb), track, Int(action.amount))
+  })
+}
+
+// Returns each set of two or more piles that can be swapped without changing the game.
+pub fn alike_piles(game: Game) -> List<List<Int>> {
+  shape = Shape.of(game)
+  var groups = List<List<Int>>()
+  for at, track in game.tracks {
+    if track.kind is not :pile { continue }
+    home = groups.find_where(group => {
+      other = game.tracks[group[0]]
+      other.size == track.size
+        and other.after == track.after
+        and Shape.swapping(game, group[0], at) == shape
+    })
+
+    if home is some(found) { groups[found].push(at) } else { groups.push([at]) }
+  }
+
+  groups.filter(group => group.size > 1)
+}
+
+pub type Symmetry { groups: List<List<Field>> }
+
+// fields has one for each of the game's tracks.
+pub fn Symmetry.new(game: Game, fields: [Field]) -> Symmetry {
+  Symmetry { groups: alike_piles(game).map(group => group.map(track => fields[track])) }
+}
+
+pub fn Symmetry.is_none(self) -> Bool { @groups.is_empty() }
+
+// Returns the state that stands for all of its mirror images. It has each group's largest pile
+// first.
+pub inline fn Symmetry.sorted(self, state: State) -> State {
+  var now = state
+  for group in @groups {
+    for end in 1..group.size {
+      for at in reverse 0..end {
+        (first, second) = (group[at].get(now), group[at + 1].get(now))
+        if first >= second { break }
+        now = group[at + 1].set(group[at].set(now, second), first)
+      }
+    }
+  }
+
+  now
+}
+
+// Returns how many states a sorted one stands for.
+pub fn Symmetry.images(self, state: State) -> u64 {
+  var images: i128 = 1
+  for group in @groups {
+    var equals = 1
+    for at in 1..group.size {
+      equals = if group[at].get(state) == group[at - 1].get(state) { equals + 1 } else { 1 }
+      images = images * (at + 1) / equals
+    }
+  }
+
+  u64(images)
+}

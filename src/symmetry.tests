@@ -1,0 +1,38 @@
+import ./board { Board }
+import ./description
+
+fn alike(lines: Str) -> List<List<Int>> {
+  alike_piles(description.parse("path creek 2\npile a 2\npile b 2\nstorm rain 2\n{lines}"))
+}
+
+test "piles are alike if the die treats them alike" {
+  expect alike("face gather any") == [[1, 2]]
+  expect alike("face gather b\nface spill b or spill a\nface gather a") == [[1, 2]]
+  expect alike("pile c 2\npile d 2\nface gather a or gather c") == [[1, 4], [2, 5]]
+
+  expect alike("face gather a\nface gather a\nface gather b").is_empty()
+  expect alike("face gather a {each("and", "then")} gather b").is_empty()
+  expect alike("face gather a\nface {each("gather 2", "spill")} b").is_empty()
+}
+
+test "and only if they're as large, and behind the same path" {
+  expect alike("pile c {each("3", "2 after creek")}\nface gather any") == [[1, 2]]
+}
+
+test "each sorted state stands for as many states as sort to it" {
+  described = description.parse(
+    "pile a 2\npile b 1\npile c 2\npile d 1\npile e 2\nstorm rain 1\nface gather any"
+  )
+  fields = Board.new(described.tracks).fields()
+  symmetry = Symmetry.new(described, fields)
+
+  var found = Map<State, Int>()
+  for state in 0..256 {
+    if fields.all(field => field.get(u64(state)) <= 2) {
+      found.increment(symmetry.sorted(u64(state)))
+    }
+  }
+
+  expect found.size == 10 * 3
+  for state, count in found { expect symmetry.images(state) == count }
+}
