@@ -1,20 +1,20 @@
 // Finds piles that differ only in name. Swapping two of them turns a position into one that plays
 // in just the same way, since the habits treat all piles alike. So such positions can share one
 // count, which is the sum of theirs.
-import ./game { Choice, Face, Game, Verb }
+import ./game { Choice, Game }
 import ./packing { Field, State }
 
 // All that affects how a game with given kinds of track is played. The order of faces doesn't, and
 // nor does the order of a decision's choices, so both are sorted.
-pub type Shape { sizes: List<Int>, faces: List<List<List<ChoiceShape>>> }
+type Shape { sizes: List<Int>, faces: List<List<List<ChoiceShape>>> }
 
 // Each action's verb, track and amount.
 type ChoiceShape = List<(Int, Int, Int)>
 
-pub fn Shape.of(game: Game) -> Shape { Shape.swapping(game, 0, 0) }
+fn Shape.of(game: Game) -> Shape { Shape.swapping(game, 0, 0) }
 
 // Returns the shape that the game would have if these two tracks swapped names.
-pub fn Shape.swapping(game: Game, a: Int, b: Int) -> Shape {
+fn Shape.swapping(game: Game, a: Int, b: Int) -> Shape {
   var sizes = game.tracks.map(track => Int(track.size))
   sizes.swap(a, b)
   faces = game.faces.map(face => {
@@ -32,7 +32,7 @@ fn shape_of(choice: Choice, a: Int, b: Int) -> ChoiceShape {
 }
 
 // Returns each set of two or more piles that can be swapped without changing the game.
-pub fn alike_piles(game: Game) -> List<List<Int>> {
+fn alike_piles(game: Game) -> List<List<Int>> {
   shape = Shape.of(game)
   var groups = List<List<Int>>()
   for at, track in game.tracks {
@@ -88,4 +88,25 @@ pub fn Symmetry.images(self, state: State) -> u64 {
   }
 
   u64(images)
+}
+
+// Takes changed versions of a game. For each, returns the position of an earlier one that's the
+// same but for the names of its piles, or else its own. A match that's missed only costs time.
+pub fn find_twins(original: Game, games: [Game]) -> List<Int> {
+  groups = alike_piles(original)
+  var twins = List<Int>(), known = Map<Shape, Int>()
+  for at, game in games {
+    var twin = at
+    for group in groups {
+      for next in 1..group.size {
+        if twin == at {
+          twin = known.get(Shape.swapping(game, group[next - 1], group[next])) else at
+        }
+      }
+    }
+
+    twins.push(known.get_or_insert(Shape.of(game), twin))
+  }
+
+  twins
 }

@@ -1,4 +1,5 @@
 import ./board { Board }
+import ./changes
 import ./description
 
 fn alike(lines: Str) -> List<List<Int>> {
@@ -35,4 +36,12 @@ test "each sorted state stands for as many states as sort to it" {
 
   expect found.size == 10 * 3
   for state, count in found { expect symmetry.images(state) == count }
+}
+
+test "changes that differ only in the pile that they name are twins" {
+  original = description.parse(
+    "pile a 2\npile b 2\npile c 2\npile d 3\nstorm rain 1\nface gather a\nface gather b\nface gather c"
+  )
+  games = changes.candidates(original).map(candidate => candidate.game)
+  expect find_twins(original, games) == [0, 0, 0, 3, 4, 4, 4, 4, 4, 4, 10]
 }

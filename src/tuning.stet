@@ -11,6 +11,7 @@ import ./game { Game }
 import ./habits { Habit }
 import ./hunch
 import ./ledger { Ledger }
+import ./symmetry
 import ./trial { Trial }
 import ./turn { Rules }
 
@@ -29,34 +30,40 @@ pub data Ranking {
   too_large: List<Change>,  // These would take the board past one word, so they weren't tried.
 }
 
-// A game to be ranked. Of two that tie, the one with the lower number comes first.
-type Entry { number: Int, change: Change?, rules: Rules }
+// Changes that make the same game but for its names, and so are counted once. Each has a number,
+// and in a tie the lower comes first.
+type Entry { rules: Rules, changes: List<(Int, Change?)> }
 type Placing { entry: Entry, trial: Trial }
 
 // as_it_is has the original's ledgers, for the goal's habits.
 pub fn rank(original: Game, take as_it_is: List<Ledger>, goal: Goal) -> Ranking {
   trial = Trial.settle(as_it_is, goal.chance(), none) else panic("it has no rival")
-  unchanged = Entry { number: 0, change: none, rules: Rules.new(original) }
+  unchanged = Entry { rules: Rules.new(original), changes: [(-1, none)] }
 
-  var entries = List<Entry>(), too_large = List<Change>()
-  for index, candidate in changes.candidates(original) {
-    rules = Rules.new(candidate.game) catch TooManyTracks(_) {
+  candidates = changes.candidates(original)
+  twins = symmetry.find_twins(original, candidates.map(candidate => candidate.game))
+  var entries = Map<Int, Entry>(), too_large = List<Change>()
+  for number, candidate in candidates {
+    edit entry = entries.get_or_insert_by(twins[number], () => {
+      Entry { rules: Rules.new(candidate.game), changes: [] }
+    }) catch TooManyTracks(_) {
       too_large.push(candidate.change)
       continue
     }
 
-    entries.push(Entry { number: index + 1, change: candidate.change, rules })
+    entry.changes.push((number, candidate.change))
   }
 
-  var placings = contenders(likeliest_first(entries, goal), goal)
+  var placings = contenders(likeliest_first(entries.values(), goal), goal)
   placings.push(Placing { entry: unchanged, trial })
-  Ranking { rows: top_rows(placings, goal), too_large }
+  put_top_in_order(edit placings, goal)
+  Ranking { rows: top_rows(placings, goal.top), too_large }
 }
 
 fn Goal.chance(self) -> Fraction { Fraction.of(@target, 100) }
 
 fn likeliest_first(take entries: List<Entry>, goal: Goal) -> List<Entry> {
-  if entries.size <= goal.top { return entries }
+  if entries.sum(entry => entry.changes.size) <= goal.top { return entries }
 
   misses = parallel.map(entries, entry => {
     guess = hunch.win_chance(entry.rules.board, entry.rules.faces, goal.habits, goal.turns)
@@ -79,40 +86,30 @@ fn contenders(take entries: List<Entry>, goal: Goal) -> List<Placing> {
   placings
 }
 
-// Returns a miss such that top of these are surely nearer than anything that's surely farther.
+// Returns a miss such that anything surely farther has top changes that are surely nearer.
 fn miss_to_beat(placings: [Placing], top: Int) -> Bounds? {
-  var misses = placings.map(placing => placing.trial.miss)
+  var misses = placings.flat_map(placing => placing.entry.changes.map(_ => placing.trial.miss))
   misses.sort_with((a, b) => a.high.compare(b.high) < 0)
   if misses.size < top { none } else { misses.swap_remove(top - 1) }
 }
 
 // Where bounds are too close to give the order, those games are counted again to the last turn.
-fn top_rows(take placings: List<Placing>, goal: Goal) -> List<Row> {
+fn put_top_in_order(edit placings: List<Placing>, goal: Goal) {
   loop {
-    placings.sort_with((a, b) => {
-      (a.trial.miss.low.compare(b.trial.miss.low), a.entry.number) < (0, b.entry.number)
-    })
-
-    shown = shown_count(placings, goal.top)
-    if find_doubtful(placings, shown) is some(at) {
-      edit placing = placings[at]
-      rules = placing.entry.rules
-      ledgers = parallel.map(goal.habits, habit => Ledger.count(rules, habit, goal.turns))
-      placing.trial = Trial.of(ledgers, goal.chance())
-      continue
-    }
-
-    kept = placings.first_items(shown) + placings[shown..].filter(last => last.entry.change is none)
-    return kept.map(placing => Row { change: placing.entry.change, trial: placing.trial })
+    placings.sort_with((a, b) => a.trial.miss.low.compare(b.trial.miss.low) < 0)
+    at = find_doubtful(placings, shown_count(placings, goal.top)) else return
+    rules = placings[at].entry.rules
+    ledgers = parallel.map(goal.habits, habit => Ledger.count(rules, habit, goal.turns))
+    placings[at].trial = Trial.of(ledgers, goal.chance())
   }
 }
 
 // Returns how many placings it takes to show the top changes.
 fn shown_count(placings: [Placing], top: Int) -> Int {
-  var changes = 0
+  var shown = 0
   for at, placing in placings {
-    if changes == top { return at }
-    if placing.entry.change is not none { changes += 1 }
+    if shown >= top { return at }
+    shown += placing.entry.changes.count(((_, change)) => change is not none)
   }
 
   placings.size
@@ -129,4 +126,24 @@ fn find_doubtful(placings: [Placing], shown: Int) -> Int? {
   }
 
   none
+}
+
+fn top_rows(placings: [Placing], top: Int) -> List<Row> {
+  var numbered = placings.flat_map(placing => {
+    placing.entry.changes.map(((number, change)) => (number, Row { change, trial: placing.trial }))
+  })
+
+  numbered.sort_with((a, b) => (a.1.trial.miss.low.compare(b.1.trial.miss.low), a.0) < (0, b.0))
+
+  var rows = List<Row>(), shown = 0
+  for (_, row) in take numbered {
+    if row.change is not none {
+      if shown == top { continue }
+      shown += 1
+    }
+
+    rows.push(row)
+  }
+
+  rows
 }
