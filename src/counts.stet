@@ -1,146 +1,168 @@
-// For each position, the number of outcomes that are there now. These soon run to hundreds of bits,
-// so all of them are kept in one list, at the same width, and are worked on a vector at a time.
+// For each row, the number of outcomes that are there now.
+//
+// These soon run to hundreds of bits. They're kept in planes, each of which has a few digits of
+// every count, and a turn works through one plane at a time. That keeps what's being read in the
+// cache, and needs only one spare plane to write to.
 import big { Nat }
 import parallel
-import ./graph { Edge, Graph }
+import cpu/simd512
+import ./board { Status }
+import ./digits { Base }
+import ./graph { Graph, Part, forever, part_size }
 
-const digit_bits = 32
+// A row's digits in one plane are its cell, which is one vector.
 const lanes = 8
 
-// Part of a count, in base 2^32, lowest digit first. A digit times an edge's ways fits in a u64.
-type Block = [u32; lanes]
-const zero_block: Block = [0; lanes]
+pub type Counts {
+  base: Base,
+  planes: List<List<u64>>,  // The lowest digits come first.
+  spare: List<u64>,
+  carries: List<u64>,  // For each row and round, the top digit of the last plane.
+  turn: Int,
+  pub readonly census: Census,
+}
 
-// How many positions or edges a thread takes at a time.
-const part_size = 2048
+// How many outcomes are unfinished, and how many ways they have to win and lose on the next turn.
+pub data Census { unfinished: Nat, winning: Nat, losing: Nat }
 
-// The count for position i is the width blocks from i * width on, for i below size. Any blocks
-// after those are left over from an earlier turn.
-pub type Counts { blocks: List<Block>, width: Size, size: Size }
+// A census of one plane, before any carrying. It has a cell for each Status.
+type Sums = [[i128; lanes]; 3]
+const no_sums: Sums = [[0; lanes]; 3]
 
 // Before the first roll there's one outcome, and it's at the start.
-pub fn Counts.start() -> Counts {
-  Counts { blocks: [[1, 0, 0, 0, 0, 0, 0, 0]], width: 1, size: 1 }
+pub fn Counts.start(graph: Graph) -> Counts {
+  base = Base.for_ways(graph.most_ways_in)
+  var plane = empty_plane(graph)
+  plane[graph.start * lanes] = 1
+
+  part = graph.parts[graph.start / part_size]
+  var totals = List.filled(part.exit_sets.size * lanes, u64(0))
+  totals[Int(graph.rows[graph.start].exit_set) * lanes] = 1
+
+  Counts {
+    base,
+    planes: [plane],
+    spare: empty_plane(graph),
+    carries: List.filled(graph.rows.size * base.rounds, 0),
+    turn: 0,
+    census: Census.of(base, [weigh(part, totals)]),
+  }
 }
 
-// What one turn made of the outcomes that were unfinished before it.
-pub data Flow { won: Nat, lost: Nat, unfinished: Nat }
+fn empty_plane(graph: Graph) -> List<u64> { List.filled(graph.rows.size * lanes, 0) }
 
-// Replaces these counts with those one turn after before's, and adds up where the outcomes went. No
-// count can be above whole.
-pub fn Counts.follow(edit self, before: Counts, graph: Graph, turn: Size, whole: Nat) -> Flow {
-  width = whole.bit_length().ceil_div(digit_bits * lanes)
-  size = graph.reached_by(turn)
-  (@width, @size) = (width, size)
-  @blocks.grow_to(size * width, zero_block)
+// Roughly how many vectors the next turn has to add up.
+pub fn Counts.effort(self, graph: Graph) -> Int {
+  (graph.edges.size + graph.rows.size) * @planes.size
+}
 
-  // The ways of a run of this many edges add up to less than 2^32.
-  run = Int(u32.max_value() / graph.ways_per_turn)
+pub fn Counts.add_turn(edit self, graph: Graph) {
+  @turn += 1
+  most = @census.unfinished.mul(Nat.from_u64(graph.ways_per_turn))
+  while @planes.size * lanes < @base.digits_in(most) { @planes.push(empty_plane(graph)) }
 
-  bounds = List.filled_by(size.ceil_div(part_size) + 1, part => min(part * part_size, size) * width)
-  totals = parallel.map_parts(edit @blocks, bounds, (part, edit rows) => {
-    fill_rows(edit rows, width, part * part_size, graph, before, run)
-    sum_rows(rows, width)
+  sums = List.filled_by(@planes.size, plane => @push_plane(graph, plane))
+  @census = Census.of(@base, sums)
+}
+
+fn Counts.push_plane(edit self, graph: Graph, plane: Int) -> Sums {
+  pass = Pass { base: @base, turn: u32(min(@turn, forever)), is_lowest: plane == 0 }
+  source = @planes[plane][..]
+  edit cells = @spare[..]
+  edit carries = @carries[..]
+  var by_part = List.filled(graph.parts.size, no_sums)
+  parallel.each_index(graph.parts.size, at => {
+    part = graph.parts[at]
+    if pass.writes(part.first_turn, part.last_turn) {
+      var totals = List.filled(part.exit_sets.size * lanes, u64(0))
+      push_rows(
+        edit cells.chunk_up_to(at, part_size * lanes),
+        edit carries.chunk_up_to(at, part_size * pass.base.rounds),
+        edit totals,
+        source,
+        graph,
+        at * part_size,
+        pass,
+      )
+      by_part[at] = weigh(part, totals)
+    }
   })
 
-  Flow {
-    won: before.sum_along(graph.wins, width, run),
-    lost: before.sum_along(graph.losses, width, run),
-    unfinished: sum(totals),
+  swap(edit @spare, edit @planes[plane])
+  var sums = no_sums
+  for part in by_part {
+    for status in 0..3 {
+      for lane in 0..lanes { sums[status][lane] += part[status][lane] }
+    }
   }
+
+  sums
 }
 
-// Each position pulls its count from those that lead to it, so no two threads write to one place.
-simd fn fill_rows(
-  edit rows: [Block],
-  width: Size,
-  first: Int,
+type Pass { base: Base, turn: u32, is_lowest: Bool }
+
+// A row that's always zero by now can be left alone, once it's had a turn to clear its cells and
+// another to clear the spare one.
+inline fn Pass.writes(self, first_turn: u32, last_turn: u32) -> Bool {
+  first_turn <= @turn and Int(@turn) <= Int(last_turn) + 2
+}
+
+// Works out the cells of one part's rows, and adds each to the total for its set of exits. Base
+// leaves room for these sums, so none of them wraps.
+simd fn push_rows(
+  edit cells: [u64],
+  edit carries: [u64],
+  edit totals: [u64],
+  source: [u64],
   graph: Graph,
-  before: Counts,
-  run: Int,
+  first: Size,
+  pass: Pass,
 ) {
-  for index in 0..rows.size / width {
-    edit row = rows[index * width..(index + 1) * width]
-    row.fill(zero_block)
-    add_along(edit row, graph.edges_into(first + index), before, run)
-  }
-}
+  simd512.enable()
+  (bits, mask, rounds) = (pass.base.bits, pass.base.mask(), pass.base.rounds)
+  for at, row in graph.rows[first..].first_items(part_size) {
+    if not pass.writes(row.first_turn, row.last_turn) { continue }
 
-// Returns the sum of each edge's ways times the count that it comes from.
-fn Counts.sum_along(self, edges: [Edge], width: Size, run: Int) -> Nat {
-  live = edges[..edges.partition_point(edge => edge.from < @size)]
-  sum(parallel.map(live.chunks(part_size).list(), part => @sum_part(part, width, run)))
-}
-
-simd fn Counts.sum_part(self, edges: [Edge], width: Size, run: Int) -> Nat {
-  var row = List.filled(width, zero_block)
-  add_along(edit row, edges, self, run)
-  to_nat(row)
-}
-
-inline fn add_along(edit row: [Block], edges: [Edge], before: Counts, run: Int) {
-  for start in 0..edges.size by run { add_run(edit row, edges[start..].first_items(run), before) }
-}
-
-// Adds each edge's ways times the count that it comes from to row. The ways add up to less than
-// 2^32, so a lane has room for all its products, the row's digit and a carry, and never wraps.
-inline fn add_run(edit row: [Block], edges: [Edge], before: Counts) {
-  var carry: u64 = 0
-  for place, edit block in row {
     var sums = [u64(0); lanes]
-    if place < before.width {
-      for edge in edges {
-        if edge.from >= before.size { break }  // This and the rest haven't been reached yet.
-        source = before.blocks[Int(edge.from) * before.width + place]
-        for lane in 0..lanes {
-          sums[lane] = sums[lane] +% u64(source[lane]) * u64(edge.ways)
-        }
-      }
+    for edge in graph.edges_into(first + at) {
+      from = source.chunk(edge.from, lanes)
+      for lane in 0..lanes { sums[lane] = sums[lane] +% from[lane] *% u64(edge.ways) }
     }
 
-    for lane in 0..lanes {
-      digit = sums[lane] + block[lane] + carry
-      block[lane] = u32.wrap(digit)
-      carry = digit >> digit_bits
+    for edit carry in carries.chunk(at, rounds) {
+      incoming = if pass.is_lowest { 0 } else { carry }
+      carry = sums[lanes - 1]
+      below = [incoming, sums[0], sums[1], sums[2], sums[3], sums[4], sums[5], sums[6]]
+      for lane in 0..lanes { sums[lane] = (sums[lane] & mask) +% (below[lane] >> bits) }
+    }
+
+    edit cell = cells.chunk(at, lanes)
+    for lane in 0..lanes { cell[lane] = sums[lane] }
+    edit total = totals.chunk(row.exit_set, lanes)
+    for lane in 0..lanes { total[lane] = total[lane] +% sums[lane] }
+  }
+}
+
+fn weigh(part: Part, totals: [u64]) -> Sums {
+  var sums = no_sums
+  for set, exits in part.exit_sets {
+    for lane, total in totals.chunk(set, lanes) {
+      sums[Int(Status.playing)][lane] += total
+      for exit in exits { sums[Int(exit.status)][lane] += i128(total) * exit.ways }
     }
   }
 
-  if carry != 0 { panic("a count is larger than the whole") }
+  sums
 }
 
-// A part has far fewer than 2^32 rows, so a lane never wraps.
-simd fn sum_rows(rows: [Block], width: Size) -> Nat {
-  var total = List.filled(width, zero_block), carry: u64 = 0
-  for place, edit block in total {
-    var sums = [u64(0); lanes]
-    for at in place..rows.size by width {
-      for lane in 0..lanes { sums[lane] = sums[lane] +% u64(rows[at][lane]) }
-    }
+fn Census.of(base: Base, planes: [Sums]) -> Census {
+  numbers = List.filled_by(3, status => {
+    base.number(planes.size * lanes, place => planes[place / lanes][status][place % lanes])
+  })
 
-    for lane in 0..lanes {
-      digit = sums[lane] + carry
-      block[lane] = u32.wrap(digit)
-      carry = digit >> digit_bits
-    }
+  Census {
+    unfinished: numbers[Int(Status.playing)],
+    winning: numbers[Int(Status.won)],
+    losing: numbers[Int(Status.lost)],
   }
-
-  if carry != 0 { panic("the counts add up to more than the whole") }
-  to_nat(total)
-}
-
-fn to_nat(row: [Block]) -> Nat {
-  var limbs = List<u64>()
-  for block in row {
-    for lane in 0..lanes by 2 {
-      limbs.push(u64(block[lane]) | (u64(block[lane + 1]) << digit_bits))
-    }
-  }
-
-  Nat.from_limbs(limbs)
-}
-
-fn sum(numbers: [Nat]) -> Nat {
-  var total = Nat.zero()
-  for number in numbers { total = total.add(number) }
-  total
 }

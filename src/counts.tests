@@ -1,35 +1,80 @@
-const full_block: Block = [u32.max_value(); lanes]
+import ./exploring { Exit, Link, Survey }
 
-fn plain_sum(counts: Counts, edges: [Edge]) -> Nat {
-  var total = Nat.zero()
-  for edge in edges.filter(edge => edge.from < counts.size) {
-    row = counts.blocks[edge.from * counts.width..(edge.from + 1) * counts.width]
-    total = total.add(to_nat(row).mul(Nat.from_u64(edge.ways)))
+// Makes a graph from each row's links. What's left of a row's ways win if it's even, or else lose.
+fn graph_of(links: [List<Link>], ways_per_turn: u32) -> Graph {
+  var starts: List<Int> = [0], exit_sets = List<List<Exit>>()
+  for row, out in links {
+    starts.push(starts[row] + out.size)
+    ways = ways_per_turn - u32(out.sum(link => Int(link.ways)))
+    exit_sets.push([Exit { status: if row % 2 == 0 { :won } else { :lost }, ways }])
   }
 
-  total
+  survey = Survey {
+    states: List.filled_by(links.size, row => u64(links.size - row) * 2),
+    first_turns: List.filled(links.size, 0),
+    positions: 0,
+    unit: 1,
+    links: links.flatten(),
+    starts,
+    exit_sets,
+    exit_set_of: List.filled_by(links.size, row => u32(row)),
+  }
+
+  Graph.new(survey, ways_per_turn)
 }
 
-test "digits are read lowest first" {
-  number = to_nat([[5, 1, 0, 0, 0, 0, 0, 0], [0, 0, 3, 0, 0, 0, 0, 0]])
-  expect number == Nat.from_limbs([(1 << 32) + 5, 0, 0, 0, 0, 3])
+fn expect_agreement(links: [List<Link>], ways_per_turn: u32, turns: Int) {
+  graph = graph_of(links, ways_per_turn)
+  var counts = Counts.start(graph), plain = List.filled(links.size, Nat.zero())
+  plain[0] = Nat.from_u64(1)
+  for _ in 0..turns {
+    var next = List.filled(links.size, Nat.zero()), all = Nat.zero()
+    var ending = List.filled(2, Nat.zero())
+    for row, count in plain {
+      all = all.add(count)
+      left = ways_per_turn - u32(links[row].sum(link => Int(link.ways)))
+      ending[row % 2] = ending[row % 2].add(count.mul(Nat.from_u64(left)))
+      for link in links[row] {
+        next[link.to] = next[link.to].add(count.mul(Nat.from_u64(link.ways)))
+      }
+    }
+
+    expect counts.census == Census { unfinished: all, winning: ending[0], losing: ending[1] }
+    counts.add_turn(graph)
+    plain = next
+  }
 }
 
-test "sums agree with the library's big numbers" (blocks: [Block; 6], picks: List<(u8, u32)>) {
-  counts = Counts { blocks: copy blocks[..], width: 2, size: 3 }
-  edges = picks.map(((from, ways)) => Edge { from: from % 4, ways }).sorted_by(edge => edge.from)
-  most_ways = max(edges.map(edge => edge.ways).max() else 1, 1)
-  expect counts.sum_along(edges, 3, u32.max_value() / most_ways) == plain_sum(counts, edges)
+test "counts agree with the library's big numbers" (picks: [[(u8, u32); 2]; 4], shift: u8) {
+  most = u32.max_value() >> Int(shift % 31)
+  links = picks.map(out => out.map(((to, ways)) => Link { to: to % 4, ways: ways % (most / 2) }))
+  expect_agreement(links, most, 40)
 }
 
-test "the largest digits and the most ways don't overflow a lane" {
-  counts = Counts { blocks: [full_block, full_block], width: 2, size: 1 }
-  ways: u32 = each(1, 3, 0x1000_0000, 0x5555_5555, u32.max_value())
-  edges = List.filled(part_size + 7, Edge { from: 0, ways })
-  expect counts.sum_along(edges, 3, u32.max_value() / ways) == plain_sum(counts, edges)
+// Every row sends nearly all of its ways to the first, and one to the next.
+test "the most ways into one row don't overflow a lane" {
+  ways: u32 = each(3, 0x1000_0000, 0x5555_5555, u32.max_value())
+  links = List.filled_by(9, row => {
+    [Link { to: 0, ways: ways - 2 }, Link { to: u32((row + 1) % 9), ways: 1 }].list()
+  })
+
+  expect_agreement(links, ways, 60)
 }
 
-test "adding up rows carries from one block to the next" {
-  rows = List.filled_by(2 * 5, at => if at % 2 == 0 { full_block } else { zero_block })
-  expect sum_rows(rows, 2) == to_nat([full_block]).mul(Nat.from_u64(5))
+test "a row is left at zero after its last turn, in every plane" {
+  ways = u32.max_value() / 2
+  links = List.filled_by(50, row => {
+    [row + 1, row + 2].filter(to => to < 50).map(to => Link { to: u32(to), ways })
+  })
+
+  expect_agreement(links, u32.max_value(), 55)
+}
+
+test "the rows of several parts are added up" {
+  rows = part_size + 7
+  links = List.filled_by(rows, row => {
+    List.filled_by(4, step => Link { to: u32((4 * row + step + 1) % rows), ways: 0x3fff_ffff })
+  })
+
+  expect_agreement(links, u32.max_value(), 10)
 }

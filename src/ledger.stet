@@ -2,6 +2,7 @@
 import big { Nat }
 import ./bounds { Bounds }
 import ./counts { Counts }
+import ./exploring
 import ./fraction { Fraction }
 import ./graph { Graph }
 import ./habits { Habit }
@@ -25,11 +26,10 @@ pub type Ledger {
   turns_taken: Nat,                   // The turns that all of the last tally's outcomes have had.
   graph: Graph,
   counts: Counts,
-  spare: Counts,
 } where tallies.size > 0
 
 pub fn Ledger.open(rules: Rules, habit: Habit, turns: Int) -> Ledger {
-  graph = Graph.explore(rules, habit, turns)
+  graph = Graph.new(exploring.explore(rules, habit, turns), rules.ways_per_turn())
   one = Nat.from_u64(1)
   Ledger {
     habit,
@@ -37,9 +37,8 @@ pub fn Ledger.open(rules: Rules, habit: Habit, turns: Int) -> Ledger {
     positions: graph.positions,
     tallies: [Tally { won: Nat.zero(), lost: Nat.zero(), unfinished: one, whole: one }],
     turns_taken: Nat.zero(),
+    counts: Counts.start(graph),
     graph,
-    counts: Counts.start(),
-    spare: Counts.start(),
   }
 }
 
@@ -60,22 +59,19 @@ pub fn Ledger.complete(edit self) {
 pub fn Ledger.add_turn(edit self) {
   require not @is_complete()
 
-  last = copy @last()
+  last = @last()
   ways = Nat.from_u64(@graph.ways_per_turn)
   whole = last.whole.mul(ways)
-  flow = @spare.follow(@counts, @graph, @tallies.size, whole)
-  swap(edit @counts, edit @spare)
-
-  won = last.won.mul(ways).add(flow.won)
-  lost = last.lost.mul(ways).add(flow.lost)
+  won = last.won.mul(ways).add(@counts.census.winning)
+  lost = last.lost.mul(ways).add(@counts.census.losing)
   @turns_taken = @turns_taken.add(last.unfinished).mul(ways)
-  @tallies.push(Tally { won, lost, unfinished: flow.unfinished, whole })
+
+  @counts.add_turn(@graph)
+  @tallies.push(Tally { won, lost, unfinished: @counts.census.unfinished, whole })
 }
 
 // Roughly how many vectors the next turn has to add up.
-pub fn Ledger.effort(self) -> Int {
-  @graph.edge_count() * @last().whole.bit_length().ceil_div(256)
-}
+pub fn Ledger.effort(self) -> Int { @counts.effort(@graph) }
 
 pub fn Ledger.last(self) -> read Tally { @tallies[@tallies.size - 1] }
 

@@ -1,0 +1,43 @@
+// How the long counts are written. A digit takes up only part of its word, which leaves room to add
+// up all of a row's products before any carry. Carries then move just one place at a time, all at
+// once, so a digit can be a little over the base.
+import big { Nat }
+
+// With digits below 2^53, a word can also add up one from each row of a part.
+const most_bits = 52
+
+// It takes this many rounds of carrying to bring every digit below twice the base.
+pub type Base { pub readonly bits: Bits, pub readonly rounds: Size }
+type Bits = Int where 1 <= it <= most_bits
+
+// Returns the largest base in which digits can be multiplied by this many ways in all.
+pub fn Base.for_ways(ways: u64) -> Base {
+  bits = min(63 - ways.bit_width(), most_bits)
+  var largest = u64.max_value(), rounds = 0
+  while largest >= u64(2) << bits {
+    largest = (u64(1) << bits) - 1 + (largest >> bits)
+    rounds += 1
+  }
+
+  Base { bits, rounds }
+}
+
+pub fn Base.mask(self) -> u64 { (u64(1) << @bits) - 1 }
+
+pub fn Base.digits_in(self, number: Nat) -> Int { number.bit_length().ceil_div(@bits) }
+
+// Takes sums of digits, the lowest place first.
+pub fn Base.number(self, places: Int, sum_at: fn(Int) -> i128) -> Nat {
+  var limbs = List.filled((places * @bits + 128) / 64 + 2, u64(0)), carry: i128 = 0, place = 0
+  while place < places or carry > 0 {
+    if place < places { carry += sum_at(place) }
+    (limb, shift) = (place * @bits / 64, place * @bits % 64)
+    digit = u64.wrap(carry) & @mask()
+    limbs[limb] |= digit <<% shift
+    if shift > 0 { limbs[limb + 1] |= digit >> (64 - shift) }
+    carry >>= @bits
+    place += 1
+  }
+
+  Nat.from_limbs(limbs)
+}

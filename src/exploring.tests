@@ -1,0 +1,39 @@
+import ./description
+
+fn survey_of(text: Str, habit: Habit, turns: Size) -> Survey {
+  explore(Rules.new(description.parse(text)), habit, turns)
+}
+
+const race = "pile cones 2\nstorm rain 2\nface gather cones\nface advance rain\nface rest\n"
+
+test "two routes to a position are merged" {
+  survey = survey_of(race, :random, 9)
+  expect survey.first_turns == [0, 1, 1, 2]
+  expect List.filled_by(4, row => survey.links_from(row).map(link => Int(link.to)))
+    == [[1, 2, 0], [3, 1], [3, 2], [3]]
+  expect survey.exit_set_of.map(set => survey.exit_sets[set].map(exit => exit.status))
+    == [[], [:won], [:lost], [:won, :lost]]
+}
+
+test "nothing beyond the last turn is explored" {
+  survey = survey_of("pile cones 1000000000\nstorm rain 9\nface gather cones", :random, 5)
+  expect survey.states.size == 6
+}
+
+// The last turn starts from many pieces of positions.
+test "all of a turn's ways leave each position, in a large game too" {
+  piles = "abcdefghijklmnop".char_list().map(name => "pile {name} 1\n").join("")
+
+  // No two are alike.
+  spills = "abcdefghijklmnop".char_list().map(name => "spill {name}").join(" and ")
+  text = "{piles}storm rain 3\nstorm wind 3\nface gather any\nface advance any\nface {spills}"
+  rules = Rules.new(description.parse(text))
+  survey = explore(rules, :random, 6)
+  expect survey.first_turns.count(turn => turn == 5) > piece_size
+
+  for row in 0..survey.first_turns.count(turn => turn <= 5) {
+    exits = survey.exit_sets[survey.exit_set_of[row]]
+    leaving = survey.links_from(row).sum(link => Int(link.ways)) + exits.sum(exit => Int(exit.ways))
+    expect leaving == rules.ways_per_turn()
+  }
+}
