@@ -5,164 +5,138 @@
 // cache, and needs only one spare plane to write to.
 import big { Nat }
 import parallel
-import cpu/simd512
-import ./board { Status }
-import ./digits { Base }
+import ./cells { Layout, Pass }
 import ./graph { Graph, Part, forever, part_size }
-
-// A row's digits in one plane are its cell, which is one vector.
-const lanes = 8
+import ./weather { Weather }
 
 pub type Counts {
-  base: Base,
+  layout: Layout,
   planes: List<List<u64>>,  // The lowest digits come first.
   spare: List<u64>,
-  carries: List<u64>,  // For each row and round, the top digit of the last plane.
+  carries: List<u64>,
   turn: Int,
   pub readonly census: Census,
 }
 
-// How many outcomes are unfinished, and how many ways they have to win and lose on the next turn.
-pub data Census { unfinished: Nat, winning: Nat, losing: Nat }
+// For each kind of exit and each sky, how many ways the outcomes have to leave like that on the
+// next turn. Kind 0 has the outcomes themselves.
+pub type Census { by_kind: List<List<Nat>> }
 
-// A census of one plane, before any carrying. It has a cell for each Status.
-type Sums = [[i128; lanes]; 3]
-const no_sums: Sums = [[0; lanes]; 3]
+pub fn Census.unfinished(self) -> [Nat] { @by_kind[0] }
+pub fn Census.leaving(self, kind: Int) -> [Nat] { @by_kind[kind] }
+
+pub fn Census.total(self) -> Nat {
+  var total = Nat.zero()
+  for count in @unfinished() { total = total.add(count) }
+  total
+}
+
+// A census of one plane, before any carrying. It has a cell for each kind.
+type Sums = List<i128>
 
 // Before the first roll there's one outcome, and it's at the start.
-pub fn Counts.start(graph: Graph) -> Counts {
-  base = Base.for_ways(graph.most_ways_in)
-  var plane = empty_plane(graph)
-  plane[graph.start * lanes] = 1
+pub fn Counts.start(graph: Graph, weather: Weather) -> Counts {
+  layout = Layout.new(graph, weather)
+  var plane = empty_plane(graph, layout)
+  plane[graph.start * layout.size] = 1
 
   part = graph.parts[graph.start / part_size]
-  var totals = List.filled(part.exit_sets.size * lanes, u64(0))
-  totals[Int(graph.rows[graph.start].exit_set) * lanes] = 1
+  var totals = List.filled(part.exit_sets.size * layout.size, u64(0))
+  totals[graph.rows[graph.start].exit_set * layout.size] = 1
 
   Counts {
-    base,
     planes: [plane],
-    spare: empty_plane(graph),
-    carries: List.filled(graph.rows.size * base.rounds, 0),
+    spare: empty_plane(graph, layout),
+    carries: List.filled(graph.rows.size * layout.carries(), 0),
     turn: 0,
-    census: Census.of(base, [weigh(part, totals)]),
+    census: Census.of(graph, layout, [weigh(graph, part, totals, layout.size)]),
+    layout,
   }
 }
 
-fn empty_plane(graph: Graph) -> List<u64> { List.filled(graph.rows.size * lanes, 0) }
+fn empty_plane(graph: Graph, layout: Layout) -> List<u64> {
+  List.filled(graph.rows.size * layout.size, 0)
+}
 
-// Roughly how many vectors the next turn has to add up.
+// Roughly how many words the next turn has to add up.
 pub fn Counts.effort(self, graph: Graph) -> Int {
-  (graph.edges.size + graph.rows.size) * @planes.size
+  (graph.edges.size + graph.rows.size) * @planes.size * @layout.size
 }
 
 pub fn Counts.add_turn(edit self, graph: Graph) {
   @turn += 1
-  most = @census.unfinished.mul(Nat.from_u64(graph.ways_per_turn))
-  while @planes.size * lanes < @base.digits_in(most) { @planes.push(empty_plane(graph)) }
 
-  sums = List.filled_by(@planes.size, plane => @push_plane(graph, plane))
-  @census = Census.of(@base, sums)
+  // No count is more than the total.
+  total = @census.total()
+  digits_before = @layout.base.digits_in(total)
+  digits_after = @layout.base.digits_in(total.mul(Nat.from_u64(graph.ways_per_turn)))
+  while @planes.size * @layout.digits < digits_after { @planes.push(empty_plane(graph, @layout)) }
+
+  sums = List.filled_by(@planes.size, plane => {
+    @push_plane(graph, plane, Pass {
+      turn: u32(min(@turn, forever)),
+      is_lowest: plane == 0,
+      is_highest: plane == @planes.size - 1,
+      digits: (digits_before - plane * @layout.digits).clamp(0, @layout.digits),
+    })
+  })
+
+  @census = Census.of(graph, @layout, sums)
 }
 
-fn Counts.push_plane(edit self, graph: Graph, plane: Int) -> Sums {
-  pass = Pass { base: @base, turn: u32(min(@turn, forever)), is_lowest: plane == 0 }
+fn Counts.push_plane(edit self, graph: Graph, plane: Int, pass: Pass) -> Sums {
+  layout = @layout
+  (part_cells, part_carries) = (part_size * layout.size, part_size * layout.carries())
   source = @planes[plane][..]
   edit cells = @spare[..]
   edit carries = @carries[..]
-  var by_part = List.filled(graph.parts.size, no_sums)
+  var by_part = List.filled(graph.parts.size, Sums())
   parallel.each_index(graph.parts.size, at => {
     part = graph.parts[at]
     if pass.writes(part.first_turn, part.last_turn) {
-      var totals = List.filled(part.exit_sets.size * lanes, u64(0))
-      push_rows(
-        edit cells.chunk_up_to(at, part_size * lanes),
-        edit carries.chunk_up_to(at, part_size * pass.base.rounds),
-        edit totals,
-        source,
+      var totals = List.filled(part.exit_sets.size * layout.size, u64(0))
+      layout.push_part(
         graph,
-        at * part_size,
+        at,
         pass,
+        source,
+        edit cells.chunk_up_to(at, part_cells),
+        edit carries.chunk_up_to(at, part_carries),
+        edit totals,
       )
-      by_part[at] = weigh(part, totals)
+      by_part[at] = weigh(graph, part, totals, layout.size)
     }
   })
+
+  var sums = List.filled(graph.kinds() * layout.size, i128(0))
+  for part in by_part {
+    for at, sum in part { sums[at] += sum }
+  }
 
   swap(edit @spare, edit @planes[plane])
-  var sums = no_sums
-  for part in by_part {
-    for status in 0..3 {
-      for lane in 0..lanes { sums[status][lane] += part[status][lane] }
-    }
-  }
-
   sums
 }
 
-type Pass { base: Base, turn: u32, is_lowest: Bool }
-
-// A row that's always zero by now can be left alone, once it's had a turn to clear its cells and
-// another to clear the spare one.
-inline fn Pass.writes(self, first_turn: u32, last_turn: u32) -> Bool {
-  first_turn <= @turn and Int(@turn) <= Int(last_turn) + 2
-}
-
-// Works out the cells of one part's rows, and adds each to the total for its set of exits. Base
-// leaves room for these sums, so none of them wraps.
-simd fn push_rows(
-  edit cells: [u64],
-  edit carries: [u64],
-  edit totals: [u64],
-  source: [u64],
-  graph: Graph,
-  first: Size,
-  pass: Pass,
-) {
-  simd512.enable()
-  (bits, mask, rounds) = (pass.base.bits, pass.base.mask(), pass.base.rounds)
-  for at, row in graph.rows[first..].first_items(part_size) {
-    if not pass.writes(row.first_turn, row.last_turn) { continue }
-
-    var sums = [u64(0); lanes]
-    for edge in graph.edges_into(first + at) {
-      from = source.chunk(edge.from, lanes)
-      for lane in 0..lanes { sums[lane] = sums[lane] +% from[lane] *% u64(edge.ways) }
-    }
-
-    for edit carry in carries.chunk(at, rounds) {
-      incoming = if pass.is_lowest { 0 } else { carry }
-      carry = sums[lanes - 1]
-      below = [incoming, sums[0], sums[1], sums[2], sums[3], sums[4], sums[5], sums[6]]
-      for lane in 0..lanes { sums[lane] = (sums[lane] & mask) +% (below[lane] >> bits) }
-    }
-
-    edit cell = cells.chunk(at, lanes)
-    for lane in 0..lanes { cell[lane] = sums[lane] }
-    edit total = totals.chunk(row.exit_set, lanes)
-    for lane in 0..lanes { total[lane] = total[lane] +% sums[lane] }
-  }
-}
-
-fn weigh(part: Part, totals: [u64]) -> Sums {
-  var sums = no_sums
+// totals has a cell for each of the part's sets of exits.
+fn weigh(graph: Graph, part: Part, totals: [u64], cell_size: Size) -> Sums {
+  var sums = List.filled(graph.kinds() * cell_size, i128(0))
   for set, exits in part.exit_sets {
-    for lane, total in totals.chunk(set, lanes) {
-      sums[Int(Status.playing)][lane] += total
-      for exit in exits { sums[Int(exit.status)][lane] += i128(total) * exit.ways }
+    for at, total in totals.chunk(set, cell_size) {
+      sums[at] += total
+      for (kind, ways) in exits { sums[kind * cell_size + at] += i128(total) * ways }
     }
   }
 
   sums
 }
 
-fn Census.of(base: Base, planes: [Sums]) -> Census {
-  numbers = List.filled_by(3, status => {
-    base.number(planes.size * lanes, place => planes[place / lanes][status][place % lanes])
-  })
+fn Census.of(graph: Graph, layout: Layout, planes: [Sums]) -> Census {
+  (digits, skies) = (layout.digits, layout.skies)
+  by_kind = List.filled_by(graph.kinds(), kind => List.filled_by(skies, sky => {
+    layout.base.number(planes.size * digits, place => {
+      planes[place / digits][kind * layout.size + place % digits * skies + sky]
+    })
+  }))
 
-  Census {
-    unfinished: numbers[Int(Status.playing)],
-    winning: numbers[Int(Status.won)],
-    losing: numbers[Int(Status.lost)],
-  }
+  Census { by_kind }
 }

@@ -1,23 +1,17 @@
-import ./exploring { Exit, Link, Survey }
+import ./exploring { Exit, Link, Row, Survey }
 
 // Makes a graph from each row's links. What's left of a row's ways win if it's even, or else lose.
 fn graph_of(links: [List<Link>], ways_per_turn: u32) -> Graph {
-  var starts: List<Int> = [0], exit_sets = List<List<Exit>>()
+  var survey = Survey { exit_sets: [], unit: 1 }
   for row, out in links {
-    starts.push(starts[row] + out.size)
-    ways = ways_per_turn - u32(out.sum(link => Int(link.ways)))
-    exit_sets.push([Exit { status: if row % 2 == 0 { :won } else { :lost }, ways }])
-  }
+    (first_link, end_link) = (survey.links.size, survey.links.size + out.size)
+    survey.states.push(u64(links.size - row))
+    survey.rows.push(Row { first_turn: 0, exit_set: u32(row), first_link, end_link })
+    survey.links.extend(out)
+    survey.steps.grow_by(out.size, 0)
 
-  survey = Survey {
-    states: List.filled_by(links.size, row => u64(links.size - row) * 2),
-    first_turns: List.filled(links.size, 0),
-    positions: 0,
-    unit: 1,
-    links: links.flatten(),
-    starts,
-    exit_sets,
-    exit_set_of: List.filled_by(links.size, row => u32(row)),
+    ways = ways_per_turn - u32(out.sum(link => Int(link.ways)))
+    survey.exit_sets.push([Exit { status: if row % 2 == 0 { :won } else { :lost }, step: 0, ways }])
   }
 
   Graph.new(survey, ways_per_turn)
@@ -25,7 +19,7 @@ fn graph_of(links: [List<Link>], ways_per_turn: u32) -> Graph {
 
 fn expect_agreement(links: [List<Link>], ways_per_turn: u32, turns: Int) {
   graph = graph_of(links, ways_per_turn)
-  var counts = Counts.start(graph), plain = List.filled(links.size, Nat.zero())
+  var counts = Counts.start(graph, Weather.plain()), plain = List.filled(links.size, Nat.zero())
   plain[0] = Nat.from_u64(1)
   for _ in 0..turns {
     var next = List.filled(links.size, Nat.zero()), all = Nat.zero()
@@ -39,7 +33,7 @@ fn expect_agreement(links: [List<Link>], ways_per_turn: u32, turns: Int) {
       }
     }
 
-    expect counts.census == Census { unfinished: all, winning: ending[0], losing: ending[1] }
+    expect counts.census.by_kind == [[all], [ending[0]], [ending[1]]]
     counts.add_turn(graph)
     plain = next
   }

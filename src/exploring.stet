@@ -8,6 +8,7 @@ import ./habits { Habit }
 import ./numbering { Numbering }
 import ./packing { State }
 import ./turn { Move, Rules, Scratch }
+import ./weather { Weather }
 
 // A thread works out the moves of one piece of states at a time. Batches keep its lists in the
 // cache.
@@ -15,81 +16,127 @@ const piece_size = 512
 const batch_size = 32 * piece_size
 const prefetch_distance = 16
 
+pub const never_reached = u32.max_value()
+
 // So many of a turn's ways lead to the row with this number.
 pub data Link { to: u32, ways: u32 }
 
-// So many of a turn's ways end the game like this.
-pub data Exit { status: Status, ways: u32 }
+// So many of a turn's ways come to this status from sky 0, with this step. From a sky that doesn't
+// survive the step they lose instead, so a move that plays on with a step is an exit too.
+pub data Exit { status: Status, step: u8, ways: u32 }
 
-// A row is an unfinished position and its mirror images. Rows are numbered from 0 for the start.
-pub data Survey {
-  states: List<State>,
-  first_turns: List<u32>,  // When each row is first reached.
-  positions: u64,
-  unit: u32,  // The largest number that divides the ways of a face, and of each move.
-  links: List<Link>,  // The links out of row 0, then those out of row 1, and so on.
-  starts: List<Int>,  // Where each row's links start, and where the last one's end.
-  exit_sets: List<List<Exit>>,  // Few rows differ in their exits, so each set is kept once.
-  exit_set_of: List<u32>,
+// A row is an unfinished position under any sky, and its mirror images. Nothing leaves one that
+// isn't reached before the last turn.
+pub data Row {
+  first_turn: u32 = never_reached,
+  exit_set: u32 = 0,
+  first_link: Int = 0,
+  end_link: Int = 0,
 }
 
-pub inline fn Survey.links_from(self, row: Int) -> [Link] { @links[@starts[row]..@starts[row + 1]] }
+// Rows are numbered from 0 for the start.
+pub data Survey {
+  states: List<State> = [],
+  rows: List<Row> = [],
+  links: List<Link> = [],
+  steps: List<u8> = [],                // Each link's step.
+  exit_sets: List<List<Exit>> = [[]],  // Few rows differ in their exits, so each set is kept once.
+  positions: u64 = 0,
+  unit: u32,  // The largest number that divides the ways of a face, and of each move.
+}
 
-// The moves out of some rows. ends has where each row's moves and exits end.
+pub inline fn Survey.links_from(self, row: Int) -> [Link] {
+  @links[@rows[row].first_link..@rows[row].end_link]
+}
+
+pub inline fn Survey.steps_from(self, row: Int) -> [u8] {
+  @steps[@rows[row].first_link..@rows[row].end_link]
+}
+
+// The moves out of some rows, with their steps. ends has where each row's moves and exits end.
 type Piece {
   unit: u32,
   moves: List<Move> = [],
+  steps: List<u8> = [],
   exits: List<Exit> = [],
   ends: List<(Int, Int)> = [],
 }
 
-type Explorer { survey: Survey, numbering: Numbering, exit_numbers: Map<List<Exit>, u32> }
+// The skies under which a row has been reached, and those of them that are new on this turn.
+type Skies { all: u64 = 0, new: u64 = 0 }
 
-pub fn explore(rules: Rules, habit: Habit, turns: Int) -> Survey {
-  var explorer = Explorer.new(rules), turn = 0
-  while turn < turns and explorer.survey.exit_set_of.size < explorer.numbering.states.size {
+// A row that the last turn reached under these skies for the first time.
+type Arrival { row: u32, skies: u64 }
+
+type Explorer {
+  survey: Survey,
+  numbering: Numbering = Numbering.new(),
+  exit_numbers: Map<List<Exit>, u32> = Map(),
+  skies: List<Skies> = [],
+}
+
+pub fn explore(rules: Rules, habit: Habit, weather: Weather, turns: Int) -> Survey {
+  var explorer = Explorer { survey: Survey { unit: rules.ways_per_face } }
+  _ = explorer.numbering.number(rules.board.start)
+  explorer.survey.rows.push(Row { first_turn: 0 })
+  explorer.skies.push(Skies { all: 1 })
+
+  var arrivals: List<Arrival> = [Arrival { row: 0, skies: 1 }], turn = 0
+  while turn < turns and not arrivals.is_empty() {
+    new_rows = arrivals.filter_map(arrival => {
+      if explorer.survey.rows[arrival.row].first_turn == turn { arrival.row } else { none }
+    })
+
+    explorer.expand(rules, habit, weather, new_rows)
     turn += 1
-    explorer.expand_new_rows(rules, habit)
-    explorer.survey.first_turns.grow_to(explorer.numbering.states.size, u32(turn))
+    arrivals = explorer.spread(arrivals, weather, u32(turn))
   }
 
   var survey = take explorer.survey
   survey.states = explorer.numbering.states
-  for state in survey.states { survey.positions += rules.symmetry.images(state) }
+  for row, state in survey.states {
+    survey.positions += rules.symmetry.images(state) * u64(explorer.skies[row].all.count_ones())
+  }
 
-  // Nothing leaves the rows that are first reached on the last turn.
-  survey.starts.grow_to(survey.states.size + 1, survey.links.size)
-  survey.exit_set_of.grow_to(survey.states.size, 0)
   survey
 }
 
-fn Explorer.new(rules: Rules) -> Explorer {
-  var numbering = Numbering.new()
-  _ = numbering.number(rules.board.start)
-  survey = Survey {
-    states: [],
-    first_turns: [0],
-    positions: 0,
-    unit: rules.ways_per_face,
-    links: [],
-    starts: [0],
-    exit_sets: [[]],
-    exit_set_of: [],
+// Follows the links out of these rows, and returns where that arrives for the first time.
+fn Explorer.spread(edit self, arrivals: [Arrival], weather: Weather, turn: u32) -> List<Arrival> {
+  var reached = List<u32>()
+  for Arrival { row, skies } in arrivals {
+    steps = @survey.steps_from(row)
+    for at, link in @survey.links_from(row) {
+      edit there = @skies[link.to]
+      new = weather.after(skies, steps[at]) & ~there.all
+      if new == 0 { continue }
+      if there.new == 0 { reached.push(link.to) }
+      there.new |= new
+      there.all |= new
+    }
   }
 
-  Explorer { survey, numbering, exit_numbers: Map() }
+  reached.map(row => {
+    @survey.rows[row].first_turn = min(@survey.rows[row].first_turn, turn)
+    Arrival { row, skies: replace(edit @skies[row].new, 0) }
+  })
 }
 
-fn Explorer.expand_new_rows(edit self, rules: Rules, habit: Habit) {
-  end = @numbering.states.size
-  for start in @survey.exit_set_of.size..end by batch_size {
-    batch = @numbering.states[start..min(start + batch_size, end)]
-    pieces = parallel.map(batch.chunks(piece_size).list(), states => expand(rules, habit, states))
-    for piece in pieces { @add(piece) }
+fn Explorer.expand(edit self, rules: Rules, habit: Habit, weather: Weather, rows: [u32]) {
+  for batch in rows.chunks(batch_size) {
+    states = batch.map(row => @numbering.states[row])
+    pieces = parallel.map(states.chunks(piece_size).list(), some_states => {
+      Piece.play(rules, habit, weather, some_states)
+    })
+
+    for at, piece in pieces { @add(piece, batch.chunk_up_to(at, piece_size)) }
   }
+
+  @survey.rows.grow_to(@numbering.states.size, Row {})
+  @skies.grow_to(@numbering.states.size, Skies {})
 }
 
-fn expand(rules: Rules, habit: Habit, states: [State]) -> Piece {
+fn Piece.play(rules: Rules, habit: Habit, weather: Weather, states: [State]) -> Piece {
   var piece = Piece { unit: rules.ways_per_face }, moves = List<Move>(), scratch = Scratch.new()
   for state in states {
     rules.play(habit, state, edit moves, edit scratch)
@@ -98,23 +145,20 @@ fn expand(rules: Rules, habit: Habit, states: [State]) -> Piece {
       if ways % piece.unit != 0 { piece.unit = piece.unit.gcd(ways) }
 
       status = rules.board.status(next)
-      if status is not :playing {
-        if piece.exits[first_exit..].find_where(exit => exit.status == status) is some(at) {
-          piece.exits[first_exit + at].ways += ways
-        } else {
-          piece.exits.push(Exit { status, ways })
-        }
-
-        continue
+      step = if status is :lost { u8(0) } else { u8(weather.sky_of(next)) }
+      if status is not :playing or step > 0 {
+        piece.add_exit(first_exit, Exit { status, step, ways })
       }
 
-      target = rules.symmetry.sorted(next)
-      if not rules.symmetry.is_none()
-          and piece.moves[first_move..].find_where(move => move.state == target) is some(at) {
-        piece.moves[first_move + at].ways += ways
-      } else {
-        piece.moves.push(Move { state: target, ways })
-      }
+      if status is not :playing { continue }
+
+      // Only mirror images can make two moves the same.
+      since = if rules.symmetry.is_none() { piece.moves.size } else { first_move }
+      piece.add_move(
+        since,
+        Move { state: rules.symmetry.sorted(weather.cleared(next)), ways },
+        step,
+      )
     }
 
     piece.ends.push((piece.moves.size, piece.exits.size))
@@ -123,20 +167,47 @@ fn expand(rules: Rules, habit: Habit, states: [State]) -> Piece {
   piece
 }
 
-fn Explorer.add(edit self, piece: Piece) {
+// These two merge what they add with any like it, from since on.
+inline fn Piece.add_exit(edit self, since: Int, exit: Exit) {
+  for edit other in @exits[since..] {
+    if other.status == exit.status and other.step == exit.step {
+      other.ways += exit.ways
+      return
+    }
+  }
+
+  @exits.push(exit)
+}
+
+inline fn Piece.add_move(edit self, since: Int, move: Move, step: u8) {
+  for at in since..@moves.size {
+    if @moves[at].state == move.state and @steps[at] == step {
+      @moves[at].ways += move.ways
+      return
+    }
+  }
+
+  @moves.push(move)
+  @steps.push(step)
+}
+
+fn Explorer.add(edit self, piece: Piece, rows: [u32]) {
   @survey.unit = @survey.unit.gcd(piece.unit)
 
-  first_link = @survey.links.size
+  offset = @survey.links.size
+  @survey.steps.extend(piece.steps)
   for at, move in piece.moves {
     if piece.moves.get(at + prefetch_distance) is some(later) { @numbering.prefetch(later.state) }
     @survey.links.push(Link { to: @numbering.number(move.state), ways: move.ways })
   }
 
-  var first_exit = 0
-  for (moves_end, exits_end) in piece.ends {
-    @survey.starts.push(first_link + moves_end)
-    @survey.exit_set_of.push(@number_exits(piece.exits[first_exit..exits_end]))
-    first_exit = exits_end
+  var first_move = 0, first_exit = 0
+  for at, (end_move, end_exit) in piece.ends {
+    exit_set = @number_exits(piece.exits[first_exit..end_exit])
+    edit row = @survey.rows[rows[at]]
+    (row.exit_set, row.first_link, row.end_link) =
+      (exit_set, offset + first_move, offset + end_move)
+    (first_move, first_exit) = (end_move, end_exit)
   }
 }
 

@@ -1,17 +1,17 @@
 import ./description
 
 fn survey_of(text: Str, habit: Habit, turns: Size) -> Survey {
-  explore(Rules.new(description.parse(text)), habit, turns)
+  explore(Rules.new(description.parse(text)), habit, Weather.plain(), turns)
 }
 
 const race = "pile cones 2\nstorm rain 2\nface gather cones\nface advance rain\nface rest\n"
 
 test "two routes to a position are merged" {
   survey = survey_of(race, :random, 9)
-  expect survey.first_turns == [0, 1, 1, 2]
+  expect survey.rows.map(row => row.first_turn) == [0, 1, 1, 2]
   expect List.filled_by(4, row => survey.links_from(row).map(link => Int(link.to)))
     == [[1, 2, 0], [3, 1], [3, 2], [3]]
-  expect survey.exit_set_of.map(set => survey.exit_sets[set].map(exit => exit.status))
+  expect survey.rows.map(row => survey.exit_sets[row.exit_set].map(exit => exit.status))
     == [[], [:won], [:lost], [:won, :lost]]
 }
 
@@ -28,12 +28,23 @@ test "all of a turn's ways leave each position, in a large game too" {
   spills = "abcdefghijklmnop".char_list().map(name => "spill {name}").join(" and ")
   text = "{piles}storm rain 3\nstorm wind 3\nface gather any\nface advance any\nface {spills}"
   rules = Rules.new(description.parse(text))
-  survey = explore(rules, :random, 6)
-  expect survey.first_turns.count(turn => turn == 5) > piece_size
+  survey = explore(rules, :random, Weather.plain(), 6)
+  expect survey.rows.count(row => row.first_turn == 5) > piece_size
 
-  for row in 0..survey.first_turns.count(turn => turn <= 5) {
-    exits = survey.exit_sets[survey.exit_set_of[row]]
+  for row in 0..survey.rows.count(one => one.first_turn <= 5) {
+    exits = survey.exit_sets[survey.rows[row].exit_set]
     leaving = survey.links_from(row).sum(link => Int(link.ways)) + exits.sum(exit => Int(exit.ways))
     expect leaving == rules.ways_per_turn()
   }
+}
+
+test "a row that's only reached once a storm has arrived isn't explored" {
+  rules = Rules.new(
+    description.parse(
+      "pile cones 1000\nstorm rain 3\nface gather cones and advance rain\nface advance rain"
+    )
+  )
+  survey = explore(rules, :random, Weather.new(rules.board, rules.faces, :random), 99)
+  expect survey.rows.map(row => row.first_turn) == [0, 1, 2, never_reached]
+  expect survey.positions == 3 + 2 + 1
 }

@@ -1,6 +1,8 @@
 // Arranges a survey for counting. Each row lists the rows that lead to it, so it can pull its own
 // count, and no two threads write to one place.
-import ./exploring { Exit, Survey }
+import ./board { Status }
+import ./exploring { Survey }
+import ./weather { Sky, most_skies }
 
 // How many rows a thread takes at a time.
 pub const part_size = 2048
@@ -15,7 +17,8 @@ pub data Edge { from: u32, ways: u32 }
 // part's list.
 pub data Row { first_turn: u32, last_turn: u32, exit_set: u16 }
 
-pub data Part { first_turn: u32, last_turn: u32, exit_sets: List<List<Exit>> }
+// Each set has the ways of its exits, by their kind.
+pub data Part { first_turn: u32, last_turn: u32, exit_sets: List<List<(Int, u32)>> }
 
 pub data Graph {
   ways_per_turn: u32,
@@ -23,19 +26,33 @@ pub data Graph {
   start: Int,
   rows: List<Row>,
   parts: List<Part>,
-  edges: List<Edge>,  // The edges into row 0, then those into row 1, and so on.
-  starts: List<Int>,  // Where each row's edges start, and where the last one's end.
+  steps: List<Sky>,   // Each step that a turn can have, starting with 0.
+  edges: List<Edge>,  // The edges into row 0 with each of those in turn, then row 1's, and so on.
+  starts: List<Int>,  // Where each of those runs starts, and where the last one ends.
   most_ways_in: u64,  // The largest sum of the ways into one row.
 }
 
-pub inline fn Graph.edges_into(self, row: Int) -> [Edge] { @edges[@starts[row]..@starts[row + 1]] }
+// Exits have a kind for each status and step. Kind 0 plays on with no step, so no exit has it.
+pub fn Graph.kinds(self) -> Int { Status.all.size * @steps.size }
+
+pub fn Graph.meaning(self, kind: Int) -> (Status, Sky) {
+  (Status.all[kind / @steps.size], @steps[kind % @steps.size])
+}
 
 // The rules allow for every split that could happen. Dividing out those that these children never
 // make keeps the counts shorter, and leaves every chance as it was.
-pub fn Graph.new(take survey: Survey, ways_per_turn: u32) -> Graph {
-  for edit exits in survey.exit_sets {
-    for edit exit in exits { exit.ways /= survey.unit }
+pub fn Graph.new(survey: Survey, ways_per_turn: u32) -> Graph {
+  // Every move with a step is also an exit.
+  var steps: List<Sky> = [0]
+  for exits in survey.exit_sets {
+    for exit in exits { steps.push_unique(exit.step) }
   }
+
+  var runs = [0; most_skies]
+  for at, step in steps { runs[step] = at }
+  exit_sets = survey.exit_sets.map(exits => {
+    exits.map(exit => (Int(exit.status) * steps.size + runs[exit.step], exit.ways / survey.unit))
+  })
 
   // In the order of their states, rows that are next to each other pull from the same few places.
   var order = List.filled_by(survey.states.size, row => u32(row))
@@ -43,45 +60,51 @@ pub fn Graph.new(take survey: Survey, ways_per_turn: u32) -> Graph {
   var places = List.filled(order.size, u32(0))
   for place, row in order { places[row] = u32(place) }
 
-  var arrivals = List.filled(order.size, u32(0))
-  for link in survey.links { arrivals[link.to] += 1 }
-
-  (edges, starts) = turn_around(survey, order, places, arrivals)
-  (rows, parts) = divide(survey, order, last_turns(survey, arrivals))
-  var most_ways_in: u64 = 0
-  for row in 0..rows.size {
-    ways_in = edges[starts[row]..starts[row + 1]].sum(edge => Int(edge.ways))
-    most_ways_in = max(most_ways_in, u64(ways_in))
+  (edges, starts) = turn_around(survey, order, places, runs, steps.size)
+  var most_ways_in: u64 = 0, arrivals = List.filled(order.size, 0)
+  for place, row in order {
+    into = edges[starts[place * steps.size]..starts[(place + 1) * steps.size]]
+    most_ways_in = max(most_ways_in, u64(into.sum(edge => Int(edge.ways))))
+    arrivals[row] = into.size
   }
 
+  (rows, parts) = divide(survey, order, last_turns(survey, arrivals), exit_sets)
   Graph {
     ways_per_turn: ways_per_turn / survey.unit,
     positions: survey.positions,
     start: places[0],
     rows,
     parts,
+    steps,
     edges,
     starts,
     most_ways_in,
   }
 }
 
-// A counting sort. It fills each row's edges from the back, so they stay in order of from.
+// A counting sort. It fills each run from the back, so its edges stay in order of from. runs has
+// each step's place among a row's runs.
 fn turn_around(
   survey: Survey,
   order: [u32],
   places: [u32],
-  arrivals: [u32],
+  runs: [Int],
+  runs_per_row: Int,
 ) -> (List<Edge>, List<Int>) {
-  var starts = List.filled(order.size + 1, 0)
-  for place, row in order { starts[place + 1] = starts[place] + arrivals[row] }
+  var starts = List.filled(order.size * runs_per_row + 1, 0)
+  for at, link in survey.links {
+    starts[places[link.to] * runs_per_row + runs[survey.steps[at]]] += 1
+  }
 
-  var ends = places.map(place => starts[Int(place) + 1])
+  for run in 1..starts.size { starts[run] += starts[run - 1] }
+
   var edges = List.filled(survey.links.size, Edge { from: 0, ways: 0 })
   for place, row in reverse order {
-    for link in survey.links_from(row) {
-      ends[link.to] -= 1
-      edges[ends[link.to]] = Edge { from: u32(place), ways: link.ways / survey.unit }
+    steps = survey.steps_from(row)
+    for at, link in survey.links_from(row) {
+      edit start = starts[places[link.to] * runs_per_row + runs[steps[at]]]
+      start -= 1
+      edges[start] = Edge { from: u32(place), ways: link.ways / survey.unit }
     }
   }
 
@@ -90,7 +113,7 @@ fn turn_around(
 
 // Returns the length of the longest route to each row. A row is done once all that lead to it are,
 // which never happens on or after a circle.
-fn last_turns(survey: Survey, take waiting: List<u32>) -> List<u32> {
+fn last_turns(survey: Survey, take waiting: List<Int>) -> List<u32> {
   var longest = List.filled(waiting.size, u32(0)), ready = List<u32>()
   if waiting[0] == 0 { ready.push(0) }
   while ready.pop() is some(row) {
@@ -108,20 +131,25 @@ fn last_turns(survey: Survey, take waiting: List<u32>) -> List<u32> {
   longest
 }
 
-fn divide(survey: Survey, order: [u32], last_turn_of: [u32]) -> (List<Row>, List<Part>) {
+fn divide(
+  survey: Survey,
+  order: [u32],
+  last_turn_of: [u32],
+  exit_sets: [List<(Int, u32)>],
+) -> (List<Row>, List<Part>) {
   var rows = List<Row>(), parts = List<Part>()
   rows.reserve_exact(order.size)
   for members in order.chunks(part_size) {
     var part = Part { first_turn: forever, last_turn: 0, exit_sets: [] }, sets = List<u32>()
     for member in members {
-      set = survey.exit_set_of[member]
+      set = survey.rows[member].exit_set
       exit_set = sets.find(set) else {
         sets.push(set)
-        part.exit_sets.push(survey.exit_sets[set])
+        part.exit_sets.push(exit_sets[set])
         sets.size - 1
       }
 
-      (first_turn, last_turn) = (survey.first_turns[member], last_turn_of[member])
+      (first_turn, last_turn) = (survey.rows[member].first_turn, last_turn_of[member])
       rows.push(Row { first_turn, last_turn, exit_set: u16(exit_set) })
       part.first_turn = min(part.first_turn, first_turn)
       part.last_turn = max(part.last_turn, last_turn)

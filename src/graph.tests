@@ -2,17 +2,20 @@ import ./description
 import ./exploring
 import ./habits { Habit }
 import ./turn { Rules }
+import ./weather { Weather }
 
 fn graph_of(text: Str, habit: Habit) -> Graph {
   rules = Rules.new(description.parse(text))
-  Graph.new(exploring.explore(rules, habit, 9), rules.ways_per_turn())
+  Graph.new(exploring.explore(rules, habit, Weather.plain(), 9), rules.ways_per_turn())
 }
 
 test "rows are in order of their states, and list the rows that lead to them" {
   graph = graph_of("pile cones 4\nstorm rain 1\nface gather cones\nface gather 2 cones", :random)
   expect graph.start == 3 and graph.most_ways_in == 2
-  expect List.filled_by(4, row => graph.edges_into(row).map(edge => Int(edge.from)))
-    == [[1, 2], [2, 3], [3], []]
+  expect List.filled_by(
+    4,
+    row => graph.edges[graph.starts[row]..graph.starts[row + 1]].map(edge => Int(edge.from)),
+  ) == [[1, 2], [2, 3], [3], []]
   expect graph.rows.map(row => (row.first_turn, row.last_turn)) == [(2, 3), (1, 2), (1, 1), (0, 0)]
 }
 

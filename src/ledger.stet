@@ -7,6 +7,7 @@ import ./fraction { Fraction }
 import ./graph { Graph }
 import ./habits { Habit }
 import ./turn { Rules }
+import ./weather { Weather }
 
 // An outcome is one way for all the turns so far to go, and each is as likely as any other. A game
 // that has ended goes on being counted, once for each way that the later turns could have gone.
@@ -24,12 +25,17 @@ pub type Ledger {
   pub readonly positions: u64,        // How many unfinished positions those turns can reach.
   pub readonly tallies: List<Tally>,  // One for the start, and one for each turn so far.
   turns_taken: Nat,                   // The turns that all of the last tally's outcomes have had.
+  weather: Weather,
   graph: Graph,
   counts: Counts,
 } where tallies.size > 0
 
 pub fn Ledger.open(rules: Rules, habit: Habit, turns: Int) -> Ledger {
-  graph = Graph.new(exploring.explore(rules, habit, turns), rules.ways_per_turn())
+  Ledger.under(Weather.new(rules.board, rules.faces, habit), rules, habit, turns)
+}
+
+fn Ledger.under(take weather: Weather, rules: Rules, habit: Habit, turns: Int) -> Ledger {
+  graph = Graph.new(exploring.explore(rules, habit, weather, turns), rules.ways_per_turn())
   one = Nat.from_u64(1)
   Ledger {
     habit,
@@ -37,7 +43,8 @@ pub fn Ledger.open(rules: Rules, habit: Habit, turns: Int) -> Ledger {
     positions: graph.positions,
     tallies: [Tally { won: Nat.zero(), lost: Nat.zero(), unfinished: one, whole: one }],
     turns_taken: Nat.zero(),
-    counts: Counts.start(graph),
+    counts: Counts.start(graph, weather),
+    weather,
     graph,
   }
 }
@@ -45,6 +52,14 @@ pub fn Ledger.open(rules: Rules, habit: Habit, turns: Int) -> Ledger {
 // Returns a complete ledger.
 pub fn Ledger.count(rules: Rules, habit: Habit, turns: Int) -> Ledger {
   var ledger = Ledger.open(rules, habit, turns)
+  ledger.complete()
+  ledger
+}
+
+// Returns a complete ledger for printing. Setting storms apart leaves every chance as it was, but
+// can change the number of ways that a turn is split into, and so the counts.
+pub fn Ledger.count_in_plain_weather(rules: Rules, habit: Habit, turns: Int) -> Ledger {
+  var ledger = Ledger.under(Weather.plain(), rules, habit, turns)
   ledger.complete()
   ledger
 }
@@ -62,15 +77,25 @@ pub fn Ledger.add_turn(edit self) {
   last = @last()
   ways = Nat.from_u64(@graph.ways_per_turn)
   whole = last.whole.mul(ways)
-  won = last.won.mul(ways).add(@counts.census.winning)
-  lost = last.lost.mul(ways).add(@counts.census.losing)
+  var won = last.won.mul(ways), lost = last.lost.mul(ways)
+  for kind in 1..@graph.kinds() {
+    (status, step) = @graph.meaning(kind)
+    for sky, leaving in @counts.census.leaving(kind) {
+      if status is :lost or not @weather.survives(sky, step) {
+        lost = lost.add(leaving)
+      } else if status is :won {
+        won = won.add(leaving)
+      }
+    }
+  }
+
   @turns_taken = @turns_taken.add(last.unfinished).mul(ways)
 
   @counts.add_turn(@graph)
-  @tallies.push(Tally { won, lost, unfinished: @counts.census.unfinished, whole })
+  @tallies.push(Tally { won, lost, unfinished: @counts.census.total(), whole })
 }
 
-// Roughly how many vectors the next turn has to add up.
+// Roughly how many words the next turn has to add up.
 pub fn Ledger.effort(self) -> Int { @counts.effort(@graph) }
 
 pub fn Ledger.last(self) -> read Tally { @tallies[@tallies.size - 1] }

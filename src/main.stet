@@ -38,7 +38,8 @@ fn run(options: Options) {
   habits = Habit.all.filter(habit => options.children is none or options.children == habit)
   rules = Rules.new(game)
   if options.ledger {
-    rows = habits.map(habit => report.ledger_rows(Ledger.count(rules, habit, turns)))
+    rows =
+      habits.map(habit => report.ledger_rows(Ledger.count_in_plain_weather(rules, habit, turns)))
     return io.write_stdout("{report.ledger_heading}{rows.join("")}")
   }
 

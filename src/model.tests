@@ -192,6 +192,45 @@ test "and are when two piles share their counts" (seed: u64, habit: Habit) {
   expect_agreement(toy, habit, 5)
 }
 
+// Leaves out whatever calms a storm, and for half the seeds, any choice that a storm is part of.
+fn gathering_storms(seed: u64) -> Toy {
+  var toy = random_toy(seed)
+  for edit side in toy.die {
+    for edit options in side {
+      is_barred = seed % 2 == 0 and options.size > 1
+      for edit option in options {
+        option.retain(act => act.track < 4 or (act.change < 0 and not is_barred))
+      }
+    }
+  }
+
+  (rain, wind) = (Act { track: 4, change: -1 }, Act { track: 5, change: -1 })
+  toy.die.push(if seed % 4 == 1 { [[[rain], [wind]]] } else { [[[rain]]] })
+  if seed % 3 == 0 { toy.die.push([[[wind]], [[rain]]]) }
+  toy
+}
+
+test "and are when storms are set apart" (seed: u64, habit: Habit) {
+  set_time_limit(120s)
+  expect_agreement(gathering_storms(seed), habit, 8)
+}
+
+// The last side takes a turn to 2^31 ways, so a carry takes several rounds.
+test "and are for every width of cell, across several planes" {
+  set_time_limit(120s)
+  text = "pile cones 2\npile nuts 1\nstorm rain {each(2, 3, 8, 10, 13, 28, 33, 55, 64)}\n"
+    + "face gather any and advance 2 rain or advance rain\nface spill any or rest\nface advance rain\n"
+    + each("face rest", "face rest{" then spill cones or gather nuts".repeat(26)}")
+  rules = Rules.new(description.parse(text))
+  plain = Ledger.count_in_plain_weather(rules, :random, 70)
+  ledger = Ledger.count(rules, :random, 70)
+  expect ledger.positions == plain.positions
+  for turn, tally in ledger.tallies {
+    expect tally.won.mul(plain.tallies[turn].whole) == plain.tallies[turn].won.mul(tally.whole)
+    expect tally.lost.mul(plain.tallies[turn].whole) == plain.tallies[turn].lost.mul(tally.whole)
+  }
+}
+
 test "and still are when the counts are several blocks wide" {
   set_time_limit(120s)
   var toy = random_toy(1)

@@ -4,7 +4,7 @@ import ./fraction { Fraction }
 import ./ledger { Ledger }
 
 // Working out a trial from its ledgers takes about a tenth of this much effort.
-const effort_between_looks = 100_000
+const effort_between_looks = 1_000_000
 
 pub data Trial {
   by_habit: List<Bounds>,  // Each habit's chance of winning.

@@ -1,0 +1,203 @@
+// The inner loops, which work out one plane of one part's rows.
+//
+// A row's digits in one plane are its cell. That has the lowest digit for each sky, then the next
+// for each sky, and so on, and is padded to a whole number of vectors. Base leaves room for all the
+// sums here, so none of them wraps.
+import cpu/simd512
+import ./digits { Base }
+import ./graph { Edge, Graph, part_size }
+import ./weather { Weather, most_skies }
+
+const lanes = 8
+const widest_cell = most_skies
+
+// Wider cells spread the cost of an edge, but fewer of them fit in the cache.
+const best_cell = 48
+
+// Where a cell starts in its scratch space, just above the digits from the plane below.
+const low = most_skies
+
+type Width = Int where 1 <= it <= widest_cell
+
+pub type Layout {
+  pub readonly base: Base,
+  pub readonly skies: Width,
+  pub readonly digits: Width,  // How many digits of each count a cell has.
+  pub readonly size: Width,    // How many words it takes.
+  keep: List<u64>,             // For each of the graph's steps, a cell that masks its survivors.
+}
+
+pub fn Layout.new(graph: Graph, weather: Weather) -> Layout {
+  skies = weather.skies
+  var digits = if skies == 1 { lanes } else { max(best_cell / skies, 1) }
+  for fewer in reverse (digits + 1) / 2..digits {
+    if fewer * (digits * skies).round_up(lanes) > digits * (fewer * skies).round_up(lanes) {
+      digits = fewer
+    }
+  }
+
+  size = (digits * skies).round_up(lanes)
+  keep = graph.steps.flat_map(step => List.filled_by(size, at => {
+    if at < digits * skies and weather.survives(at % skies, step) { u64.max_value() } else { 0 }
+  }))
+
+  Layout { base: Base.for_ways(graph.most_ways_in), skies, digits, size, keep }
+}
+
+// How many words each row hands up to the next plane.
+pub fn Layout.carries(self) -> Int { @base.rounds * @skies }
+
+// One plane's share of a turn. Only the first few digits of a cell can be above zero before it.
+pub data Pass { turn: u32, is_lowest: Bool, is_highest: Bool, digits: Int }
+
+// A row that's always zero by now can be left alone, once it's had a turn to clear its cells and
+// another to clear the spare one.
+pub inline fn Pass.writes(self, first_turn: u32, last_turn: u32) -> Bool {
+  first_turn <= @turn and Int(@turn) <= Int(last_turn) + 2
+}
+
+// Works out a part's cells from the plane before the turn, and adds each to the total for its set
+// of exits. carries has the top digits of the plane below before they were carried, and gets this
+// one's.
+pub fn Layout.push_part(
+  self,
+  graph: Graph,
+  part: Int,
+  pass: Pass,
+  source: [u64],
+  edit cells: [u64],
+  edit carries: [u64],
+  edit totals: [u64],
+) {
+  if @skies == 1 {
+    push_narrow(self, graph, part * part_size, pass, source, edit cells, edit carries, edit totals)
+  } else {
+    push_wide(self, graph, part * part_size, pass, source, edit cells, edit carries, edit totals)
+  }
+}
+
+// With one sky, a cell is one vector, and never leaves its register.
+simd fn push_narrow(
+  layout: Layout,
+  graph: Graph,
+  first: Size,
+  pass: Pass,
+  source: [u64],
+  edit cells: [u64],
+  edit carries: [u64],
+  edit totals: [u64],
+) {
+  simd512.enable()
+  (bits, mask, rounds) = (layout.base.bits, layout.base.mask(), layout.base.rounds)
+  for at, row in graph.rows[first..].first_items(part_size) {
+    if not pass.writes(row.first_turn, row.last_turn) { continue }
+
+    var sums = [u64(0); lanes]
+    for edge in graph.edges[graph.starts[first + at]..graph.starts[first + at + 1]] {
+      from = source.chunk(edge.from, lanes)
+      for lane in 0..lanes { sums[lane] = sums[lane] +% from[lane] *% u64(edge.ways) }
+    }
+
+    for edit carry in carries.chunk(at, rounds) {
+      incoming = if pass.is_lowest { 0 } else { carry }
+      carry = sums[lanes - 1]
+      below = [incoming, sums[0], sums[1], sums[2], sums[3], sums[4], sums[5], sums[6]]
+      for lane in 0..lanes { sums[lane] = (sums[lane] & mask) +% (below[lane] >> bits) }
+    }
+
+    edit cell = cells.chunk(at, lanes)
+    for lane in 0..lanes { cell[lane] = sums[lane] }
+    edit total = totals.chunk(row.exit_set, lanes)
+    for lane in 0..lanes { total[lane] = total[lane] +% sums[lane] }
+  }
+}
+
+simd fn push_wide(
+  layout: Layout,
+  graph: Graph,
+  first: Size,
+  pass: Pass,
+  source: [u64],
+  edit cells: [u64],
+  edit carries: [u64],
+  edit totals: [u64],
+) {
+  simd512.enable()
+  (bits, mask, rounds) = (layout.base.bits, layout.base.mask(), layout.base.rounds)
+  (skies, size, runs) = (layout.skies, layout.size, graph.steps.size)
+  vectors = (pass.digits * skies).ceil_div(lanes)
+
+  var sums = [u64(0); low + widest_cell + most_skies]
+  top = low + (layout.digits - 1) * skies
+
+  for at, row in graph.rows[first..].first_items(part_size) {
+    if not pass.writes(row.first_turn, row.last_turn) { continue }
+
+    for run, step in graph.steps {
+      index = (first + at) * runs + run
+      edges = graph.edges[graph.starts[index]..graph.starts[index + 1]]
+      edit to = sums[low + step..]
+      keep = layout.keep[run * size..]
+      match vectors {
+        0 => {}
+        1 => pull<1>(edit to, edges, source, size, keep)
+        2 => pull<2>(edit to, edges, source, size, keep)
+        3 => pull<3>(edit to, edges, source, size, keep)
+        4 => pull<4>(edit to, edges, source, size, keep)
+        5 => pull<5>(edit to, edges, source, size, keep)
+        6 => pull<6>(edit to, edges, source, size, keep)
+        7 => pull<7>(edit to, edges, source, size, keep)
+        else => pull<8>(edit to, edges, source, size, keep)
+      }
+    }
+
+    for round in 0..rounds {
+      edit carry = carries.chunk(at * rounds + round, skies)
+      if not pass.is_lowest { sums[low - skies..low].copy_from(carry) }
+      if not pass.is_highest { carry.copy_from(sums[top..top + skies]) }
+      for vector in reverse 0..size / lanes {
+        start = low + vector * lanes
+        var digits = [u64(0); lanes]
+        for lane in 0..lanes {
+          digits[lane] = (sums[start + lane] & mask) +% (sums[start - skies + lane] >> bits)
+        }
+
+        for lane in 0..lanes { sums[start + lane] = digits[lane] }
+      }
+    }
+
+    edit cell = cells.chunk(at, size)
+    edit total = totals.chunk(row.exit_set, size)
+    for vector in 0..size / lanes {
+      edit digits = sums.chunk(low / lanes + vector, lanes)
+      edit cell_part = cell.chunk(vector, lanes)
+      edit total_part = total.chunk(vector, lanes)
+      for lane in 0..lanes { cell_part[lane] = digits[lane] }
+      for lane in 0..lanes { total_part[lane] = total_part[lane] +% digits[lane] }
+      for lane in 0..lanes { digits[lane] = 0 }
+    }
+  }
+}
+
+// Adds the first n vectors of each edge's cell, times its ways, to the sums, where keep allows.
+inline fn pull<n>(edit sums: [u64], edges: [Edge], source: [u64], size: Width, keep: [u64]) {
+  var pulled = [[u64(0); lanes]; n]
+  for edge in edges {
+    start = Int(edge.from) * size
+    cell = source[start..start + n * lanes]
+    for vector in 0..n {
+      for lane in 0..lanes {
+        pulled[vector][lane] = pulled[vector][lane] +% cell[vector * lanes + lane] *% u64(edge.ways)
+      }
+    }
+  }
+
+  edit to = sums[..n * lanes]
+  kept = keep[..n * lanes]
+  for vector in 0..n {
+    for lane in 0..lanes {
+      at = vector * lanes + lane
+      to[at] = to[at] +% (pulled[vector][lane] & kept[at])
+    }
+  }
+}

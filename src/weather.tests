@@ -1,0 +1,39 @@
+import ./description
+
+fn weather_for(faces: Str, habit: Habit) -> (Board, Weather) {
+  described = description.parse("pile cones 2\nstorm wind 3\nstorm rain 4\n{faces}")
+  board = Board.new(described.tracks)
+  (board, Weather.new(board, described.faces, habit))
+}
+
+fn skies(faces: Str, habit: Habit) -> Int { weather_for(faces, habit).1.skies }
+
+test "storms that only advance are set apart" {
+  expect skies("face advance any", :random) == 12
+  expect skies("face advance any\nface calm wind", :random) == 4
+  expect skies("face gather cones and advance rain\nface advance wind", :random) == 3
+  expect skies("storm hail 16\nface advance any", :random) == 64
+}
+
+test "but not for children who weigh them in a choice" {
+  habit = each(Habit.greedy, Habit.careful)
+  expect skies("face advance rain\nface gather cones or rest then advance wind", habit) == 12
+  expect skies("face advance rain\nface gather cones or advance wind", habit) == 1
+}
+
+test "a step adds to the sky, unless it brings a storm in" {
+  (board, weather) = weather_for("face advance any", :random)
+  [wind, rain] = board.storms else panic("there are two storms")
+  (wind_now, rain_now, wind_step, rain_step) = (each(0..3), each(0..4), each(0..3), each(0..4))
+  now = rain.set(wind.set(board.start, 3 - wind_now), 4 - rain_now)
+  step = weather.sky_of(rain.set(wind.set(board.start, 3 - wind_step), 4 - rain_step))
+  expect weather.cleared(now) == board.start
+
+  after = weather.after(u64(1) << weather.sky_of(now), step)
+  if wind_now + wind_step >= 3 or rain_now + rain_step >= 4 {
+    expect after == 0
+  } else {
+    later = rain.set(wind.set(now, 3 - wind_now - wind_step), 4 - rain_now - rain_step)
+    expect after == u64(1) << weather.sky_of(later)
+  }
+}
