@@ -28,7 +28,7 @@ pub type Layout {
 }
 
 pub fn Layout.new(graph: Graph, weather: Weather) -> Layout {
-  skies = weather.skies
+  skies = weather.row_skies
   var digits = if skies == 1 { lanes } else { max(best_cell / skies, 1) }
   for fewer in reverse (digits + 1) / 2..digits {
     if fewer * (digits * skies).round_up(lanes) > digits * (fewer * skies).round_up(lanes) {

@@ -22,12 +22,11 @@ pub type Counts {
 // next turn. Kind 0 has the outcomes themselves.
 pub type Census { by_kind: List<List<Nat>> }
 
-pub fn Census.unfinished(self) -> [Nat] { @by_kind[0] }
-pub fn Census.leaving(self, kind: Int) -> [Nat] { @by_kind[kind] }
+pub fn Census.count(self, kind: Int, sky: Int) -> read Nat { @by_kind[kind][sky] }
 
-pub fn Census.total(self) -> Nat {
+fn Census.total(self) -> Nat {
   var total = Nat.zero()
-  for count in @unfinished() { total = total.add(count) }
+  for count in @by_kind[0] { total = total.add(count) }
   total
 }
 

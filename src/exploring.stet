@@ -75,8 +75,10 @@ type Explorer {
   skies: List<Skies> = [],
 }
 
+// The rules leave out the weather's storm faces.
 pub fn explore(rules: Rules, habit: Habit, weather: Weather, turns: Int) -> Survey {
   var explorer = Explorer { survey: Survey { unit: rules.ways_per_face } }
+  for gust in weather.gusts { explorer.survey.unit = explorer.survey.unit.gcd(gust.ways) }
   _ = explorer.numbering.number(rules.board.start)
   explorer.survey.rows.push(Row { first_turn: 0 })
   explorer.skies.push(Skies { all: 1 })
@@ -107,12 +109,13 @@ fn Explorer.spread(edit self, arrivals: [Arrival], weather: Weather, turn: u32) 
   for Arrival { row, skies } in arrivals {
     steps = @survey.steps_from(row)
     for at, link in @survey.links_from(row) {
-      edit there = @skies[link.to]
-      new = weather.after(skies, steps[at]) & ~there.all
-      if new == 0 { continue }
-      if there.new == 0 { reached.push(link.to) }
-      there.new |= new
-      there.all |= new
+      arrive(edit @skies, link.to, weather.after(skies, steps[at]), edit reached)
+    }
+
+    for gust in weather.gusts {
+      if gust.step is some(step) {
+        arrive(edit @skies, row, weather.after(skies, step), edit reached)
+      }
     }
   }
 
@@ -120,6 +123,15 @@ fn Explorer.spread(edit self, arrivals: [Arrival], weather: Weather, turn: u32) 
     @survey.rows[row].first_turn = min(@survey.rows[row].first_turn, turn)
     Arrival { row, skies: replace(edit @skies[row].new, 0) }
   })
+}
+
+inline fn arrive(edit rows: [Skies], row: u32, skies: u64, edit reached: List<u32>) {
+  edit there = rows[row]
+  new = skies & ~there.all
+  if new == 0 { return }
+  if there.new == 0 { reached.push(row) }
+  there.new |= new
+  there.all |= new
 }
 
 fn Explorer.expand(edit self, rules: Rules, habit: Habit, weather: Weather, rows: [u32]) {

@@ -44,7 +44,8 @@ test "a row that's only reached once a storm has arrived isn't explored" {
       "pile cones 1000\nstorm rain 3\nface gather cones and advance rain\nface advance rain"
     )
   )
-  survey = explore(rules, :random, Weather.new(rules.board, rules.faces, :random), 99)
+  (storms, row_rules) = weather.set_apart(rules, :random)
+  survey = explore(row_rules, :random, storms, 99)
   expect survey.rows.map(row => row.first_turn) == [0, 1, 2, never_reached]
   expect survey.positions == 3 + 2 + 1
 }

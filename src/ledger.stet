@@ -6,6 +6,7 @@ import ./exploring
 import ./fraction { Fraction }
 import ./graph { Graph }
 import ./habits { Habit }
+import ./interleaving { Interleaving }
 import ./turn { Rules }
 import ./weather { Weather }
 
@@ -25,17 +26,23 @@ pub type Ledger {
   pub readonly positions: u64,        // How many unfinished positions those turns can reach.
   pub readonly tallies: List<Tally>,  // One for the start, and one for each turn so far.
   turns_taken: Nat,                   // The turns that all of the last tally's outcomes have had.
-  weather: Weather,
+  ways_per_turn: Nat,
   graph: Graph,
   counts: Counts,
+  interleaving: Interleaving,
 } where tallies.size > 0
 
 pub fn Ledger.open(rules: Rules, habit: Habit, turns: Int) -> Ledger {
-  Ledger.under(Weather.new(rules.board, rules.faces, habit), rules, habit, turns)
+  (storms, row_rules) = weather.set_apart(rules, habit)
+  Ledger.under(storms, row_rules, habit, turns)
 }
 
-fn Ledger.under(take weather: Weather, rules: Rules, habit: Habit, turns: Int) -> Ledger {
-  graph = Graph.new(exploring.explore(rules, habit, weather, turns), rules.ways_per_turn())
+// The rules leave out the weather's storm faces.
+fn Ledger.under(storms: Weather, rules: Rules, habit: Habit, turns: Int) -> Ledger {
+  survey = exploring.explore(rules, habit, storms, turns)
+  unit = survey.unit
+  graph = Graph.new(survey, rules.ways_per_turn())
+  counts = Counts.start(graph, storms)
   one = Nat.from_u64(1)
   Ledger {
     habit,
@@ -43,9 +50,12 @@ fn Ledger.under(take weather: Weather, rules: Rules, habit: Habit, turns: Int) -
     positions: graph.positions,
     tallies: [Tally { won: Nat.zero(), lost: Nat.zero(), unfinished: one, whole: one }],
     turns_taken: Nat.zero(),
-    counts: Counts.start(graph, weather),
-    weather,
+    ways_per_turn: Nat.from_u64(
+      u64(graph.ways_per_turn + storms.gusts.sum(gust => Int(gust.ways / unit)))
+    ),
+    interleaving: Interleaving.new(storms, unit, graph, counts.census),
     graph,
+    counts,
   }
 }
 
@@ -75,24 +85,14 @@ pub fn Ledger.add_turn(edit self) {
   require not @is_complete()
 
   last = @last()
-  ways = Nat.from_u64(@graph.ways_per_turn)
-  whole = last.whole.mul(ways)
-  var won = last.won.mul(ways), lost = last.lost.mul(ways)
-  for kind in 1..@graph.kinds() {
-    (status, step) = @graph.meaning(kind)
-    for sky, leaving in @counts.census.leaving(kind) {
-      if status is :lost or not @weather.survives(sky, step) {
-        lost = lost.add(leaving)
-      } else if status is :won {
-        won = won.add(leaving)
-      }
-    }
-  }
-
-  @turns_taken = @turns_taken.add(last.unfinished).mul(ways)
+  whole = last.whole.mul(@ways_per_turn)
+  won = last.won.mul(@ways_per_turn).add(@interleaving.winning())
+  lost = last.lost.mul(@ways_per_turn).add(@interleaving.losing())
+  @turns_taken = @turns_taken.add(last.unfinished).mul(@ways_per_turn)
 
   @counts.add_turn(@graph)
-  @tallies.push(Tally { won, lost, unfinished: @counts.census.total(), whole })
+  @interleaving.add_turn(@counts.census)
+  @tallies.push(Tally { won, lost, unfinished: @interleaving.unfinished(), whole })
 }
 
 // Roughly how many words the next turn has to add up.

@@ -55,3 +55,9 @@ test "mirror images are counted as positions, however many there are" {
   ledger = count("{piles}storm rain 15\nface advance rain", :greedy, 73)
   expect ledger.positions == ((u64(1) << 60) - 1) * 15
 }
+
+test "a die that has only storm faces" {
+  expect rows(
+    count("pile cones 1\nstorm rain 3\nface advance rain\nface advance 2 rain", :greedy, 9)
+  ) == ["0 + 0 + 1 = 1", "0 + 0 + 2 = 2", "0 + 3 + 1 = 4", "0 + 8 + 0 = 8"]
+}

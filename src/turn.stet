@@ -41,6 +41,11 @@ pub fn Rules.new(game: Game) -> Rules {
   Rules { board, symmetry: Symmetry.new(game, board.fields()), faces: game.faces, ways_per_face }
 }
 
+// Returns the rules for just some of the faces, each with the ways that it has here.
+pub fn Rules.keeping(self, is_kept: fn(Face) -> Bool) -> Rules {
+  Rules { ..self, faces: @faces.filter(is_kept) }
+}
+
 pub fn Rules.ways_per_turn(self) -> u32 { u32(@faces.size * @ways_per_face) }
 
 // Returns a number that splits evenly at each decision, however many of its choices are picked.

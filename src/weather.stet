@@ -4,10 +4,10 @@
 // worked out once, with them at their start, and a row keeps a count for each way that they can
 // stand. Each of those is a sky. Skies are numbered from 0, in such a way that a turn which takes
 // sky 0 to sky n adds n to any other sky, unless it brings a storm in. That n is the turn's step.
-import ./board { Board }
 import ./game { Choice, Decision, Face }
 import ./habits { Habit }
 import ./packing { Field, State }
+import ./turn { Move, Rules, Scratch }
 
 // A set of skies is one word, with a bit for each.
 pub const most_skies = 64
@@ -16,38 +16,83 @@ pub type Sky = Int where 0 <= it < most_skies
 // Each step that this storm takes adds stride to the sky.
 type Storm { field: Field, size: Int, stride: Int }
 
+// So many of a turn's ways take this step, or with none, bring a storm in from any sky.
+pub data Gust { step: Sky?, ways: u32 }
+
+// A storm face does nothing but advance these storms. It does the same to every row, so the rows
+// needn't be pushed through it, and have counts only for the skies that the other faces can make.
 pub type Weather {
-  storms: List<Storm>,
-  mask: u64,     // Those storms' bits in a state.
-  start: State,  // What those bits are at the start.
-  pub readonly skies: Int,
-  survivors: List<u64>,  // For each step, the skies from which it brings no storm in.
+  storms: List<Storm> = [],
+  mask: u64 = 0,     // Those storms' bits in a state.
+  start: State = 0,  // What those bits are at the start.
+  pub readonly skies: Int = 1,
+  pub readonly row_skies: Int = 1,  // How many of the skies a row has counts for.
+  pub readonly gusts: List<Gust> = [],  // What the storm faces do.
+  survivors: List<u64> = [1],  // For each step, the skies from which it brings no storm in.
 }
 
 // Sets no storm apart, so there's just one sky.
-pub fn Weather.plain() -> Weather {
-  Weather { storms: [], mask: 0, start: 0, skies: 1, survivors: [1] }
+pub fn Weather.plain() -> Weather { Weather {} }
+
+// Returns the weather, and the rules without the storm faces.
+pub fn set_apart(rules: Rules, habit: Habit) -> (Weather, Rules) {
+  (fields, start) = (rules.board.fields(), rules.board.start)
+  tracks = pick_storms(fields.map(field => field.get(start)), rules.faces, habit)
+  storm_rules = rules.keeping(face => is_storm_face(face, tracks))
+  row_rules = rules.keeping(face => not is_storm_face(face, tracks))
+
+  // The storms that only storm faces move come last, which keeps the rows' skies lowest.
+  row_choices = choices_on(row_rules.faces)
+  var weather = Weather {}
+  for track in tracks.sorted_by(track => not row_choices.any(choice => moves(choice, track))) {
+    size = fields[track].get(start)
+    weather.storms.push(Storm { field: fields[track], size, stride: weather.skies })
+    weather.mask |= fields[track].mask
+    weather.skies *= size
+    if row_choices.any(choice => moves(choice, track)) { weather.row_skies = weather.skies }
+  }
+
+  weather.start = start & weather.mask
+  weather.survivors = List.filled_by(weather.skies, step => weather.find_survivors(step))
+
+  var blown = List<Move>(), scratch = Scratch.new()
+  storm_rules.play(habit, start, edit blown, edit scratch)
+  weather.gusts = blown.map(move => {
+    is_lost = rules.board.status(move.state) is :lost
+    Gust { step: if is_lost { none } else { weather.sky_of(move.state) }, ways: move.ways }
+  })
+
+  (weather, row_rules)
 }
 
-pub fn Weather.new(board: Board, faces: [Face], habit: Habit) -> Weather {
-  decisions = faces.flat_map(face => face.decisions)
-  if habit is not :random and decisions.any(has_storm_to_weigh) { return Weather.plain() }
+// Takes each track's size, and returns the storms to set apart, the longest first.
+fn pick_storms(sizes: [Int], faces: [Face], habit: Habit) -> List<Int> {
+  if habit is not :random and faces.any(face => face.decisions.any(has_storm_to_weigh)) {
+    return []
+  }
 
-  choices = decisions.flat_map(decision => decision.choices)
-  fields = board.fields()
-  var weather = Weather.plain()
-  for track in List.filled_by(fields.size, at => at).sorted_by(at => -fields[at].get(board.start)) {
-    size = fields[track].get(board.start)
-    if weather.skies * size <= most_skies and is_worth_setting_apart(track, choices) {
-      weather.storms.push(Storm { field: fields[track], size, stride: weather.skies })
-      weather.mask |= fields[track].mask
-      weather.skies *= size
+  choices = choices_on(faces)
+  var picked = List<Int>(), skies = 1
+  for track in List.filled_by(sizes.size, at => at).sorted_by(at => -sizes[at]) {
+    if skies * sizes[track] <= most_skies and is_worth_setting_apart(track, choices) {
+      picked.push(track)
+      skies *= sizes[track]
     }
   }
 
-  weather.start = board.start & weather.mask
-  weather.survivors = List.filled_by(weather.skies, step => weather.find_survivors(step))
-  weather
+  picked
+}
+
+fn choices_on(faces: [Face]) -> List<Choice> {
+  faces.flat_map(face => face.decisions.flat_map(decision => decision.choices))
+}
+
+fn moves(choice: Choice, track: Int) -> Bool { choice.actions.any(action => action.track == track) }
+
+fn is_storm_face(face: Face, tracks: [Int]) -> Bool {
+  face.decisions.all(decision => decision.choices.all(choice => {
+    only_advances(choice) and choice.actions.all(action => tracks.has(action.track))
+  }))
 }
 
 // Greedy and careful children look at the storms when they make such a decision.
@@ -61,10 +106,7 @@ fn has_storm_to_weigh(decision: Decision) -> Bool {
 fn is_worth_setting_apart(track: Int, choices: [Choice]) -> Bool {
   not choices.any(
     choice => choice.actions.any(action => action.track == track and action.verb is :calm)
-  )
-    and choices.any(
-      choice => only_advances(choice) and choice.actions.any(action => action.track == track)
-    )
+  ) and choices.any(choice => only_advances(choice) and moves(choice, track))
 }
 
 fn only_advances(choice: Choice) -> Bool {

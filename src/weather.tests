@@ -1,9 +1,10 @@
+import ./board { Board }
 import ./description
 
 fn weather_for(faces: Str, habit: Habit) -> (Board, Weather) {
   described = description.parse("pile cones 2\nstorm wind 3\nstorm rain 4\n{faces}")
-  board = Board.new(described.tracks)
-  (board, Weather.new(board, described.faces, habit))
+  rules = Rules.new(described)
+  (rules.board, set_apart(rules, habit).0)
 }
 
 fn skies(faces: Str, habit: Habit) -> Int { weather_for(faces, habit).1.skies }
@@ -19,6 +20,17 @@ test "but not for children who weigh them in a choice" {
   habit = each(Habit.greedy, Habit.careful)
   expect skies("face advance rain\nface gather cones or rest then advance wind", habit) == 12
   expect skies("face advance rain\nface gather cones or advance wind", habit) == 1
+}
+
+test "rows have no counts for a storm that only storm faces move" {
+  (_, weather) = weather_for(
+    "face advance any\nface gather cones and advance wind\nface advance 4 rain",
+    :random,
+  )
+  expect weather.skies == 12 and weather.row_skies == 3
+  expect weather.gusts
+    == [Gust { step: 1, ways: 1 }, Gust { step: 3, ways: 1 }, Gust { step: none, ways: 2 }]
+  expect weather_for("face advance rain or rest", :random).1.gusts.is_empty()
 }
 
 test "a step adds to the sky, unless it brings a storm in" {
