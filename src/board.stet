@@ -20,7 +20,13 @@ pub type Board {
 }
 
 pub fn Board.new(tracks: [Track]) -> Board {
-  fields = packing.lay_out(tracks.map(track => Int(track.size))) else fail TooManyTracks {}
+  // Rows are counted in the order of their states. With the small piles in the lowest bits, most
+  // moves stay among rows that are in the cache.
+  order =
+    List.filled_by(tracks.size, at => at).sorted_by(at => (Int(tracks[at].kind), tracks[at].size))
+  laid_out = packing.lay_out(order.map(at => Int(tracks[at].size))) else fail TooManyTracks {}
+  var fields = copy laid_out
+  for place, at in order { fields[at] = laid_out[place] }
 
   var board = Board { slots: [], job_mask: 0, jobs: [], storms: [], start: 0 }
   for index, track in tracks {

@@ -17,6 +17,10 @@ const best_cell = 48
 // Where a cell starts in its scratch space, just above the digits from the plane below.
 const low = most_skies
 
+// How far ahead to fetch. Planes are much larger than the cache.
+const fetch_distance = 48
+const rows_ahead = 3
+
 type Width = Int where 1 <= it <= widest_cell
 
 pub type Layout {
@@ -133,21 +137,25 @@ simd fn push_wide(
   for at, row in graph.rows[first..].first_items(part_size) {
     if not pass.writes(row.first_turn, row.last_turn) { continue }
 
+    for vector in 0..size / lanes { cells.prefetch((at + rows_ahead) * size + vector * lanes) }
+    carries.prefetch((at + rows_ahead) * skies)
+
     for run, step in graph.steps {
       index = (first + at) * runs + run
       edges = graph.edges[graph.starts[index]..graph.starts[index + 1]]
+      ahead = edges_ahead(graph, graph.starts[index], edges.size)
       edit to = sums[low + step..]
       keep = layout.keep[run * size..]
       match vectors {
         0 => {}
-        1 => pull<1>(edit to, edges, source, size, keep)
-        2 => pull<2>(edit to, edges, source, size, keep)
-        3 => pull<3>(edit to, edges, source, size, keep)
-        4 => pull<4>(edit to, edges, source, size, keep)
-        5 => pull<5>(edit to, edges, source, size, keep)
-        6 => pull<6>(edit to, edges, source, size, keep)
-        7 => pull<7>(edit to, edges, source, size, keep)
-        else => pull<8>(edit to, edges, source, size, keep)
+        1 => pull<1>(edit to, edges, ahead, source, size, keep)
+        2 => pull<2>(edit to, edges, ahead, source, size, keep)
+        3 => pull<3>(edit to, edges, ahead, source, size, keep)
+        4 => pull<4>(edit to, edges, ahead, source, size, keep)
+        5 => pull<5>(edit to, edges, ahead, source, size, keep)
+        6 => pull<6>(edit to, edges, ahead, source, size, keep)
+        7 => pull<7>(edit to, edges, ahead, source, size, keep)
+        else => pull<8>(edit to, edges, ahead, source, size, keep)
       }
     }
 
@@ -179,10 +187,29 @@ simd fn push_wide(
   }
 }
 
+// Returns as many edges as a run has, from a little after its start.
+inline fn edges_ahead(graph: Graph, start: Int, size: Size) -> [Edge] {
+  later = min(start + fetch_distance, graph.edges.size - size)
+  graph.edges[later..later + size]
+}
+
 // Adds the first n vectors of each edge's cell, times its ways, to the sums, where keep allows.
-inline fn pull<n>(edit sums: [u64], edges: [Edge], source: [u64], size: Width, keep: [u64]) {
+inline fn pull<n>(
+  edit sums: [u64],
+  edges: [Edge],
+  ahead: [Edge],
+  source: [u64],
+  size: Width,
+  keep: [u64],
+) {
+  require ahead.size == edges.size
+
   var pulled = [[u64(0); lanes]; n]
-  for edge in edges {
+  for index, edge in edges {
+    for vector in 0..n {
+      source.prefetch(Int(ahead[index].from) * size + vector * lanes)
+    }
+
     start = Int(edge.from) * size
     cell = source[start..start + n * lanes]
     for vector in 0..n {

@@ -6,21 +6,29 @@ import big { Nat }
 // With digits below 2^53, a word can also add up one from each row of a part.
 const most_bits = 52
 
-// It takes this many rounds of carrying to bring every digit below twice the base.
+// It takes this many rounds of carrying to make every digit small enough for another turn.
 pub type Base { pub readonly bits: Bits, pub readonly rounds: Size }
 type Bits = Int where 1 <= it <= most_bits
 
 // Returns the largest base in which digits can be multiplied by this many ways in all.
 pub fn Base.for_ways(ways: u64) -> Base {
+  // One more bit is usually fine, as a digit is seldom much over the base.
   bits = min(63 - ways.bit_width(), most_bits)
+  if bits < most_bits and ways.checked_mul(largest_after(u64.max_value(), bits + 1)) is not none {
+    return Base { bits: bits + 1, rounds: 1 }
+  }
+
   var largest = u64.max_value(), rounds = 0
   while largest >= u64(2) << bits {
-    largest = (u64(1) << bits) - 1 + (largest >> bits)
+    largest = largest_after(largest, bits)
     rounds += 1
   }
 
   Base { bits, rounds }
 }
+
+// Returns the most that a digit can be after a round of carrying, given the most before it.
+fn largest_after(largest: u64, bits: Bits) -> u64 { (u64(1) << bits) - 1 + (largest >> bits) }
 
 pub fn Base.mask(self) -> u64 { (u64(1) << @bits) - 1 }
 

@@ -9,8 +9,11 @@ test "sums of digits are read lowest first" (sums: List<(u64, u32)>, ways: u32) 
 }
 
 test "the largest digits times all of the ways fit in a word" {
-  ways = u64.max_value() >> each(3..64)
+  ways = (u64.max_value() >> each(3..63)) / 4 * each(2, 3, 4) + each(0, 3)
   base = Base.for_ways(ways)
-  expect (2 * base.mask() + 1).checked_mul(ways) is not none
-  expect (base.rounds == 1) == (ways < 1 << 31)
+  var largest = u64.max_value()
+  for _ in 0..base.rounds { largest = base.mask() + (largest >> base.bits) }
+
+  expect largest.checked_mul(ways) is not none and largest < 1 << 53
+  expect base.rounds == 1 or ways >= 1 << 31
 }

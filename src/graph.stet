@@ -55,20 +55,24 @@ pub fn Graph.new(survey: Survey, ways_per_turn: u32) -> Graph {
   })
 
   // In the order of their states, rows that are next to each other pull from the same few places.
+  // Those that last for ever are kept together, since they're soon the only ones left.
+  last_turn_of = last_turns(survey)
   var order = List.filled_by(survey.states.size, row => u32(row))
   order.sort_by_int(row => Int.wrap(survey.states[row]))
+  order = order.filter(row => last_turn_of[row] == forever)
+    + order.filter(row => last_turn_of[row] != forever)
+
   var places = List.filled(order.size, u32(0))
   for place, row in order { places[row] = u32(place) }
 
   (edges, starts) = turn_around(survey, order, places, runs, steps.size)
-  var most_ways_in: u64 = 0, arrivals = List.filled(order.size, 0)
-  for place, row in order {
+  var most_ways_in: u64 = 0
+  for place in 0..order.size {
     into = edges[starts[place * steps.size]..starts[(place + 1) * steps.size]]
     most_ways_in = max(most_ways_in, u64(into.sum(edge => Int(edge.ways))))
-    arrivals[row] = into.size
   }
 
-  (rows, parts) = divide(survey, order, last_turns(survey, arrivals), exit_sets)
+  (rows, parts) = divide(survey, order, last_turn_of, exit_sets)
   Graph {
     ways_per_turn: ways_per_turn / survey.unit,
     positions: survey.positions,
@@ -113,7 +117,10 @@ fn turn_around(
 
 // Returns the length of the longest route to each row. A row is done once all that lead to it are,
 // which never happens on or after a circle.
-fn last_turns(survey: Survey, take waiting: List<Int>) -> List<u32> {
+fn last_turns(survey: Survey) -> List<u32> {
+  var waiting = List.filled(survey.rows.size, 0)
+  for link in survey.links { waiting[link.to] += 1 }
+
   var longest = List.filled(waiting.size, u32(0)), ready = List<u32>()
   if waiting[0] == 0 { ready.push(0) }
   while ready.pop() is some(row) {
