@@ -43,9 +43,11 @@ fn run(options: Options) {
     return io.write_stdout("{report.ledger_heading}{rows.join("")}")
   }
 
-  var ledgers = parallel.map(habits, habit => Ledger.open(rules, habit, turns))
-  var forecasts = List<Forecast>()
-  for edit ledger in ledgers { forecasts.push(Forecast.settle(rules, edit ledger)) }
+  var forecasts = List<Forecast>(), ledgers = List<Ledger>()
+  for (forecast, ledger) in take parallel.map(habits, habit => count(rules, habit, turns)) {
+    forecasts.push(forecast)
+    ledgers.push(ledger)
+  }
 
   // This is printed first, since ranking takes many times as long.
   io.write_stdout("{report.chances(forecasts, turns)}\n{report.lengths(forecasts, turns)}")
@@ -54,6 +56,11 @@ fn run(options: Options) {
     goal = Goal { target, habits, turns, top: options.top }
     io.write_stdout("\n{report.suggestions(tuning.rank(game, ledgers, goal), game, goal)}")
   }
+}
+
+fn count(rules: Rules, habit: Habit, turns: Int) -> (Forecast, Ledger) {
+  var ledger = Ledger.open(rules, habit, turns)
+  (Forecast.settle(rules, edit ledger), ledger)
 }
 
 fn report_error(exit_code: u8, message: Str) -> u8 {

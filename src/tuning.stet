@@ -2,6 +2,7 @@
 //
 // Only the nearest are shown. So the likeliest are counted first, and each of the others only until
 // its exact bounds show that enough changes are nearer.
+import cores
 import parallel
 import ./board { TooManyTracks }
 import ./bounds { Bounds }
@@ -73,17 +74,31 @@ fn likeliest_first(take entries: List<Entry>, goal: Goal) -> List<Entry> {
   List.filled_by(entries.size, at => at).sorted_by(at => misses[at]).map(at => entries[at])
 }
 
-// Returns every entry that may be among the top. A change that leaves the children no way to win
-// isn't worth suggesting, however low the target is.
-fn contenders(take entries: List<Entry>, goal: Goal) -> List<Placing> {
-  var placings = List<Placing>()
-  for entry in take entries {
-    ledgers = parallel.map(goal.habits, habit => Ledger.open(entry.rules, habit, goal.turns))
-    trial = Trial.settle(ledgers, goal.chance(), miss_to_beat(placings, goal.top)) else continue
-    if not trial.chance.high.top.is_zero() { placings.push(Placing { entry, trial }) }
-  }
+// The next entry is the last one that's waiting.
+type Agenda { waiting: List<Entry>, placings: List<Placing> = [] }
 
-  placings
+// Returns every entry that may be among the top. Each core takes one at a time. Which others are
+// returned depends on the order in which they finish, but the ranking doesn't.
+fn contenders(entries: [Entry], goal: Goal) -> List<Placing> {
+  done = parallel.work_through(
+    Agenda { waiting: entries.reversed() },
+    at_once: cores.count(),
+    next: (edit agenda) => (try agenda.waiting.pop(), miss_to_beat(agenda.placings, goal.top)),
+    run: (take job) => try_out(job.0, job.1, goal),
+    finish: (edit agenda, take result) => {
+      if result is some(placing) { agenda.placings.push(placing) }
+    },
+  )
+
+  done.placings
+}
+
+// A change that leaves the children no way to win isn't worth suggesting, however low the target
+// is.
+fn try_out(entry: Entry, rival: Bounds?, goal: Goal) -> Placing? {
+  ledgers = parallel.map(goal.habits, habit => Ledger.open(entry.rules, habit, goal.turns))
+  trial = try Trial.settle(ledgers, goal.chance(), rival)
+  if trial.chance.high.top.is_zero() { none } else { Placing { entry, trial } }
 }
 
 // Returns a miss such that anything surely farther has top changes that are surely nearer.
