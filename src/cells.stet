@@ -27,8 +27,9 @@ pub type Layout {
   pub readonly base: Base,
   pub readonly skies: Width,
   pub readonly digits: Width,  // How many digits of each count a cell has.
-  pub readonly size: Width,    // How many words it takes.
-  keep: List<u64>,             // For each of the graph's steps, a cell that masks its survivors.
+  pub readonly size: Width,  // How many words it takes.
+  handed: Width,  // How many of those, ending with its top digit, go to the next plane.
+  keep: List<u64>,  // For each of the graph's steps, a cell that masks its survivors.
 }
 
 pub fn Layout.new(graph: Graph, weather: Weather) -> Layout {
@@ -45,11 +46,12 @@ pub fn Layout.new(graph: Graph, weather: Weather) -> Layout {
     if at < digits * skies and weather.survives(at % skies, step) { u64.max_value() } else { 0 }
   }))
 
-  Layout { base: Base.for_ways(graph.most_ways_in), skies, digits, size, keep }
+  handed = if skies == 1 { 1 } else { skies.round_up(lanes) }
+  Layout { base: Base.for_ways(graph.most_ways_in), skies, digits, size, handed, keep }
 }
 
 // How many words each row hands up to the next plane.
-pub fn Layout.carries(self) -> Int { @base.rounds * @skies }
+pub fn Layout.carries(self) -> Int { @base.rounds * @handed }
 
 // One plane's share of a turn. Only the first few digits of a cell can be above zero before it.
 pub data Pass { turn: u32, is_lowest: Bool, is_highest: Bool, digits: Int }
@@ -132,13 +134,15 @@ simd fn push_wide(
   vectors = (pass.digits * skies).ceil_div(lanes)
 
   var sums = [u64(0); low + widest_cell + most_skies]
-  top = low + (layout.digits - 1) * skies
+  (handed, top) = (layout.handed, low + layout.digits * skies - layout.handed)
 
   for at, row in graph.rows[first..].first_items(part_size) {
     if not pass.writes(row.first_turn, row.last_turn) { continue }
 
     for vector in 0..size / lanes { cells.prefetch((at + rows_ahead) * size + vector * lanes) }
-    carries.prefetch((at + rows_ahead) * skies)
+    for vector in 0..handed / lanes {
+      carries.prefetch((at + rows_ahead) * handed + vector * lanes)
+    }
 
     for run, step in graph.steps {
       index = (first + at) * runs + run
@@ -160,9 +164,9 @@ simd fn push_wide(
     }
 
     for round in 0..rounds {
-      edit carry = carries.chunk(at * rounds + round, skies)
-      if not pass.is_lowest { sums[low - skies..low].copy_from(carry) }
-      if not pass.is_highest { carry.copy_from(sums[top..top + skies]) }
+      edit carry = carries.chunk(at * rounds + round, handed)
+      if not pass.is_lowest { copy_vectors(edit sums[low - handed..low], carry) }
+      if not pass.is_highest { copy_vectors(edit carry, sums[top..top + handed]) }
       for vector in reverse 0..size / lanes {
         start = low + vector * lanes
         var digits = [u64(0); lanes]
@@ -226,5 +230,16 @@ inline fn pull<n>(
       at = vector * lanes + lane
       to[at] = to[at] +% (pulled[vector][lane] & kept[at])
     }
+  }
+}
+
+// copy_from would be a call, which costs more than these few moves.
+inline fn copy_vectors(edit to: [u64], from: [u64]) {
+  for vector in 0..to.size / lanes {
+    var words = [u64(0); lanes]
+    source = from.chunk(vector, lanes)
+    for lane in 0..lanes { words[lane] = source[lane] }
+    edit target = to.chunk(vector, lanes)
+    for lane in 0..lanes { target[lane] = words[lane] }
   }
 }
