@@ -41,7 +41,7 @@ pub data Survey {
   links: List<Link> = [],
   steps: List<u8> = [],                // Each link's step.
   exit_sets: List<List<Exit>> = [[]],  // Few rows differ in their exits, so each set is kept once.
-  positions: u64 = 0,
+  positions: u64? = none,
   unit: u32,  // The largest number that divides the ways of a face, and of each move.
 }
 
@@ -62,6 +62,10 @@ type Piece {
   ends: List<(Int, Int)> = [],
 }
 
+// Counting positions takes finding every sky that each row is reached under. Otherwise a sky can be
+// ignored if the row has already been reached under a better one, since it leads to no other rows.
+pub type Positions = counted | not_counted
+
 // The skies under which a row has been reached, and those of them that are new on this turn.
 type Skies { all: u64 = 0, new: u64 = 0 }
 
@@ -73,15 +77,22 @@ type Explorer {
   numbering: Numbering = Numbering.new(),
   exit_numbers: Map<List<Exit>, u32> = Map(),
   skies: List<Skies> = [],
+  positions: Positions,
 }
 
 // The rules leave out the weather's storm faces.
-pub fn explore(rules: Rules, habit: Habit, weather: Weather, turns: Int) -> Survey {
-  var explorer = Explorer { survey: Survey { unit: rules.ways_per_face } }
+pub fn explore(
+  rules: Rules,
+  habit: Habit,
+  weather: Weather,
+  turns: Int,
+  positions: Positions,
+) -> Survey {
+  var explorer = Explorer { survey: Survey { unit: rules.ways_per_face }, positions }
   for gust in weather.gusts { explorer.survey.unit = explorer.survey.unit.gcd(gust.ways) }
   _ = explorer.numbering.number(rules.board.start)
   explorer.survey.rows.push(Row { first_turn: 0 })
-  explorer.skies.push(Skies { all: 1 })
+  explorer.skies.push(Skies { all: explorer.covered_by(1, weather) })
 
   var arrivals: List<Arrival> = [Arrival { row: 0, skies: 1 }], turn = 0
   while turn < turns and not arrivals.is_empty() {
@@ -96,11 +107,20 @@ pub fn explore(rules: Rules, habit: Habit, weather: Weather, turns: Int) -> Surv
 
   var survey = take explorer.survey
   survey.states = explorer.numbering.states
-  for row, state in survey.states {
-    survey.positions += rules.symmetry.images(state) * u64(explorer.skies[row].all.count_ones())
+  if positions is :counted {
+    var total: u64 = 0
+    for row, state in survey.states {
+      total += rules.symmetry.images(state) * u64(explorer.skies[row].all.count_ones())
+    }
+
+    survey.positions = total
   }
 
   survey
+}
+
+inline fn Explorer.covered_by(self, skies: u64, weather: Weather) -> u64 {
+  if @positions is :counted { skies } else { weather.or_worse(skies) }
 }
 
 // Follows the links out of these rows, and returns where that arrives for the first time.
@@ -121,6 +141,7 @@ fn Explorer.spread(edit self, arrivals: [Arrival], weather: Weather, turn: u32) 
 
   reached.map(row => {
     @survey.rows[row].first_turn = min(@survey.rows[row].first_turn, turn)
+    @skies[row].all = @covered_by(@skies[row].all, weather)
     Arrival { row, skies: replace(edit @skies[row].new, 0) }
   })
 }

@@ -1,7 +1,7 @@
 import ./description
 
 fn survey_of(text: Str, habit: Habit, turns: Size) -> Survey {
-  explore(Rules.new(description.parse(text)), habit, Weather.plain(), turns)
+  explore(Rules.new(description.parse(text)), habit, Weather.plain(), turns, :counted)
 }
 
 const race = "pile cones 2\nstorm rain 2\nface gather cones\nface advance rain\nface rest\n"
@@ -28,7 +28,7 @@ test "all of a turn's ways leave each position, in a large game too" {
   spills = "abcdefghijklmnop".char_list().map(name => "spill {name}").join(" and ")
   text = "{piles}storm rain 3\nstorm wind 3\nface gather any\nface advance any\nface {spills}"
   rules = Rules.new(description.parse(text))
-  survey = explore(rules, :random, Weather.plain(), 6)
+  survey = explore(rules, :random, Weather.plain(), 6, :counted)
   expect survey.rows.count(row => row.first_turn == 5) > piece_size
 
   for row in 0..survey.rows.count(one => one.first_turn <= 5) {
@@ -45,7 +45,7 @@ test "a row that's only reached once a storm has arrived isn't explored" {
     )
   )
   (storms, row_rules) = weather.set_apart(rules, :random)
-  survey = explore(row_rules, :random, storms, 99)
+  survey = explore(row_rules, :random, storms, 99, :counted)
   expect survey.rows.map(row => row.first_turn) == [0, 1, 2, never_reached]
   expect survey.positions == 3 + 2 + 1
 }

@@ -44,7 +44,7 @@ fn Forecast.if_settled(ledger: Ledger, is_sure_to_last: Bool) -> Forecast? {
     loss: try ledger.loss_chance().percent(),
     unfinished,
     is_cut_short: not ledger.last().unfinished.is_zero(),
-    positions: ledger.positions,
+    positions: ledger.positions else panic("a forecast's ledger counts its positions"),
     average_turns: try ledger.average_turns().decimal(1),
     quickest_win: ledger.quickest_win(),
     half_over_by: ledger.over_by(50),

@@ -22,7 +22,6 @@ pub data Part { first_turn: u32, last_turn: u32, exit_sets: List<List<(Int, u32)
 
 pub data Graph {
   ways_per_turn: u32,
-  positions: u64,
   start: Int,
   rows: List<Row>,
   parts: List<Part>,
@@ -75,7 +74,6 @@ pub fn Graph.new(survey: Survey, ways_per_turn: u32) -> Graph {
   (rows, parts) = divide(survey, order, last_turn_of, exit_sets)
   Graph {
     ways_per_turn: ways_per_turn / survey.unit,
-    positions: survey.positions,
     start: places[0],
     rows,
     parts,

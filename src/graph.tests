@@ -6,7 +6,7 @@ import ./weather { Weather }
 
 fn graph_of(text: Str, habit: Habit) -> Graph {
   rules = Rules.new(description.parse(text))
-  Graph.new(exploring.explore(rules, habit, Weather.plain(), 9), rules.ways_per_turn())
+  Graph.new(exploring.explore(rules, habit, Weather.plain(), 9, :counted), rules.ways_per_turn())
 }
 
 test "rows are in order of their states, and list the rows that lead to them" {

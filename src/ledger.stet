@@ -2,7 +2,7 @@
 import big { Nat }
 import ./bounds { Bounds }
 import ./counts { Counts }
-import ./exploring
+import ./exploring { Positions }
 import ./fraction { Fraction }
 import ./graph { Graph }
 import ./habits { Habit }
@@ -23,7 +23,7 @@ pub fn Tally.unfinished_chance(self) -> Fraction { Fraction { top: @unfinished, 
 pub type Ledger {
   pub readonly habit: Habit,
   pub readonly turns: Int,            // How many turns a game may take.
-  pub readonly positions: u64,        // How many unfinished positions those turns can reach.
+  pub readonly positions: u64?,       // How many unfinished positions those turns can reach.
   pub readonly tallies: List<Tally>,  // One for the start, and one for each turn so far.
   turns_taken: Nat,                   // The turns that all of the last tally's outcomes have had.
   ways_per_turn: Nat,
@@ -32,14 +32,25 @@ pub type Ledger {
   interleaving: Interleaving,
 } where tallies.size > 0
 
-pub fn Ledger.open(rules: Rules, habit: Habit, turns: Int) -> Ledger {
+pub fn Ledger.open(
+  rules: Rules,
+  habit: Habit,
+  turns: Int,
+  positions: Positions = :counted,
+) -> Ledger {
   (storms, row_rules) = weather.set_apart(rules, habit)
-  Ledger.under(storms, row_rules, habit, turns)
+  Ledger.under(storms, row_rules, habit, turns, positions)
 }
 
 // The rules leave out the weather's storm faces.
-fn Ledger.under(storms: Weather, rules: Rules, habit: Habit, turns: Int) -> Ledger {
-  survey = exploring.explore(rules, habit, storms, turns)
+fn Ledger.under(
+  storms: Weather,
+  rules: Rules,
+  habit: Habit,
+  turns: Int,
+  positions: Positions,
+) -> Ledger {
+  survey = exploring.explore(rules, habit, storms, turns, positions)
   unit = survey.unit
   graph = Graph.new(survey, rules.ways_per_turn())
   counts = Counts.start(graph, storms)
@@ -47,7 +58,7 @@ fn Ledger.under(storms: Weather, rules: Rules, habit: Habit, turns: Int) -> Ledg
   Ledger {
     habit,
     turns,
-    positions: graph.positions,
+    positions: survey.positions,
     tallies: [Tally { won: Nat.zero(), lost: Nat.zero(), unfinished: one, whole: one }],
     turns_taken: Nat.zero(),
     ways_per_turn: Nat.from_u64(
@@ -69,7 +80,7 @@ pub fn Ledger.count(rules: Rules, habit: Habit, turns: Int) -> Ledger {
 // Returns a complete ledger for printing. Setting storms apart leaves every chance as it was, but
 // can change the number of ways that a turn is split into, and so the counts.
 pub fn Ledger.count_in_plain_weather(rules: Rules, habit: Habit, turns: Int) -> Ledger {
-  var ledger = Ledger.under(Weather.plain(), rules, habit, turns)
+  var ledger = Ledger.under(Weather.plain(), rules, habit, turns, :counted)
   ledger.complete()
   ledger
 }

@@ -164,7 +164,11 @@ fn expect_agreement(toy: Toy, habit: Habit, turns: Size) {
     reached.extend(counts.keys().filter(left => not is_over(left)))
   }
 
-  expect ledger.positions == reached.size
+  expect ledger.positions == u64(reached.size)
+
+  var uncounted = Ledger.open(Rules.new(description.parse(toy.text())), habit, turns, :not_counted)
+  uncounted.complete()
+  expect uncounted.tallies == tallies
 }
 
 test "every turn's chances are the plain version's" (seed: u64, habit: Habit) {

@@ -96,7 +96,8 @@ fn contenders(entries: [Entry], goal: Goal) -> List<Placing> {
 // A change that leaves the children no way to win isn't worth suggesting, however low the target
 // is.
 fn try_out(entry: Entry, rival: Bounds?, goal: Goal) -> Placing? {
-  ledgers = parallel.map(goal.habits, habit => Ledger.open(entry.rules, habit, goal.turns))
+  ledgers =
+    parallel.map(goal.habits, habit => Ledger.open(entry.rules, habit, goal.turns, :not_counted))
   trial = try Trial.settle(ledgers, goal.chance(), rival)
   if trial.chance.high.top.is_zero() { none } else { Placing { entry, trial } }
 }

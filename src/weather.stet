@@ -141,3 +141,14 @@ pub fn Weather.survives(self, sky: Sky, step: Sky) -> Bool { (@survivors[step] >
 pub inline fn Weather.after(self, skies: u64, step: Sky) -> u64 {
   (skies & @survivors[step]) << step
 }
+
+// Adds every sky in which no storm is farther off than it is in one of these.
+pub fn Weather.or_worse(self, skies: u64) -> u64 {
+  var worse: u64 = 0
+  while skies & ~worse != 0 {
+    sky = (skies & ~worse).trailing_zeros()
+    worse |= @survivors[sky] << sky
+  }
+
+  worse
+}
