@@ -13,7 +13,8 @@ type Slot { field: Field, size: Amount, gate: u64 }
 
 pub type Board {
   slots: List<Slot>,
-  job_mask: u64,
+  by_bit: List<Field>,
+  pub readonly job_mask: u64,
   pub readonly jobs: List<Field>,
   pub readonly storms: List<Field>,
   pub readonly start: State,
@@ -28,7 +29,8 @@ pub fn Board.new(tracks: [Track]) -> Board {
   var fields = copy laid_out
   for place, at in order { fields[at] = laid_out[place] }
 
-  var board = Board { slots: [], job_mask: 0, jobs: [], storms: [], start: 0 }
+  by_bit = laid_out.flat_map(field => List.filled(field.mask.count_ones(), field))
+  var board = Board { slots: [], by_bit, job_mask: 0, jobs: [], storms: [], start: 0 }
   for index, track in tracks {
     field = fields[index]
     gate = if track.after is some(path) { fields[path].mask } else { 0 }
@@ -47,6 +49,9 @@ pub fn Board.new(tracks: [Track]) -> Board {
 
 // Returns where each track is kept.
 pub fn Board.fields(self) -> List<Field> { @slots.map(slot => slot.field) }
+
+// Returns the field that this bit of a state is in.
+pub inline fn Board.field_at(self, bit: Int) -> Field { @by_bit[bit] }
 
 pub inline fn Board.status(self, state: State) -> Status {
   if @storms.any(storm => state & storm.mask == 0) { return :lost }

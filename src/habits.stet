@@ -36,7 +36,7 @@ pub fn Habit.choose(self, board: Board, state: State, decision: Decision, edit p
   }
 
   if picks.is_empty() { picks.push(state) }
-  if picks.size > 1 and self is not :random { @keep_best(board, edit picks) }
+  if picks.size > 1 and self is not :random { @keep_best(board, state, edit picks) }
 }
 
 spec fn ending(board: Board, state: State) -> Int {
@@ -47,7 +47,7 @@ spec fn ending(board: Board, state: State) -> Int {
   }
 }
 
-fn Habit.keep_best(self, board: Board, edit picks: List<State>) {
+fn Habit.keep_best(self, board: Board, now: State, edit picks: List<State>) {
   require picks.size > 0
   claim 0 < picks.size <= (old picks).size
   claim every pick in picks { (old picks).has(pick) }
@@ -55,7 +55,7 @@ fn Habit.keep_best(self, board: Board, edit picks: List<State>) {
     every other in old picks { ending(board, pick) >= ending(board, other) }
   }
 
-  var best = @appeal(board, picks[0]), kept = 1
+  var best = @appeal(board, now, picks[0]), kept = 1
   for at in 1..picks.size {
     invariant every i in at..picks.size { picks[i] == (old picks)[i] }
     invariant every i in 0..kept {
@@ -64,7 +64,7 @@ fn Habit.keep_best(self, board: Board, edit picks: List<State>) {
 
     invariant every i in 0..at { ending(board, (old picks)[i]) <= best.0 }
 
-    appeal = @appeal(board, picks[at])
+    appeal = @appeal(board, now, picks[at])
     if appeal < best { continue }
     if appeal > best { (best, kept) = (appeal, 0) }
     picks[kept] = picks[at]
@@ -74,10 +74,11 @@ fn Habit.keep_best(self, board: Board, edit picks: List<State>) {
   picks.truncate(kept)
 }
 
-// How much a child likes a position. The parts are compared in order, and more is better.
+// How much a child likes going from one position to another. The parts are compared in order, and
+// more is better.
 type Appeal = (Int, Int, Int, Int, Int)
 
-inline fn Habit.appeal(self, board: Board, state: State) -> Appeal {
+inline fn Habit.appeal(self, board: Board, now: State, state: State) -> Appeal {
   claim result.0 == ending(board, state)
 
   match board.status(state) {
@@ -87,11 +88,14 @@ inline fn Habit.appeal(self, board: Board, state: State) -> Appeal {
   }
 
   // For the same amount of work, the sum of squares is less when the jobs are more even.
-  var work = 0, unevenness = 0
-  for job in board.jobs {
-    left = job.get(state)
-    work += left
-    unevenness += left * left
+  // A choice changes few jobs, so these are how much each grows.
+  var work = 0, unevenness = 0, changed = (now ^ state) & board.job_mask
+  while changed != 0 {
+    job = board.field_at(changed.trailing_zeros())
+    (before, after) = (job.get(now), job.get(state))
+    work += after - before
+    unevenness += after * after - before * before
+    changed &= ~job.mask
   }
 
   match self {
