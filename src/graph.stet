@@ -40,7 +40,7 @@ pub fn Graph.meaning(self, kind: Int) -> (Status, Sky) {
 
 // The rules allow for every split that could happen. Dividing out those that these children never
 // make keeps the counts shorter, and leaves every chance as it was.
-pub fn Graph.new(survey: Survey, ways_per_turn: u32) -> Graph {
+pub fn Graph.new(take survey: Survey, ways_per_turn: u32) -> Graph {
   // Every move with a step is also an exit.
   var steps: List<Sky> = [0]
   for exits in survey.exit_sets {

@@ -51,19 +51,18 @@ fn Ledger.under(
   positions: Positions,
 ) -> Ledger {
   survey = exploring.explore(rules, habit, storms, turns, positions)
-  unit = survey.unit
+  (unit, found) = (survey.unit, survey.positions)
   graph = Graph.new(survey, rules.ways_per_turn())
+  storm_ways = storms.gusts.sum(gust => Int(gust.ways / unit))
   counts = Counts.start(graph, storms)
   one = Nat.from_u64(1)
   Ledger {
     habit,
     turns,
-    positions: survey.positions,
+    positions: found,
     tallies: [Tally { won: Nat.zero(), lost: Nat.zero(), unfinished: one, whole: one }],
     turns_taken: Nat.zero(),
-    ways_per_turn: Nat.from_u64(
-      u64(graph.ways_per_turn + storms.gusts.sum(gust => Int(gust.ways / unit)))
-    ),
+    ways_per_turn: Nat.from_u64(u64(graph.ways_per_turn + storm_ways)),
     interleaving: Interleaving.new(storms, unit, graph, counts.census),
     graph,
     counts,

@@ -43,10 +43,17 @@ fn run(options: Options) {
     return io.write_stdout("{report.ledger_heading}{rows.join("")}")
   }
 
+  // Each ledger is large, so it's kept only if a ranking will go on with it.
   var forecasts = List<Forecast>(), ledgers = List<Ledger>()
-  for (forecast, ledger) in take parallel.map(habits, habit => count(rules, habit, turns)) {
+  counted = parallel.map(habits, habit => {
+    var ledger = Ledger.open(rules, habit, turns)
+    forecast = Forecast.settle(rules, edit ledger)
+    (forecast, if options.target is none { none } else { some(ledger) })
+  })
+
+  for (forecast, kept) in take counted {
     forecasts.push(forecast)
-    ledgers.push(ledger)
+    if take kept is some(ledger) { ledgers.push(ledger) }
   }
 
   // This is printed first, since ranking takes many times as long.
@@ -56,11 +63,6 @@ fn run(options: Options) {
     goal = Goal { target, habits, turns, top: options.top }
     io.write_stdout("\n{report.suggestions(tuning.rank(game, ledgers, goal), game, goal)}")
   }
-}
-
-fn count(rules: Rules, habit: Habit, turns: Int) -> (Forecast, Ledger) {
-  var ledger = Ledger.open(rules, habit, turns)
-  (Forecast.settle(rules, edit ledger), ledger)
 }
 
 fn report_error(exit_code: u8, message: Str) -> u8 {
