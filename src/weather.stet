@@ -74,7 +74,10 @@ fn pick_storms(sizes: [Int], faces: [Face], habit: Habit) -> List<Int> {
   choices = choices_on(faces)
   var picked = List<Int>(), skies = 1
   for track in List.filled_by(sizes.size, at => at).sorted_by(at => -sizes[at]) {
-    if skies * sizes[track] <= most_skies and is_worth_setting_apart(track, choices) {
+    if choices.any(choice => calms(choice, track)) { continue }
+
+    // A storm that only advances along with the jobs would leave most of each row's skies empty.
+    if skies * sizes[track] <= most_skies and faces.any(face => advances_by_itself(face, track)) {
       picked.push(track)
       skies *= sizes[track]
     }
@@ -101,12 +104,15 @@ fn has_storm_to_weigh(decision: Decision) -> Bool {
     and decision.choices.any(choice => choice.actions.any(action => action.verb.kind is :storm))
 }
 
-// A storm that can be calmed can't be set apart. One that never advances by itself could be, but
-// would leave most of each row's skies empty.
-fn is_worth_setting_apart(track: Int, choices: [Choice]) -> Bool {
-  not choices.any(
-    choice => choice.actions.any(action => action.track == track and action.verb is :calm)
-  ) and choices.any(choice => only_advances(choice) and moves(choice, track))
+fn calms(choice: Choice, track: Int) -> Bool {
+  choice.actions.any(action => action.track == track and action.verb is :calm)
+}
+
+// Whether a whole turn can advance this storm and leave the jobs alone.
+fn advances_by_itself(face: Face, track: Int) -> Bool {
+  face.decisions.all(decision => {
+    decision.choices.any(choice => choice.actions.is_empty() or only_advances(choice))
+  }) and choices_on([face]).any(choice => only_advances(choice) and moves(choice, track))
 }
 
 fn only_advances(choice: Choice) -> Bool {

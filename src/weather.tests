@@ -13,6 +13,7 @@ test "storms that only advance are set apart" {
   expect skies("face advance any", :random) == 12
   expect skies("face advance any\nface calm wind", :random) == 4
   expect skies("face gather cones and advance rain\nface advance wind", :random) == 3
+  expect skies("face gather cones then advance rain\nface advance wind", :random) == 3
   expect skies("storm hail 16\nface advance any", :random) == 64
 }
 
