@@ -14,7 +14,7 @@ test "a race that can be counted by hand, and stops when every game has ended" {
 }
 
 // Of the 3^n ways to roll, one is all rests, and the others are won or lost equally often.
-test "counts stay exact as they grow past several blocks" {
+test "counts stay exact as they grow past several planes" {
   toss = "pile cones 1\nstorm rain 1\nface gather cones\nface advance rain\nface rest"
   ledger = count(toss, :careful, 400)
   expect ledger.tallies.size == 401

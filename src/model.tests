@@ -3,9 +3,13 @@
 import big { Nat }
 import random
 import ./description
+import ./digits { Base }
+import ./exploring
+import ./graph { Graph }
 import ./habits { Habit }
 import ./ledger { Ledger }
 import ./turn { Rules }
+import ./weather
 
 // The first four are the jobs, and the moss is after the bridge.
 const names: List<Text> = ["bridge", "cones", "nuts", "moss", "rain", "wind"]
@@ -219,13 +223,21 @@ test "and are when storms are set apart" (seed: u64, habit: Habit) {
   expect_agreement(gathering_storms(seed), habit, 8)
 }
 
-// The last side takes a turn to 2^31 ways, so a carry takes several rounds.
+// The longer last side sends over 2^31 ways into a row, so carrying takes several rounds.
 test "and are for every width of cell, across several planes" {
   set_time_limit(120s)
+  splits = each(0, 28)
   text = "pile cones 2\npile nuts 1\nstorm rain {each(2, 3, 8, 10, 13, 28, 33, 55, 64)}\n"
     + "face gather any and advance 2 rain or advance rain\nface spill any or rest\nface advance rain\n"
-    + each("face rest", "face rest{" then spill cones or gather nuts".repeat(26)}")
+    + "face rest\nface rest{" then gather nuts or rest".repeat(splits)}"
   rules = Rules.new(description.parse(text))
+  (storms, row_rules) = weather.set_apart(rules, :random)
+  graph = Graph.new(
+    exploring.explore(row_rules, :random, storms, 70, :counted),
+    row_rules.ways_per_turn(),
+  )
+  expect storms.row_skies > 1 and (Base.for_ways(graph.most_ways_in).rounds > 1) == (splits > 0)
+
   plain = Ledger.count_in_plain_weather(rules, :random, 70)
   ledger = Ledger.count(rules, :random, 70)
   expect ledger.positions == plain.positions
@@ -235,7 +247,7 @@ test "and are for every width of cell, across several planes" {
   }
 }
 
-test "and still are when the counts are several blocks wide" {
+test "and still are when the counts are several planes deep" {
   set_time_limit(120s)
   var toy = random_toy(1)
   toy.sizes = [1, 2, 1, 1, 2, 1]

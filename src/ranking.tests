@@ -12,7 +12,8 @@ import ./tuning { Goal, Percent, Ranking, Row }
 import ./turn { Rules }
 
 fn plain_row(change: Change?, changed: Game, goal: Goal) -> Row {
-  ledgers = goal.habits.map(habit => Ledger.count(Rules.new(changed), habit, goal.turns))
+  ledgers =
+    goal.habits.map(habit => Ledger.count_in_plain_weather(Rules.new(changed), habit, goal.turns))
   Row { change, trial: Trial.of(ledgers, Fraction.of(goal.target, 100)) }
 }
 
