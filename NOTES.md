@@ -7,6 +7,13 @@ SPEC.md is a short brief, so these were decided here. Each could be decided anot
   than the choice at hand. Careful is not perfect play, and in some games greedy does better.
 - **What is "exact" when a game can go on for ever?** Games are followed for a set number of turns,
   and whatever is still going then is reported as unfinished. It's never shared out as wins or losses.
+- **Does every turn have to be counted?** Only for `--ledger`. A report stops once the games that are
+  still going can't change anything that it prints, and a change once it can't be among those shown.
+  Every turn up to then is counted in full, in whole numbers. Rounded counts would be much faster, but
+  SPEC.md asks for whole numbers that add up exactly.
+- **Are mirror images "equal states"?** Yes. If two piles differ only in name, positions that swap them
+  play in just the same way, so only the sum of their counts is kept. They're still counted separately
+  under "positions".
 - **Is chalk an object?** No. A chalk path can always be drawn a step longer, and a die face can
   always be redrawn. A path that's laid out in stones needs a spare stone.
 - **What if the teachers don't say how many of something they have?** Then they have just those that
@@ -18,7 +25,8 @@ SPEC.md is a short brief, so these were decided here. Each could be decided anot
 2. No child chooses using a future roll.
 3. A suggested change never needs more objects than we said we have.
 4. The chances are those of the game that we described: nothing is sampled, dropped or rounded
-   until it's printed, and two different positions are never taken for the same one.
+   until it's printed, and two different positions are never taken for the same one. What's printed
+   is what counting every position to the last turn would give.
 5. Changes are ranked by how near they really come to our target, and each alters just one piece.
 6. A mistake in our description is pointed out, and never guessed at.
 
