@@ -1,153 +1,15 @@
-// A slow and plain version of the whole count, written from the rules in README.md. It has its own
-// idea of a game, packs nothing, and shares only the Habit names with the real code.
+// Compares each turn's counts with those of the plain version.
 import big { Nat }
-import random
 import ./description
 import ./digits { Base }
 import ./exploring
 import ./graph { Graph }
 import ./habits { Habit }
 import ./ledger { Ledger }
+import ./plain
+import ./toys { Act, Toy, random_toy, varied_toy }
 import ./turn { Rules }
 import ./weather
-
-// The first four are the jobs, and the moss is after the bridge.
-const names: List<Text> = ["bridge", "cones", "nuts", "moss", "rain", "wind"]
-const bridge = 0
-const moss = 3
-
-type Left = List<Int>
-
-// change is negative to gather, walk or advance.
-type Act { track: Int, change: Int }
-type Option = List<Act>
-type Side = List<List<Option>>
-type Toy { sizes: Left, die: List<Side> }
-
-// Every side has up to two decisions among up to four options, and 12 splits evenly among those.
-const ways_per_side = 12 * 12
-
-fn random_toy(seed: u64) -> Toy {
-  var rng = random.new(seed)
-  sizes = [2, 3, 2, 2, 4, 3].map(most => 1 + rng.below(most))
-  var die = List<Side>()
-  for _ in 0..1 + rng.below(4) {
-    die.push(List.filled_by(1 + rng.below(2), _ => random_options(edit rng)))
-  }
-
-  // Without this, few games could be won.
-  die.push([List.filled_by(4, track => [Act { track, change: -2 }])])
-  Toy { sizes, die }
-}
-
-fn random_options(edit rng: random.Rng) -> List<Option> {
-  List.filled_by(1 + rng.below(4), _ => {
-    List.filled_by([0, 1, 1, 1, 2, 3][rng.below(6)], _ => {
-      Act { track: rng.below(6), change: [-1, -1, -1, -2, 1, 2][rng.below(6)] }
-    })
-  })
-}
-
-fn Toy.text(self) -> Text {
-  var text = ""
-  for track, name in names {
-    kind = ["path", "pile", "pile", "pile", "storm", "storm"][track]
-    text.add("{kind} {name} {@sizes[track]}{if track == moss { " after bridge" } else { "" }}\n")
-  }
-
-  for side in @die {
-    text.add("face {side.map(options => options.map(option_text).join(" or ")).join(" then ")}\n")
-  }
-
-  text
-}
-
-fn option_text(option: Option) -> Text {
-  if option.is_empty() { return "rest" }
-  option
-    .map(act => {
-      down = ["walk", "gather", "gather", "gather", "advance", "advance"][act.track]
-      up = ["slip", "spill", "spill", "spill", "calm", "calm"][act.track]
-      "{if act.change < 0 { down } else { up }} {act.change.abs()} {names[act.track]}"
-    })
-    .join(" and ")
-}
-
-fn is_won(left: Left) -> Bool { left[..4].sum() == 0 }
-fn is_lost(left: Left) -> Bool { left[4..].has(0) }
-fn is_over(left: Left) -> Bool { is_won(left) or is_lost(left) }
-
-// Moves one piece at a time.
-fn Toy.perform(self, start: Left, acts: [Act]) -> Left {
-  var left = copy start
-  for act in acts {
-    for _ in 0..act.change.abs() {
-      is_barred = act.change < 0 and act.track == moss and left[bridge] > 0
-      next = left[act.track] + act.change.sign()
-      if not is_over(left) and not is_barred and 0 <= next <= @sizes[act.track] {
-        left[act.track] = next
-      }
-    }
-  }
-
-  left
-}
-
-fn liking(habit: Habit, left: Left) -> List<Int> {
-  if habit is :random { return [] }
-  if is_over(left) {
-    return [if is_won(left) { 1 } else { -1 }]
-  }
-
-  work = left[..4].sum()
-  squares = left[..4].sum(count => count * count)
-  if habit is :greedy { return [0, -work, squares] }
-  [0, min(left[4], left[5]), left[4] + left[5], -work, -squares]
-}
-
-// The child is given only the position and the options.
-fn Toy.picks(self, habit: Habit, left: Left, options: [Option]) -> List<Left> {
-  open = options.filter(option => option.is_empty() or @perform(left, option[..1]) != left)
-  results = open.map(option => @perform(left, option))
-  if results.is_empty() { return [left] }
-  results.filter(one => results.all(other => liking(habit, one) >= liking(habit, other)))
-}
-
-// Lists where each of a side's equally likely ways ends up. A game that's over stays where it is.
-fn Toy.roll(
-  self,
-  habit: Habit,
-  left: Left,
-  decisions: [List<Option>],
-  ways: Int,
-) -> List<(Left, Int)> {
-  if decisions.is_empty() or is_over(left) { return [(left, ways)] }
-  picks = @picks(habit, left, decisions[0])
-  picks.flat_map(pick => @roll(habit, pick, decisions[1..], ways / picks.size))
-}
-
-fn Toy.next_turn(self, habit: Habit, counts: Map<Left, Nat>) -> Map<Left, Nat> {
-  var next = Map<Left, Nat>()
-  for left, count in counts {
-    for side in @die {
-      for (end, ways) in @roll(habit, left, side, ways_per_side) {
-        edit total = next.get_or_insert(end, Nat.zero())
-        total = total.add(count.mul(Nat.from_u64(u64(ways))))
-      }
-    }
-  }
-
-  next
-}
-
-fn total(counts: Map<Left, Nat>, is_wanted: fn(Left) -> Bool) -> Nat {
-  var sum = Nat.zero()
-  for left, count in counts {
-    if is_wanted(left) { sum = sum.add(count) }
-  }
-
-  sum
-}
 
 fn count(toy: Toy, habit: Habit, turns: Size) -> Ledger {
   Ledger.count(Rules.new(description.parse(toy.text())), habit, turns)
@@ -156,19 +18,15 @@ fn count(toy: Toy, habit: Habit, turns: Size) -> Ledger {
 fn expect_agreement(toy: Toy, habit: Habit, turns: Size) {
   ledger = count(toy, habit, turns)
   tallies = ledger.tallies
-  var reached = Set.of([toy.sizes])
-  var counts = Map.of_pairs([(toy.sizes, Nat.from_u64(1))])
-  for turn in 1..=turns {
-    counts = toy.next_turn(habit, counts)
-    whole = total(counts, _ => true)
-    tally = tallies[min(turn, tallies.size - 1)]
-    expect tally.won.mul(whole) == total(counts, is_won).mul(tally.whole)
-    expect tally.lost.mul(whole) == total(counts, is_lost).mul(tally.whole)
-    expect tally.unfinished.mul(whole) == total(counts, left => not is_over(left)).mul(tally.whole)
-    reached.extend(counts.keys().filter(left => not is_over(left)))
+  standings = plain.count(toy, habit, turns)
+  for turn, standing in standings {
+    (tally, whole) = (tallies[min(turn, tallies.size - 1)], standing.whole())
+    expect tally.won.mul(whole) == standing.won.mul(tally.whole)
+    expect tally.lost.mul(whole) == standing.lost.mul(tally.whole)
+    expect tally.unfinished.mul(whole) == standing.going().mul(tally.whole)
   }
 
-  expect ledger.positions == u64(reached.size)
+  expect ledger.positions == u64(plain.positions(standings))
 
   var uncounted = Ledger.open(Rules.new(description.parse(toy.text())), habit, turns, :not_counted)
   uncounted.complete()
@@ -178,6 +36,11 @@ fn expect_agreement(toy: Toy, habit: Habit, turns: Size) {
 test "every turn's chances are the plain version's" (seed: u64, habit: Habit) {
   set_time_limit(120s)
   expect_agreement(random_toy(seed), habit, 7)
+}
+
+test "and are for games of any shape" (seed: u64, habit: Habit) {
+  set_time_limit(120s)
+  expect_agreement(varied_toy(seed, 400), habit, 9)
 }
 
 // Gives each side a twin, with the cones and the nuts swapped.
@@ -238,12 +101,12 @@ test "and are for every width of cell, across several planes" {
   )
   expect storms.row_skies > 1 and (Base.for_ways(graph.most_ways_in).rounds > 1) == (splits > 0)
 
-  plain = Ledger.count_in_plain_weather(rules, :random, 70)
+  slower = Ledger.count_in_plain_weather(rules, :random, 70)
   ledger = Ledger.count(rules, :random, 70)
-  expect ledger.positions == plain.positions
+  expect ledger.positions == slower.positions
   for turn, tally in ledger.tallies {
-    expect tally.won.mul(plain.tallies[turn].whole) == plain.tallies[turn].won.mul(tally.whole)
-    expect tally.lost.mul(plain.tallies[turn].whole) == plain.tallies[turn].lost.mul(tally.whole)
+    expect tally.won.mul(slower.tallies[turn].whole) == slower.tallies[turn].won.mul(tally.whole)
+    expect tally.lost.mul(slower.tallies[turn].whole) == slower.tallies[turn].lost.mul(tally.whole)
   }
 }
 
