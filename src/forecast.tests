@@ -1,4 +1,7 @@
 import ./description
+import ./plain_report
+import ./report
+import ./toys { Toy, varied_toy }
 
 fn rules_for(text: Str) -> Rules { Rules.new(description.parse(text)) }
 
@@ -41,4 +44,47 @@ test "the slowest game lasts only if it can be played" {
   rules = rules_for("pile cones 2\nstorm rain 1\nface gather cones or rest")
   expect slowest_game_lasts(rules, :random, 9) and slowest_game_lasts(rules, :greedy, 1)
   expect not slowest_game_lasts(rules, :greedy, 2)
+}
+
+// Returns whether counting stopped early.
+fn expect_plain_report(toy: Toy, habit: Habit, turns: Int) -> Bool {
+  rules = rules_for(toy.text())
+  var ledger = Ledger.open(rules, habit, turns)
+  forecasts = [Forecast.settle(rules, edit ledger)]
+  printed = "{report.chances(forecasts, turns)}\n{report.lengths(forecasts, turns)}"
+  expect plain_report.cells(printed) == plain_report.forecasts(toy, [habit], turns)
+  not ledger.is_complete()
+}
+
+type Turns = Int where 1 <= it <= 70
+
+test "the report is what the plain version gives by the last turn" (
+  seed: u64,
+  habit: Habit,
+  turns: Turns,
+) {
+  set_time_limit(120s)
+  _ = expect_plain_report(varied_toy(seed, 100), habit, turns)
+}
+
+// Around the turn at which counting stops, a game that's left can still tip a figure or end.
+test "and is however near to the last turn counting stops" {
+  set_time_limit(120s)
+  habit = each(Habit.all)
+  var stopped_early = 0
+  for seed in 0..40 {
+    toy = varied_toy(u64(seed), 40)
+    stop = {
+      rules = rules_for(toy.text())
+      var ledger = Ledger.open(rules, habit, 60)
+      _ = Forecast.settle(rules, edit ledger)
+      ledger.tallies.size - 1
+    }
+
+    for turns in [max(stop - 1, 1), stop + 1, 60] {
+      stopped_early += Int(expect_plain_report(toy, habit, turns))
+    }
+  }
+
+  expect stopped_early >= 40
 }
