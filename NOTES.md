@@ -44,5 +44,5 @@ SPEC.md is a short brief, so these were decided here. Each could be decided anot
 - An unfinished game isn't a win, so `--turns` also sets how long a game may take to count toward the target.
 - A change is never suggested if it empties a pile, path or storm, or leaves no way to win. One that leaves no way to lose may be.
 - In a tie, leaving the game alone comes first, then taking away, moving, redrawing and adding.
-- Of faces that do the same thing, only the first is offered for redrawing.
+- Of faces that do the same thing, with their choices in any order, only the first is offered for redrawing.
 - A change that wouldn't fit in the word is listed as not tried.

@@ -1,5 +1,5 @@
 // The one-piece changes that the teachers could make with what they have.
-import ./game { Amount, Game, Track }
+import ./game { Amount, Choice, Face, Game, Track }
 
 // Each number is the position of a track, or in redraw of a face.
 pub type Change =
@@ -91,12 +91,25 @@ fn all_changes(original: Game) -> List<Change> {
 fn different_faces(original: Game) -> List<Size> {
   var different = List<Size>()
   for index, face in original.faces {
-    if not original.faces[..index].any(earlier => earlier.decisions == face.decisions) {
+    if not original.faces[..index].any(earlier => does_the_same(earlier, face)) {
       different.push(index)
     }
   }
 
   different
+}
+
+// The order of a decision's choices makes no difference to any child.
+fn does_the_same(a: Face, b: Face) -> Bool {
+  a.decisions.size == b.decisions.size and every at, decision in a.decisions {
+    has_same_choices(decision.choices, b.decisions[at].choices)
+  }
+}
+
+fn has_same_choices(a: [Choice], b: [Choice]) -> Bool {
+  a.size == b.size and a.all(choice => {
+    a.count(other => other == choice) == b.count(other => other == choice)
+  })
 }
 
 // Returns none if a track would be left empty, or be too long.

@@ -73,3 +73,10 @@ test "a change alters one piece, and is offered just when there's enough for it"
     expect offered.any(candidate => candidate.change == :add(i)) == has_spare
   }
 }
+
+test "faces that list the same choices in another order do the same thing" {
+  text = "pile a 1\npile b 1\nstorm rain 1 using sticks\nface gather any\n"
+  expect described("{text}face gather b or gather a").is_empty()
+  expect described("{text}face gather b or gather b").size == 2
+  expect described("{text}face gather any then rest").size == 2
+}
