@@ -1,4 +1,6 @@
 import ./description
+import ./plain_ranking
+import ./toys { Toy, varied_toy }
 
 fn described(text: Str) -> List<Text> {
   original = description.parse(text)
@@ -79,4 +81,18 @@ test "faces that list the same choices in another order do the same thing" {
   expect described("{text}face gather b or gather a").is_empty()
   expect described("{text}face gather b or gather b").size == 2
   expect described("{text}face gather any then rest").size == 2
+}
+
+test "the changes are all those of the plain list, and each makes the game that it says" (
+  seed: u64,
+) {
+  toy = varied_toy(seed, 100_000)
+  original = description.parse(toy.text())
+  expect candidates(original).map(candidate => {
+    (candidate.change.describe(original), candidate.game.tracks, candidate.game.faces)
+  })
+    == plain_ranking.changes(toy).map(change => {
+      altered = description.parse(Toy { ..change.toy, have: Map() }.text())
+      (change.words, altered.tracks, altered.faces)
+    })
 }

@@ -1,5 +1,8 @@
 // These tests run the real main on a simulated machine.
 import server/scenarios { CommandResult, run_command, write_file }
+import ./plain_ranking
+import ./plain_report
+import ./toys { varied_toy }
 
 const tiny_game = "pile cones 1\nstorm rain 2\nface gather cones\nface advance rain\n"
 
@@ -133,5 +136,19 @@ test "positions are printed in groups of three digits" with scenarios {
   with_tool(() => {
     expect run_command("-", input: "{piles}storm rain 1\nface gather any").stdout
       .contains(" 1,023\n")
+  })
+}
+
+// The ranking goes on with the ledgers that the report stopped counting.
+test "all that's printed is what the plain version gives" (seed: u64, target: Percent)
+    with scenarios {
+  set_time_limit(120s)
+  toy = varied_toy(seed, 16)
+  with_tool(() => {
+    printed = run_command("- --target {target} --turns 35 --top 3", input: toy.text()).stdout
+    expect plain_report.cells(printed)
+      == plain_report.forecasts(toy, Habit.all, 35)
+        + [""]
+        + plain_ranking.ranking(toy, target, Habit.all, 35, 3)
   })
 }

@@ -1,4 +1,5 @@
-// Compares the ranking with a plain one, which counts every change to the last turn.
+// Compares the ranking with two that count every change to the last turn. The first does that with
+// the real ledgers, and the one in plain_ranking.tests shares nothing with the real code.
 import random
 import ./changes { Change }
 import ./description
@@ -6,21 +7,24 @@ import ./fraction { Fraction }
 import ./game { Game }
 import ./habits { Habit }
 import ./ledger { Ledger }
+import ./plain_ranking
+import ./plain_report
 import ./report
+import ./toys { Toy, varied_toy }
 import ./trial { Trial }
 import ./tuning { Goal, Percent, Ranking, Row }
 import ./turn { Rules }
 
-fn plain_row(change: Change?, changed: Game, goal: Goal) -> Row {
+fn complete_row(change: Change?, changed: Game, goal: Goal) -> Row {
   ledgers =
     goal.habits.map(habit => Ledger.count_in_plain_weather(Rules.new(changed), habit, goal.turns))
   Row { change, trial: Trial.of(ledgers, Fraction.of(goal.target, 100)) }
 }
 
-fn plain_ranking(original: Game, goal: Goal) -> Ranking {
-  var all: List<Row> = [plain_row(none, original, goal)]
+fn complete_ranking(original: Game, goal: Goal) -> Ranking {
+  var all: List<Row> = [complete_row(none, original, goal)]
   for candidate in changes.candidates(original) {
-    row = plain_row(candidate.change, candidate.game, goal)
+    row = complete_row(candidate.change, candidate.game, goal)
     if not row.trial.chance.low.top.is_zero() { all.push(row) }
   }
 
@@ -38,7 +42,7 @@ fn expect_agreement(text: Str, goal: Goal) {
   original = description.parse(text)
   ledgers = goal.habits.map(habit => Ledger.open(Rules.new(original), habit, goal.turns))
   expect report.suggestions(tuning.rank(original, ledgers, goal), original, goal)
-    == report.suggestions(plain_ranking(original, goal), original, goal)
+    == report.suggestions(complete_ranking(original, goal), original, goal)
 }
 
 const faces: List<Text> = [
@@ -53,7 +57,7 @@ const faces: List<Text> = [
 ]
 
 // The games are short, so that most trials settle before the last turn, and many are tied.
-test "the changes that are shown are those of the plain ranking" (seed: u64, target: Percent) {
+test "the changes that are shown are those of the complete ranking" (seed: u64, target: Percent) {
   set_time_limit(120s)
   var rng = random.new(seed)
   var text = "pile cones {1 + rng.below(2)}\npile nuts {1 + rng.below(2)}\n"
@@ -67,4 +71,44 @@ test "the changes that are shown are those of the plain ranking" (seed: u64, tar
     turns: [3, 30][rng.below(2)],
     top: 1 + rng.below(5),
   })
+}
+
+fn ranked(toy: Toy, goal: Goal) -> List<Text> {
+  original = description.parse(toy.text())
+  ledgers = goal.habits.map(habit => Ledger.open(Rules.new(original), habit, goal.turns))
+  plain_report.cells(report.suggestions(tuning.rank(original, ledgers, goal), original, goal))
+}
+
+type Top = Int where 1 <= it <= 12
+
+// With no habit, the target is for all three.
+test "and of the plain one, for games of any shape" (
+  seed: u64,
+  target: Percent,
+  habit: Habit?,
+  top: Top,
+) {
+  set_time_limit(120s)
+  toy = varied_toy(seed, 36)
+  habits = Habit.all.filter(one => habit is none or habit == one)
+  turns = [2, 6, 15, 30, 45][Int(seed % 5)]
+  expect ranked(toy, Goal { target, habits, turns, top })
+    == plain_ranking.ranking(toy, target, habits, turns, top)
+}
+
+// With every change shown, a twin that was given another's figures can't hide below the top.
+test "every change has its own figures, and those games have every kind of change" {
+  set_time_limit(120s)
+  habits = [each(Habit.all)]
+  var shown = ""
+  for seed in 0..30 {
+    toy = varied_toy(u64(seed), 100)
+    lines = ranked(toy, Goal { target: 50, habits: habits.list(), turns: 8, top: 999 })
+    expect lines == plain_ranking.ranking(toy, 50, habits, 8, 999)
+    shown.add(lines.join("\n"))
+  }
+
+  for kind in ["take a piece", "take a step", "move one", "redraw", "add a piece", "add a step"] {
+    expect shown.count(kind) >= 10
+  }
 }

@@ -1,0 +1,119 @@
+// Lists the changes to a toy, and ranks them by the plain version's counts at the last turn. It
+// shares no candidates, trials, bounds, fractions or mirror images with the real ranking.
+import big { Nat }
+import ./habits { Habit }
+import ./plain { sum, times }
+import ./plain_report { percent, tenths }
+import ./toys { Side, Toy }
+
+pub data Altered { words: Text, toy: Toy }
+
+// Returns every change that the teachers could make, in the order that settles a tie.
+pub fn changes(toy: Toy) -> List<Altered> {
+  var all = List<Altered>()
+  for at in 0..toy.things.size {
+    words = "take a {piece(toy, at)} from {resizing(toy, at, -1)}"
+    all.push(Altered { words, toy: resized(toy, at, -1) })
+  }
+
+  for from, source in toy.things {
+    for to, target in toy.things {
+      if from != to and source.made_of != "chalk" and source.made_of == target.made_of {
+        words = "move one from {resizing(toy, from, -1)} to {resizing(toy, to, 1)}"
+        all.push(Altered { words, toy: resized(resized(toy, from, -1), to, 1) })
+      }
+    }
+  }
+
+  meanings = toy.die.map(side => meaning(toy, side))
+  for face, was in meanings {
+    for like, now in meanings {
+      if face != like and meanings.find(was) == face and meanings.find(now) == like {
+        var redrawn = copy toy
+        redrawn.die[face] = toy.die[like]
+        words = "redraw face {face + 1} as '{toy.side_text(toy.die[like])}'"
+        all.push(Altered { words, toy: redrawn })
+      }
+    }
+  }
+
+  for at in 0..toy.things.size {
+    words = "add a {piece(toy, at)} to {resizing(toy, at, 1)}"
+    all.push(Altered { words, toy: resized(toy, at, 1) })
+  }
+
+  all.filter(
+    change => not change.toy.sizes.has(0) and toy.things.all(thing => {
+      objects = thing.made_of
+      objects == "chalk"
+        or change.toy.uses(objects) <= (toy.have.get(objects) else toy.uses(objects))
+    })
+  )
+}
+
+fn piece(toy: Toy, at: Int) -> Text {
+  if toy.things[at].sort is :pile { "piece" } else { "step" }
+}
+
+fn resizing(toy: Toy, at: Int, by: Int) -> Text {
+  "{toy.things[at].name} ({toy.sizes[at]} to {toy.sizes[at] + by})"
+}
+
+fn resized(take toy: Toy, at: Int, by: Int) -> Toy {
+  toy.sizes[at] += by
+  toy
+}
+
+fn meaning(toy: Toy, side: Side) -> List<List<Text>> {
+  side.map(options => options.map(option => toy.side_text([[option]])).sorted())
+}
+
+// Every game has as many faces, and so the same whole. The misses can be compared as they stand.
+type Entry { words: Text?, can_be_won: Bool, miss: Nat, figures: List<Text> }
+
+fn Entry.of(words: Text?, toy: Toy, target: Int, habits: [Habit], turns: Int) -> Entry {
+  counts = habits.map(habit => plain.count(toy, habit, turns))
+  ends = counts.map(standings => standings[turns])
+  (won, whole) = (sum(ends.map(end => end.won)), sum(ends.map(end => end.whole())))
+  (got, wanted) = (times(won, 100), times(whole, target))
+  miss = got.checked_sub(wanted) else wanted.checked_sub(got) else panic("one is the larger")
+
+  var figures: List<Text> = [
+    percent(won, whole),
+    percent(miss, times(whole, 100)),
+    tenths(sum(counts.map(standings => plain_report.total_length(standings))), whole),
+  ]
+  if habits.size > 1 {
+    figures.append(ends.map(end => percent(end.won, end.whole())))
+  }
+
+  Entry { words, can_be_won: not won.is_zero(), miss, figures }
+}
+
+// Returns the lines of the ranking, as plain_report.cells gives them.
+pub fn ranking(toy: Toy, target: Int, habits: [Habit], turns: Int, top: Int) -> List<Text> {
+  altered = changes(toy).map(change => Entry.of(change.words, change.toy, target, habits, turns))
+  var entries =
+    [Entry.of(none, toy, target, habits, turns)] + altered.filter(entry => entry.can_be_won)
+  entries.sort_with((a, b) => a.miss.compare(b.miss) < 0)
+
+  heading = "Changes nearest to winning {target}% of games"
+  columns = "change | win | off by | turns"
+  var lines: List<Text> = if habits is [only] {
+    ["{heading}, for {only.name} children", columns]
+  } else {
+    ["{heading}, averaged over the habits", "{columns} | random | greedy | careful"]
+  }
+
+  var place = 0
+  for entry in entries {
+    if entry.words is some(words) {
+      place += 1
+      if place <= top { lines.push("{place}. {words} | {entry.figures.join(" | ")}") }
+    } else {
+      lines.push("(leave it as it is) | {entry.figures.join(" | ")}")
+    }
+  }
+
+  lines
+}
