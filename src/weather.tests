@@ -50,3 +50,51 @@ test "a step adds to the sky, unless it brings a storm in" {
     expect after == u64(1) << weather.sky_of(later)
   }
 }
+
+// Returns every list of up to so many sizes whose product is at most this.
+fn storm_sizes(storms: Int, most: Int) -> List<List<Int>> {
+  var all: List<List<Int>> = [[]]
+  if storms == 0 { return all }
+  for size in 2..=most {
+    all.append(storm_sizes(storms - 1, most / size).map(rest => [size] + rest))
+  }
+
+  all
+}
+
+// No more than six storms fit in 64 skies. The first is moved by the rows' faces too, which can
+// put it ahead of a longer one.
+test "and does for every sky and step of all the storms that can be set apart" {
+  set_time_limit(120s)
+  for sizes in storm_sizes(6, most_skies).filter(sizes => not sizes.is_empty()) {
+    var text = "pile cones 1\nface advance any\nface advance s0 and gather cones\n"
+    for at, size in sizes { text.add("storm s{at} {size}\n") }
+    rules = Rules.new(description.parse(text))
+    (weather, storms) = (set_apart(rules, :random).0, rules.board.storms)
+
+    var states: List<State> = [rules.board.start]
+    for at, storm in storms {
+      states =
+        states.flat_map(state => List.filled_by(sizes[at], left => storm.set(state, left + 1)))
+    }
+
+    states.sort_by(state => weather.sky_of(state))
+    expect states.map(state => Int(weather.sky_of(state)))
+      == List.filled_by(weather.skies, at => at)
+
+    for sky, now in states {
+      var worse: u64 = 0
+      for step, moved in states {
+        left =
+          List.filled_by(sizes.size, at => storms[at].get(now) + storms[at].get(moved) - sizes[at])
+        expect weather.survives(sky, step) == left.all(steps => steps > 0)
+        if weather.survives(sky, step) {
+          expect storms.map(storm => storm.get(states[sky + step])) == left
+          worse |= u64(1) << (sky + step)
+        }
+      }
+
+      expect weather.or_worse(u64(1) << sky) == worse
+    }
+  }
+}
