@@ -1,4 +1,7 @@
+import random
+import ./description
 import ./exploring { Exit, Link, Row, Survey }
+import ./turn { Rules }
 
 // Makes a graph from each row's links. What's left of a row's ways win if it's even, or else lose.
 fn graph_of(links: [List<Link>], ways_per_turn: u32) -> Graph {
@@ -71,4 +74,79 @@ test "the rows of several parts are added up" {
   })
 
   expect_agreement(links, u32.max_value(), 10)
+}
+
+// The weather for one storm that the rows' faces move, so that a sky is how far it has come.
+fn weather_of(skies: Int) -> Weather {
+  text = "pile cones 1\nstorm rain {skies}\nface advance rain\nface advance rain and gather cones"
+  weather.set_apart(Rules.new(description.parse(text)), :random).0
+}
+
+// Each row has three links, which may have steps. The first goes around a circle of all the rows.
+fn stormy_survey(rows: Int, skies: Int, most_ways: Int, edit rng: random.Rng) -> Survey {
+  var survey = Survey { exit_sets: [], unit: 1 }
+  for row in 0..rows {
+    survey.states.push(u64(row + 1))
+    survey.rows.push(Row {
+      first_turn: 0,
+      exit_set: u32(row),
+      first_link: 3 * row,
+      end_link: 3 * row + 3,
+    })
+
+    var exits = List<Exit>()
+    for (to, step) in [((row + 1) % rows, 0), (0, 1 % skies), (rng.below(rows), rng.below(skies))] {
+      ways = u32(most_ways - rng.below(most_ways / 4))
+      survey.links.push(Link { to: u32(to), ways })
+      survey.steps.push(u8(step))
+      if step > 0 { exits.push(Exit { status: :playing, step: u8(step), ways }) }
+    }
+
+    survey.exit_sets.push(exits)
+  }
+
+  survey
+}
+
+fn Counts.at(self, row: Int, sky: Int) -> Nat {
+  Layout { base, skies, digits, size, .. } = @layout
+  var count = Nat.zero()
+  for plane in reverse @planes {
+    for digit in reverse 0..digits {
+      count = count.shl(base.bits).add(Nat.from_u64(plane[row * size + digit * skies + sky]))
+    }
+  }
+
+  count
+}
+
+// The fewer ways need one round of carrying, and the more need several.
+test "every row's count is right under each sky, for every width of cell" {
+  set_time_limit(120s)
+  (rows, skies, most_ways) = (4, each(1..=64), each(1 << 20, 0x5555_5555))
+  var rng = random.new(u64(skies))
+  survey = stormy_survey(rows, skies, most_ways, edit rng)
+  graph = Graph.new(survey, u32(3 * most_ways))
+  var counts = Counts.start(graph, weather_of(skies))
+  expect counts.layout.skies == skies and (counts.layout.base.rounds > 1) == (most_ways > 1 << 20)
+
+  nothing = List.filled(rows, List.filled(skies, Nat.zero()))
+  var plain = copy nothing
+  plain[0][0] = Nat.from_u64(1)
+  while counts.planes.size < 3 or counts.turn < 20 {
+    var next = copy nothing
+    for row in 0..rows {
+      for at, link in survey.links_from(row) {
+        step = Int(survey.steps_from(row)[at])
+        for sky in 0..skies - step {
+          edit there = next[link.to][sky + step]
+          there = there.add(plain[row][sky].mul(Nat.from_u64(link.ways)))
+        }
+      }
+    }
+
+    plain = next
+    counts.add_turn(graph)
+    expect List.filled_by(rows, row => List.filled_by(skies, sky => counts.at(row, sky))) == plain
+  }
 }
