@@ -8,21 +8,38 @@ pub type Change =
   | move(from: Size, to: Size)
   | redraw(face: Size, like: Size)
 
+// A change and the words for it. The report has no other way to name a change, and only this module
+// can make one, so these claims hold for every change that's printed.
+pub type Suggestion {
+  pub readonly change: Change,
+  pub readonly words: Text,
+  original: ProofOnly<Game>,
+}
+  claim is_one_piece(@change, @original) and is_within_means(@change, @original)
+
 // game is what the change makes of the original.
-pub data Candidate { change: Change, game: Game }
+pub data Candidate { suggestion: Suggestion, game: Game }
 
 pub fn candidates(original: Game) -> List<Candidate> {
   // The game that's counted differs from the original just as the change says.
-  claim every candidate in result { is_made_by(candidate.change, original, candidate.game) }
+  claim every candidate in result {
+    is_made_by(candidate.suggestion.change, original, candidate.game)
+  }
 
   // No suggestion needs more of anything than the teachers have.
   claim every candidate in result { can_be_set_up(candidate.game.tracks, original.owned) }
 
+  // Each is a suggestion for this game, and its words are for its own change.
+  claim every candidate in result {
+    identical(candidate.suggestion.original, original)
+      and candidate.suggestion.words == candidate.suggestion.change.describe(original)
+  }
+
   // Each is a one-piece change, and none that the teachers could make is left out.
-  claim every candidate in result { is_one_piece(candidate.change, original) }
+  claim every candidate in result { is_one_piece(candidate.suggestion.change, original) }
   claim every change: Change {
     if is_one_piece(change, original) and is_within_means(change, original) {
-      any candidate in result { candidate.change == change }
+      any candidate in result { candidate.suggestion.change == change }
     }
   }
 
@@ -30,7 +47,9 @@ pub fn candidates(original: Game) -> List<Candidate> {
   for change in all_changes(original) {
     changed = apply(original, change) else continue
     if has_enough(changed.tracks, original.owned) {
-      found.push(Candidate { change, game: changed })
+      words = change.describe(original)
+      suggestion = Suggestion { change, words, original: proof_only(original) }
+      found.push(Candidate { suggestion, game: changed })
     }
   }
 
@@ -234,7 +253,7 @@ fn apply(original: Game, change: Change) -> Game? {
   Game { tracks, faces, owned: original.owned }
 }
 
-pub fn Change.describe(self, original: Game) -> Text {
+fn Change.describe(self, original: Game) -> Text {
   tracks = original.tracks
   match self {
     :remove(at) => "take a {tracks[at].kind.piece} from {resized(tracks[at], -1)}"

@@ -4,7 +4,7 @@ import ./toys { Toy, varied_toy }
 
 fn described(text: Str) -> List<Text> {
   original = description.parse(text)
-  candidates(original).map(candidate => candidate.change.describe(original))
+  candidates(original).map(candidate => candidate.suggestion.words)
 }
 
 test "each kind of change is offered, but nothing is left empty" {
@@ -72,7 +72,7 @@ test "a change alters one piece, and is offered just when there's enough for it"
       :stones => spare_stones > 0
     }
 
-    expect offered.any(candidate => candidate.change == :add(i)) == has_spare
+    expect offered.any(candidate => candidate.suggestion.change == :add(i)) == has_spare
   }
 }
 
@@ -89,7 +89,7 @@ test "the changes are all those of the plain list, and each makes the game that 
   toy = varied_toy(seed, 100_000)
   original = description.parse(toy.text())
   expect candidates(original).map(candidate => {
-    (candidate.change.describe(original), candidate.game.tracks, candidate.game.faces)
+    (candidate.suggestion.words, candidate.game.tracks, candidate.game.faces)
   })
     == plain_ranking.changes(toy).map(change => {
       altered = description.parse(Toy { ..change.toy, have: Map() }.text())

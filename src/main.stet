@@ -7,6 +7,7 @@ import io
 import parallel
 import system
 import ./board { TooManyTracks }
+import ./changes
 import ./description { Mistake }
 import ./forecast { Forecast }
 import ./habits { Habit }
@@ -28,6 +29,11 @@ data Options {
 type Positive = Int where 1 <= it
 
 Options is cli.Cli { file as "GAME", children as "--children" }
+
+// Every suggestion is for the game that was read, and so for the objects that it says they have.
+claim before changes.candidates(original) {
+  last description.parse(_) returned described and identical(described, original)
+}
 
 fn run(options: Options) {
   bytes = io.reader_or_stdin(options.file.path()).read_all()
@@ -61,7 +67,7 @@ fn run(options: Options) {
 
   if options.target is some(target) {
     goal = Goal { target, habits, turns, top: options.top }
-    io.write_stdout("\n{report.suggestions(tuning.rank(game, ledgers, goal), game, goal)}")
+    io.write_stdout("\n{report.suggestions(tuning.rank(game, ledgers, goal), goal)}")
   }
 }
 

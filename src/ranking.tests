@@ -1,7 +1,7 @@
 // Compares the ranking with two that count every change to the last turn. The first does that with
 // the real ledgers, and the one in plain_ranking.tests shares nothing with the real code.
 import random
-import ./changes { Change }
+import ./changes { Suggestion }
 import ./description
 import ./fraction { Fraction }
 import ./game { Game }
@@ -15,7 +15,7 @@ import ./trial { Trial }
 import ./tuning { Goal, Percent, Ranking, Row }
 import ./turn { Rules }
 
-fn complete_row(change: Change?, changed: Game, goal: Goal) -> Row {
+fn complete_row(change: Suggestion?, changed: Game, goal: Goal) -> Row {
   ledgers =
     goal.habits.map(habit => Ledger.count_in_plain_weather(Rules.new(changed), habit, goal.turns))
   Row { change, trial: Trial.of(ledgers, Fraction.of(goal.target, 100)) }
@@ -24,7 +24,7 @@ fn complete_row(change: Change?, changed: Game, goal: Goal) -> Row {
 fn complete_ranking(original: Game, goal: Goal) -> Ranking {
   var all: List<Row> = [complete_row(none, original, goal)]
   for candidate in changes.candidates(original) {
-    row = complete_row(candidate.change, candidate.game, goal)
+    row = complete_row(candidate.suggestion, candidate.game, goal)
     if not row.trial.chance.low.top.is_zero() { all.push(row) }
   }
 
@@ -41,8 +41,8 @@ fn complete_ranking(original: Game, goal: Goal) -> Ranking {
 fn expect_agreement(text: Str, goal: Goal) {
   original = description.parse(text)
   ledgers = goal.habits.map(habit => Ledger.open(Rules.new(original), habit, goal.turns))
-  expect report.suggestions(tuning.rank(original, ledgers, goal), original, goal)
-    == report.suggestions(complete_ranking(original, goal), original, goal)
+  expect report.suggestions(tuning.rank(original, ledgers, goal), goal)
+    == report.suggestions(complete_ranking(original, goal), goal)
 }
 
 const faces: List<Text> = [
@@ -76,7 +76,7 @@ test "the changes that are shown are those of the complete ranking" (seed: u64, 
 fn ranked(toy: Toy, goal: Goal) -> List<Text> {
   original = description.parse(toy.text())
   ledgers = goal.habits.map(habit => Ledger.open(Rules.new(original), habit, goal.turns))
-  plain_report.cells(report.suggestions(tuning.rank(original, ledgers, goal), original, goal))
+  plain_report.cells(report.suggestions(tuning.rank(original, ledgers, goal), goal))
 }
 
 type Top = Int where 1 <= it <= 12

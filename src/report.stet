@@ -1,7 +1,6 @@
 // The text that's printed.
 import unicode { Align }
 import ./forecast { Forecast }
-import ./game { Game }
 import ./ledger { Ledger }
 import ./tuning { Goal, Ranking, Row }
 
@@ -41,7 +40,7 @@ pub fn lengths(forecasts: [Forecast], turns: Int) -> Text {
   "Length in turns{remark}\n{format_table(rows)}"
 }
 
-pub fn suggestions(ranking: Ranking, original: Game, goal: Goal) -> Text {
+pub fn suggestions(ranking: Ranking, goal: Goal) -> Text {
   Goal { habits, target, .. } = goal
   var heading: List<Text> = ["change", "win", "off by", "turns"]
   if habits.size > 1 { heading.append(habits.map(habit => Text(habit.name))) }
@@ -56,7 +55,7 @@ pub fn suggestions(ranking: Ranking, original: Game, goal: Goal) -> Text {
     ]
     if change is some(made) {
       shown += 1
-      row[0] = "{shown}. {made.describe(original)}"
+      row[0] = "{shown}. {made.words}"
     }
 
     if habits.size > 1 {
@@ -69,7 +68,7 @@ pub fn suggestions(ranking: Ranking, original: Game, goal: Goal) -> Text {
   whose = if habits is [only] { "for {only.name} children" } else { "averaged over the habits" }
   var text = "Changes nearest to winning {target}% of games, {whose}\n{format_table(rows)}"
   for change in ranking.too_large {
-    text.add("Not tried, as it wouldn't fit in 64 bits: {change.describe(original)}\n")
+    text.add("Not tried, as it wouldn't fit in 64 bits: {change.words}\n")
   }
 
   text

@@ -6,7 +6,7 @@ import cores
 import parallel
 import ./board { TooManyTracks }
 import ./bounds { Bounds }
-import ./changes { Change }
+import ./changes { Suggestion }
 import ./fraction { Fraction }
 import ./game { Game }
 import ./habits { Habit }
@@ -22,18 +22,18 @@ pub type Percent = Int where 0 <= it <= 100
 pub data Goal { target: Percent, habits: List<Habit>, turns: Int, top: Int }
 
 // change is none for the game as it is.
-pub data Row { change: Change?, trial: Trial }
+pub data Row { change: Suggestion?, trial: Trial }
 
 // The nearest row comes first. The game as it is wins a tie, and is there even if it's below the
 // top changes.
 pub data Ranking {
   rows: List<Row>,
-  too_large: List<Change>,  // These would take the board past one word, so they weren't tried.
+  too_large: List<Suggestion>,  // These would take the board past one word, so they weren't tried.
 }
 
 // Changes that make the same game but for its names, and so are counted once. Each has a number,
 // and in a tie the lower comes first.
-type Entry { rules: Rules, changes: List<(Int, Change?)> }
+type Entry { rules: Rules, changes: List<(Int, Suggestion?)> }
 type Placing { entry: Entry, trial: Trial }
 
 // as_it_is has the original's ledgers, for the goal's habits.
@@ -43,16 +43,16 @@ pub fn rank(original: Game, take as_it_is: List<Ledger>, goal: Goal) -> Ranking 
 
   candidates = changes.candidates(original)
   twins = symmetry.find_twins(original, candidates.map(candidate => candidate.game))
-  var entries = Map<Int, Entry>(), too_large = List<Change>()
+  var entries = Map<Int, Entry>(), too_large = List<Suggestion>()
   for number, candidate in candidates {
     edit entry = entries.get_or_insert_by(twins[number], () => {
       Entry { rules: Rules.new(candidate.game), changes: [] }
     }) catch TooManyTracks(_) {
-      too_large.push(candidate.change)
+      too_large.push(candidate.suggestion)
       continue
     }
 
-    entry.changes.push((number, candidate.change))
+    entry.changes.push((number, candidate.suggestion))
   }
 
   var placings = contenders(likeliest_first(entries.values(), goal), goal)

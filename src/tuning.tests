@@ -1,18 +1,17 @@
 import ./description
 
-fn ranking_for(text: Str, target: Percent, top: Int = 99) -> (Game, Ranking) {
+fn ranking_for(text: Str, target: Percent, top: Int = 99) -> Ranking {
   original = description.parse(text)
   goal = Goal { target, habits: Habit.all.list(), turns: 20, top }
   ledgers = goal.habits.map(habit => Ledger.open(Rules.new(original), habit, goal.turns))
-  ranking = rank(original, ledgers, goal)
-  (original, ranking)
+  rank(original, ledgers, goal)
 }
 
 fn ranked(text: Str, target: Percent, top: Int = 99) -> List<Text> {
-  (original, ranking) = ranking_for(text, target, top)
+  ranking = ranking_for(text, target, top)
   ranking.rows.map(row => {
     chance = row.trial.chance.percent() else "unsettled"
-    "{chance} {row.change.map(change => change.describe(original)) else "as it is"}"
+    "{chance} {row.change.map(change => change.words) else "as it is"}"
   })
 }
 
@@ -48,7 +47,7 @@ test "leaving the game alone wins a tie" {
 }
 
 test "the target is for the average of the habits" {
-  (_, ranking) = ranking_for("pile cones 1\nstorm rain 1\nface gather cones or advance rain", 80)
+  ranking = ranking_for("pile cones 1\nstorm rain 1\nface gather cones or advance rain", 80)
   trial = ranking.rows[0].trial
   expect trial.by_habit.filter_map(chance => chance.percent()) == ["50.00%", "100%", "100%"]
   expect trial.miss.is_exact() and trial.miss.low.compare(Fraction.of(1, 30)) == 0
@@ -56,7 +55,7 @@ test "the target is for the average of the habits" {
 
 test "a change that wouldn't fit in a word is set aside" {
   text = "pile cones 1\nstorm a 999999999\nstorm b 999999999\nstorm c 7\nface gather cones"
-  expect ranking_for(text, 50).1.too_large == [Change.add(3)]
+  expect ranking_for(text, 50).too_large.map(one => one.change) == [:add(3)]
 }
 
 // The chances differ by less than a millionth, and only from the twelfth turn on.
