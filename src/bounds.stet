@@ -1,20 +1,39 @@
 // What's known of a number while some games are still going. Both ends are exact.
-import ./fraction { Fraction }
+part proofs/rounding
+
+import ./fraction { Fraction, Places }
+import ./ratio { Ratio }
 
 // The number is at least low, and at most high.
 pub data Bounds { low: Fraction, high: Fraction }
 
-// Returns the text that every number between the ends is printed as, if there's just one.
-pub fn Bounds.percent(self) -> Text? { if_same(@low.percent(), @high.percent()) }
-
-pub fn Bounds.decimal(self, places: Int) -> Text? {
-  require places > 0
-
-  if_same(@low.decimal(places), @high.decimal(places))
+pub spec fn Bounds.holds(self, number: Ratio) -> Bool {
+  @low.value().is_at_most(number) and number.is_at_most(@high.value())
 }
 
-fn if_same(take low: Text, high: Str) -> Text? {
-  if low == high { low } else { none }
+// These two return the text that every number between the ends is printed as, if there's just one.
+pub fn Bounds.percent(self) -> Text? {
+  claim if result is some(text) {
+    every number: Fraction {
+      if @holds(number.value()) { number.percent() == text }
+    }
+  }
+
+  proof same_percentage(self)
+  low = @low.percentage()
+  if low == @high.percentage() { low.text() } else { none }
+}
+
+pub fn Bounds.decimal(self, places: Places) -> Text? {
+  claim if result is some(text) {
+    every number: Fraction {
+      if @holds(number.value()) { number.decimal(places) == text }
+    }
+  }
+
+  proof same_rounded(self, places)
+  low = @low.rounded(places)
+  if low == @high.rounded(places) { low.text() } else { none }
 }
 
 pub fn Bounds.is_exact(self) -> Bool { @low.compare(@high) == 0 }

@@ -2,7 +2,6 @@
 //
 // Late turns cost the most to count and matter the least. So counting stops once the games that are
 // still going are too few to change anything that's printed, however they end.
-import ./fraction
 import ./habits { Habit }
 import ./ledger { Ledger }
 import ./packing { State }
@@ -31,18 +30,16 @@ pub fn Forecast.settle(rules: Rules, edit ledger: Ledger) -> Forecast {
 }
 
 fn Forecast.if_settled(ledger: Ledger, is_sure_to_last: Bool) -> Forecast? {
-  // The unfinished share only shrinks, so this text is final unless it shrinks to nothing.
-  unfinished = ledger.last().unfinished_chance().percent()
-  if not ledger.is_complete() and not (is_sure_to_last and unfinished == fraction.tiny) {
-    return none
-  }
+  // The unfinished share only shrinks, so a tiny one is final unless it shrinks to nothing.
+  unfinished = ledger.last().unfinished_chance().percentage()
+  if not ledger.is_complete() and not (is_sure_to_last and unfinished.is_tiny()) { return none }
 
   // Nine games in ten have ended by now. If none was won but one still could be, win has no text.
   Forecast {
     habit: ledger.habit,
     win: try ledger.win_chance().percent(),
     loss: try ledger.loss_chance().percent(),
-    unfinished,
+    unfinished: unfinished.text(),
     is_cut_short: not ledger.last().unfinished.is_zero(),
     positions: ledger.positions else panic("a forecast's ledger counts its positions"),
     average_turns: try ledger.average_turns().decimal(1),

@@ -1,18 +1,23 @@
 // Exact fractions, which are rounded only to be printed. They aren't kept in lowest terms, so use
 // compare and not ==.
 import big { Nat }
-
-// How a chance is printed if it would round to nothing.
-pub const tiny = "<0.01%"
+import ./ratio { Ratio }
 
 pub data Fraction { top: Nat, bottom: Nat } where not bottom.is_zero()
 
+pub spec fn Fraction.value(self) -> Ratio { Ratio { top: @top.value(), bottom: @bottom.value() } }
+
 pub fn Fraction.of(top: Size, bottom: Size) -> Fraction {
+  claim result.value().top == top and result.value().bottom == bottom
+
   Fraction { top: Nat.from_u64(u64(top)), bottom: Nat.from_u64(u64(bottom)) }
 }
 
 // Returns a number that's negative, zero or positive as self is below, equal to or above other.
 pub fn Fraction.compare(self, other: Fraction) -> Int {
+  claim (result <= 0) == @value().is_at_most(other.value())
+  claim (result >= 0) == other.value().is_at_most(@value())
+
   @top.mul(other.bottom).compare(other.top.mul(@bottom))
 }
 
@@ -34,24 +39,53 @@ pub fn average(fractions: [Fraction]) -> Fraction {
   Fraction { top, bottom: bottom.mul(Nat.from_u64(u64(fractions.size))) }
 }
 
-// Rounds to the nearest, and a half goes up.
-pub fn Fraction.decimal(self, places: Int) -> Text {
-  require places > 0
+// A number that's been rounded for printing, in units of its last place.
+pub data Rounded { units: Nat, places: Places }
+pub type Places = Int where 1 <= it <= 4
+
+pub fn Fraction.rounded(self, places: Places) -> Rounded {
+  claim result.units.value() == @value().rounded(10.power(places)) and result.places == places
 
   doubled = @top.mul(Nat.from_u64(2 * u64(10).pow(places))).add(@bottom)
   division = doubled.div_rem(@bottom.shl(1)) else panic("the bottom isn't zero")
-  digits = division.quotient.decimal().pad_start(places + 1, '0')
-  "{digits[..digits.size - places]}.{digits[digits.size - places..]}"
+  Rounded { units: division.quotient, places }
 }
 
-// Rounding never makes a chance look impossible or certain when it isn't.
-pub fn Fraction.percent(self) -> Text {
-  if @top.is_zero() { return "0%" }
-  if @top == @bottom { return "100%" }
+pub fn Rounded.text(self) -> Text {
+  digits = @units.decimal().pad_start(@places + 1, '0')
+  "{digits[..digits.size - @places]}.{digits[digits.size - @places..]}"
+}
 
-  match Fraction { top: @top.mul(Nat.from_u64(100)), bottom: @bottom }.decimal(2) {
-    "0.00" => tiny
+pub fn Fraction.decimal(self, places: Places) -> Text { @rounded(places).text() }
+
+// All that's printed of a chance. versus_one is negative, zero or positive, as compare's result is.
+pub data Percentage { is_zero: Bool, versus_one: Int, hundredths: Nat }
+
+pub fn Fraction.percentage(self) -> Percentage {
+  claim result.is_zero == (@value().top == 0)
+  claim result.versus_one == (@value().top - @value().bottom).sign()
+  claim result.hundredths.value() == @value().rounded(10_000)
+
+  Percentage {
+    is_zero: @top.is_zero(),
+    versus_one: @top.compare(@bottom),
+    hundredths: @rounded(4).units,
+  }
+}
+
+// Whether this is above zero, but would round to nothing.
+pub fn Percentage.is_tiny(self) -> Bool { not @is_zero and @hundredths.is_zero() }
+
+// Rounding never makes a chance look impossible or certain when it isn't.
+pub fn Percentage.text(self) -> Text {
+  if @is_zero { return "0%" }
+  if @versus_one == 0 { return "100%" }
+
+  match Rounded { units: @hundredths, places: 2 }.text() {
+    "0.00" => "<0.01%"
     "100.00" => ">99.99%"
     rounded => "{rounded}%"
   }
 }
+
+pub fn Fraction.percent(self) -> Text { @percentage().text() }
