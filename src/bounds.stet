@@ -13,6 +13,7 @@ pub spec fn Bounds.holds(self, number: Ratio) -> Bool {
 
 // These two return the text that every number between the ends is printed as, if there's just one.
 pub fn Bounds.percent(self) -> Text? {
+  claim if result is not none { (@low.value().top == 0) == (@high.value().top == 0) }
   claim if result is some(text) {
     every number: Fraction {
       if @holds(number.value()) { number.percent() == text }

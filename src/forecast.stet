@@ -2,9 +2,12 @@
 //
 // Late turns cost the most to count and matter the least. So counting stops once the games that are
 // still going are too few to change anything that's printed, however they end.
+part proofs/stopping
+
 import ./habits { Habit }
 import ./ledger { Ledger }
 import ./packing { State }
+import ./ratio { Ratio }
 import ./turn { Move, Rules, Scratch }
 
 pub data Forecast {
@@ -29,7 +32,37 @@ pub fn Forecast.settle(rules: Rules, edit ledger: Ledger) -> Forecast {
   }
 }
 
+// A report that stops early is the one that counting to the last turn gives, whatever those turns
+// bring. Ledger.complete claims that it makes such an end. That some game does last, when the
+// slowest game says so, is only tested.
+pub proof fn stopping_early_changes_nothing(early: Ledger, is_sure_to_last: Bool, end: Ledger) {
+  require not early.is_complete(), end.narrows(early), end.is_complete()
+  require not is_sure_to_last or end.unfinished_share().top > 0
+  claim if Forecast.if_settled(early, is_sure_to_last) is some(forecast) {
+    forecast.win == end.win_chance().low.percent()
+      and forecast.loss == end.loss_chance().low.percent()
+      and forecast.unfinished == end.last().unfinished_chance().percent()
+      and forecast.is_cut_short
+      and forecast.positions == end.positions
+      and forecast.average_turns == end.average_turns().low.decimal(1)
+      and forecast.quickest_win == end.quickest_win()
+      and forecast.half_over_by == end.first_turn_over(50)
+      and forecast.nine_in_ten_over_by == end.first_turn_over(90)
+  }
+
+  if Forecast.if_settled(early, is_sure_to_last) is not none {
+    same_figures(early, end)
+    same_turns(early, end)
+    still_tiny(early, end)
+  }
+}
+
 fn Forecast.if_settled(ledger: Ledger, is_sure_to_last: Bool) -> Forecast? {
+  // It stops early only when fewer than one game in 20,000 is left, and one has already been won.
+  claim if result is not none and not ledger.is_complete() {
+    is_sure_to_last and is_tiny(ledger.unfinished_share()) and ledger.figures().win.top > 0
+  }
+
   // The unfinished share only shrinks, so a tiny one is final unless it shrinks to nothing.
   unfinished = ledger.last().unfinished_chance().percentage()
   if not ledger.is_complete() and not (is_sure_to_last and unfinished.is_tiny()) { return none }
@@ -48,6 +81,8 @@ fn Forecast.if_settled(ledger: Ledger, is_sure_to_last: Bool) -> Forecast? {
     nine_in_ten_over_by: ledger.over_by(90),
   }
 }
+
+spec fn is_tiny(share: Ratio) -> Bool { 0 < 20_000 * share.top < share.bottom }
 
 // Plays the game in which each turn leaves the most to do. If it's unfinished after the last turn,
 // then that can happen. If it isn't, another game might be.
