@@ -1,5 +1,5 @@
 // What's known of a number while some games are still going. Both ends are exact.
-part proofs/rounding
+part proofs/between
 
 import ./fraction { Fraction, Places }
 import ./ratio { Ratio }
@@ -40,9 +40,23 @@ pub fn Bounds.decimal(self, places: Places) -> Text? {
 pub fn Bounds.is_exact(self) -> Bool { @low.compare(@high) == 0 }
 
 // Whether this number is less than the other, wherever each is between its ends.
-pub fn Bounds.is_below(self, other: Bounds) -> Bool { @high.compare(other.low) < 0 }
+pub fn Bounds.is_below(self, other: Bounds) -> Bool {
+  claim result == @high.value().is_below(other.low.value())
+  claim every number: Ratio {
+    if result and other.holds(number) { @high.value().is_below(number) }
+  } by {
+    if number.is_at_most(@high.value()) { ratio.in_order(other.low.value(), number, @high.value()) }
+  }
+
+  @high.compare(other.low) < 0
+}
 
 pub fn Bounds.distance(self, point: Fraction) -> Bounds {
+  claim every number: Ratio {
+    if @holds(number) { result.holds(number.distance(point.value())) }
+  }
+
+  proof distances_between(self, point.value())
   (from_low, from_high) = (@low.distance(point), @high.distance(point))
   if point.compare(@low) <= 0 { return Bounds { low: from_low, high: from_high } }
   if point.compare(@high) >= 0 { return Bounds { low: from_high, high: from_low } }
@@ -53,6 +67,14 @@ pub fn Bounds.distance(self, point: Fraction) -> Bounds {
 
 pub fn average(all: [Bounds]) -> Bounds {
   require all.size > 0
+  claim every numbers: List<Ratio> {
+    if numbers.size == all.size and every at, one in all { one.holds(numbers[at]) } {
+      result.holds(ratio.mean(numbers))
+    }
+  } by {
+    ratio.mean_keeps_order(all.map(one => one.low.value()), numbers)
+    ratio.mean_keeps_order(numbers, all.map(one => one.high.value()))
+  }
 
   Bounds {
     low: fraction.average(all.map(one => one.low)),

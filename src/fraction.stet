@@ -22,6 +22,8 @@ pub fn Fraction.compare(self, other: Fraction) -> Int {
 }
 
 pub fn Fraction.distance(self, other: Fraction) -> Fraction {
+  claim result.value() == @value().distance(other.value())
+
   (mine, theirs) = (@top.mul(other.bottom), other.top.mul(@bottom))
   top = mine.to_integer().sub(theirs.to_integer()).magnitude
   Fraction { top, bottom: @bottom.mul(other.bottom) }
@@ -29,9 +31,14 @@ pub fn Fraction.distance(self, other: Fraction) -> Fraction {
 
 pub fn average(fractions: [Fraction]) -> Fraction {
   require fractions.size > 0
+  spec values = fractions.map(one => one.value())
+  claim result.value() == ratio.mean(values)
 
   var top = Nat.zero(), bottom = Nat.from_u64(1)
-  for fraction in fractions {
+  for done, fraction in fractions {
+    invariant top.value() == ratio.total(values[..done]).top
+      and bottom.value() == ratio.total(values[..done]).bottom
+
     top = top.mul(fraction.bottom).add(fraction.top.mul(bottom))
     bottom = bottom.mul(fraction.bottom)
   }

@@ -1,7 +1,8 @@
 // Counts one game for each habit, just far enough to tell how near it comes to the target.
 import ./bounds { Bounds }
 import ./fraction { Fraction }
-import ./ledger { Ledger }
+import ./ledger { Figures, Ledger, narrows_twice }
+import ./ratio { Ratio }
 
 // Working out a trial from its ledgers takes about a tenth of this much effort.
 const effort_between_looks = 1_000_000
@@ -13,7 +14,28 @@ pub data Trial {
   turns: Bounds,           // The average length.
 }
 
+// In these, ends has the figures that each habit's ledger has once it's complete.
+pub spec fn may_end_with(ledgers: [Ledger], ends: [Figures]) -> Bool {
+  ends.size == ledgers.size and every at, ledger in ledgers { ledger.may_end_with(ends[at]) }
+}
+
+pub spec fn true_miss(ends: [Figures], target: Fraction) -> Ratio {
+  ratio.mean(ends.map(end => end.win)).distance(target.value())
+}
+
+pub spec fn Trial.holds(self, ends: [Figures], target: Fraction) -> Bool {
+  @by_habit.size == ends.size
+    and (every at, chance in @by_habit { chance.holds(ends[at].win) })
+    and @chance.holds(ratio.mean(ends.map(end => end.win)))
+    and @miss.holds(true_miss(ends, target))
+    and @turns.holds(ratio.mean(ends.map(end => end.length)))
+}
+
 pub fn Trial.of(ledgers: [Ledger], target: Fraction) -> Trial {
+  claim every ends: List<Figures> {
+    if may_end_with(ledgers, ends) { result.holds(ends, target) }
+  }
+
   by_habit = ledgers.map(ledger => ledger.win_chance())
   chance = bounds.average(by_habit)
   turns = bounds.average(ledgers.map(ledger => ledger.average_turns()))
@@ -27,8 +49,24 @@ fn Trial.has_settled_averages(self) -> Bool {
 
 // Returns a trial whose every figure can be printed, or none as soon as it's sure to miss the
 // target by more than the rival.
-pub fn Trial.settle(take ledgers: List<Ledger>, target: Fraction, rival: Bounds?) -> Trial? {
+pub fn Trial.settle(edit ledgers: [Ledger], target: Fraction, rival: Bounds?) -> Trial? {
+  claim every at, ledger in ledgers { ledger.narrows((old ledgers)[at]) }
+
+  // However the games that are still going end, the true figures are within the trial's bounds,
+  // and a change that's dropped is farther from the target than its rival can be.
+  claim every ends: List<Figures> {
+    if may_end_with(ledgers, ends) {
+      if result is some(trial) {
+        trial.holds(ends, target)
+      } else {
+        rival is some(miss) and miss.high.value().is_below(true_miss(ends, target))
+      }
+    }
+  }
+
   loop {
+    invariant every at, ledger in ledgers { ledger.narrows((old ledgers)[at]) }
+
     trial = Trial.of(ledgers, target)
     if rival is some(miss) and miss.is_below(trial.miss) { return none }
 
@@ -38,7 +76,9 @@ pub fn Trial.settle(take ledgers: List<Ledger>, target: Fraction, rival: Bounds?
       most_doubt_for_effort(ledgers)
     }
 
+    spec before = ledgers[next]
     narrow(edit ledgers[next])
+    proof narrows_twice((old ledgers)[next], before, ledgers[next])
   }
 }
 
@@ -55,11 +95,17 @@ fn doubt(ledger: Ledger) -> Int {
 
 // Adds a turn, or several if they're cheap.
 fn narrow(edit ledger: Ledger) {
+  claim ledger.narrows(old ledger)
+
   goal = doubt(ledger) - 3
   var effort = 0
   loop {
+    invariant ledger.narrows(old ledger)
+
     effort += ledger.effort()
+    spec before = ledger
     ledger.add_turn()
+    proof narrows_twice(old ledger, before, ledger)
     if ledger.is_complete() or effort >= effort_between_looks or doubt(ledger) <= goal { return }
   }
 }

@@ -38,7 +38,7 @@ type Placing { entry: Entry, trial: Trial }
 
 // as_it_is has the original's ledgers, for the goal's habits.
 pub fn rank(original: Game, take as_it_is: List<Ledger>, goal: Goal) -> Ranking {
-  trial = Trial.settle(as_it_is, goal.chance(), none) else panic("it has no rival")
+  trial = goal.settle(as_it_is, none) else panic("it has no rival")
   unchanged = Entry { rules: Rules.new(original), changes: [(-1, none)] }
 
   candidates = changes.candidates(original)
@@ -62,6 +62,11 @@ pub fn rank(original: Game, take as_it_is: List<Ledger>, goal: Goal) -> Ranking 
 }
 
 fn Goal.chance(self) -> Fraction { Fraction.of(@target, 100) }
+
+// The ledgers are large, so they're freed here.
+fn Goal.settle(self, take ledgers: List<Ledger>, rival: Bounds?) -> Trial? {
+  Trial.settle(edit ledgers, @chance(), rival)
+}
 
 fn likeliest_first(take entries: List<Entry>, goal: Goal) -> List<Entry> {
   if entries.sum(entry => entry.changes.size) <= goal.top { return entries }
@@ -98,7 +103,7 @@ fn contenders(entries: [Entry], goal: Goal) -> List<Placing> {
 fn try_out(entry: Entry, rival: Bounds?, goal: Goal) -> Placing? {
   ledgers =
     parallel.map(goal.habits, habit => Ledger.open(entry.rules, habit, goal.turns, :not_counted))
-  trial = try Trial.settle(ledgers, goal.chance(), rival)
+  trial = try goal.settle(ledgers, rival)
   if trial.chance.high.top.is_zero() { none } else { Placing { entry, trial } }
 }
 
