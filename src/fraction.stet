@@ -21,6 +21,29 @@ pub fn Fraction.compare(self, other: Fraction) -> Int {
   @top.mul(other.bottom).compare(other.top.mul(@bottom))
 }
 
+// A stable sort, smallest first. std's sorts are only proved to give an order if the comparison is
+// known to return, and one that multiplies numbers of any size isn't.
+pub fn sort<T>(edit items: List<T>, key: fn(T) -> read Fraction) {
+  claim is_permutation(items, old items)
+  claim every later in 0..items.size {
+    every at in 0..later { key(items[at]).value().is_at_most(key(items[later]).value()) }
+  }
+
+  proof ratio.always_in_order()
+  for next in 1..items.size {
+    invariant is_permutation(items, old items)
+    invariant every later in 0..next {
+      every at in 0..later { key(items[at]).value().is_at_most(key(items[later]).value()) }
+    }
+
+    item = items.remove(next)
+    place = items[..next].partition_point(other => key(other).compare(key(item)) <= 0)
+    prove every at in 0..place { key(items[at]).value().is_at_most(key(item).value()) }
+    prove every at in place..next { key(item).value().is_at_most(key(items[at]).value()) }
+    items.insert(place, item)
+  }
+}
+
 pub fn Fraction.distance(self, other: Fraction) -> Fraction {
   claim result.value() == @value().distance(other.value())
 

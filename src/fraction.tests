@@ -21,3 +21,12 @@ test "only what's impossible is 0%, and only what's certain is 100%" {
   expect [0, 1, 50, 999_949, 999_999, 1_000_000].map(top => Fraction.of(top, 1_000_000).percent())
     == ["0%", "<0.01%", "0.01%", "99.99%", ">99.99%", "100%"]
 }
+
+test "sorting keeps equal fractions in their order" (parts: List<(u8, u8)>) {
+  var items =
+    List.filled_by(parts.size, at => (Fraction.of(parts[at].0 % 4, 1 + parts[at].1 % 4), at))
+  var expected = copy items
+  expected.sort_with((a, b) => a.0.compare(b.0) < 0)
+  sort(edit items, item => item.0)
+  expect items == expected
+}

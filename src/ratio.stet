@@ -34,6 +34,15 @@ pub proof fn in_order(a: Ratio, b: Ratio, c: Ratio) {
   claim if c.is_at_most(a) { b.is_at_most(a) and c.is_at_most(b) }
 }
 
+// Sorting by ratios needs this.
+pub proof fn always_in_order() {
+  claim every a: Ratio, b: Ratio, c: Ratio {
+    if a.is_at_most(b) and b.is_at_most(c) { a.is_at_most(c) }
+  } by {
+    in_order(a, b, c)
+  }
+}
+
 pub proof fn rounding_keeps_order(a: Ratio, b: Ratio, scale: Int) {
   require a.is_at_most(b), scale >= 0
   claim a.rounded(scale) <= b.rounded(scale)

@@ -12,6 +12,7 @@ import ./game { Game }
 import ./habits { Habit }
 import ./hunch
 import ./ledger { Ledger }
+import ./ratio
 import ./symmetry
 import ./trial { Trial }
 import ./turn { Rules }
@@ -109,20 +110,70 @@ fn try_out(entry: Entry, rival: Bounds?, goal: Goal) -> Placing? {
 
 // Returns a miss such that anything surely farther has top changes that are surely nearer.
 fn miss_to_beat(placings: [Placing], top: Int) -> Bounds? {
-  var misses = placings.flat_map(placing => placing.entry.changes.map(_ => placing.trial.miss))
-  misses.sort_with((a, b) => a.high.compare(b.high) < 0)
-  if misses.size < top { none } else { misses.swap_remove(top - 1) }
+  require top > 0
+  claim if result is some(rival) { changes_as_near_as(rival, placings) >= top }
+
+  var misses = List<Bounds>()
+  for done, placing in placings {
+    invariant every rival: Bounds {
+      misses.count(miss => is_as_near(miss, rival)) == changes_as_near_as(rival, placings[..done])
+    }
+
+    misses.grow_by(placing.entry.changes.size, placing.trial.miss)
+  }
+
+  spec unsorted = misses
+  fraction.sort(edit misses, miss => miss.high)
+  if misses.size < top { return none }
+  prove misses[..top].count(miss => is_as_near(miss, misses[top - 1])) == top
+  prove misses.count(miss => is_as_near(miss, misses[top - 1])) >= top
+  prove unsorted.count(miss => is_as_near(miss, misses[top - 1])) >= top
+  misses.swap_remove(top - 1)
+}
+
+spec fn is_as_near(miss: Bounds, rival: Bounds) -> Bool {
+  miss.high.value().is_at_most(rival.high.value())
+}
+
+spec fn changes_as_near_as(rival: Bounds, placings: [Placing]) -> Int {
+  placings.sum(placing => if is_as_near(placing.trial.miss, rival) {
+    placing.entry.changes.size
+  } else {
+    0
+  })
 }
 
 // Where bounds are too close to give the order, those games are counted again to the last turn.
 fn put_top_in_order(edit placings: List<Placing>, goal: Goal) {
+  // No placing that's shown can be farther from the target than any that comes after it.
+  claim is_in_order(placings, shown_count(placings, goal.top))
+
   loop {
-    placings.sort_with((a, b) => a.trial.miss.low.compare(b.trial.miss.low) < 0)
+    fraction.sort(edit placings, placing => placing.trial.miss.low)
     at = find_doubtful(placings, shown_count(placings, goal.top)) else return
     rules = placings[at].entry.rules
     ledgers = parallel.map(goal.habits, habit => Ledger.count(rules, habit, goal.turns))
     placings[at].trial = Trial.of(ledgers, goal.chance())
   }
+}
+
+spec fn is_sorted_by_least_miss(placings: [Placing]) -> Bool {
+  every later in 0..placings.size {
+    every at in 0..later {
+      placings[at].trial.miss.low.value().is_at_most(placings[later].trial.miss.low.value())
+    }
+  }
+}
+
+spec fn is_in_order(placings: [Placing], shown: Int) -> Bool {
+  every at in 0..min(shown, placings.size) {
+    every later in at + 1..placings.size { is_no_farther(placings[at], placings[later]) }
+  }
+}
+
+// Wherever each true miss is between its bounds.
+spec fn is_no_farther(one: Placing, other: Placing) -> Bool {
+  one.trial.miss.high.value().is_at_most(other.trial.miss.low.value())
 }
 
 // Returns how many placings it takes to show the top changes.
@@ -138,12 +189,32 @@ fn shown_count(placings: [Placing], top: Int) -> Int {
 
 // Returns a placing that has to be exact before the first few are known to be in order.
 fn find_doubtful(placings: [Placing], shown: Int) -> Int? {
+  proved require is_sorted_by_least_miss(placings)
+  claim if result is none { is_in_order(placings, shown) }
+
   for at in 0..shown {
-    for later in at + 1..placings.size {
-      if placings[at].trial.miss.is_below(placings[later].trial.miss) { break }
-      if not placings[at].trial.chance.is_exact() { return at }
-      if not placings[later].trial.chance.is_exact() { return later }
-    }
+    invariant is_in_order(placings, at)
+
+    if find_doubtful_from(placings, at) is some(doubtful) { return doubtful }
+  }
+
+  none
+}
+
+// Returns this placing or a later one, if it has to be exact before their order is known.
+fn find_doubtful_from(placings: [Placing], at: Size) -> Int? {
+  proved require is_sorted_by_least_miss(placings)
+  claim if result is none {
+    every later in at + 1..placings.size { is_no_farther(placings[at], placings[later]) }
+  }
+
+  proof ratio.always_in_order()
+  for later in at + 1..placings.size {
+    invariant every done in at + 1..later { is_no_farther(placings[at], placings[done]) }
+
+    if placings[at].trial.miss.is_below(placings[later].trial.miss) { break }
+    if not placings[at].trial.miss.is_exact() { return at }
+    if not placings[later].trial.miss.is_exact() { return later }
   }
 
   none
