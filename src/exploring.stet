@@ -53,11 +53,13 @@ pub inline fn Survey.steps_from(self, row: Int) -> [u8] {
   @steps[@rows[row].first_link..@rows[row].end_link]
 }
 
-// The moves out of some rows, with their steps. ends has where each row's moves and exits end.
+// So many of a turn's ways lead to the row that has this state, with this step.
+type RowMove { state: State, step: u8, ways: u32 }
+
+// The moves out of some rows. ends has where each row's moves and exits end.
 type Piece {
   unit: u32,
-  moves: List<Move> = [],
-  steps: List<u8> = [],
+  moves: List<RowMove> = [],
   exits: List<Exit> = [],
   ends: List<(Int, Int)> = [],
 }
@@ -174,24 +176,10 @@ fn Piece.play(rules: Rules, habit: Habit, weather: Weather, states: [State]) -> 
   for state in states {
     rules.play(habit, state, edit moves, edit scratch)
     (first_move, first_exit) = (piece.moves.size, piece.exits.size)
-    for Move { state: next, ways } in moves {
-      if ways % piece.unit != 0 { piece.unit = piece.unit.gcd(ways) }
+    for move in moves {
+      invariant piece.moves.size >= first_move and piece.exits.size >= first_exit
 
-      status = rules.board.status(next)
-      step = if status is :lost { u8(0) } else { u8(weather.sky_of(next)) }
-      if status is not :playing or step > 0 {
-        piece.add_exit(first_exit, Exit { status, step, ways })
-      }
-
-      if status is not :playing { continue }
-
-      // Only mirror images can make two moves the same.
-      since = if rules.symmetry.is_none() { piece.moves.size } else { first_move }
-      piece.add_move(
-        since,
-        Move { state: rules.symmetry.sorted(weather.cleared(next)), ways },
-        step,
-      )
+      piece.add(rules, weather, first_move, first_exit, move)
     }
 
     piece.ends.push((piece.moves.size, piece.exits.size))
@@ -200,36 +188,109 @@ fn Piece.play(rules: Rules, habit: Habit, weather: Weather, states: [State]) -> 
   piece
 }
 
-// These two merge what they add with any like it, from since on.
-inline fn Piece.add_exit(edit self, since: Int, exit: Exit) {
-  for edit other in @exits[since..] {
-    if other.status == exit.status and other.step == exit.step {
-      other.ways += exit.ways
-      return
+// Adds one of the moves out of the row whose moves and exits start at these places.
+inline fn Piece.add(
+  edit self,
+  rules: Rules,
+  weather: Weather,
+  first_move: Size,
+  first_exit: Size,
+  move: Move,
+) {
+  proved require @moves.size >= first_move and @exits.size >= first_exit
+  claim @moves.size >= first_move and @exits.size >= first_exit
+
+  // The rows before it are left alone.
+  claim @moves[..first_move] == (old @moves)[..first_move]
+  claim @exits[..first_exit] == (old @exits)[..first_exit]
+
+  // Ways that win are counted as wins, and ways that lose as losses.
+  claim every status: Status, step: u8 {
+    is_its_exit = rules.board.status(move.state) == status and match status {
+      :lost => step == 0
+      :won => step == weather.sky_of(move.state)
+      :playing => step == weather.sky_of(move.state) and step > 0
     }
+
+    exit_ways(@exits[first_exit..], status, step)
+      == exit_ways((old @exits)[first_exit..], status, step)
+        + if is_its_exit { move.ways } else { 0 }
   }
 
-  @exits.push(exit)
+  // Ways that play on go to the row and the sky of their own position, and to no other.
+  claim every row: State, step: u8 {
+    is_its_link = rules.board.status(move.state) is :playing
+      and step == weather.sky_of(move.state)
+      and row == rules.symmetry.sorted(weather.cleared(move.state))
+    move_ways(@moves[first_move..], row, step)
+      == move_ways((old @moves)[first_move..], row, step) + if is_its_link { move.ways } else { 0 }
+  }
+
+  Move { state: next, ways } = move
+  if ways % @unit != 0 { @unit = @unit.gcd(ways) }
+
+  status = rules.board.status(next)
+  step = if status is :lost { u8(0) } else { u8(weather.sky_of(next)) }
+  if status is not :playing or step > 0 {
+    add_exit(edit @exits, first_exit, Exit { status, step, ways })
+  }
+
+  if status is not :playing { return }
+
+  // Only mirror images can make two moves the same.
+  since = if rules.symmetry.is_none() { @moves.size } else { first_move }
+  row = rules.symmetry.sorted(weather.cleared(next))
+  add_move(edit @moves, since, RowMove { state: row, step, ways })
 }
 
-inline fn Piece.add_move(edit self, since: Int, move: Move, step: u8) {
-  for at in since..@moves.size {
-    if @moves[at].state == move.state and @steps[at] == step {
-      @moves[at].ways += move.ways
+spec fn exit_ways(exits: [Exit], status: Status, step: u8) -> Int {
+  exits.sum(exit => if exit.status == status and exit.step == step { exit.ways } else { 0 })
+}
+
+spec fn move_ways(moves: [RowMove], row: State, step: u8) -> Int {
+  moves.sum(move => if move.state == row and move.step == step { move.ways } else { 0 })
+}
+
+// These two merge what they add with any like it, from since on.
+inline fn add_exit(edit exits: List<Exit>, since: Size, exit: Exit) {
+  for at in since..exits.size {
+    if exits[at].status == exit.status and exits[at].step == exit.step {
+      exits[at].ways += exit.ways
       return
     }
   }
 
-  @moves.push(move)
-  @steps.push(step)
+  exits.push(exit)
+}
+
+inline fn add_move(edit moves: List<RowMove>, since: Size, move: RowMove) {
+  for at in since..moves.size {
+    if moves[at].state == move.state and moves[at].step == move.step {
+      moves[at].ways += move.ways
+      return
+    }
+  }
+
+  moves.push(move)
 }
 
 fn Explorer.add(edit self, piece: Piece, rows: [u32]) {
+  // Each move becomes a link with its ways, to the row that has its state. No row changes its
+  // state.
+  claim @survey.steps == old @survey.steps + piece.moves.map(move => move.step)
+  claim (old @survey.links).is_prefix_of(@survey.links)
+    and are_links_for(@survey.links[(old @survey.links).size..], piece.moves, @numbering.states)
+  claim (old @numbering.states).is_prefix_of(@numbering.states)
+
   @survey.unit = @survey.unit.gcd(piece.unit)
 
   offset = @survey.links.size
-  @survey.steps.extend(piece.steps)
+  for move in piece.moves { @survey.steps.push(move.step) }
   for at, move in piece.moves {
+    invariant (old @survey.links).is_prefix_of(@survey.links)
+      and are_links_for(@survey.links[offset..], piece.moves[..at], @numbering.states)
+    invariant (old @numbering.states).is_prefix_of(@numbering.states)
+
     if piece.moves.get(at + prefetch_distance) is some(later) { @numbering.prefetch(later.state) }
     @survey.links.push(Link { to: @numbering.number(move.state), ways: move.ways })
   }
@@ -241,6 +302,12 @@ fn Explorer.add(edit self, piece: Piece, rows: [u32]) {
     (row.exit_set, row.first_link, row.end_link) =
       (exit_set, offset + first_move, offset + end_move)
     (first_move, first_exit) = (end_move, end_exit)
+  }
+}
+
+spec fn are_links_for(links: [Link], moves: [RowMove], states: [State]) -> Bool {
+  links.size == moves.size and every at, link in links {
+    link.ways == moves[at].ways and states.get(link.to) == moves[at].state
   }
 }
 

@@ -10,6 +10,11 @@ type Slot { state: State = empty, number: u32 = 0 }
 
 // The number of slots is a power of two, and at least half of them are empty.
 pub type Numbering { slots: List<Slot>, pub readonly states: List<State> }
+  claim every slot in @slots { is_right(slot, @states) }
+
+spec fn is_right(slot: Slot, states: [State]) -> Bool {
+  slot.state == empty or states.get(slot.number) == slot.state
+}
 
 pub fn Numbering.new() -> Numbering {
   Numbering { slots: List.filled(initial_slots, Slot {}), states: [] }
@@ -18,6 +23,10 @@ pub fn Numbering.new() -> Numbering {
 // Returns the state's position in states, adding it if it's new.
 pub inline fn Numbering.number(edit self, state: State) -> u32 {
   require state != empty
+
+  // Two different states never get the same number.
+  claim @states.get(result) == state
+  claim @states == old @states or @states == old @states + [state]
 
   at = find_slot(@slots, state)
   if @slots[at].state == state { return @slots[at].number }
@@ -33,8 +42,12 @@ pub inline fn Numbering.number(edit self, state: State) -> u32 {
 pub inline fn Numbering.prefetch(self, state: State) { @slots.prefetch(home_slot(@slots, state)) }
 
 fn Numbering.grow(edit self) {
+  claim @states == old @states
+
   var larger = List.filled(2 * @slots.size, Slot {})
   for slot in @slots {
+    invariant every moved in larger { is_right(moved, @states) }
+
     if slot.state != empty { larger[find_slot(larger, slot.state)] = slot }
   }
 

@@ -152,6 +152,12 @@ fn decide(
 inline fn merge(edit moves: List<Move>, move: Move) {
   claim total(moves) == total(old moves) + move.ways
 
+  // The ways go to their own state, and to no other.
+  claim every state: State {
+    ways_to(state, moves)
+      == ways_to(state, old moves) + if state == move.state { move.ways } else { 0 }
+  }
+
   if moves.find_where(other => other.state == move.state) is some(at) {
     moves[at].ways += move.ways
   } else {
@@ -160,6 +166,10 @@ inline fn merge(edit moves: List<Move>, move: Move) {
 }
 
 spec fn total(moves: [Move]) -> Int { moves.sum(move => move.ways) }
+
+spec fn ways_to(state: State, moves: [Move]) -> Int {
+  moves.sum(move => if move.state == state { move.ways } else { 0 })
+}
 
 // However many choices are picked at each decision from this one on, no share has a remainder.
 spec fn splits_evenly(ways: Int, decisions: [Decision], from: Int) -> Bool {
