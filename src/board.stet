@@ -19,6 +19,8 @@ pub type Board {
   pub readonly storms: List<Field>,
   pub readonly start: State,
 }
+  // No two tracks share a bit.
+  claim packing.are_apart(@slots.map(slot => slot.field))
 
 pub fn Board.new(tracks: [Track]) -> Board {
   // Rows are counted in the order of their states. With the small piles in the lowest bits, most
@@ -26,12 +28,16 @@ pub fn Board.new(tracks: [Track]) -> Board {
   order =
     List.filled_by(tracks.size, at => at).sorted_by(at => (Int(tracks[at].kind), tracks[at].size))
   laid_out = packing.lay_out(order.map(at => Int(tracks[at].size))) else fail TooManyTracks {}
-  var fields = copy laid_out
-  for place, at in order { fields[at] = laid_out[place] }
+  fields =
+    List.filled_by(tracks.size, at => laid_out[order.find(at) else panic("it's only sorted")])
+  prove packing.are_apart(fields)
 
   by_bit = laid_out.flat_map(field => List.filled(field.mask.count_ones(), field))
   var board = Board { slots: [], by_bit, job_mask: 0, jobs: [], storms: [], start: 0 }
   for index, track in tracks {
+    invariant board.slots.size == index
+      and every at, slot in board.slots { slot.field == fields[at] }
+
     field = fields[index]
     gate = if track.after is some(path) { fields[path].mask } else { 0 }
     board.slots.push(Slot { field, size: track.size, gate })
@@ -48,7 +54,11 @@ pub fn Board.new(tracks: [Track]) -> Board {
 }
 
 // Returns where each track is kept.
-pub fn Board.fields(self) -> List<Field> { @slots.map(slot => slot.field) }
+pub fn Board.fields(self) -> List<Field> {
+  claim packing.are_apart(result)
+
+  @slots.map(slot => slot.field)
+}
 
 // Returns the field that this bit of a state is in.
 pub inline fn Board.field_at(self, bit: Int) -> Field { @by_bit[bit] }

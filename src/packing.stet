@@ -22,11 +22,7 @@ pub fn lay_out(largest: [Int]) -> List<Field>? {
   claim if result is some(fields) { fields.size == largest.size }
 
   // No two counts share a bit.
-  claim if result is some(fields) {
-    every i in 0..fields.size {
-      every j in 0..i { fields[i].mask & fields[j].mask == 0 }
-    }
-  }
+  claim if result is some(fields) { are_apart(fields) }
 
   var fields = List<Field>(), used = 0
   for count in largest {
@@ -39,6 +35,12 @@ pub fn lay_out(largest: [Int]) -> List<Field>? {
   }
 
   fields
+}
+
+pub spec fn are_apart(fields: [Field]) -> Bool {
+  every i in 0..fields.size {
+    every j in 0..fields.size { i == j or fields[i].mask & fields[j].mask == 0 }
+  }
 }
 
 fn mask_for(shift: Shift, width: Int) -> u64 {
@@ -55,12 +57,33 @@ spec fn is_below(mask: u64, bit: Int) -> Bool {
   bit >= word_bits or (bit >= 0 and mask >> bit == 0)
 }
 
-pub inline fn Field.get(self, state: State) -> Int { Int((state & @mask) >> @shift) }
+pub spec fn Field.count(self, state: State) -> Int { (state & @mask) >> @shift }
+
+pub inline fn Field.get(self, state: State) -> Int {
+  claim result == @count(state)
+
+  Int((state & @mask) >> @shift)
+}
 
 pub inline fn Field.set(self, state: State, count: Int) -> State {
   require 0 <= count <= @mask >> @shift
-  claim @get(result) == count
+  claim @count(result) == count
   claim result & ~@mask == state & ~@mask
+  claim every other: Field {
+    if other.mask & @mask == 0 { other.count(result) == other.count(state) }
+  }
 
-  (state & ~@mask) | (u64(count) << @shift)
+  after = (state & ~@mask) | (u64(count) << @shift)
+  prove after & ~@mask == state & ~@mask
+  proof others_are_kept(@mask, state, after)
+  after
+}
+
+proof fn others_are_kept(mask: u64, before: State, after: State) {
+  require after & ~mask == before & ~mask
+  claim every other: Field {
+    if other.mask & mask == 0 { other.count(after) == other.count(before) }
+  } by {
+    prove after & other.mask == before & other.mask by bits
+  }
 }

@@ -33,9 +33,20 @@ fn shape_of(choice: Choice, a: Int, b: Int) -> ChoiceShape {
 
 // Returns each set of two or more piles that can be swapped without changing the game.
 fn alike_piles(game: Game) -> List<List<Int>> {
+  claim are_separate(result)
+  claim every group in result {
+    every at in group { is_pile_like(game, group[0], at) }
+  }
+
   shape = Shape.of(game)
   var groups = List<List<Int>>()
   for at, track in game.tracks {
+    invariant are_separate(groups)
+    invariant every group in groups {
+      group.size > 0
+        and every member in group { member < at and is_pile_like(game, group[0], member) }
+    }
+
     if track.kind is not :pile { continue }
     home = groups.find_where(group => {
       other = game.tracks[group[0]]
@@ -50,10 +61,43 @@ fn alike_piles(game: Game) -> List<List<Int>> {
   groups.filter(group => group.size > 1)
 }
 
+spec fn is_pile_like(game: Game, first: Int, other: Int) -> Bool {
+  game.tracks.get(first) is some(a)
+    and game.tracks.get(other) is some(b)
+    and b.kind is :pile
+    and a.size == b.size
+    and a.after == b.after
+}
+
+// No track is in two groups, or twice in one.
+spec fn are_separate(groups: [List<Int>]) -> Bool {
+  every g, group in groups {
+    every h, other in groups {
+      every i, a in group {
+        every j, b in other { a != b or (g == h and i == j) }
+      }
+    }
+  }
+}
+
 pub type Symmetry { groups: List<List<Field>> }
+  claim every group in @groups { packing.are_apart(group) }
+  claim every g, group in @groups {
+    every h, other in @groups {
+      g == h or every field in other { is_outside(field, group) }
+    }
+  }
+
+spec fn is_outside(field: Field, group: [Field]) -> Bool {
+  every member in group { field.mask & member.mask == 0 }
+}
+
+spec fn counts(group: [Field], state: State) -> [Int] { group.map(field => field.count(state)) }
 
 // fields has one for each of the game's tracks.
 pub fn Symmetry.new(game: Game, fields: [Field]) -> Symmetry {
+  proved require packing.are_apart(fields)
+
   Symmetry { groups: alike_piles(game).map(group => group.map(track => fields[track])) }
 }
 
@@ -62,18 +106,63 @@ pub fn Symmetry.is_none(self) -> Bool { @groups.is_empty() }
 // Returns the state that stands for all of its mirror images. It has each group's largest pile
 // first.
 pub inline fn Symmetry.sorted(self, state: State) -> State {
+  // It only reorders the piles within each group, and leaves every other track alone.
+  claim every group in @groups { is_permutation(counts(group, result), counts(group, state)) }
+  claim every field: Field {
+    if every group in @groups { is_outside(field, group) } {
+      field.count(result) == field.count(state)
+    }
+  }
+
   var now = state
-  for group in @groups {
-    for end in 1..group.size {
-      for at in reverse 0..end {
-        (first, second) = (group[at].get(now), group[at + 1].get(now))
-        if first >= second { break }
-        now = group[at + 1].set(group[at].set(now, second), first)
+  for done, group in @groups {
+    invariant every g, one in @groups {
+      if g < done {
+        is_permutation(counts(one, now), counts(one, state))
+      } else {
+        counts(one, now) == counts(one, state)
       }
+    }
+
+    invariant every field: Field {
+      if every one in @groups { is_outside(field, one) } { field.count(now) == field.count(state) }
+    }
+
+    spec before = now
+    now = largest_first(group, now)
+    prove every g, one in @groups { g == done or counts(one, now) == counts(one, before) }
+  }
+
+  now
+}
+
+inline fn largest_first(group: [Field], state: State) -> State {
+  proved require packing.are_apart(group)
+  claim is_reordering(group, state, result)
+
+  var now = state
+  for end in 1..group.size {
+    invariant is_reordering(group, state, now)
+
+    for at in reverse 0..end {
+      invariant is_reordering(group, state, now)
+
+      (first, second) = (group[at].get(now), group[at + 1].get(now))
+      if first >= second { break }
+      spec before = counts(group, now)
+      now = group[at + 1].set(group[at].set(now, second), first)
+      prove counts(group, now) == before.with_item_at(at, second).with_item_at(at + 1, first)
+      prove is_permutation(counts(group, now), before)
     }
   }
 
   now
+}
+
+spec fn is_reordering(group: [Field], before: State, after: State) -> Bool {
+  is_permutation(counts(group, after), counts(group, before)) and every field: Field {
+    if is_outside(field, group) { field.count(after) == field.count(before) }
+  }
 }
 
 // Returns how many states a sorted one stands for.
