@@ -94,27 +94,58 @@ simd fn push_narrow(
   edit totals: [u64],
 ) {
   simd512.enable()
-  (bits, mask, rounds) = (layout.base.bits, layout.base.mask(), layout.base.rounds)
+  (base, rounds) = (layout.base, layout.base.rounds)
   for at, row in graph.rows[first..].first_items(part_size) {
     if not pass.writes(row.first_turn, row.last_turn) { continue }
 
-    var sums = [u64(0); lanes]
-    for edge in graph.edges[graph.starts[first + at]..graph.starts[first + at + 1]] {
-      from = source.chunk(edge.from, lanes)
-      for lane in 0..lanes { sums[lane] = sums[lane] +% from[lane] *% u64(edge.ways) }
-    }
-
+    edges = graph.edges[graph.starts[first + at]..graph.starts[first + at + 1]]
+    var sums = pull_narrow(edges, source)
     for edit carry in carries.chunk(at, rounds) {
       incoming = if pass.is_lowest { 0 } else { carry }
       carry = sums[lanes - 1]
       below = [incoming, sums[0], sums[1], sums[2], sums[3], sums[4], sums[5], sums[6]]
-      for lane in 0..lanes { sums[lane] = (sums[lane] & mask) +% (below[lane] >> bits) }
+      for lane in 0..lanes { sums[lane] = base.carried(sums[lane], below[lane]) }
     }
 
     edit cell = cells.chunk(at, lanes)
     for lane in 0..lanes { cell[lane] = sums[lane] }
     edit total = totals.chunk(row.exit_set, lanes)
     for lane in 0..lanes { total[lane] = total[lane] +% sums[lane] }
+  }
+}
+
+inline fn pull_narrow(edges: [Edge], source: [u64]) -> [u64; lanes] {
+  claim every lane in 0..lanes { is_exact(result[lane], products(edges, source, lanes, lane)) }
+
+  var sums = [u64(0); lanes]
+  for done, edge in edges {
+    invariant every lane in 0..lanes {
+      is_exact(sums[lane], products(edges[..done], source, lanes, lane))
+    }
+
+    from = source.chunk(edge.from, lanes)
+    for lane in 0..lanes { sums[lane] = sums[lane] +% from[lane] *% u64(edge.ways) }
+  }
+
+  sums
+}
+
+// The sum of one word of each edge's cell, times its ways.
+spec fn products(edges: [Edge], source: [u64], size: Int, word: Int) -> Int {
+  claim result >= 0
+
+  edges.sum(edge => (source.get(edge.from * size + word) else 0) * edge.ways)
+}
+
+spec fn is_exact(word: u64, sum: Int) -> Bool { sum > u64.max_value() or word == sum }
+
+// This is the bound that Base.for_ways leaves room for, so those sums do fit.
+pub proof fn products_are_bounded(edges: [Edge], source: [u64], size: Int, word: Int, base: Base) {
+  require every digit in source { digit <= base.largest_digit() }
+  claim products(edges, source, size, word) <= base.largest_digit() * edges.sum(edge => edge.ways)
+
+  if edges.size > 0 {
+    products_are_bounded(edges[..edges.size - 1], source, size, word, base)
   }
 }
 
@@ -129,7 +160,7 @@ simd fn push_wide(
   edit totals: [u64],
 ) {
   simd512.enable()
-  (bits, mask, rounds) = (layout.base.bits, layout.base.mask(), layout.base.rounds)
+  (base, rounds) = (layout.base, layout.base.rounds)
   (skies, size, runs) = (layout.skies, layout.size, graph.steps.size)
   vectors = (pass.digits * skies).ceil_div(lanes)
 
@@ -171,7 +202,7 @@ simd fn push_wide(
         start = low + vector * lanes
         var digits = [u64(0); lanes]
         for lane in 0..lanes {
-          digits[lane] = (sums[start + lane] & mask) +% (sums[start - skies + lane] >> bits)
+          digits[lane] = base.carried(sums[start + lane], sums[start - skies + lane])
         }
 
         for lane in 0..lanes { sums[start + lane] = digits[lane] }
@@ -207,9 +238,23 @@ inline fn pull<n>(
   keep: [u64],
 ) {
   require ahead.size == edges.size
+  claim sums.size == (old sums).size and every at in 0..sums.size {
+    if at >= n * lanes or keep[at] == 0 {
+      sums[at] == (old sums)[at]
+    } else {
+      keep[at] != u64.max_value()
+        or is_exact(sums[at], (old sums)[at] + products(edges, source, size, at))
+    }
+  }
 
   var pulled = [[u64(0); lanes]; n]
   for index, edge in edges {
+    invariant every v in 0..n {
+      every l in 0..lanes {
+        is_exact(pulled[v][l], products(edges[..index], source, size, v * lanes + l))
+      }
+    }
+
     for vector in 0..n {
       source.prefetch(Int(ahead[index].from) * size + vector * lanes)
     }

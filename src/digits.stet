@@ -2,24 +2,40 @@
 // up all of a row's products before any carry. Carries then move just one place at a time, all at
 // once, so a digit can be a little over the base.
 import big { Nat }
+import ./graph { part_size }
 
 // With digits below 2^53, a word can also add up one from each row of a part.
 const most_bits = 52
 
 // It takes this many rounds of carrying to make every digit small enough for another turn.
 pub type Base { pub readonly bits: Bits, pub readonly rounds: Size }
-type Bits = Int where 1 <= it <= most_bits
+pub type Bits = Int where 1 <= it <= most_bits
+
+pub spec fn Base.largest_digit(self) -> Int { largest_after_rounds(@bits, @rounds) }
+
+spec fn largest_after_rounds(bits: Bits, rounds: Int) -> Int {
+  claim result >= 0
+
+  if rounds <= 0 { return u64.max_value() }
+  (1 << bits) - 1 + (largest_after_rounds(bits, rounds - 1) >> bits)
+}
 
 // Returns the largest base in which digits can be multiplied by this many ways in all.
 pub fn Base.for_ways(ways: u64) -> Base {
+  // Neither a row's sum of products nor a part's total of its rows can overflow a word.
+  claim result.largest_digit() * ways <= u64.max_value()
+  claim result.largest_digit() * part_size <= u64.max_value()
+
   // One more bit is usually fine, as a digit is seldom much over the base.
-  bits = min(63 - ways.bit_width(), most_bits)
+  bits: Bits = min(63 - ways.bit_width(), most_bits)
   if bits < most_bits and ways.checked_mul(largest_after(u64.max_value(), bits + 1)) is not none {
     return Base { bits: bits + 1, rounds: 1 }
   }
 
   var largest = u64.max_value(), rounds = 0
   while largest >= u64(2) << bits {
+    invariant rounds >= 0 and largest == largest_after_rounds(bits, rounds)
+
     largest = largest_after(largest, bits)
     rounds += 1
   }
@@ -30,7 +46,20 @@ pub fn Base.for_ways(ways: u64) -> Base {
 // Returns the most that a digit can be after a round of carrying, given the most before it.
 fn largest_after(largest: u64, bits: Bits) -> u64 { (u64(1) << bits) - 1 + (largest >> bits) }
 
-pub fn Base.mask(self) -> u64 { (u64(1) << @bits) - 1 }
+pub inline fn Base.mask(self) -> u64 { (u64(1) << @bits) - 1 }
+
+// Returns a digit after one round of carrying, given it and the one below it before that round.
+pub inline fn Base.carried(self, digit: u64, below: u64) -> u64 {
+  // What stays and what goes up come to what was here and what came from below.
+  claim result + (digit >> @bits) * (1 << @bits) == digit + (below >> @bits)
+  claim every round: Size {
+    if below <= largest_after_rounds(@bits, round) {
+      result <= largest_after_rounds(@bits, round + 1)
+    }
+  }
+
+  (digit & @mask()) +% (below >> @bits)
+}
 
 pub fn Base.digits_in(self, number: Nat) -> Int { number.bit_length().ceil_div(@bits) }
 
