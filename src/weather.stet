@@ -4,7 +4,7 @@
 // worked out once, with them at their start, and a row keeps a count for each way that they can
 // stand. Each of those is a sky. Skies are numbered from 0, in such a way that a turn which takes
 // sky 0 to sky n adds n to any other sky, unless it brings a storm in. That n is the turn's step.
-import ./game { Choice, Decision, Face }
+import ./game { Choice, Decision, Face, Verb }
 import ./habits { Habit }
 import ./packing { Field, State }
 import ./turn { Move, Rules, Scratch }
@@ -67,6 +67,22 @@ pub fn set_apart(rules: Rules, habit: Habit) -> (Weather, Rules) {
 
 // Takes each track's size, and returns the storms to set apart, the longest first.
 fn pick_storms(sizes: [Int], faces: [Face], habit: Habit) -> List<Int> {
+  // Only storms are set apart, and nothing on the die can send one of them back.
+  claim every track in result {
+    can_do(faces, :advance, track) and not can_do(faces, :calm, track)
+  }
+
+  // None is if a child who looks at the storms has a choice that moves any storm.
+  claim if habit is not :random and not result.is_empty() {
+    every face in faces {
+      every decision in face.decisions {
+        decision.choices.size <= 1 or every choice in decision.choices {
+          every action in choice.actions { action.verb is not :advance | :calm }
+        }
+      }
+    }
+  }
+
   if habit is not :random and faces.any(face => face.decisions.any(has_storm_to_weigh)) {
     return []
   }
@@ -74,6 +90,10 @@ fn pick_storms(sizes: [Int], faces: [Face], habit: Habit) -> List<Int> {
   choices = choices_on(faces)
   var picked = List<Int>(), skies = 1
   for track in List.filled_by(sizes.size, at => at).sorted_by(at => -sizes[at]) {
+    invariant every storm in picked {
+      can_do(faces, :advance, storm) and not can_do(faces, :calm, storm)
+    }
+
     if choices.any(choice => calms(choice, track)) { continue }
 
     // A storm that only advances along with the jobs would leave most of each row's skies empty.
@@ -86,7 +106,23 @@ fn pick_storms(sizes: [Int], faces: [Face], habit: Habit) -> List<Int> {
   picked
 }
 
+spec fn can_do(faces: [Face], verb: Verb, track: Int) -> Bool {
+  any face in faces {
+    any decision in face.decisions {
+      any choice in decision.choices {
+        any action in choice.actions { action.verb == verb and action.track == track }
+      }
+    }
+  }
+}
+
 fn choices_on(faces: [Face]) -> List<Choice> {
+  claim every face in faces {
+    every decision in face.decisions {
+      every choice in decision.choices { result.has(choice) }
+    }
+  }
+
   faces.flat_map(face => face.decisions.flat_map(decision => decision.choices))
 }
 
