@@ -171,9 +171,13 @@ spec fn is_in_order(placings: [Placing], shown: Int) -> Bool {
   }
 }
 
-// Wherever each true miss is between its bounds.
+// One is surely nearer than the other, or else both are exact, so a tie is a true one.
 spec fn is_no_farther(one: Placing, other: Placing) -> Bool {
-  one.trial.miss.high.value().is_at_most(other.trial.miss.low.value())
+  (first, second) = (one.trial.miss, other.trial.miss)
+  first.high.value().is_below(second.low.value())
+    or (first.high.value().is_at_most(second.low.value())
+      and first.high.value().is_at_most(first.low.value())
+      and second.high.value().is_at_most(second.low.value()))
 }
 
 // Returns how many placings it takes to show the top changes.
