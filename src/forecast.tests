@@ -1,4 +1,5 @@
 import ./description
+import ./plain
 import ./plain_report
 import ./report
 import ./toys { Toy, varied_toy }
@@ -87,4 +88,22 @@ test "and is however near to the last turn counting stops" {
   }
 
   expect stopped_early >= 40
+}
+
+// The proof that stopping early changes nothing takes this on trust.
+test "if the slowest game is said to last, then some game does" (seed: u64, habit: Habit) {
+  set_time_limit(120s)
+  toy = varied_toy(seed, 100)
+  rules = rules_for(toy.text())
+  for turns, standing in plain.count(toy, habit, 16) {
+    if slowest_game_lasts(rules, habit, turns) { expect not standing.unfinished.is_empty() }
+  }
+}
+
+// Only random children can rest, so the others' games all end by the 60th turn.
+test "a long game that has to end isn't said to last" {
+  text = "pile cones 60\nstorm rain 1\nface gather cones or rest\nface advance rain"
+  habit = each(Habit.all)
+  expect slowest_game_lasts(rules_for(text), habit, 59)
+  expect slowest_game_lasts(rules_for(text), habit, 60) == (habit is :random)
 }
