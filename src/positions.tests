@@ -6,7 +6,7 @@ import ./exploring { Survey }
 import ./habits { Habit }
 import ./packing { State }
 import ./plain
-import ./toys { Left, Toy, varied_toy }
+import ./toys { Act, Left, Side, Thing, Toy, varied_toy }
 import ./turn { Rules }
 import ./weather { Weather }
 
@@ -95,4 +95,20 @@ test "and those games often take each shortcut" {
   expect all.count(one => one.storms.row_skies > 1) >= 5
   expect all.count(one => one.storms.skies > one.storms.row_skies) >= 5
   expect all.count(one => one.storms.gusts.is_empty()) >= 5
+}
+
+// The wind can't be set apart, so a face that advances both storms isn't a storm face.
+test "a face may advance one storm that's set apart and one that isn't" {
+  things: List<Thing> = [
+    Thing { name: "cones", sort: :pile },
+    Thing { name: "rain", sort: :storm },
+    Thing { name: "wind", sort: :storm },
+  ]
+
+  (gather, rain, wind) =
+    (Act { track: 0, change: -1 }, Act { track: 1, change: -1 }, Act { track: 2, change: -1 })
+  both: Side = if each(true, false) { [[[rain, wind]]] } else { [[[wind]], [[rain]]] }
+  die: List<Side> = [[[[gather]]], [[[rain]]], [[[Act { ..wind, change: 1 }]]], both]
+  toy = Toy { things, sizes: [2, 4, 3], die }
+  expect expect_same_moves(toy, each(Habit.all), 10).storms.skies == 4
 }

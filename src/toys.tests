@@ -152,7 +152,7 @@ fn Toy.random_sides(self, edit rng: random.Rng) -> List<Side> {
   calm = Act { ..advance, change: 1 }
   gather_any = piles.map(track => [Act { track, change: -1 }].list())
   spill_any = piles.map(track => [Act { track, change: 1 }].list())
-  match rng.below(14) {
+  match rng.below(16) {
     0 => gather_any.map(option => [[option].list()].list())
     1 => [[gather_any, gather_any]]
     2 => [[gather_any.map(option => option + option + [advance]) + [List<Act>()]]]
@@ -165,6 +165,8 @@ fn Toy.random_sides(self, edit rng: random.Rng) -> List<Side> {
     9 => [[[[]]]]
     10 => [[spill_any]]
     11 => [[[gather_any[0]]]]
+    12 => [[[storms.map(track => Act { track, change: -1 })]]]
+    13 => [[[[advance]], [[Act { track: storms[0], change: -1 }]]]]
     else => [List.filled_by(1 + rng.below(2), _ => random_options(edit rng, @things.size))]
   }
 }

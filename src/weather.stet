@@ -129,6 +129,11 @@ fn choices_on(faces: [Face]) -> List<Choice> {
 fn moves(choice: Choice, track: Int) -> Bool { choice.actions.any(action => action.track == track) }
 
 fn is_storm_face(face: Face, tracks: [Int]) -> Bool {
+  // The rows aren't pushed through such a face, so it mustn't be able to move anything else.
+  claim every verb: Verb, track: Int {
+    if result and can_do([face], verb, track) { verb is :advance and tracks.has(track) }
+  }
+
   face.decisions.all(decision => decision.choices.all(choice => {
     only_advances(choice) and choice.actions.all(action => tracks.has(action.track))
   }))
