@@ -44,8 +44,6 @@ pub fn Bounds.is_below(self, other: Bounds) -> Bool {
   claim result == @high.value().is_below(other.low.value())
   claim every number: Ratio {
     if result and other.holds(number) { @high.value().is_below(number) }
-  } by {
-    if number.is_at_most(@high.value()) { ratio.in_order(other.low.value(), number, @high.value()) }
   }
 
   @high.compare(other.low) < 0

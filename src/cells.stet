@@ -118,11 +118,7 @@ inline fn pull_narrow(edges: [Edge], source: [u64]) -> [u64; lanes] {
   claim every lane in 0..lanes { is_exact(result[lane], products(edges, source, lanes, lane)) }
 
   var sums = [u64(0); lanes]
-  for done, edge in edges {
-    invariant every lane in 0..lanes {
-      is_exact(sums[lane], products(edges[..done], source, lanes, lane))
-    }
-
+  for edge in edges {
     from = source.chunk(edge.from, lanes)
     for lane in 0..lanes { sums[lane] = sums[lane] +% from[lane] *% u64(edge.ways) }
   }

@@ -155,13 +155,7 @@ fn all_changes(original: Game) -> List<Change> {
     removals[track] == :remove(track) and additions[track] == :add(track)
   }
 
-  prove every track: Size { removals.has(:remove(track)) == (track < tracks.size) } by {
-    prove if track < tracks.size { removals[track] == :remove(track) }
-  }
-
-  prove every track: Size { additions.has(:add(track)) == (track < tracks.size) } by {
-    prove if track < tracks.size { additions[track] == :add(track) }
-  }
+  prove every track: Size { removals.has(:remove(track)) == (track < tracks.size) }
 
   removals + moves(tracks) + redraws(different_faces(original)) + additions
 }
@@ -173,10 +167,6 @@ fn moves(tracks: [Track]) -> List<Change> {
 
   var changes = List<Change>()
   for from, source in tracks {
-    invariant every change: Change {
-      changes.has(change) == (change is :move(a, b) and can_move(tracks, a, b) and a < from)
-    }
-
     for to, target in tracks {
       invariant every change: Change {
         changes.has(change)

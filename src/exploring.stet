@@ -176,11 +176,7 @@ fn Piece.play(rules: Rules, habit: Habit, weather: Weather, states: [State]) -> 
   for state in states {
     rules.play(habit, state, edit moves, edit scratch)
     (first_move, first_exit) = (piece.moves.size, piece.exits.size)
-    for move in moves {
-      invariant piece.moves.size >= first_move and piece.exits.size >= first_exit
-
-      piece.add(rules, weather, first_move, first_exit, move)
-    }
+    for move in moves { piece.add(rules, weather, first_move, first_exit, move) }
 
     piece.ends.push((piece.moves.size, piece.exits.size))
   }
@@ -287,10 +283,6 @@ fn Explorer.add(edit self, piece: Piece, rows: [u32]) {
   offset = @survey.links.size
   for move in piece.moves { @survey.steps.push(move.step) }
   for at, move in piece.moves {
-    invariant (old @survey.links).is_prefix_of(@survey.links)
-      and are_links_for(@survey.links[offset..], piece.moves[..at], @numbering.states)
-    invariant (old @numbering.states).is_prefix_of(@numbering.states)
-
     if piece.moves.get(at + prefetch_distance) is some(later) { @numbering.prefetch(later.state) }
     @survey.links.push(Link { to: @numbering.number(move.state), ways: move.ways })
   }

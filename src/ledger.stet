@@ -135,8 +135,6 @@ pub fn Ledger.complete(edit self) {
   claim @is_complete() and @narrows(old self)
 
   while not @is_complete() {
-    invariant @narrows(old self)
-
     spec before = self
     @add_turn()
     proof narrows_twice(old self, before, self)

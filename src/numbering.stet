@@ -46,8 +46,6 @@ fn Numbering.grow(edit self) {
 
   var larger = List.filled(2 * @slots.size, Slot {})
   for slot in @slots {
-    invariant every moved in larger { is_right(moved, @states) }
-
     if slot.state != empty { larger[find_slot(larger, slot.state)] = slot }
   }
 

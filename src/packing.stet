@@ -83,7 +83,5 @@ proof fn others_are_kept(mask: u64, before: State, after: State) {
   require after & ~mask == before & ~mask
   claim every other: Field {
     if other.mask & mask == 0 { other.count(after) == other.count(before) }
-  } by {
-    prove after & other.mask == before & other.mask by bits
   }
 }

@@ -38,8 +38,6 @@ pub proof fn in_order(a: Ratio, b: Ratio, c: Ratio) {
 pub proof fn always_in_order() {
   claim every a: Ratio, b: Ratio, c: Ratio {
     if a.is_at_most(b) and b.is_at_most(c) { a.is_at_most(c) }
-  } by {
-    in_order(a, b, c)
   }
 }
 
@@ -53,20 +51,11 @@ pub proof fn between_is_nearer(point: Ratio, near: Ratio, far: Ratio) {
   require (point.is_at_most(near) and near.is_at_most(far))
     or (far.is_at_most(near) and near.is_at_most(point))
   claim near.distance(point).is_at_most(far.distance(point))
-
-  if point.is_at_most(near) and near.is_at_most(far) {
-    in_order(point, near, far)
-  } else {
-    in_order(far, near, point)
-  }
 }
 
 proof fn plus_keeps_order(a: Ratio, b: Ratio, c: Ratio, d: Ratio) {
   require a.is_at_most(b), c.is_at_most(d)
   claim a.plus(c).is_at_most(b.plus(d))
-
-  prove a.top * b.bottom * (c.bottom * d.bottom) <= b.top * a.bottom * (c.bottom * d.bottom)
-  prove c.top * d.bottom * (a.bottom * b.bottom) <= d.top * c.bottom * (a.bottom * b.bottom)
 }
 
 pub proof fn mean_keeps_order(less: [Ratio], more: [Ratio]) {

@@ -116,16 +116,13 @@ pub inline fn Symmetry.sorted(self, state: State) -> State {
 
   var now = state
   for done, group in @groups {
+    // The groups that are done have been reordered, and the rest are untouched.
     invariant every g, one in @groups {
       if g < done {
         is_permutation(counts(one, now), counts(one, state))
       } else {
         counts(one, now) == counts(one, state)
       }
-    }
-
-    invariant every field: Field {
-      if every one in @groups { is_outside(field, one) } { field.count(now) == field.count(state) }
     }
 
     spec before = now
@@ -142,17 +139,12 @@ inline fn largest_first(group: [Field], state: State) -> State {
 
   var now = state
   for end in 1..group.size {
-    invariant is_reordering(group, state, now)
-
     for at in reverse 0..end {
-      invariant is_reordering(group, state, now)
-
       (first, second) = (group[at].get(now), group[at + 1].get(now))
       if first >= second { break }
       spec before = counts(group, now)
       now = group[at + 1].set(group[at].set(now, second), first)
       prove counts(group, now) == before.with_item_at(at, second).with_item_at(at + 1, first)
-      prove is_permutation(counts(group, now), before)
     }
   }
 

@@ -65,8 +65,6 @@ pub fn Trial.settle(edit ledgers: [Ledger], target: Fraction, rival: Bounds?) ->
   }
 
   loop {
-    invariant every at, ledger in ledgers { ledger.narrows((old ledgers)[at]) }
-
     trial = Trial.of(ledgers, target)
     if rival is some(miss) and miss.is_below(trial.miss) { return none }
 
@@ -100,8 +98,6 @@ fn narrow(edit ledger: Ledger) {
   goal = doubt(ledger) - 3
   var effort = 0
   loop {
-    invariant ledger.narrows(old ledger)
-
     effort += ledger.effort()
     spec before = ledger
     ledger.add_turn()

@@ -197,8 +197,6 @@ fn find_doubtful(placings: [Placing], shown: Int) -> Int? {
   claim if result is none { is_in_order(placings, shown) }
 
   for at in 0..shown {
-    invariant is_in_order(placings, at)
-
     if find_doubtful_from(placings, at) is some(doubtful) { return doubtful }
   }
 

@@ -8,6 +8,8 @@ proof fn same_rounded(bounds: Bounds, places: Places) {
     }
   } by {
     ratio.rounding_keeps_order(bounds.low.value(), number.value(), 10.power(places))
+
+    // The number is squeezed from both sides.
     ratio.rounding_keeps_order(number.value(), bounds.high.value(), 10.power(places))
     number.rounded(places).units.equals_by_value(bounds.low.rounded(places).units)
   }
@@ -50,6 +52,7 @@ proof fn distances_between(bounds: Bounds, point: Ratio) {
       ratio.between_is_nearer(point, low, number)
     }
 
+    // The same, from the other side.
     if high.is_at_most(point) {
       ratio.in_order(number, high, point)
       ratio.between_is_nearer(point, high, number)
@@ -57,11 +60,14 @@ proof fn distances_between(bounds: Bounds, point: Ratio) {
 
     (miss, from_low, from_high) =
       (number.distance(point), low.distance(point), high.distance(point))
+
+    // The number is no farther than the end that's beyond it, whichever that is.
     if point.is_at_most(number) {
       ratio.between_is_nearer(point, number, high)
       if from_high.is_at_most(from_low) { ratio.in_order(miss, from_high, from_low) }
     }
 
+    // The same, from the other side.
     if number.is_at_most(point) {
       ratio.between_is_nearer(point, number, low)
       if from_low.is_at_most(from_high) { ratio.in_order(miss, from_low, from_high) }

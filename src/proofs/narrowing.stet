@@ -4,8 +4,6 @@ part of ledger
 pub proof fn narrows_twice(first: Ledger, second: Ledger, third: Ledger) {
   require second.narrows(first), third.narrows(second)
   claim third.narrows(first)
-
-  ratio.in_order(third.unfinished_share(), second.unfinished_share(), first.unfinished_share())
 }
 
 // A turn multiplies every count by ways, and then wins or loses some that were unfinished.
@@ -24,11 +22,8 @@ proof fn one_turn_narrows(before: Ledger, after: Ledger, ways: Int) {
 
   left = after.turns - (after.tallies.size - 1)
   still_going = after.unfinished_share().top
-  prove was.win.top + was.loss.top + going == was.win.bottom
-  prove now.win.top + now.loss.top + still_going == now.win.bottom
   prove now.win.top + now.loss.top + still_going
     == was.win.top * ways + was.loss.top * ways + going * ways
-  prove still_going <= going * ways
   prove still_going * left <= going * ways * left
   prove every end: Figures {
     if after.may_end_with(end) { before.may_end_with(end) }
@@ -45,7 +40,6 @@ proof fn grows_less(was: Ratio, most: Int, now: Ratio, most_now: Int, ways: Int,
   require may_grow_to(now, most_now, end)
   claim may_grow_to(was, most, end)
 
-  ratio.in_order(was, now, end)
   ratio.in_order(
     end,
     Ratio { ..now, top: now.top + most_now },

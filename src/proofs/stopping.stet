@@ -30,6 +30,5 @@ proof fn still_tiny(early: Ledger, end: Ledger) {
 
   (was, now) = (early.last().unfinished_chance(), end.last().unfinished_chance())
   ratio.rounding_keeps_order(now.value(), was.value(), 10_000)
-  prove was.value().rounded(10_000) == 0 and now.value().rounded(10_000) == 0
   now.percentage().hundredths.equals_by_value(was.percentage().hundredths)
 }
