@@ -25,6 +25,8 @@ pub data Forecast {
 
 // Adds as many turns to the ledger as it takes.
 pub fn Forecast.settle(rules: Rules, edit ledger: Ledger) -> Forecast {
+  claim Forecast.if_settled(ledger, slowest_game_lasts(rules, ledger.habit, ledger.turns)) == result
+
   is_sure_to_last = slowest_game_lasts(rules, ledger.habit, ledger.turns)
   loop {
     if Forecast.if_settled(ledger, is_sure_to_last) is some(forecast) { return forecast }

@@ -182,6 +182,9 @@ spec fn is_no_farther(one: Placing, other: Placing) -> Bool {
 
 // Returns how many placings it takes to show the top changes.
 fn shown_count(placings: [Placing], top: Int) -> Int {
+  claim result == placings.size
+    or (0 <= result < placings.size and changes_in(placings[..result]) >= top)
+
   var shown = 0
   for at, placing in placings {
     if shown >= top { return at }
@@ -189,6 +192,10 @@ fn shown_count(placings: [Placing], top: Int) -> Int {
   }
 
   placings.size
+}
+
+spec fn changes_in(placings: [Placing]) -> Int {
+  placings.sum(placing => placing.entry.changes.count(((_, change)) => change is not none))
 }
 
 // Returns a placing that has to be exact before the first few are known to be in order.
