@@ -258,7 +258,20 @@ inline fn pull<n>(
     start = Int(edge.from) * size
     cell = source[start..start + n * lanes]
     for vector in 0..n {
+      // The words before this one have the edge's share. Without these, the search is very slow.
+      invariant has_pulled(pulled, vector * lanes, edges, index, source, size)
+
       for lane in 0..lanes {
+        invariant has_pulled(pulled, vector * lanes + lane, edges, index, source, size)
+
+        proof one_more_product(
+          pulled[vector][lane],
+          edges,
+          index,
+          source,
+          size,
+          vector * lanes + lane,
+        )
         pulled[vector][lane] = pulled[vector][lane] +% cell[vector * lanes + lane] *% u64(edge.ways)
       }
     }
@@ -271,6 +284,43 @@ inline fn pull<n>(
       at = vector * lanes + lane
       to[at] = to[at] +% (pulled[vector][lane] & kept[at])
     }
+  }
+}
+
+spec fn has_pulled(
+  pulled: [[u64; lanes]],
+  words: Int,
+  edges: [Edge],
+  index: Int,
+  source: [u64],
+  size: Int,
+) -> Bool {
+  0 <= index < edges.size and every vector in 0..pulled.size {
+    every lane in 0..lanes {
+      word = vector * lanes + lane
+      if word < words {
+        is_exact(pulled[vector][lane], products(edges[..index + 1], source, size, word))
+      } else {
+        is_exact(pulled[vector][lane], products(edges[..index], source, size, word))
+      }
+    }
+  }
+}
+
+proof fn one_more_product(
+  sum: u64,
+  edges: [Edge],
+  index: Int,
+  source: [u64],
+  size: Int,
+  word: Int,
+) {
+  require 0 <= index < edges.size, is_exact(sum, products(edges[..index], source, size, word))
+  claim if source.get(edges[index].from * size + word) is some(digit) {
+    is_exact(
+      sum +% digit *% u64(edges[index].ways),
+      products(edges[..index + 1], source, size, word),
+    )
   }
 }
 
