@@ -264,14 +264,6 @@ inline fn pull<n>(
       for lane in 0..lanes {
         invariant has_pulled(pulled, vector * lanes + lane, edges, index, source, size)
 
-        proof one_more_product(
-          pulled[vector][lane],
-          edges,
-          index,
-          source,
-          size,
-          vector * lanes + lane,
-        )
         pulled[vector][lane] = pulled[vector][lane] +% cell[vector * lanes + lane] *% u64(edge.ways)
       }
     }
@@ -304,23 +296,6 @@ spec fn has_pulled(
         is_exact(pulled[vector][lane], products(edges[..index], source, size, word))
       }
     }
-  }
-}
-
-proof fn one_more_product(
-  sum: u64,
-  edges: [Edge],
-  index: Int,
-  source: [u64],
-  size: Int,
-  word: Int,
-) {
-  require 0 <= index < edges.size, is_exact(sum, products(edges[..index], source, size, word))
-  claim if source.get(edges[index].from * size + word) is some(digit) {
-    is_exact(
-      sum +% digit *% u64(edges[index].ways),
-      products(edges[..index + 1], source, size, word),
-    )
   }
 }
 

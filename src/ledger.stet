@@ -134,11 +134,7 @@ pub fn Ledger.is_complete(self) -> Bool { @turns_left() == 0 or @last().unfinish
 pub fn Ledger.complete(edit self) {
   claim @is_complete() and @narrows(old self)
 
-  while not @is_complete() {
-    spec before = self
-    @add_turn()
-    proof narrows_twice(old self, before, self)
-  }
+  while not @is_complete() { @add_turn() }
 }
 
 pub fn Ledger.add_turn(edit self) {

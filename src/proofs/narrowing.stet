@@ -39,10 +39,4 @@ proof fn grows_less(was: Ratio, most: Int, now: Ratio, most_now: Int, ways: Int,
   require was.top * ways <= now.top, now.top + most_now <= (was.top + most) * ways
   require may_grow_to(now, most_now, end)
   claim may_grow_to(was, most, end)
-
-  ratio.in_order(
-    end,
-    Ratio { ..now, top: now.top + most_now },
-    Ratio { ..was, top: was.top + most },
-  )
 }
