@@ -96,3 +96,10 @@ test "the changes are all those of the plain list, and each makes the game that 
       (change.words, altered.tracks, altered.faces)
     })
 }
+
+test "pieces of chalk that are gathered are objects like any others" {
+  text = "pile chalk 1\npath lane 1 using chalk\nstorm rain 1 using sticks\nface rest\n"
+  expect described(text) == ["add a step to lane (1 to 2)"]
+  expect described("{text}have 2 chalk")
+    == ["add a piece to chalk (1 to 2)", "add a step to lane (1 to 2)"]
+}
