@@ -103,3 +103,14 @@ test "pieces of chalk that are gathered are objects like any others" {
   expect described("{text}have 2 chalk")
     == ["add a piece to chalk (1 to 2)", "add a step to lane (1 to 2)"]
 }
+
+// The proofs about objects start from what was read, so a name mustn't change what that is.
+test "whatever a pile is called, a piece is added to it just when one is spare" {
+  name = each(
+    "chalk pile path storm face have gather spill walk slip advance calm step piece cones".words()
+      .list()
+  )
+  (stock, is_spare) = each(("", false), ("have 2 {name}", false), ("have 3 {name}", true))
+  text = "pile {name} 2\nstorm rain 1\nface gather {name}\n{stock}"
+  expect described(text).has("add a piece to {name} (2 to 3)") == is_spare
+}
