@@ -14,8 +14,9 @@ SPEC.md is a short brief, so these were decided here. Each could be decided anot
 - **Are mirror images "equal states"?** Yes. If two piles differ only in name, positions that swap them
   play in just the same way, so only the sum of their counts is kept. They're still counted separately
   under "positions".
-- **Is chalk an object?** No. A chalk path can always be drawn a step longer, and a die face can
-  always be redrawn. A path that's laid out in stones needs a spare stone.
+- **Is chalk an object?** Not when it's drawn with. A chalk path can always be drawn a step longer, and
+  a die face can always be redrawn. A path that's laid out in stones needs a spare stone, and
+  `pile chalk 3` is three sticks of chalk, which are counted like any other objects.
 - **What if the teachers don't say how many of something they have?** Then they have just those that
   the game already uses, and no more are suggested.
 - **Whose chance is the target for?** The average of the three habits, unless one is named.
@@ -33,7 +34,7 @@ SPEC.md is a short brief, so these were decided here. Each could be decided anot
 ## Other rules
 - Capitals don't matter, and `#` starts a comment. A name is one word, and `stone` isn't `stones`.
 - A size or an amount is from 1 to a billion. A game needs at least one pile, one storm and one face.
-- A `have` line is a mistake if it counts chalk, something that the game doesn't use, or fewer than the game needs.
+- A `have` line is a mistake if it counts something that the game doesn't use, chalk that's only drawn with, or fewer than the game needs.
 - One choice can have only one `any`.
 - Pieces can be spilled onto a pile that's out of reach. Slipping back on a path puts what's after it out of reach again.
 - The game ends the moment that it's won or lost, even partway through a face.

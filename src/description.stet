@@ -5,6 +5,7 @@ import ./game { Action, Amount, Choice, Decision, Face, Game, Kind, Track, Verb 
 // line is none if the mistake is that something's missing.
 pub data Mistake { line: Int?, message: Text }
 
+// What's "using chalk" is drawn, and takes no objects. A pile that's called chalk is sticks of it.
 const chalk = "chalk"
 const reserved_words: List<Text> = ["any", "and", "or", "then", "rest", "using", "after"]
 
@@ -60,12 +61,12 @@ fn parse_track(line: Line, earlier: [Track]) -> Track {
   if earlier.any(track => track.name == name) { fail line.mistake("'{name}' is named twice") }
 
   var track = Track { name, kind, size: parse_amount(line, size) }
-  if kind is :pile { track.objects = objects_named(name) }
+  if kind is :pile { track.objects = name }
 
   var rest = line.words[2..]
   if rest is ["using", objects, ..] {
     check_name(line, objects)
-    track.objects = objects_named(objects)
+    track.objects = if objects == chalk { none } else { objects }
     rest = rest[2..]
   }
 
@@ -148,10 +149,6 @@ fn parse_actions(line: Line, words: [Text], tracks: [Track]) -> List<Action> {
   actions
 }
 
-fn objects_named(name: Str) -> Text? {
-  if name == chalk { none } else { name }
-}
-
 fn check_name(line: Line, name: Str) {
   if reserved_words.has(name) or is_number(name) { fail line.mistake("'{name}' can't be a name") }
   if name.char_list().any(char => char.is_unsafe_to_print()) {
@@ -173,7 +170,7 @@ fn parse_owned(lines: [Line], tracks: [Track]) -> Map<Text, Int> {
     [number, objects] = line.words else fail line.mistake("write 'have NUMBER OBJECTS'")
     count = parse_amount(line, number)
     needed = game.needed(tracks, objects)
-    if objects == chalk { fail line.mistake("chalk isn't counted") }
+    if needed == 0 and objects == chalk { fail line.mistake("chalk isn't counted") }
     if needed == 0 { fail line.mistake("nothing in the game uses '{objects}'") }
     if owned.has(objects) { fail line.mistake("'{objects}' are counted twice") }
     if count < needed {
