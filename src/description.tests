@@ -120,3 +120,13 @@ test "a damaged description is read or refused, and never crashes" (position: u8
   if byte is some(other) { text[at] = other } else { text.truncate(at) }
   _ = parse(text.utf8_lossy()) catch mistake { expect not mistake.message.is_empty() }
 }
+
+// A word processor makes these, and they look like any other line break and space.
+test "a line that starts after a soft line break isn't taken for part of a comment" {
+  expect parse("{smallest_game}face rest # ours\u{2028}face advance rain").faces.size == 3
+}
+
+test "no-break spaces separate words" {
+  text = "path creek 1\npile nuts 1 using stones\u{a0}after\u{a0}creek\n{smallest_game}"
+  expect parse(text).tracks[1].after == 0
+}
