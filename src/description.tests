@@ -130,3 +130,25 @@ test "no-break spaces separate words" {
   text = "path creek 1\npile nuts 1 using stones\u{a0}after\u{a0}creek\n{smallest_game}"
   expect parse(text).tracks[1].after == 0
 }
+
+const line_breaks: List<Text> = [
+  "\n",
+  "\r\n",
+  "\r",
+  "\u{b}",
+  "\u{c}",
+  "\u{85}",
+  "\u{2028}",
+  "\u{2029}",
+]
+
+const spaces: List<Text> = [" ", "\t", "\u{a0}", "\u{2003}", "\u{2009}", "\u{202f}", "\u{3000}"]
+
+test "a game and its line numbers are the same with any kind of line break and space" {
+  (line_break, space) = (each(line_breaks), each(spaces))
+  text = "# Ours\npath creek 2 # wide\n \npile nuts 2 using stones after creek \nstorm rain 3\n"
+    + "face walk creek or gather any # twice?\nface advance rain\nhave 3 stones\n"
+  typed = text.replace(" ", space).replace("\n", line_break)
+  expect parse(typed) == parse(text)
+  expect parse("{typed}oops") fails Mistake { line: 9, .. }
+}
