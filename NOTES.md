@@ -33,6 +33,7 @@ SPEC.md is a short brief, so these were decided here. Each could be decided anot
 
 ## Other rules
 - Capitals don't matter, and `#` starts a comment. A name is one word, and `stone` isn't `stones`.
+- Any kind of space separates words, and any kind of line break ends a line and its comment, including a word processor's.
 - A size or an amount is from 1 to a billion. A game needs at least one pile, one storm and one face.
 - A `have` line is a mistake if it counts something that the game doesn't use, chalk that's only drawn with, or fewer than the game needs.
 - One choice can have only one `any`.

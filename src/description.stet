@@ -42,15 +42,21 @@ fn missing(example: Str) -> Mistake {
 }
 
 fn split_lines(text: Str) -> List<Line> {
+  plain = text.trim_prefix("\u{feff}").replace("\r\n", "\n")
   var lines = List<Line>()
-  for index, line in text.trim_prefix("\u{feff}").lines() {
-    var words = line.cut('#').0.words().map(word => unicode.name_key(word))
+  for index, line in unicode.split_where(plain, is_line_break) {
+    var words = unicode.words(line.cut('#').0).map(word => unicode.name_key(word))
     if words.is_empty() { continue }
     keyword = words.remove(0)
     lines.push(Line { number: index + 1, keyword, words })
   }
 
   lines
+}
+
+// A word processor may end a line with any of these.
+fn is_line_break(char: Char) -> Bool {
+  char is '\n' | '\r' | '\u{b}' | '\u{c}' | '\u{85}' | '\u{2028}' | '\u{2029}'
 }
 
 // Reads a line such as "pile berries 3 using pebbles after bridge".
