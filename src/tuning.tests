@@ -1,14 +1,14 @@
 import ./description
 
-fn ranking_for(text: Str, target: Percent, top: Int = 99) -> Ranking {
+fn ranking_for(text: Str, target: Percent, top: Int = 99, turns: Int = 20) -> Ranking {
   original = description.parse(text)
-  goal = Goal { target, habits: Habit.all.list(), turns: 20, top }
+  goal = Goal { target, habits: Habit.all.list(), turns, top }
   ledgers = goal.habits.map(habit => Ledger.open(Rules.new(original), habit, goal.turns))
   rank(original, ledgers, goal)
 }
 
-fn ranked(text: Str, target: Percent, top: Int = 99) -> List<Text> {
-  ranking = ranking_for(text, target, top)
+fn ranked(text: Str, target: Percent, top: Int = 99, turns: Int = 20) -> List<Text> {
+  ranking = ranking_for(text, target, top, turns)
   ranking.rows.map(row => {
     chance = row.trial.chance.percent() else "unsettled"
     "{chance} {row.change.map(change => change.words) else "as it is"}"
@@ -79,4 +79,22 @@ test "a miss whose bounds only touch an exact one's is in doubt" {
   })
 
   expect find_doubtful(placings, 1) == 1
+}
+
+// Without its rain face, only the last turn can tell whether the game is sure to be won. The sample
+// games put that change first, when there's no other to compare it with.
+test "a change that can't be lost doesn't hold up a ranking that it's not in" {
+  piles = ["a", "b", "c", "d"].map(name => "pile {name} 4\nface gather {name}\n").join("")
+  text = "{piles}storm rain 6\nface gather any\nface advance rain"
+  expect ranked(text, 88, top: 2, turns: 1_000_000) == [
+    "83.95% add a step to rain (6 to 7)",
+    "76.41% take a piece from a (4 to 3)",
+    "73.58% as it is",
+  ]
+}
+
+test "nor does one that can't be won" {
+  text = "pile a 2\npile b 2\nstorm rain 3\nface gather a\nface gather b\nface advance rain"
+  expect ranked(text, 0, top: 1, turns: 1_000_000)
+    == ["33.33% take a step from rain (3 to 2)", "53.55% as it is"]
 }
