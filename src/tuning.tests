@@ -1,3 +1,4 @@
+import random
 import ./description
 
 fn ranking_for(text: Str, target: Percent, top: Int = 99, turns: Int = 20) -> Ranking {
@@ -97,4 +98,32 @@ test "nor does one that can't be won" {
   text = "pile a 2\npile b 2\nstorm rain 3\nface gather a\nface gather b\nface advance rain"
   expect ranked(text, 0, top: 1, turns: 1_000_000)
     == ["33.33% take a step from rain (3 to 2)", "53.55% as it is"]
+}
+
+type LowTarget = Int where 0 <= it <= 50
+type Few = Int where 1 <= it <= 5
+
+// The cores may finish in any order. Of this game's changes, four can't be won and two can't be
+// lost, and the other five are nearer than those two to a low target.
+test "in any order, finding the top changes takes no longer for a far-off last turn" (
+  seed: u64,
+  target: LowTarget,
+  top: Few,
+) {
+  text =
+    "pile a 2\npile b 2\nstorm rain 3\nhave 3 a\nface gather a\nface gather b\nface advance rain"
+  var entries = changes.candidates(description.parse(text)).map(candidate => {
+    Entry { rules: Rules.new(candidate.game), changes: [(0, candidate.suggestion)] }
+  })
+
+  var rng = random.new(seed)
+  rng.shuffle(edit entries)
+  found = contenders(entries, Goal { target, habits: [:random], turns: Int.max_value(), top })
+
+  // In hundredths of a percent, these are the five's chances.
+  chances = [3333, 4138, 6366, 6366, 6977]
+  misses =
+    found.map(placing => placing.trial.miss.low.rounded(4).units.to_u64() else panic("small"))
+  expect misses.map(miss => Int(miss)).sorted().first_items(top)
+    == chances.map(chance => (chance - 100 * target).abs()).sorted().first_items(top)
 }
