@@ -38,6 +38,12 @@ pub fn Graph.meaning(self, kind: Int) -> (Status, Sky) {
   (Status.all[kind / @steps.size], @steps[kind % @steps.size])
 }
 
+pub fn Graph.has_winning_move(self) -> Bool {
+  @parts.any(part => {
+    part.exit_sets.any(exits => exits.any(((kind, _)) => @meaning(kind).0 is :won))
+  })
+}
+
 // The rules allow for every split that could happen. Dividing out those that these children never
 // make keeps the counts shorter, and leaves every chance as it was.
 pub fn Graph.new(take survey: Survey, ways_per_turn: u32) -> Graph {

@@ -158,6 +158,9 @@ pub fn Ledger.add_turn(edit self) {
 // Roughly how many words the next turn has to add up.
 pub fn Ledger.effort(self) -> Int { @counts.effort(@graph) }
 
+// If there's none, no game is won by the last turn. If there's one, a storm may yet come first.
+pub fn Ledger.has_winning_move(self) -> Bool { @graph.has_winning_move() }
+
 pub fn Ledger.last(self) -> read Tally { @tallies[@tallies.size - 1] }
 
 fn Ledger.turns_left(self) -> Int { @turns - (@tallies.size - 1) }

@@ -1,4 +1,6 @@
 import ./description
+import ./plain
+import ./toys { varied_toy }
 
 fn count(text: Str, habit: Habit, turns: Size) -> Ledger {
   Ledger.count(Rules.new(description.parse(text)), habit, turns)
@@ -60,4 +62,14 @@ test "a die that has only storm faces" {
   expect rows(
     count("pile cones 1\nstorm rain 3\nface advance rain\nface advance 2 rain", :greedy, 9)
   ) == ["0 + 0 + 1 = 1", "0 + 0 + 2 = 2", "0 + 3 + 1 = 4", "0 + 8 + 0 = 8"]
+}
+
+// A change without one is dropped before any turn is counted.
+test "a game that can be won by the last turn has a winning move" (seed: u64, habit: Habit) {
+  toy = varied_toy(seed, 100)
+  rules = Rules.new(description.parse(toy.text()))
+  for turns, standing in plain.count(toy, habit, 8) {
+    ledger = Ledger.open(rules, habit, turns, :not_counted)
+    expect standing.won.is_zero() or ledger.has_winning_move()
+  }
 }

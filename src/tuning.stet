@@ -104,6 +104,8 @@ fn contenders(entries: [Entry], goal: Goal) -> List<Placing> {
 fn try_out(entry: Entry, rival: Bounds?, goal: Goal) -> Placing? {
   ledgers =
     parallel.map(goal.habits, habit => Ledger.open(entry.rules, habit, goal.turns, :not_counted))
+  if not ledgers.any(ledger => ledger.has_winning_move()) { return none }
+
   trial = try goal.settle(ledgers, rival)
   if trial.chance.high.top.is_zero() { none } else { Placing { entry, trial } }
 }
