@@ -112,3 +112,17 @@ test "every change has its own figures, and those games have every kind of chang
     expect shown.count(kind) >= 10
   }
 }
+
+// Without its rain face the game can't be lost, so those changes are in every round.
+test "a change that's put off still gets its place" {
+  set_time_limit(120s)
+  text = "pile a 1\npile b 2\nstorm rain 2\nface gather a\nface gather any\nface advance rain"
+  goal = Goal {
+    target: each(80, 100),
+    habits: [:random],
+    turns: each(511, 512, 513),
+    top: each(1, 9),
+  }
+
+  expect_agreement(text, goal)
+}

@@ -47,32 +47,44 @@ fn Trial.has_settled_averages(self) -> Bool {
   @chance.percent() is not none and @miss.percent() is not none and @turns.decimal(1) is not none
 }
 
-// Returns a trial whose every figure can be printed, or none as soon as it's sure to miss the
-// target by more than the rival.
-pub fn Trial.settle(edit ledgers: [Ledger], target: Fraction, rival: Bounds?) -> Trial? {
+pub type Verdict =
+  | settled(Trial)  // Every figure can be printed.
+  | dropped
+  | undecided
+
+// Drops the game as soon as it's sure to miss the target by more than the rival. It's left
+// undecided if it needs more turns than patience.
+pub fn Trial.settle(
+  edit ledgers: [Ledger],
+  target: Fraction,
+  rival: Bounds?,
+  patience: Int,
+) -> Verdict {
   claim every at, ledger in ledgers { ledger.narrows((old ledgers)[at]) }
 
   // However the games that are still going end, the true figures are within the trial's bounds,
   // and a change that's dropped is farther from the target than its rival can be.
   claim every ends: List<Figures> {
     if may_end_with(ledgers, ends) {
-      if result is some(trial) {
-        trial.holds(ends, target)
-      } else {
-        rival is some(miss) and miss.high.value().is_below(true_miss(ends, target))
+      match result {
+        :settled(trial) => trial.holds(ends, target)
+        :dropped => rival is some(miss) and miss.high.value().is_below(true_miss(ends, target))
+        :undecided => any ledger in ledgers { ledger.tallies.size > patience }
       }
     }
   }
 
   loop {
     trial = Trial.of(ledgers, target)
-    if rival is some(miss) and miss.is_below(trial.miss) { return none }
+    if rival is some(miss) and miss.is_below(trial.miss) { return :dropped }
 
     next = if trial.has_settled_averages() {
-      trial.by_habit.find_where(chance => chance.percent() is none) else return trial
+      trial.by_habit.find_where(chance => chance.percent() is none) else return :settled(trial)
     } else {
       most_doubt_for_effort(ledgers)
     }
+
+    if ledgers[next].tallies.size > patience { return :undecided }
 
     spec before = ledgers[next]
     narrow(edit ledgers[next])

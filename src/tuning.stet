@@ -14,8 +14,12 @@ import ./hunch
 import ./ledger { Ledger }
 import ./ratio
 import ./symmetry
-import ./trial { Trial }
+import ./trial { Trial, Verdict }
 import ./turn { Rules }
+
+// No change is put off before this many turns, and each round allows so many times more.
+const least_patience = 128
+const patience_growth = 4
 
 pub type Percent = Int where 0 <= it <= 100
 
@@ -39,7 +43,8 @@ type Placing { entry: Entry, trial: Trial }
 
 // as_it_is has the original's ledgers, for the goal's habits.
 pub fn rank(original: Game, take as_it_is: List<Ledger>, goal: Goal) -> Ranking {
-  trial = goal.settle(as_it_is, none) else panic("it has no rival")
+  :settled(trial) =
+    goal.settle(as_it_is, none, goal.turns) else panic("it has no rival, and all the turns")
   unchanged = Entry { rules: Rules.new(original), changes: [(-1, none)] }
 
   candidates = changes.candidates(original)
@@ -65,8 +70,8 @@ pub fn rank(original: Game, take as_it_is: List<Ledger>, goal: Goal) -> Ranking 
 fn Goal.chance(self) -> Fraction { Fraction.of(@target, 100) }
 
 // The ledgers are large, so they're freed here.
-fn Goal.settle(self, take ledgers: List<Ledger>, rival: Bounds?) -> Trial? {
-  Trial.settle(edit ledgers, @chance(), rival)
+fn Goal.settle(self, take ledgers: List<Ledger>, rival: Bounds?, patience: Int) -> Verdict {
+  Trial.settle(edit ledgers, @chance(), rival, patience)
 }
 
 fn likeliest_first(take entries: List<Entry>, goal: Goal) -> List<Entry> {
@@ -81,33 +86,61 @@ fn likeliest_first(take entries: List<Entry>, goal: Goal) -> List<Entry> {
 }
 
 // The next entry is the last one that's waiting.
-type Agenda { waiting: List<Entry>, placings: List<Placing> = [] }
+type Agenda { waiting: List<Entry>, placings: List<Placing> = [], put_off: List<Entry> = [] }
 
-// Returns every entry that may be among the top. Each core takes one at a time. Which others are
-// returned depends on the order in which they finish, but the ranking doesn't.
+// Returns every entry that may be among the top. Which others are returned depends on the order in
+// which the cores finish, but the ranking doesn't.
+//
+// Some changes, such as one that can't be lost, settle only on the last turn. So one that takes
+// long is put off to a later round, by when the others may have shown that it's not wanted.
 fn contenders(entries: [Entry], goal: Goal) -> List<Placing> {
-  done = parallel.work_through(
-    Agenda { waiting: entries.reversed() },
+  var agenda = Agenda { waiting: entries.reversed() }, patience = first_patience(goal.turns)
+  loop {
+    Agenda { placings, put_off, .. } = try_each(agenda, goal, patience)
+    if put_off.is_empty() { return placings }
+
+    agenda = Agenda { waiting: put_off.reversed(), placings }
+    patience *= patience_growth
+  }
+}
+
+// The rounds lead up to the last turn, so that those before it cost little beside the last.
+fn first_patience(turns: Int) -> Int {
+  var patience = turns
+  while patience >= least_patience * patience_growth {
+    patience = patience.ceil_div(patience_growth)
+  }
+
+  patience
+}
+
+// Each core takes one entry at a time.
+fn try_each(take start: Agenda, goal: Goal, patience: Int) -> Agenda {
+  parallel.work_through(
+    start,
     at_once: cores.count(),
     next: (edit agenda) => (try agenda.waiting.pop(), miss_to_beat(agenda.placings, goal.top)),
-    run: (take job) => try_out(job.0, job.1, goal),
+    run: (take job) => (try_out(job.0, job.1, goal, patience), job.0),
     finish: (edit agenda, take result) => {
-      if result is some(placing) { agenda.placings.push(placing) }
+      (verdict, entry) = take result
+      match take verdict {
+        :settled(trial) => agenda.placings.push(Placing { entry, trial })
+        :undecided => agenda.put_off.push(entry)
+        :dropped => {}
+      }
     },
   )
-
-  done.placings
 }
 
 // A change that leaves the children no way to win isn't worth suggesting, however low the target
 // is.
-fn try_out(entry: Entry, rival: Bounds?, goal: Goal) -> Placing? {
+fn try_out(entry: Entry, rival: Bounds?, goal: Goal, patience: Int) -> Verdict {
   ledgers =
     parallel.map(goal.habits, habit => Ledger.open(entry.rules, habit, goal.turns, :not_counted))
-  if not ledgers.any(ledger => ledger.has_winning_move()) { return none }
+  if not ledgers.any(ledger => ledger.has_winning_move()) { return :dropped }
 
-  trial = try goal.settle(ledgers, rival)
-  if trial.chance.high.top.is_zero() { none } else { Placing { entry, trial } }
+  verdict = goal.settle(ledgers, rival, patience)
+  if verdict is :settled(trial) and trial.chance.high.top.is_zero() { :dropped } else { verdict }
 }
 
 // Returns a miss such that anything surely farther has top changes that are surely nearer.
