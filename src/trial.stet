@@ -7,6 +7,9 @@ import ./ratio { Ratio }
 // Working out a trial from its ledgers takes about a tenth of this much effort.
 const effort_between_looks = 1_000_000
 
+// With long counts it takes far more, so between looks the turns grow by one in this many at least.
+const look_spacing = 64
+
 pub data Trial {
   by_habit: List<Bounds>,  // Each habit's chance of winning.
   chance: Bounds,          // The average of those.
@@ -103,17 +106,20 @@ fn doubt(ledger: Ledger) -> Int {
   ledger.last().unfinished.bit_length() - ledger.last().whole.bit_length()
 }
 
-// Adds a turn, or several if they're cheap.
+// Adds a turn, or several if they're cheap or the count is already long.
 fn narrow(edit ledger: Ledger) {
   claim ledger.narrows(old ledger)
 
   goal = doubt(ledger) - 3
+  earliest = ledger.tallies.size + ledger.tallies.size / look_spacing
   var effort = 0
   loop {
     effort += ledger.effort()
     spec before = ledger
     ledger.add_turn()
     proof narrows_twice(old ledger, before, ledger)
-    if ledger.is_complete() or effort >= effort_between_looks or doubt(ledger) <= goal { return }
+    if ledger.is_complete() { return }
+    if ledger.tallies.size < earliest { continue }
+    if effort >= effort_between_looks or doubt(ledger) <= goal { return }
   }
 }
