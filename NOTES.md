@@ -5,12 +5,19 @@ SPEC.md is a short brief, so these were decided here. Each could be decided anot
 
 - **What are "greedy" and "careful"?** They are habits that a child could have, and look no further
   than the choice at hand. Careful is not perfect play, and in some games greedy does better.
+- **Does the rest of `A and B` happen if A can't?** No, even on a face with no other choice. And only A
+  is asked, so on `advance rain and gather any` a random child may pick an empty pile. With `then`, both
+  are tried by themselves. Which word a teacher writes can change the chances a great deal.
 - **What is "exact" when a game can go on for ever?** Games are followed for a set number of turns,
   and whatever is still going then is reported as unfinished. It's never shared out as wins or losses.
 - **Does every turn have to be counted?** Only for `--ledger`. A report stops once the games that are
   still going can't change anything that it prints, and a change once it can't be among those shown.
   Every turn up to then is counted in full, in whole numbers. Rounded counts would be much faster, but
   SPEC.md asks for whole numbers that add up exactly.
+- **Should a change that can't be lost be suggested?** It is, if it's near enough to the target. Telling
+  `>99.99%` from `100%`, and ordering such changes, takes every turn, which is slow for a large `--turns`.
+- **Should a game that's too large for memory be refused?** It isn't. Any game that fits in the word is
+  tried, and runs until memory does.
 - **Are mirror images "equal states"?** Yes. If two piles differ only in name, positions that swap them
   play in just the same way, so only the sum of their counts is kept. They're still counted separately
   under "positions".
@@ -33,6 +40,7 @@ SPEC.md is a short brief, so these were decided here. Each could be decided anot
 
 ## Other rules
 - Capitals don't matter, and `#` starts a comment. A name is one word, and `stone` isn't `stones`.
+- Names are printed as they're compared, in lower case, so `Straße` is printed as `strasse`.
 - Any kind of space separates words, and any kind of line break ends a line and its comment, including a word processor's.
 - A size or an amount is from 1 to a billion. A game needs at least one pile, one storm and one face.
 - A `have` line is a mistake if it counts something that the game doesn't use, chalk that's only drawn with, or fewer than the game needs.
@@ -46,5 +54,5 @@ SPEC.md is a short brief, so these were decided here. Each could be decided anot
 - An unfinished game isn't a win, so `--turns` also sets how long a game may take to count toward the target.
 - A change is never suggested if it empties a pile, path or storm, or leaves no way to win. One that leaves no way to lose may be.
 - In a tie, leaving the game alone comes first, then taking away, moving, redrawing and adding.
-- Of faces that do the same thing, with their choices in any order, only the first is offered for redrawing.
+- Of faces with the same choices, in any order, only the first is offered for redrawing. Faces that reach the same end by other actions, as `gather 2 cones` and `gather cones and gather cones` do, count as different.
 - A change that wouldn't fit in the word is listed as not tried.
