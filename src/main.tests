@@ -152,3 +152,63 @@ test "all that's printed is what the plain version gives" (seed: u64, target: Pe
         + plain_ranking.ranking(toy, target, Habit.all, 35, 3)
   })
 }
+
+test "no child dodges a spill by picking a full pile" with scenarios {
+  game = """
+    pile acorns 4
+    pile sticks 4
+    storm rain 5
+    face gather any
+    face gather any
+    face gather any
+    face advance rain and spill any
+    """
+
+  expected = """
+    Chances within 100 turns
+    children     win    lose  unfinished  positions
+    random    68.09%  31.91%          0%        120
+    greedy    68.09%  31.91%          0%         75
+    careful   68.09%  31.91%          0%         60
+
+    Length in turns
+    children  average  quickest win  half over by  9 in 10 over by
+    random       11.9             8            12               15
+    greedy       11.9             8            12               15
+    careful      11.9             8            12               15
+
+    """
+
+  with_tool(() => {
+    expect run_command("-", input: game) == CommandResult { stdout: expected }
+  })
+}
+
+test "an any beside an or counts once for each pile that isn't empty" with scenarios {
+  game = """
+    pile acorns 1
+    pile sticks 3
+    storm rain 2
+    face gather any
+    face advance rain and gather 2 any or rest
+    """
+
+  expected = """
+    Chances within 100 turns
+    children      win    lose  unfinished  positions
+    random     64.06%  35.94%      <0.01%         12
+    greedy    >99.99%      0%      <0.01%          7
+    careful   >99.99%      0%      <0.01%          5
+
+    Length in turns (an unfinished game counts as 100)
+    children  average  quickest win  half over by  9 in 10 over by
+    random        4.1             3             4                6
+    greedy        4.4             3             4                7
+    careful       7.0             4             6               10
+
+    """
+
+  with_tool(() => {
+    expect run_command("-", input: game) == CommandResult { stdout: expected }
+  })
+}
