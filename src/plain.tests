@@ -4,7 +4,7 @@ import big { Nat }
 import ./habits { Habit }
 import ./toys { Act, Left, Option, Toy }
 
-// Every side has up to two decisions among up to six options, and 60 splits evenly among those.
+// Every side has up to two decisions among up to six choices, and 60 splits evenly among those.
 const ways_per_side = 60 * 60
 
 fn jobs(toy: Toy, left: Left) -> List<Int> {
@@ -17,20 +17,44 @@ pub fn is_won(toy: Toy, left: Left) -> Bool { jobs(toy, left).sum() == 0 }
 pub fn is_lost(toy: Toy, left: Left) -> Bool { storms(toy, left).has(0) }
 pub fn is_over(toy: Toy, left: Left) -> Bool { is_won(toy, left) or is_lost(toy, left) }
 
-// Moves one piece at a time.
-fn perform(toy: Toy, start: Left, acts: [Act]) -> Left {
+// Moves one piece at a time, as if the game couldn't end.
+fn imagine(toy: Toy, start: Left, acts: [Act]) -> Left {
   var left = copy start
   for act in acts {
     for _ in 0..act.change.abs() {
       is_barred = act.change < 0 and toy.things[act.track].after is some(path) and left[path] > 0
       next = left[act.track] + act.change.sign()
-      if not is_barred and 0 <= next <= toy.sizes[act.track] and not is_over(toy, left) {
-        left[act.track] = next
-      }
+      if not is_barred and 0 <= next <= toy.sizes[act.track] { left[act.track] = next }
     }
   }
 
   left
+}
+
+fn perform(toy: Toy, start: Left, acts: [Act]) -> Left {
+  var left = copy start
+  for act in acts {
+    if not is_over(toy, left) { left = imagine(toy, left, [act]) }
+  }
+
+  left
+}
+
+fn does_something(toy: Toy, left: Left, act: Act) -> Bool {
+  (act.change < 0 and toy.things[act.track].sort is :storm) or imagine(toy, left, [act]) != left
+}
+
+// Returns the choices that an option gives the child, none of which has an any.
+fn choices(toy: Toy, left: Left, option: Option) -> List<Option> {
+  if option.is_empty() { return [option] }
+
+  named = toy.spelled_out(option)
+  if not named.any(one => does_something(toy, left, one[0])) { return [] }
+
+  at = option.find_where(act => act.is_any) else return [option]
+  by_then = imagine(toy, left, option[..at])
+  useful = named.filter(one => does_something(toy, by_then, one[at]))
+  if useful.is_empty() { [option.filter(act => not act.is_any)] } else { useful }
 }
 
 fn liking(toy: Toy, habit: Habit, left: Left) -> List<Int> {
@@ -48,7 +72,7 @@ fn liking(toy: Toy, habit: Habit, left: Left) -> List<Int> {
 
 // The child is given only the position and the options.
 fn picks(toy: Toy, habit: Habit, left: Left, options: [Option]) -> List<Left> {
-  open = options.filter(option => option.is_empty() or perform(toy, left, option[..1]) != left)
+  open = options.flat_map(option => choices(toy, left, option))
   results = open.map(option => perform(toy, left, option))
   best = results.map(result => liking(toy, habit, result)).sorted().pop() else return [left]
   results.filter(result => liking(toy, habit, result) == best)

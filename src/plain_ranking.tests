@@ -4,7 +4,7 @@ import big { Nat }
 import ./habits { Habit }
 import ./plain { sum, times }
 import ./plain_report { percent, tenths }
-import ./toys { Side, Toy }
+import ./toys { Option, Side, Toy }
 
 pub data Altered { words: Text, toy: Toy }
 
@@ -65,7 +65,19 @@ fn resized(take toy: Toy, at: Int, by: Int) -> Toy {
 }
 
 fn meaning(toy: Toy, side: Side) -> List<List<Text>> {
-  side.map(options => options.map(option => toy.side_text([[option]])).sorted())
+  side.map(options => {
+    spelled = options.flat_map(option => {
+      if can_spell_out(toy, option) { toy.spelled_out(option) } else { [option] }
+    })
+
+    spelled.map(option => toy.side_text([[option]])).sorted()
+  })
+}
+
+// Whether it would make no difference to write each name in place of the any, with or.
+fn can_spell_out(toy: Toy, option: Option) -> Bool {
+  at = option.find_where(act => act.is_any) else return true
+  toy.spelled_out(option).size == 1 or at == 0 or toy.verb(option[at]) == "advance"
 }
 
 // Every game has as many faces, and so the same whole. The misses can be compared as they stand.

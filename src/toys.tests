@@ -13,8 +13,8 @@ pub data Thing { name: Text, sort: Sort, made_of: Text = "chalk", after: Int? = 
 // How much is left of each thing.
 pub type Left = List<Int>
 
-// change is negative to gather, walk or advance.
-pub data Act { track: Int, change: Int }
+// change is negative to gather, walk or advance. With is_any, the track only gives the sort.
+pub data Act { track: Int, change: Int, is_any: Bool = false }
 pub type Option = List<Act>
 pub type Side = List<List<Option>>
 
@@ -41,10 +41,25 @@ fn Toy.option_text(self, option: Option) -> Text {
   if option.is_empty() { return "rest" }
   option
     .map(act => {
-      Thing { name, sort, .. } = @things[act.track]
-      "{if act.change < 0 { sort.down } else { sort.up }} {act.change.abs()} {name}"
+      name = if act.is_any { "any" } else { @things[act.track].name }
+      "{@verb(act)} {act.change.abs()} {name}"
     })
     .join(" and ")
+}
+
+pub fn Toy.verb(self, act: Act) -> Text {
+  sort = @things[act.track].sort
+  if act.change < 0 { sort.down } else { sort.up }
+}
+
+// Returns the option once for each name that could stand in place of its any.
+pub fn Toy.spelled_out(self, option: Option) -> List<Option> {
+  at = option.find_where(act => act.is_any) else return [option]
+  @all(@things[option[at].track].sort).map(track => {
+    var named = copy option
+    named[at] = Act { track, change: option[at].change }
+    named
+  })
 }
 
 // Returns the positions of the things of one sort.
@@ -80,6 +95,12 @@ pub fn random_toy(seed: u64) -> Toy {
     die.push(List.filled_by(1 + rng.below(2), _ => random_options(edit rng, things.size)))
   }
 
+  for edit side in die {
+    for edit options in side {
+      if rng.below(2) == 0 { put_any_in(edit options[0], edit rng) }
+    }
+  }
+
   // Without this, few games could be won.
   die.push([List.filled_by(4, track => [Act { track, change: -2 }])])
   Toy { things, sizes, die }
@@ -87,10 +108,16 @@ pub fn random_toy(seed: u64) -> Toy {
 
 fn random_options(edit rng: random.Rng, tracks: Int) -> List<Option> {
   List.filled_by(1 + rng.below(4), _ => {
-    List.filled_by([0, 1, 1, 1, 2, 3][rng.below(6)], _ => {
-      Act { track: rng.below(tracks), change: [-1, -1, -1, -2, 1, 2][rng.below(6)] }
-    })
+    List.filled_by([0, 1, 1, 1, 2, 3][rng.below(6)], _ => random_act(edit rng, tracks))
   })
+}
+
+fn random_act(edit rng: random.Rng, tracks: Int) -> Act {
+  Act { track: rng.below(tracks), change: [-1, -1, -1, -2, 1, 2][rng.below(6)] }
+}
+
+fn put_any_in(edit option: Option, edit rng: random.Rng) {
+  if not option.is_empty() { option[rng.below(option.size)].is_any = true }
 }
 
 // Returns a game of any shape, with at most this many unfinished positions. The piles are often
@@ -145,14 +172,14 @@ fn random_things(edit rng: random.Rng) -> Toy {
   toy
 }
 
-// Returns one side, or one for each pile.
+// Returns one side, or a few that belong together.
 fn Toy.random_sides(self, edit rng: random.Rng) -> List<Side> {
   (piles, storms) = (@all(:pile), @all(:storm))
   advance = Act { track: storms[rng.below(storms.size)], change: [-1, -1, -2][rng.below(3)] }
   calm = Act { ..advance, change: 1 }
   gather_any = piles.map(track => [Act { track, change: -1 }].list())
   spill_any = piles.map(track => [Act { track, change: 1 }].list())
-  match rng.below(16) {
+  match rng.below(20) {
     0 => gather_any.map(option => [[option].list()].list())
     1 => [[gather_any, gather_any]]
     2 => [[gather_any.map(option => option + option + [advance]) + [List<Act>()]]]
@@ -167,6 +194,20 @@ fn Toy.random_sides(self, edit rng: random.Rng) -> List<Side> {
     11 => [[[gather_any[0]]]]
     12 => [[[storms.map(track => Act { track, change: -1 })]]]
     13 => [[[[advance]], [[Act { track: storms[0], change: -1 }]]]]
+    14..=17 => @sides_with_any(edit rng)
     else => [List.filled_by(1 + rng.below(2), _ => random_options(edit rng, @things.size))]
   }
+}
+
+// Returns a side that has an any, with or without an or, and at times its spelled-out form too.
+fn Toy.sides_with_any(self, edit rng: random.Rng) -> List<Side> {
+  var option = List.filled_by(1 + rng.below(3), _ => random_act(edit rng, @things.size))
+  put_any_in(edit option, edit rng)
+  others = List.filled_by(rng.below(2), _ => {
+    List.filled_by(rng.below(2), _ => random_act(edit rng, @things.size))
+  })
+
+  var sides: List<Side> = [[others + [option]]]
+  if rng.below(2) == 0 { sides.push([@spelled_out(option) + others]) }
+  sides
 }

@@ -1,0 +1,77 @@
+// Tries every short face in every position of one board, and compares it with other ways of writing
+// it. The plain version has no part in this, so a rule that both get wrong can still show here.
+import ./board { Board }
+import ./changes
+import ./description
+import ./game { Verb }
+import ./packing { State }
+import ./turn { Move, Rules, Scratch }
+
+// Each verb has two names, and either can be out of room while the game goes on.
+const tracks = "path creek 1\npath hill 1 after creek\npile cones 2\npile nuts 1 after creek\n"
+  + "storm rain 2\nstorm wind 2\n"
+
+fn names(verb: Verb) -> List<Text> {
+  match verb.kind {
+    :pile => ["cones", "nuts"]
+    :path => ["creek", "hill"]
+    :storm => ["rain", "wind"]
+  }
+}
+
+// Returns every choice that has so many actions.
+fn all_choices(actions: Int) -> List<Text> {
+  singles = Verb.all.flat_map(verb => (names(verb) + ["any"]).map(name => "{verb.name} {name}"))
+  if actions == 1 { return singles }
+  all_choices(actions - 1)
+    .flat_map(start => singles.map(last => "{start} and {last}"))
+    .filter(choice => choice.count("any") <= 1)
+}
+
+fn unfinished_positions(board: Board) -> List<State> {
+  var states: List<State> = [board.start]
+  for field in board.fields() {
+    size = field.get(board.start)
+    states = states.flat_map(state => List.filled_by(size + 1, left => field.set(state, left)))
+  }
+
+  states.filter(state => board.status(state) is :playing)
+}
+
+// Returns where the face leads random children from each position, and in how many ways out of 12.
+fn outcomes(face: Str) -> List<List<(State, Int)>> {
+  rules = Rules.new(description.parse("{tracks}face {face}"))
+  var moves = List<Move>(), scratch = Scratch.new()
+  unfinished_positions(rules.board).map(state => {
+    rules.play(:random, state, edit moves, edit scratch)
+    moves.map(move => (move.state, Int(move.ways) * 12 / rules.ways_per_face)).sorted()
+  })
+}
+
+// After a then, each action is asked by itself whether it can do anything.
+test "an any means the same names after an and as after a then" {
+  set_time_limit(120s)
+  for choice in all_choices(each(1, 2)) {
+    face = "advance rain and {choice}"
+    expect (face, outcomes(face)) == (face, outcomes(face.replace(" and ", " then ")))
+  }
+}
+
+fn spelled_out(choice: Str) -> Text {
+  verb = Verb.all.first_where(verb => choice.contains("{verb.name} any")) else return choice
+  names(verb).map(name => choice.replace("any", name)).join(" or ")
+}
+
+fn is_redrawn_as(face: Str, other: Str) -> Bool {
+  changes.candidates(description.parse("{tracks}face {face}\nface {other}"))
+    .any(candidate => candidate.suggestion.change is :redraw(_, _))
+}
+
+test "a face can be redrawn as its spelled-out form just if they play differently" {
+  set_time_limit(120s)
+  others = each("", " or rest")
+  for choice in all_choices(each(1, 2)) {
+    (face, spelled) = ("{choice}{others}", "{spelled_out(choice)}{others}")
+    expect (face, is_redrawn_as(face, spelled)) == (face, outcomes(face) != outcomes(spelled))
+  }
+}
