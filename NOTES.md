@@ -5,8 +5,7 @@ SPEC.md is a short brief, so these were decided here. Each could be decided anot
 
 - **What are "greedy" and "careful"?** They are habits that a child could have, and look no further
   than the choice at hand. Careful is not perfect play, and in some games greedy does better.
-- **Does the rest of `A and B` happen if A can't?** No, even on a face with no other choice. And only A
-  is asked, so on `advance rain and gather any` a random child may pick an empty pile. With `then`, both
+- **Does the rest of `A and B` happen if A can't?** No, even on a face with no other choice. With `then`, both
   are tried by themselves. Which word a teacher writes can change the chances a great deal.
 - **What is "exact" when a game can go on for ever?** Games are followed for a set number of turns,
   and whatever is still going then is reported as unfinished. It's never shared out as wins or losses.
@@ -37,6 +36,7 @@ SPEC.md is a short brief, so these were decided here. Each could be decided anot
    is what counting every position to the last turn would give.
 5. Changes are ranked by how near they really come to our target, and each alters just one piece.
 6. A mistake in our description is pointed out, and never guessed at.
+7. No child spends an `any` on a name where it does nothing, if there's one where it would do something.
 
 ## Other rules
 - Capitals don't matter, and `#` starts a comment. A name is one word, and `stone` isn't `stones`.

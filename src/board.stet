@@ -9,7 +9,7 @@ pub type Status = playing | won | lost
 pub data TooManyTracks {}
 
 // gate is the mask of the path that has to be walked first, or 0.
-type Slot { field: Field, size: Amount, gate: u64 }
+type Slot { field: Field, kind: Kind, size: Amount, gate: u64 }
 
 pub type Board {
   slots: List<Slot>,
@@ -40,7 +40,7 @@ pub fn Board.new(tracks: [Track]) -> Board {
 
     field = fields[index]
     gate = if track.after is some(path) { fields[path].mask } else { 0 }
-    board.slots.push(Slot { field, size: track.size, gate })
+    board.slots.push(Slot { field, kind: track.kind, size: track.size, gate })
     board.start = field.set(board.start, track.size)
     if track.kind.is_job {
       board.jobs.push(field)
@@ -69,11 +69,15 @@ pub inline fn Board.status(self, state: State) -> Status {
 }
 
 // Returns the state after a choice, or none if it isn't open, because its first action can do
-// nothing. The game ends at once when it's won or lost, even partway through the actions.
+// nothing or its "any" doesn't mean that track. The game ends at once when it's won or lost, even
+// partway through the actions.
 pub fn Board.after(self, state: State, choice: Choice) -> State? {
   first = choice.actions.first() else return state
   var now = @act(state, first)
   if now == state { return none }
+  if choice.any_at is some(at) and not @is_meant(state, choice.actions[..at], choice.actions[at]) {
+    return none
+  }
 
   for action in choice.actions[1..] {
     if @status(now) is not :playing { break }
@@ -81,6 +85,21 @@ pub fn Board.after(self, state: State, choice: Choice) -> State? {
   }
 
   now
+}
+
+// Whether an "any" means this action's track, once the earlier actions have been done as if play
+// went on. If it can do nothing to any track, the first stands for the one choice that skips it.
+fn Board.is_meant(self, state: State, earlier: [Action], action: Action) -> Bool {
+  var by_then = state
+  for done in earlier { by_then = @act(by_then, done) }
+  if @act(by_then, action) != by_then { return true }
+
+  for track, slot in @slots {
+    if slot.kind != action.verb.kind { continue }
+    if track < action.track or @act(by_then, Action { ..action, track }) != by_then { return false }
+  }
+
+  true
 }
 
 // Does as much of the action as there's room for.

@@ -119,10 +119,14 @@ fn parse_choices(line: Line, words: [Text], tracks: [Track]) -> List<Choice> {
   }
 
   var choices: List<Choice> = [Choice { actions: [] }]
-  for part in split_at(words, "and") {
+  var any_at: Size? = none
+  for at, part in split_at(words, "and") {
     meanings = parse_actions(line, part, tracks)
+
+    // A first action has to do something anyway, and "advance any" always means every storm.
+    if meanings.size > 1 and at > 0 and meanings[0].verb is not :advance { any_at = at }
     choices = choices.flat_map(choice => {
-      meanings.map(action => Choice { actions: choice.actions + [action] })
+      meanings.map(action => Choice { actions: choice.actions + [action], any_at })
     })
   }
 

@@ -91,8 +91,9 @@ test "and binds more tightly than or, and or than then" {
 test "any is a choice among the tracks that its verb can act on" {
   tracks = "{smallest_game}path lane 2\npile sticks 2\n"
   spelled_out = "face walk lane and spill 2 cones or walk lane and spill 2 sticks"
-  expect parse("{tracks}face walk lane and spill 2 any").faces[1].decisions
-    == parse("{tracks}{spelled_out}").faces[1].decisions
+  expect parse("{tracks}face walk lane and spill 2 any").faces[1].decisions[0].choices
+    == parse("{tracks}{spelled_out}").faces[1].decisions[0].choices
+      .map(choice => Choice { ..choice, any_at: 1 })
 }
 
 test "a mistake in a face is explained" {

@@ -7,8 +7,8 @@ import ./game { Verb }
 import ./packing { State }
 import ./turn { Move, Rules, Scratch }
 
-// Each verb has two names, and either can be out of room while the game goes on.
-const tracks = "path creek 1\npath hill 1 after creek\npile cones 2\npile nuts 1 after creek\n"
+// Each verb has two names, and either can have room or none, whatever the other has.
+const tracks = "path creek 2\npath hill 2\npile cones 2\npile nuts 2 after creek\n"
   + "storm rain 2\nstorm wind 2\n"
 
 fn names(verb: Verb) -> List<Text> {
@@ -51,10 +51,8 @@ fn outcomes(face: Str) -> List<List<(State, Int)>> {
 // After a then, each action is asked by itself whether it can do anything.
 test "an any means the same names after an and as after a then" {
   set_time_limit(120s)
-  for choice in all_choices(each(1, 2)) {
-    face = "advance rain and {choice}"
-    expect (face, outcomes(face)) == (face, outcomes(face.replace(" and ", " then ")))
-  }
+  faces = all_choices(each(1, 2)).map(choice => "advance rain and {choice}")
+  expect faces.filter(face => outcomes(face) != outcomes(face.replace(" and ", " then "))) == []
 }
 
 fn spelled_out(choice: Str) -> Text {
@@ -70,8 +68,10 @@ fn is_redrawn_as(face: Str, other: Str) -> Bool {
 test "a face can be redrawn as its spelled-out form just if they play differently" {
   set_time_limit(120s)
   others = each("", " or rest")
-  for choice in all_choices(each(1, 2)) {
+  misjudged = all_choices(each(1, 2)).filter(choice => {
     (face, spelled) = ("{choice}{others}", "{spelled_out(choice)}{others}")
-    expect (face, is_redrawn_as(face, spelled)) == (face, outcomes(face) != outcomes(spelled))
-  }
+    is_redrawn_as(face, spelled) == (outcomes(face) == outcomes(spelled))
+  })
+
+  expect misjudged == []
 }

@@ -33,8 +33,15 @@ pub table Verb | kind: Kind | counts_down: Bool {
 
 pub data Action { verb: Verb, track: Size, amount: Amount }
 
-// The actions are all done, in order. A rest has none.
-pub data Choice { actions: List<Action> }
+// The actions are all done, in order. A rest has none. Words that have an "any" make one choice for
+// each track that it could mean.
+//
+// A choice is marked only where it plays differently for it, so that faces which differ just in how
+// they're written have equal choices.
+pub data Choice {
+  actions: List<Action>,
+  any_at: Size? = none,  // The action that was written with "any".
+}
 
 // The child picks one of the choices.
 pub data Decision { choices: List<Choice> }

@@ -50,6 +50,27 @@ test "greedy and careful children take a win, and don't choose to lose" {
   expect picked(habit, orchard, ["gather 4 cones and advance 2 wind", "rest"]) == ["rest"]
 }
 
+// Returns the rain that's left after each of a random child's picks, at the start of a game.
+fn rain_after(tracks: Str, face: Str) -> List<Int> {
+  described = description.parse("{tracks}face {face}")
+  board = Board.new(described.tracks)
+  var picks = List<State>()
+  Habit.random.choose(board, board.start, described.faces[0].decisions[0], edit picks)
+  picks.map(pick => board.storms[0].get(pick))
+}
+
+test "an any that can do nothing is skipped, and counts as one choice" {
+  expect rain_after(orchard, "advance rain and spill any and advance rain or rest") == [3, 5]
+  expect rain_after(orchard, "spill any and advance rain or rest") == [5]
+}
+
+test "an any's names are worked out as if play went on" {
+  expect rain_after(orchard, "advance 5 rain and gather any or rest") == [0, 0, 0, 5]
+  expect rain_after(orchard, "advance 5 rain and gather 2 nuts and gather any or rest") == [0, 0, 5]
+  expect rain_after(orchard, "advance 5 rain and advance any or rest") == [0, 0, 5]
+  expect rain_after(orchard, "advance 5 rain and calm any or rest") == [0, 5]
+}
+
 test "when no choice is open, nothing happens" {
   described = description.parse("{orchard}face spill any or calm any")
   board = Board.new(described.tracks)

@@ -16,7 +16,13 @@ test "piles are alike if the die treats them alike" {
   expect alike("face gather a\nface {each("gather 2", "spill")} b").is_empty()
 }
 
-test "and only if they're as large, and behind the same path" {
+test "an any isn't the same as naming each pile" {
+  with_a = "face spill a and gather any"
+  expect alike("{with_a}\nface spill b and gather any") == [[1, 2]]
+  expect alike("{with_a}\nface spill b and gather a or spill b and gather b").is_empty()
+}
+
+test "piles are alike only if they're as large, and behind the same path" {
   expect alike("pile c {each("3", "2 after creek")}\nface gather any") == [[1, 2]]
 }
 

@@ -179,7 +179,7 @@ fn Toy.random_sides(self, edit rng: random.Rng) -> List<Side> {
   calm = Act { ..advance, change: 1 }
   gather_any = piles.map(track => [Act { track, change: -1 }].list())
   spill_any = piles.map(track => [Act { track, change: 1 }].list())
-  match rng.below(20) {
+  match rng.below(22) {
     0 => gather_any.map(option => [[option].list()].list())
     1 => [[gather_any, gather_any]]
     2 => [[gather_any.map(option => option + option + [advance]) + [List<Act>()]]]
@@ -195,6 +195,7 @@ fn Toy.random_sides(self, edit rng: random.Rng) -> List<Side> {
     12 => [[[storms.map(track => Act { track, change: -1 })]]]
     13 => [[[[advance]], [[Act { track: storms[0], change: -1 }]]]]
     14..=17 => @sides_with_any(edit rng)
+    18 | 19 => gather_any.map(option => [[option + [advance]].list()].list())
     else => [List.filled_by(1 + rng.below(2), _ => random_options(edit rng, @things.size))]
   }
 }
