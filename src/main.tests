@@ -212,3 +212,194 @@ test "an any beside an or counts once for each pile that isn't empty" with scena
     expect run_command("-", input: game) == CommandResult { stdout: expected }
   })
 }
+
+test "the rain advances whether or not an acorn is left" with scenarios {
+  game = """
+    pile acorns 2
+    pile sticks 6
+    storm rain 4
+    face gather acorns and advance rain
+    face gather sticks
+    """
+
+  expected = """
+    Chances within 100 turns
+    children     win    lose  unfinished  positions
+    random    25.39%  74.61%      <0.01%         26
+    greedy    25.39%  74.61%      <0.01%         26
+    careful   25.39%  74.61%      <0.01%         26
+
+    Length in turns (an unfinished game counts as 100)
+    children  average  quickest win  half over by  9 in 10 over by
+    random        7.2             8             7                9
+    greedy        7.2             8             7                9
+    careful       7.2             8             7                9
+
+    """
+
+  with_tool(() => {
+    expect run_command("-", input: game) == CommandResult { stdout: expected }
+  })
+}
+
+test "the rain advances while every pile is out of reach" with scenarios {
+  game = """
+    path creek 2
+    pile berries 2 after creek
+    storm rain 4
+    face walk creek
+    face gather any and advance rain
+    """
+
+  expected = """
+    Chances within 100 turns
+    children     win    lose  unfinished  positions
+    random    68.75%  31.25%      <0.01%         15
+    greedy    68.75%  31.25%      <0.01%         15
+    careful   68.75%  31.25%      <0.01%         15
+
+    Length in turns (an unfinished game counts as 100)
+    children  average  quickest win  half over by  9 in 10 over by
+    random        6.5             4             6                9
+    greedy        6.5             4             6                9
+    careful       6.5             4             6                9
+
+    """
+
+  with_tool(() => {
+    expect run_command("-", input: game) == CommandResult { stdout: expected }
+  })
+}
+
+test "children still gather once the creek is crossed" with scenarios {
+  game = """
+    path creek 1
+    pile acorns 1
+    pile berries 2 after creek
+    storm rain 2
+    face walk creek and gather any
+    face advance rain
+    """
+
+  expected = """
+    Chances within 100 turns
+    children     win    lose  unfinished  positions
+    random    31.25%  68.75%          0%         10
+    greedy    31.25%  68.75%          0%          6
+    careful   31.25%  68.75%          0%          8
+
+    Length in turns
+    children  average  quickest win  half over by  9 in 10 over by
+    random        3.1             3             3                4
+    greedy        3.1             3             3                4
+    careful       3.1             3             3                4
+
+    """
+
+  with_tool(() => {
+    expect run_command("-", input: game) == CommandResult { stdout: expected }
+  })
+}
+
+test "beside an or, a choice is closed if its first action can do nothing" with scenarios {
+  game = """
+    pile acorns 1
+    pile sticks 2
+    storm rain 2
+    face gather acorns and advance rain or gather sticks
+    face advance rain
+    """
+
+  expected = """
+    Chances within 100 turns
+    children     win    lose  unfinished  positions
+    random    17.19%  82.81%          0%          8
+    greedy    18.75%  81.25%          0%          6
+    careful   31.25%  68.75%          0%          6
+
+    Length in turns
+    children  average  quickest win  half over by  9 in 10 over by
+    random        2.6             3             2                3
+    greedy        2.6             3             2                4
+    careful       3.1             3             3                4
+
+    """
+
+  with_tool(() => {
+    expect run_command("-", input: game) == CommandResult { stdout: expected }
+  })
+}
+
+test "the changes are ranked with faces that always happen" with scenarios {
+  game = """
+    pile acorns 2
+    pile sticks 3
+    storm rain 3
+    face gather acorns and advance rain
+    face gather sticks
+    face gather any
+    have 3 acorns
+    """
+
+  expected = """
+    Chances within 100 turns
+    children     win    lose  unfinished  positions
+    random    73.93%  26.07%      <0.01%         21
+    greedy    70.78%  29.22%      <0.01%         21
+    careful   76.91%  23.09%      <0.01%         17
+
+    Length in turns (an unfinished game counts as 100)
+    children  average  quickest win  half over by  9 in 10 over by
+    random        5.3             5             5                6
+    greedy        5.3             5             5                6
+    careful       5.2             5             5                6
+
+    Changes nearest to winning 60% of games, averaged over the habits
+    change                                   win  off by  turns  random  greedy  careful
+    1. take a step from rain (3 to 2)     50.43%   9.57%    4.5  50.59%  46.91%   53.77%
+    2. redraw face 2 as 'gather any'      69.88%   9.88%    5.2  69.82%  64.75%   75.08%
+    3. add a piece to acorns (2 to 3)     71.03%  11.03%    6.2  70.99%  70.44%   71.67%
+    (leave it as it is)                   73.87%  13.87%    5.3  73.93%  70.78%   76.91%
+    4. take a piece from acorns (2 to 1)  76.72%  16.72%    4.5  76.59%  74.83%   78.74%
+
+    """
+
+  with_tool(() => {
+    expect run_command("- --target 60 --top 4", input: game) == CommandResult { stdout: expected }
+  })
+}
+
+test "a face with any and its spelled-out form are redrawn separately" with scenarios {
+  game = """
+    path creek 1
+    pile acorns 1 after creek
+    pile sticks 1 after creek
+    storm rain 3
+    face walk creek
+    face gather any and advance rain
+    face gather acorns and advance rain or gather sticks and advance rain
+    """
+
+  expected = """
+    Chances within 100 turns
+    children     win    lose  unfinished  positions
+    careful   75.00%  25.00%      <0.01%         10
+
+    Length in turns (an unfinished game counts as 100)
+    children  average  quickest win  half over by  9 in 10 over by
+    careful       5.1             3             5                7
+
+    Changes nearest to winning 90% of games, for careful children
+    change                                win  off by  turns
+    1. redraw face 3 as 'walk creek'   88.89%   1.11%    7.0
+    2. add a step to rain (3 to 4)     87.50%   2.50%    5.5
+    3. redraw face 2 as 'walk creek'  >99.99%  10.00%    7.5
+    (leave it as it is)                75.00%  15.00%    5.1
+
+    """
+
+  with_tool(() => {
+    expect run_command("- --children careful --target 90 --top 3", input: game)
+      == CommandResult { stdout: expected }
+  })
+}
