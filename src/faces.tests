@@ -49,9 +49,9 @@ fn outcomes(face: Str) -> List<List<(State, Int)>> {
 }
 
 // After a then, each action is asked by itself whether it can do anything.
-test "an any means the same names after an and as after a then" {
+test "with no or, random children play an and just as they play a then" {
   set_time_limit(120s)
-  faces = all_choices(each(1, 2)).map(choice => "advance rain and {choice}")
+  faces = all_choices(each(2, 3))
   expect faces.filter(face => outcomes(face) != outcomes(face.replace(" and ", " then "))) == []
 }
 

@@ -45,11 +45,11 @@ fn does_something(toy: Toy, left: Left, act: Act) -> Bool {
 }
 
 // Returns the choices that an option gives the child, none of which has an any.
-fn choices(toy: Toy, left: Left, option: Option) -> List<Option> {
+fn choices(toy: Toy, left: Left, option: Option, has_or: Bool) -> List<Option> {
   if option.is_empty() { return [option] }
 
   named = toy.spelled_out(option)
-  if not named.any(one => does_something(toy, left, one[0])) { return [] }
+  if has_or and not named.any(one => does_something(toy, left, one[0])) { return [] }
 
   at = option.find_where(act => act.is_any) else return [option]
   by_then = imagine(toy, left, option[..at])
@@ -72,7 +72,7 @@ fn liking(toy: Toy, habit: Habit, left: Left) -> List<Int> {
 
 // The child is given only the position and the options.
 fn picks(toy: Toy, habit: Habit, left: Left, options: [Option]) -> List<Left> {
-  open = options.flat_map(option => choices(toy, left, option))
+  open = options.flat_map(option => choices(toy, left, option, options.size > 1))
   results = open.map(option => perform(toy, left, option))
   best = results.map(result => liking(toy, habit, result)).sorted().pop() else return [left]
   results.filter(result => liking(toy, habit, result) == best)

@@ -67,7 +67,7 @@ fn resized(take toy: Toy, at: Int, by: Int) -> Toy {
 fn meaning(toy: Toy, side: Side) -> List<List<Text>> {
   side.map(options => {
     spelled = options.flat_map(option => {
-      if can_spell_out(toy, option) { toy.spelled_out(option) } else { [option] }
+      if can_spell_out(toy, option, options.size > 1) { toy.spelled_out(option) } else { [option] }
     })
 
     spelled.map(option => toy.side_text([[option]])).sorted()
@@ -75,9 +75,15 @@ fn meaning(toy: Toy, side: Side) -> List<List<Text>> {
 }
 
 // Whether it would make no difference to write each name in place of the any, with or.
-fn can_spell_out(toy: Toy, option: Option) -> Bool {
+fn can_spell_out(toy: Toy, option: Option, has_or: Bool) -> Bool {
   at = option.find_where(act => act.is_any) else return true
-  toy.spelled_out(option).size == 1 or at == 0 or toy.verb(option[at]) == "advance"
+  if toy.spelled_out(option).size == 1 { return true }
+
+  verbs = option.map(act => toy.verb(act))
+  if at > 0 and verbs[at] != "advance" { return false }
+
+  // Spelled out, each choice is closed if its first action can do nothing.
+  has_or or verbs[0] == "advance" or (at == 0 and verbs.all(verb => verb == verbs[0]))
 }
 
 // Every game has as many faces, and so the same whole. The misses can be compared as they stand.
