@@ -5,8 +5,6 @@ SPEC.md is a short brief, so these were decided here. Each could be decided anot
 
 - **What are "greedy" and "careful"?** They are habits that a child could have, and look no further
   than the choice at hand. Careful is not perfect play, and in some games greedy does better.
-- **Does the rest of `A and B` happen if A can't?** No, even on a face with no other choice. With `then`, both
-  are tried by themselves. Which word a teacher writes can change the chances a great deal.
 - **What is "exact" when a game can go on for ever?** Games are followed for a set number of turns,
   and whatever is still going then is reported as unfinished. It's never shared out as wins or losses.
 - **Does every turn have to be counted?** Only for `--ledger`. A report stops once the games that are
@@ -37,6 +35,7 @@ SPEC.md is a short brief, so these were decided here. Each could be decided anot
 5. Changes are ranked by how near they really come to our target, and each alters just one piece.
 6. A mistake in our description is pointed out, and never guessed at.
 7. No child spends an `any` on a name where it does nothing, if there's one where it would do something.
+8. On a decision with no `or`, an action is never left out because an earlier one could do nothing.
 
 ## Other rules
 - Capitals don't matter, and `#` starts a comment. A name is one word, and `stone` isn't `stones`.
@@ -55,4 +54,5 @@ SPEC.md is a short brief, so these were decided here. Each could be decided anot
 - A change is never suggested if it empties a pile, path or storm, or leaves no way to win. One that leaves no way to lose may be.
 - In a tie, leaving the game alone comes first, then taking away, moving, redrawing and adding.
 - Of faces with the same choices, in any order, only the first is offered for redrawing. Faces that reach the same end by other actions, as `gather 2 cones` and `gather cones and gather cones` do, count as different.
+- A face with `any` is the same face as its spelled-out form only if they play alike on every board. So `gather any` is, and `gather any and advance rain` isn't, unless there's just one pile.
 - A change that wouldn't fit in the word is listed as not tried.

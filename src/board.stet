@@ -69,12 +69,12 @@ pub inline fn Board.status(self, state: State) -> Status {
 }
 
 // Returns the state after a choice, or none if it isn't open, because its first action can do
-// nothing or its "any" doesn't mean that track. The game ends at once when it's won or lost, even
-// partway through the actions.
+// nothing and it isn't forced, or its "any" doesn't mean that track. The game ends at once when
+// it's won or lost, even partway through the actions.
 pub fn Board.after(self, state: State, choice: Choice) -> State? {
   first = choice.actions.first() else return state
   var now = @act(state, first)
-  if now == state { return none }
+  if now == state and not choice.is_forced { return none }
   if choice.any_at is some(at) and not @is_meant(state, choice.actions[..at], choice.actions[at]) {
     return none
   }

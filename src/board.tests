@@ -26,8 +26,14 @@ test "an action does as much as it can" {
   expect play([0, 3, 1, 1, 1], "slip bridge and calm 5 rain") == ([1, 3, 1, 2, 1], :playing)
 }
 
-test "a choice is open if its first action does something, or it's a rest" {
-  expect play([2, 0, 1, 2, 1], "gather cones and advance rain") is none
+test "a choice with no or happens even if its first action can do nothing" {
+  expect play([2, 0, 1, 2, 1], "gather cones and advance rain") == ([2, 0, 1, 1, 1], :playing)
+  expect play([0, 3, 1, 2, 1], "walk bridge and calm rain and gather nuts")
+    == ([0, 3, 0, 2, 1], :playing)
+}
+
+test "a choice beside an or is open if its first action does something, or it's a rest" {
+  expect play([2, 0, 1, 2, 1], "gather cones and advance rain or rest") is none
   expect play([2, 0, 1, 2, 1], "advance rain and gather cones") == ([2, 0, 1, 1, 1], :playing)
   expect play([2, 3, 1, 2, 1], each("spill cones", "slip bridge", "calm rain")) is none
   expect play([2, 3, 1, 2, 1], "rest") == ([2, 3, 1, 2, 1], :playing)

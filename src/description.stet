@@ -95,7 +95,8 @@ fn parse_track(line: Line, earlier: [Track]) -> Track {
 // "and" binds most tightly, and "then" least.
 fn parse_face(line: Line, tracks: [Track]) -> Face {
   decisions = split_at(line.words, "then").map(words => {
-    Decision { choices: split_at(words, "or").flat_map(part => parse_choices(line, part, tracks)) }
+    parts = split_at(words, "or")
+    Decision { choices: parts.flat_map(part => parse_choices(line, part, tracks, parts.size > 1)) }
   })
 
   Face { text: line.words.join(" "), decisions }
@@ -112,25 +113,41 @@ fn split_at(words: [Text], separator: Str) -> List<List<Text>> {
 }
 
 // Returns one choice, or if the words have "any", one for each track that it could mean.
-fn parse_choices(line: Line, words: [Text], tracks: [Track]) -> List<Choice> {
+fn parse_choices(line: Line, words: [Text], tracks: [Track], has_or: Bool) -> List<Choice> {
   if words is ["rest"] { return [Choice { actions: [] }] }
   if words.count(word => word == "any") > 1 {
     fail line.mistake("to pick twice, put 'then' between the two 'any's")
   }
 
-  var choices: List<Choice> = [Choice { actions: [] }]
-  var any_at: Size? = none
-  for at, part in split_at(words, "and") {
-    meanings = parse_actions(line, part, tracks)
-
-    // A first action has to do something anyway, and "advance any" always means every storm.
-    if meanings.size > 1 and at > 0 and meanings[0].verb is not :advance { any_at = at }
+  parts = split_at(words, "and").map(part => parse_actions(line, part, tracks))
+  verbs = parts.map(meanings => meanings[0].verb)
+  var choices: List<Choice> = [
+    marks(verbs, parts.find_where(meanings => meanings.size > 1), has_or),
+  ]
+  for meanings in parts {
     choices = choices.flat_map(choice => {
-      meanings.map(action => Choice { actions: choice.actions + [action], any_at })
+      meanings.map(action => Choice { ..choice, actions: choice.actions + [action] })
     })
   }
 
   choices
+}
+
+// Returns a choice with no actions yet, and just those marks that make a difference to how it
+// plays. any_at is none if there's no "any", or it has only one name.
+fn marks(verbs: [Verb], any_at: Int?, has_or: Bool) -> Choice {
+  // A storm can always advance. And if a first "any" can do nothing, no action with its verb can.
+  needs_forcing =
+    verbs[0] is not :advance and verbs[1..].any(verb => verb != verbs[0] or any_at != 0)
+  var choice = Choice { actions: [], is_forced: not has_or and needs_forcing }
+
+  // "advance any" means every storm, even one that has arrived. The first action of a choice that
+  // isn't forced has to do something anyway.
+  if any_at is some(at) and verbs[at] is not :advance and (at > 0 or choice.is_forced) {
+    choice.any_at = at
+  }
+
+  choice
 }
 
 // Reads words such as "gather 2 cones", and returns each action that they could mean.

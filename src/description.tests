@@ -93,7 +93,7 @@ test "any is a choice among the tracks that its verb can act on" {
   spelled_out = "face walk lane and spill 2 cones or walk lane and spill 2 sticks"
   expect parse("{tracks}face walk lane and spill 2 any").faces[1].decisions[0].choices
     == parse("{tracks}{spelled_out}").faces[1].decisions[0].choices
-      .map(choice => Choice { ..choice, any_at: 1 })
+      .map(choice => Choice { ..choice, any_at: 1, is_forced: true })
 }
 
 test "a mistake in a face is explained" {

@@ -1,5 +1,6 @@
-// Tries every short face in every position of one board, and compares it with other ways of writing
-// it. The plain version has no part in this, so a rule that both get wrong can still show here.
+// Tries every short face in every position of a small board, and compares it with other ways of
+// writing it. The plain version has no part in this, so a rule that both get wrong can still show
+// here.
 import ./board { Board }
 import ./changes
 import ./description
@@ -8,8 +9,10 @@ import ./packing { State }
 import ./turn { Move, Rules, Scratch }
 
 // Each verb has two names, and either can have room or none, whatever the other has.
-const tracks = "path creek 2\npath hill 2\npile cones 2\npile nuts 2 after creek\n"
-  + "storm rain 2\nstorm wind 2\n"
+const open_board =
+  "path creek 2\npath hill 2\npile cones 2\npile nuts 2\nstorm rain 2\nstorm wind 2\n"
+
+const gated_board = open_board.replace("nuts 2", "nuts 2 after creek")
 
 fn names(verb: Verb) -> List<Text> {
   match verb.kind {
@@ -39,7 +42,7 @@ fn unfinished_positions(board: Board) -> List<State> {
 }
 
 // Returns where the face leads random children from each position, and in how many ways out of 12.
-fn outcomes(face: Str) -> List<List<(State, Int)>> {
+fn outcomes(tracks: Str, face: Str) -> List<List<(State, Int)>> {
   rules = Rules.new(description.parse("{tracks}face {face}"))
   var moves = List<Move>(), scratch = Scratch.new()
   unfinished_positions(rules.board).map(state => {
@@ -52,7 +55,11 @@ fn outcomes(face: Str) -> List<List<(State, Int)>> {
 test "with no or, random children play an and just as they play a then" {
   set_time_limit(120s)
   faces = all_choices(each(2, 3))
-  expect faces.filter(face => outcomes(face) != outcomes(face.replace(" and ", " then "))) == []
+  misplayed = faces.filter(face => {
+    outcomes(gated_board, face) != outcomes(gated_board, face.replace(" and ", " then "))
+  })
+
+  expect misplayed == []
 }
 
 fn spelled_out(choice: Str) -> Text {
@@ -60,17 +67,18 @@ fn spelled_out(choice: Str) -> Text {
   names(verb).map(name => choice.replace("any", name)).join(" or ")
 }
 
-fn is_redrawn_as(face: Str, other: Str) -> Bool {
+fn is_redrawn_as(tracks: Str, face: Str, other: Str) -> Bool {
   changes.candidates(description.parse("{tracks}face {face}\nface {other}"))
     .any(candidate => candidate.suggestion.change is :redraw(_, _))
 }
 
-test "a face can be redrawn as its spelled-out form just if they play differently" {
+test "a face can be redrawn as its spelled-out form just if they can play differently" {
   set_time_limit(120s)
-  others = each("", " or rest")
+  (boards, others) = ([open_board, gated_board], each("", " or rest"))
   misjudged = all_choices(each(1, 2)).filter(choice => {
     (face, spelled) = ("{choice}{others}", "{spelled_out(choice)}{others}")
-    is_redrawn_as(face, spelled) == (outcomes(face) == outcomes(spelled))
+    plays_alike = boards.all(tracks => outcomes(tracks, face) == outcomes(tracks, spelled))
+    boards.any(tracks => is_redrawn_as(tracks, face, spelled) == plays_alike)
   })
 
   expect misjudged == []

@@ -40,7 +40,8 @@ pub data Action { verb: Verb, track: Size, amount: Amount }
 // they're written have equal choices.
 pub data Choice {
   actions: List<Action>,
-  any_at: Size? = none,  // The action that was written with "any".
+  any_at: Size? = none,     // The action that was written with "any".
+  is_forced: Bool = false,  // There's no "or", so its first action needn't do anything.
 }
 
 // The child picks one of the choices.

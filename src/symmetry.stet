@@ -8,8 +8,8 @@ import ./packing { Field, State }
 // nor does the order of a decision's choices, so both are sorted.
 type Shape { sizes: List<Int>, faces: List<List<List<ChoiceShape>>> }
 
-// Each action's verb, track and amount, and whether it's an "any".
-type ChoiceShape = List<(Int, Int, Int, Bool)>
+// Whether it's forced, and each action's verb, track and amount, and whether it's an "any".
+type ChoiceShape = (Bool, List<(Int, Int, Int, Bool)>)
 
 fn Shape.of(game: Game) -> Shape { Shape.swapping(game, 0, 0) }
 
@@ -25,11 +25,13 @@ fn Shape.swapping(game: Game, a: Int, b: Int) -> Shape {
 }
 
 fn shape_of(choice: Choice, a: Int, b: Int) -> ChoiceShape {
-  List.filled_by(choice.actions.size, at => {
+  actions = List.filled_by(choice.actions.size, at => {
     action = choice.actions[at]
     track = if action.track == a { b } else if action.track == b { a } else { Int(action.track) }
     (Int(action.verb), track, Int(action.amount), choice.any_at == at)
   })
+
+  (choice.is_forced, actions)
 }
 
 // Returns each set of two or more piles that can be swapped without changing the game.

@@ -22,6 +22,12 @@ test "an any isn't the same as naming each pile" {
   expect alike("{with_a}\nface spill b and gather a or spill b and gather b").is_empty()
 }
 
+test "a choice that's forced isn't the same as one beside an or" {
+  with_a = "storm wind 2\nface gather a and advance any"
+  expect alike("{with_a}\nface gather b and advance any") == [[1, 2]]
+  expect alike("{with_a}\nface gather b and advance rain or gather b and advance wind").is_empty()
+}
+
 test "piles are alike only if they're as large, and behind the same path" {
   expect alike("pile c {each("3", "2 after creek")}\nface gather any") == [[1, 2]]
 }

@@ -149,7 +149,7 @@ fn calms(choice: Choice, track: Int) -> Bool {
   choice.actions.any(action => action.track == track and action.verb is :calm)
 }
 
-// Whether a whole turn can advance this storm and leave the jobs alone.
+// Whether a whole turn can advance this storm without trying to move a job.
 fn advances_by_itself(face: Face, track: Int) -> Bool {
   face.decisions.all(decision => {
     decision.choices.any(choice => choice.actions.is_empty() or only_advances(choice))
