@@ -68,16 +68,19 @@ pub inline fn Board.status(self, state: State) -> Status {
   if state & @job_mask == 0 { :won } else { :playing }
 }
 
-// Returns the state after a choice, or none if it isn't open, because its first action can do
-// nothing and it isn't forced, or its "any" doesn't mean that track. The game ends at once when
-// it's won or lost, even partway through the actions.
+// Returns the state after a choice, or none if it isn't open. The game ends at once when it's won
+// or lost, even partway through the actions.
 pub fn Board.after(self, state: State, choice: Choice) -> State? {
+  // A choice is open if it's forced or its first action can do something, so long as its "any"
+  // means that track.
+  claim if choice.actions.first() is some(first_action) {
+    (result is not none)
+      == ((choice.is_forced or @can_do(state, first_action)) and @is_meant(state, choice))
+  }
+
   first = choice.actions.first() else return state
   var now = @act(state, first)
-  if now == state and not choice.is_forced { return none }
-  if choice.any_at is some(at) and not @is_meant(state, choice.actions[..at], choice.actions[at]) {
-    return none
-  }
+  if (now == state and not choice.is_forced) or not @is_meant(state, choice) { return none }
 
   for action in choice.actions[1..] {
     if @status(now) is not :playing { break }
@@ -87,20 +90,44 @@ pub fn Board.after(self, state: State, choice: Choice) -> State? {
   now
 }
 
-// Whether an "any" means this action's track, once the earlier actions have been done as if play
-// went on. If it can do nothing to any track, the first stands for the one choice that skips it.
-fn Board.is_meant(self, state: State, earlier: [Action], action: Action) -> Bool {
+// Whether the choice's "any", if it has one, means the track that it has there.
+inline fn Board.is_meant(self, state: State, choice: Choice) -> Bool {
+  at = choice.any_at else return true
+
+  // The earlier actions are done as if play went on, even once the game has ended.
   var by_then = state
-  for done in earlier { by_then = @act(by_then, done) }
-  if @act(by_then, action) != by_then { return true }
+  for action in choice.actions[..at] { by_then = @act(by_then, action) }
+
+  @can_pick(by_then, choice.actions[at])
+}
+
+// Whether an "any" may be spent on this action's track.
+fn Board.can_pick(self, state: State, action: Action) -> Bool {
+  // It's never spent where it does nothing, if there's a track where it would do something.
+  claim every track, slot in @slots {
+    if slot.kind == action.verb.kind and @can_do(state, Action { ..action, track }) {
+      result == @can_do(state, action)
+    }
+  }
+
+  // If there's none, the first track stands for the one choice that skips the action.
+  claim if every track, slot in @slots {
+    slot.kind != action.verb.kind or not @can_do(state, Action { ..action, track })
+  } and @slots.get(action.track)?.kind == action.verb.kind {
+    result == (@slots.find_where(slot => slot.kind == action.verb.kind) == action.track)
+  }
+
+  if @can_do(state, action) { return true }
 
   for track, slot in @slots {
     if slot.kind != action.verb.kind { continue }
-    if track < action.track or @act(by_then, Action { ..action, track }) != by_then { return false }
+    if track < action.track or @can_do(state, Action { ..action, track }) { return false }
   }
 
   true
 }
+
+inline fn Board.can_do(self, state: State, action: Action) -> Bool { @act(state, action) != state }
 
 // Does as much of the action as there's room for.
 inline fn Board.act(self, state: State, action: Action) -> State {

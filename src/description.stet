@@ -120,30 +120,27 @@ fn parse_choices(line: Line, words: [Text], tracks: [Track], has_or: Bool) -> Li
   }
 
   parts = split_at(words, "and").map(part => parse_actions(line, part, tracks))
-  verbs = parts.map(meanings => meanings[0].verb)
-  var choices: List<Choice> = [
-    marks(verbs, parts.find_where(meanings => meanings.size > 1), has_or),
-  ]
+  var spelled_out: List<List<Action>> = [[]]
   for meanings in parts {
-    choices = choices.flat_map(choice => {
-      meanings.map(action => Choice { ..choice, actions: choice.actions + [action] })
-    })
+    spelled_out = spelled_out.flat_map(actions => meanings.map(action => actions + [action]))
   }
 
-  choices
+  any_at = parts.find_where(meanings => meanings.size > 1)
+  spelled_out.map(actions => marked(actions, any_at, has_or))
 }
 
-// Returns a choice with no actions yet, and just those marks that make a difference to how it
-// plays. any_at is none if there's no "any", or it has only one name.
-fn marks(verbs: [Verb], any_at: Int?, has_or: Bool) -> Choice {
+// Returns a choice with just those marks that make a difference to how it plays. any_at is none if
+// there's no "any", or it has only one name.
+fn marked(actions: [Action], any_at: Int?, has_or: Bool) -> Choice {
   // A storm can always advance. And if a first "any" can do nothing, no action with its verb can.
+  verb = actions[0].verb
   needs_forcing =
-    verbs[0] is not :advance and verbs[1..].any(verb => verb != verbs[0] or any_at != 0)
-  var choice = Choice { actions: [], is_forced: not has_or and needs_forcing }
+    verb is not :advance and actions[1..].any(later => later.verb != verb or any_at != 0)
+  var choice = Choice { actions, is_forced: not has_or and needs_forcing }
 
   // "advance any" means every storm, even one that has arrived. The first action of a choice that
   // isn't forced has to do something anyway.
-  if any_at is some(at) and verbs[at] is not :advance and (at > 0 or choice.is_forced) {
+  if any_at is some(at) and actions[at].verb is not :advance and (at > 0 or choice.is_forced) {
     choice.any_at = at
   }
 
