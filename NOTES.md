@@ -1,29 +1,9 @@
 # Notes
 
 ## Open questions
-SPEC.md is a short brief, so these were decided here. Each could be decided another way.
-
-- **What are "greedy" and "careful"?** They are habits that a child could have, and look no further
-  than the choice at hand. Careful is not perfect play, and in some games greedy does better.
-- **What is "exact" when a game can go on for ever?** Games are followed for a set number of turns,
-  and whatever is still going then is reported as unfinished. It's never shared out as wins or losses.
-- **Does every turn have to be counted?** Only for `--ledger`. A report stops once the games that are
-  still going can't change anything that it prints, and a change once it can't be among those shown.
-  Every turn up to then is counted in full, in whole numbers. Rounded counts would be much faster, but
-  SPEC.md asks for whole numbers that add up exactly.
-- **Should a change that can't be lost be suggested?** It is, if it's near enough to the target. Telling
-  `>99.99%` from `100%`, and ordering such changes, takes every turn, which is slow for a large `--turns`.
-- **Should a game that's too large for memory be refused?** It isn't. Any game that fits in the word is
-  tried, and runs until memory does.
-- **Are mirror images "equal states"?** Yes. If two piles differ only in name, positions that swap them
-  play in just the same way, so only the sum of their counts is kept. They're still counted separately
-  under "positions".
-- **Is chalk an object?** Not when it's drawn with. A chalk path can always be drawn a step longer, and
-  a die face can always be redrawn. A path that's laid out in stones needs a spare stone, and
-  `pile chalk 3` is three sticks of chalk, which are counted like any other objects.
-- **What if the teachers don't say how many of something they have?** Then they have just those that
-  the game already uses, and no more are suggested.
-- **Whose chance is the target for?** The average of the three habits, unless one is named.
+- **Are two faces the same if they only play alike on this board?** We took them to be different, since
+  the owner counts `gather any and advance rain` as different from its spelled-out form, though the two
+  play alike in a game with no path. So a redraw that changes nothing can be listed.
 
 ## Rules that must always hold
 1. At every turn, won, lost and unfinished outcomes add up exactly to the whole.
@@ -38,6 +18,14 @@ SPEC.md is a short brief, so these were decided here. Each could be decided anot
 8. On a decision with no `or`, an action is never left out because an earlier one could do nothing.
 
 ## Other rules
+- Greedy and careful are habits that a child could have, and look no further than the choice at hand. Careful is not perfect play, and in some games greedy does better.
+- A game that's still going after the last turn is unfinished, and is never shared out as wins or losses.
+- Only `--ledger` has to count every turn. A report or a change may stop early, so long as what's printed is the same. Counts are whole numbers, and are never rounded.
+- Mirror images may share a count, so long as what's printed is the same. They're counted separately under "positions".
+- A game that fits in the word is tried, and needn't be refused if it's too large for memory.
+- Chalk that's drawn with isn't an object, so a chalk path can always be a step longer, and a face can always be redrawn. `pile chalk 3` is three sticks of chalk, which are counted like any other objects.
+- Without a `have` line, the teachers have just those objects that the game uses, and no more are suggested.
+- The target is for the average of the three habits, unless one is named.
 - Capitals don't matter, and `#` starts a comment. A name is one word, and `stone` isn't `stones`.
 - Names are printed as they're compared, in lower case, so `Straße` is printed as `strasse`.
 - Any kind of space separates words, and any kind of line break ends a line and its comment, including a word processor's.
@@ -52,7 +40,8 @@ SPEC.md is a short brief, so these were decided here. Each could be decided anot
 - In the ledger, a game that has ended goes on being counted, so the whole grows by the same factor each turn. That factor is the number of faces, times what it takes to split ties evenly. The ledger stops once every game has ended.
 - An unfinished game isn't a win, so `--turns` also sets how long a game may take to count toward the target.
 - A change is never suggested if it empties a pile, path or storm, or leaves no way to win. One that leaves no way to lose may be.
+- `>99.99%` is told from `100%`, and changes are put in their exact order, even if that makes a very large `--turns` slow.
 - In a tie, leaving the game alone comes first, then taking away, moving, redrawing and adding.
 - Of faces with the same choices, in any order, only the first is offered for redrawing. Faces that reach the same end by other actions, as `gather 2 cones` and `gather cones and gather cones` do, count as different.
-- A face with `any` is the same face as its spelled-out form only if they play alike on every board. So `gather any` is, and `gather any and advance rain` isn't, unless there's just one pile.
+- A face with `any` is the same face as its spelled-out form unless the rules for `any` and `or` tell them apart. So `gather any` is, and `gather any and advance rain` isn't, unless there's just one pile or it's beside an `or`.
 - A change that wouldn't fit in the word is listed as not tried.
