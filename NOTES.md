@@ -1,9 +1,12 @@
 # Notes
 
 ## Open questions
-- **Are two faces the same if they only play alike on this board?** We took them to be different, since
-  the owner counts `gather any and advance rain` as different from its spelled-out form, though the two
-  play alike in a game with no path. So a redraw that changes nothing can be listed.
+- **May a `have` line count more than a billion?** A game with no `have` line can use more than a billion
+  stones, in two piles, paths or storms. Once a step takes one away, the saved game has to say how many we
+  own. So a `have` line may now count a billion for each thing that's made of those objects. It used to be a
+  mistake above one billion.
+- **Which changes does a plan list as not tried?** We took it to be those of every ranking that the plan
+  made, each once, in the order that they were met. So one may be listed that a later step made room for.
 
 ## Rules that must always hold
 1. At every turn, won, lost and unfinished outcomes add up exactly to the whole.
@@ -16,6 +19,10 @@
 6. A mistake in our description is pointed out, and never guessed at.
 7. No child spends an `any` on a name where it does nothing, if there's one where it would do something.
 8. On a decision with no `or`, an action is never left out because an earlier one could do nothing.
+9. The saved game, read back, has exactly the figures of the plan's last row, and we own just what we owned before.
+10. After every step of a plan, the game needs no more objects than we said we have.
+11. Nothing that we asked to keep is ever changed.
+12. Saving never replaces a file that exists.
 
 ## Other rules
 - Greedy and careful are habits that a child could have, and look no further than the choice at hand. Careful is not perfect play, and in some games greedy does better.
@@ -44,4 +51,12 @@
 - In a tie, leaving the game alone comes first, then taking away, moving, redrawing and adding.
 - Of faces with the same choices, in any order, only the first is offered for redrawing. Faces that reach the same end by other actions, as `gather 2 cones` and `gather cones and gather cones` do, count as different.
 - A face with `any` is the same face as its spelled-out form unless the rules for `any` and `or` tell them apart. So `gather any` is, and `gather any and advance rain` isn't, unless there's just one pile or it's beside an `or`.
-- A change that wouldn't fit in the word is listed as not tried.
+- Faces that only play alike on this board are different, so a redraw that changes nothing can be listed.
+- A change that wouldn't fit in the word is listed as not tried, unless `--keep` rules it out.
+- `--keep` holds only a size. Faces that name the kept pile, path or storm may still be redrawn.
+- `--longest` judges the "turns" column, so it's for the average of the habits unless one is named. A game of exactly that length isn't too long.
+- The game as it is has its row in the ranking even if it's too long.
+- Lengths, and a plan's 1 point, are compared exactly, even if a tie makes a very large `--turns` slow.
+- A saved face is spelled as we wrote the face that it copies, and keeps its own line's comment. A size or face that ends as it began isn't rewritten.
+- An added `have` line spells the objects as we did, and ends as our other lines do.
+- With `--save`, nothing is printed until the game is saved. If it can't be, the exit code is 2 and nothing is printed.
