@@ -6,12 +6,15 @@ import cli
 import io
 import parallel
 import system
+import unicode
 import ./board { TooManyTracks }
 import ./changes
 import ./description { Mistake }
 import ./forecast { Forecast }
+import ./game { Game }
 import ./habits { Habit }
 import ./ledger { Ledger }
+import ./limits { Keep }
 import ./report
 import ./tuning { Goal, Percent }
 import ./turn { Rules, TooManyChoices }
@@ -21,14 +24,29 @@ data Options {
   file: cli.FileOrDash,
   target: Percent?,       // rank one-piece changes against winning N% of games
   top: Positive = 10,     // show the N best changes
+  keep: List<Text>,       // don't change the size of this pile, path or storm
+  keep_die: Bool,         // don't redraw any face
   children: Habit?,       // count only children with this habit
   turns: Positive = 100,  // stop counting after N turns
   ledger: Bool,           // print every turn's exact counts as CSV, and nothing else
-} where not ledger or target is none, "--ledger can't be used with --target"
+}
+  where not ledger or target is none, "--ledger can't be used with --target",
+    keep.is_empty() or target is not none, "--keep needs --target",
+    not keep_die or target is not none, "--keep-die needs --target"
 
 type Positive = Int where 1 <= it
 
-Options is cli.Cli { file as "GAME", children as "--children" }
+Options is cli.Cli {
+  file as "GAME", keep as "--keep NAME", children as "--children"
+}
+
+// --keep was given a name that isn't in the game.
+type UnknownName { name: Text }
+
+fn find_kept(game: Game, name: Str) -> Size {
+  key = unicode.name_key(name)
+  game.tracks.find_where(track => track.name == key) else fail UnknownName { name }
+}
 
 // Every suggestion is for the game that was read, and so for the objects that it says they have.
 claim before changes.candidates(original) {
@@ -39,6 +57,7 @@ fn run(options: Options) {
   bytes = io.reader_or_stdin(options.file.path()).read_all()
   text = bytes.utf8() else fail Mistake { line: none, message: "save the game as plain UTF-8 text" }
   game = description.parse(text)
+  keep = Keep { tracks: options.keep.map(name => find_kept(game, name)), die: options.keep_die }
 
   turns = options.turns
   habits = Habit.all.filter(habit => options.children is none or options.children == habit)
@@ -66,7 +85,7 @@ fn run(options: Options) {
   io.write_stdout("{report.chances(forecasts, turns)}\n{report.lengths(forecasts, turns)}")
 
   if options.target is some(target) {
-    goal = Goal { target, habits, turns, top: options.top }
+    goal = Goal { target, habits, turns, top: options.top, keep }
     io.write_stdout("\n{report.suggestions(tuning.rank(game, ledgers, goal), goal)}")
   }
 }
@@ -87,6 +106,8 @@ fn main() -> u8 {
       )
       TooManyChoices(_) =>
         report_error(1, "one turn can go too many ways to count: put fewer choices on a face")
+      UnknownName { name } =>
+        report_error(2, "--keep: there's no pile, path or storm called '{name}'")
       io.Error(error) => report_error(2, "{error}")
     }
   }

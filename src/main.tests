@@ -403,3 +403,98 @@ test "a face with any and its spelled-out form are redrawn separately" with scen
       == CommandResult { stdout: expected }
   })
 }
+
+const stones_game = """
+  path creek 2 using stones
+  pile berries 3 using stones after creek
+  pile acorns 2
+  storm rain 2 using stones
+  face walk creek or gather berries
+  face gather any
+  face gather any
+  face advance rain
+  have 9 stones
+
+  """
+
+const snack_game = """
+  # Our snack game.
+  pile Acorns 4   # under the oak
+  pile sticks 3
+  storm rain 4
+
+  face gather acorns
+  face gather sticks
+  face gather any
+  face advance rain
+
+  """
+
+// Returns the words for each change that's ranked, in alphabetical order.
+fn changes_in(printed: Str) -> List<Text> {
+  plain_report.cells(printed)
+    .filter_map(line => line.cut('|').0.cut_text(". ").1.map(words => Text(words.trim())))
+    .sorted()
+}
+
+test "what's kept isn't resized, and nothing moves to or from it" with scenarios {
+  with_tool(() => {
+    options = "--target 60 --top 99 --keep CREEK --keep acorns --keep creek --keep-die"
+    expect changes_in(run_command("- {options}", input: stones_game).stdout) == [
+      "add a piece to berries (3 to 4)",
+      "add a step to rain (2 to 3)",
+      "move one from berries (3 to 2) to rain (2 to 3)",
+      "move one from rain (2 to 1) to berries (3 to 4)",
+      "take a piece from berries (3 to 2)",
+      "take a step from rain (2 to 1)",
+    ]
+  })
+}
+
+test "a kept name is compared as the description's names are" with scenarios {
+  with_tool(() => {
+    game = "pile Straße 2\nstorm rain 1 using sticks\nface gather any"
+    result = run_command("- --target 5 --keep {each("Straße", "STRASSE")}", input: game)
+    expect result.exit_code == 0 and changes_in(result.stdout).is_empty()
+  })
+}
+
+test "a change that's ruled out isn't listed as not tried" with scenarios {
+  with_tool(() => {
+    game = "{tiny_game}storm a 999999999\nstorm b 999999999\nstorm c 1"
+    result = run_command("- --target 50 --keep c", input: game)
+    expect result.exit_code == 0 and not result.stdout.contains("Not tried")
+  })
+}
+
+test "only a pile, path or storm can be kept" with scenarios {
+  with_tool(() => {
+    name = each("Pebbles", "stones")
+    expect run_command("- --target 60 --keep creek --keep {name}", input: stones_game)
+      == refusal(2, "--keep: there's no pile, path or storm called '{name}'")
+  })
+}
+
+test "an option is refused without the one that it needs" with scenarios {
+  (options, message) =
+    each(("--keep rain", "--keep needs --target"), ("--keep-die", "--keep-die needs --target"))
+  with_tool(() => {
+    result = run_command("tiny {options}")
+    expect result.exit_code == 2 and result.stdout.is_empty() and result.stderr.contains(message)
+  })
+}
+
+test "a ranking within limits is what the plain version gives" (seed: u64, target: Percent)
+    with scenarios {
+  set_time_limit(120s)
+  toy = varied_toy(seed, 16)
+  (limits, turns) = (plain_ranking.random_limits(toy, seed), [4, 12, 35][Int(seed % 3)])
+  with_tool(() => {
+    options = "--target {target} --turns {turns} --top 3{limits.options(toy)}"
+    printed = run_command("- {options}", input: toy.text()).stdout
+    expect plain_report.cells(printed)
+      == plain_report.forecasts(toy, Habit.all, turns)
+        + [""]
+        + plain_ranking.ranking(toy, target, Habit.all, turns, 3, limits)
+  })
+}

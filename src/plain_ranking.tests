@@ -1,6 +1,7 @@
 // Lists the changes to a toy, and ranks them by the plain version's counts at the last turn. It
 // shares no candidates, trials, bounds, fractions or mirror images with the real ranking.
 import big { Nat }
+import random
 import ./habits { Habit }
 import ./plain { sum, times }
 import ./plain_report { percent, tenths }
@@ -108,9 +109,42 @@ fn Entry.of(words: Text?, toy: Toy, target: Int, habits: [Habit], turns: Int) ->
   Entry { words, can_be_won: not won.is_zero(), miss, figures }
 }
 
+// kept has the positions of the things that keep their sizes.
+pub data Limits { kept: List<Size> = [], keeps_die: Bool = false }
+
+// Returns limits that often rule something out, and seldom everything.
+pub fn random_limits(toy: Toy, seed: u64) -> Limits {
+  var rng = random.new(seed)
+  Limits {
+    kept: List.filled_by(rng.below(3), _ => Size(rng.below(toy.things.size))),
+    keeps_die: rng.below(2) == 0,
+  }
+}
+
+// Returns the options that ask for these limits.
+pub fn Limits.options(self, toy: Toy) -> Text {
+  var text = @kept.map(at => " --keep {toy.things[at].name}").join("")
+  if @keeps_die { text.add(" --keep-die") }
+  text
+}
+
+fn Limits.are_kept(self, before: Toy, after: Toy) -> Bool {
+  @kept.all(at => after.sizes[at] == before.sizes[at])
+    and (not @keeps_die or after.die == before.die)
+}
+
 // Returns the lines of the ranking, as plain_report.cells gives them.
-pub fn ranking(toy: Toy, target: Int, habits: [Habit], turns: Int, top: Int) -> List<Text> {
-  altered = changes(toy).map(change => Entry.of(change.words, change.toy, target, habits, turns))
+pub fn ranking(
+  toy: Toy,
+  target: Int,
+  habits: [Habit],
+  turns: Int,
+  top: Int,
+  limits: Limits = Limits {},
+) -> List<Text> {
+  altered = changes(toy)
+    .filter(change => limits.are_kept(toy, change.toy))
+    .map(change => Entry.of(change.words, change.toy, target, habits, turns))
   var entries =
     [Entry.of(none, toy, target, habits, turns)] + altered.filter(entry => entry.can_be_won)
   entries.sort_with((a, b) => a.miss.compare(b.miss) < 0)

@@ -12,6 +12,7 @@ import ./game { Game }
 import ./habits { Habit }
 import ./hunch
 import ./ledger { Ledger }
+import ./limits { Keep }
 import ./ratio
 import ./symmetry
 import ./trial { Trial, Verdict }
@@ -24,7 +25,7 @@ const patience_growth = 4
 pub type Percent = Int where 0 <= it <= 100
 
 // The target is for the average of these habits, and top is how many changes are wanted.
-pub data Goal { target: Percent, habits: List<Habit>, turns: Int, top: Int }
+pub data Goal { target: Percent, habits: List<Habit>, turns: Int, top: Int, keep: Keep = Keep {} }
 
 // change is none for the game as it is.
 pub data Row { change: Suggestion?, trial: Trial }
@@ -51,6 +52,9 @@ pub fn rank(original: Game, take as_it_is: List<Ledger>, goal: Goal) -> Ranking 
   twins = symmetry.find_twins(original, candidates.map(candidate => candidate.game))
   var entries = Map<Int, Entry>(), too_large = List<Suggestion>()
   for number, candidate in candidates {
+    // These are left out only now, since two others may be found to be twins by way of one.
+    if not goal.keep.allows(candidate.suggestion.change) { continue }
+
     edit entry = entries.get_or_insert_by(twins[number], () => {
       Entry { rules: Rules.new(candidate.game), changes: [] }
     }) catch TooManyTracks(_) {

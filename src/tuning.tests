@@ -127,3 +127,14 @@ test "in any order, finding the top changes takes no longer for a far-off last t
   expect misses.map(miss => Int(miss)).sorted().first_items(top)
     == chances.map(chance => (chance - 100 * target).abs()).sorted().first_items(top)
 }
+
+// If the changes to a and c weren't known for twins, their tie would be counted to the last turn.
+test "piles on either side of a kept one still share their counts" {
+  piles = ["a", "b", "c"].map(name => "pile {name} 2\nface gather {name}\n").join("")
+  original = description.parse("{piles}storm rain 3\nface advance rain")
+  keep = Keep { tracks: [1, 3], die: true }
+  goal = Goal { target: 90, habits: [:random], turns: 1_000_000, top: 2, keep }
+  ledgers: List<Ledger> = [Ledger.open(Rules.new(original), :random, goal.turns)]
+  expect rank(original, ledgers, goal).rows.map(row => row.change?.change)
+    == [:remove(0), :remove(2), none]
+}
