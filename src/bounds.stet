@@ -49,6 +49,13 @@ pub fn Bounds.is_below(self, other: Bounds) -> Bool {
   @high.compare(other.low) < 0
 }
 
+// Returns none if that depends on where the number is between its ends.
+pub fn Bounds.is_at_most(self, most: Fraction) -> Bool? {
+  if @high.compare(most) <= 0 { true } else if @low.compare(most) > 0 { false } else { none }
+}
+
+pub fn Bounds.width(self) -> Fraction { @high.distance(@low) }
+
 pub fn Bounds.distance(self, point: Fraction) -> Bounds {
   claim every number: Ratio {
     if @holds(number) { result.holds(number.distance(point.value())) }

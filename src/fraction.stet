@@ -7,7 +7,8 @@ pub data Fraction { top: Nat, bottom: Nat } where not bottom.is_zero()
 
 pub spec fn Fraction.value(self) -> Ratio { Ratio { top: @top.value(), bottom: @bottom.value() } }
 
-pub fn Fraction.of(top: Size, bottom: Size) -> Fraction {
+pub fn Fraction.of(top: Int, bottom: Size) -> Fraction {
+  require top >= 0
   claim result.value().top == top and result.value().bottom == bottom
 
   Fraction { top: Nat.from_u64(u64(top)), bottom: Nat.from_u64(u64(bottom)) }

@@ -11,6 +11,7 @@ import ./board { TooManyTracks }
 import ./changes
 import ./description { Mistake }
 import ./forecast { Forecast }
+import ./fraction { Fraction }
 import ./game { Game }
 import ./habits { Habit }
 import ./ledger { Ledger }
@@ -26,18 +27,20 @@ data Options {
   top: Positive = 10,     // show the N best changes
   keep: List<Text>,       // don't change the size of this pile, path or storm
   keep_die: Bool,         // don't redraw any face
+  longest: Positive?,     // allow a change only if games average at most T turns, or get shorter
   children: Habit?,       // count only children with this habit
   turns: Positive = 100,  // stop counting after N turns
   ledger: Bool,           // print every turn's exact counts as CSV, and nothing else
 }
   where not ledger or target is none, "--ledger can't be used with --target",
     keep.is_empty() or target is not none, "--keep needs --target",
-    not keep_die or target is not none, "--keep-die needs --target"
+    not keep_die or target is not none, "--keep-die needs --target",
+    longest is none or target is not none, "--longest needs --target"
 
 type Positive = Int where 1 <= it
 
 Options is cli.Cli {
-  file as "GAME", keep as "--keep NAME", children as "--children"
+  file as "GAME", keep as "--keep NAME", longest as "--longest T", children as "--children"
 }
 
 // --keep was given a name that isn't in the game.
@@ -85,7 +88,8 @@ fn run(options: Options) {
   io.write_stdout("{report.chances(forecasts, turns)}\n{report.lengths(forecasts, turns)}")
 
   if options.target is some(target) {
-    goal = Goal { target, habits, turns, top: options.top, keep }
+    longest = options.longest.map(most => Fraction.of(most, 1))
+    goal = Goal { target, habits, turns, top: options.top, keep, longest }
     io.write_stdout("\n{report.suggestions(tuning.rank(game, ledgers, goal), goal)}")
   }
 }

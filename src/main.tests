@@ -476,8 +476,11 @@ test "only a pile, path or storm can be kept" with scenarios {
 }
 
 test "an option is refused without the one that it needs" with scenarios {
-  (options, message) =
-    each(("--keep rain", "--keep needs --target"), ("--keep-die", "--keep-die needs --target"))
+  (options, message) = each(
+    ("--keep rain", "--keep needs --target"),
+    ("--keep-die", "--keep-die needs --target"),
+    ("--longest 5", "--longest needs --target"),
+  )
   with_tool(() => {
     result = run_command("tiny {options}")
     expect result.exit_code == 2 and result.stdout.is_empty() and result.stderr.contains(message)
@@ -496,5 +499,43 @@ test "a ranking within limits is what the plain version gives" (seed: u64, targe
       == plain_report.forecasts(toy, Habit.all, turns)
         + [""]
         + plain_ranking.ranking(toy, target, Habit.all, turns, 3, limits)
+  })
+}
+
+test "a change that the limits rule out takes no place in the top" with scenarios {
+  expected = """
+    Chances within 100 turns
+    children     win    lose  unfinished  positions
+    random    25.56%  74.44%      <0.01%         34
+    greedy    25.79%  74.21%      <0.01%         34
+    careful   25.37%  74.63%      <0.01%         34
+
+    Length in turns (an unfinished game counts as 100)
+    children  average  quickest win  half over by  9 in 10 over by
+    random        6.6             7             7               10
+    greedy        6.6             7             7               10
+    careful       6.6             7             7               10
+
+    Changes nearest to winning 60% of games, averaged over the habits
+    change                                                 win  off by  turns  random  greedy  careful
+    1. take a piece from berries (3 to 2)               31.05%  28.95%    6.3  31.05%  31.08%   31.01%
+    2. redraw face 2 as 'walk creek or gather berries'  28.21%  31.79%    6.5  28.10%  29.36%   27.17%
+    3. take a piece from acorns (2 to 1)                27.88%  32.12%    6.5  27.90%  27.99%   27.75%
+    (leave it as it is)                                 25.57%  34.43%    6.6  25.56%  25.79%   25.37%
+    4. add a piece to berries (3 to 4)                  20.85%  39.15%    6.9  20.87%  21.07%   20.61%
+
+    """
+
+  with_tool(() => {
+    expect run_command("- --target 60 --top 4 --keep creek --longest 7", input: stones_game)
+      == CommandResult { stdout: expected }
+  })
+}
+
+test "the longest length is any whole number from 1" with scenarios {
+  with_tool(() => {
+    expect run_command("tiny --target 85 --longest {Int.max_value()}")
+      == run_command("tiny --target 85")
+    expect run_command("tiny --target 85 --longest {each("0", "-1", "1.5")}").exit_code == 2
   })
 }

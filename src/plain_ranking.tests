@@ -87,8 +87,16 @@ fn can_spell_out(toy: Toy, option: Option, has_or: Bool) -> Bool {
   has_or or verbs[0] == "advance" or (at == 0 and verbs.all(verb => verb == verbs[0]))
 }
 
-// Every game has as many faces, and so the same whole. The misses can be compared as they stand.
-type Entry { words: Text?, can_be_won: Bool, miss: Nat, figures: List<Text> }
+// Every game has as many faces, and so the same whole. The misses and lengths can be compared as
+// they stand.
+type Entry {
+  words: Text?,
+  can_be_won: Bool,
+  miss: Nat,
+  length: Nat,  // The turns that all the outcomes take.
+  whole: Nat,
+  figures: List<Text>,
+}
 
 fn Entry.of(words: Text?, toy: Toy, target: Int, habits: [Habit], turns: Int) -> Entry {
   counts = habits.map(habit => plain.count(toy, habit, turns))
@@ -96,21 +104,22 @@ fn Entry.of(words: Text?, toy: Toy, target: Int, habits: [Habit], turns: Int) ->
   (won, whole) = (sum(ends.map(end => end.won)), sum(ends.map(end => end.whole())))
   (got, wanted) = (times(won, 100), times(whole, target))
   miss = got.checked_sub(wanted) else wanted.checked_sub(got) else panic("one is the larger")
+  length = sum(counts.map(standings => plain_report.total_length(standings)))
 
   var figures: List<Text> = [
     percent(won, whole),
     percent(miss, times(whole, 100)),
-    tenths(sum(counts.map(standings => plain_report.total_length(standings))), whole),
+    tenths(length, whole),
   ]
   if habits.size > 1 {
     figures.append(ends.map(end => percent(end.won, end.whole())))
   }
 
-  Entry { words, can_be_won: not won.is_zero(), miss, figures }
+  Entry { words, can_be_won: not won.is_zero(), miss, length, whole, figures }
 }
 
 // kept has the positions of the things that keep their sizes.
-pub data Limits { kept: List<Size> = [], keeps_die: Bool = false }
+pub data Limits { kept: List<Size> = [], keeps_die: Bool = false, longest: Int? = none }
 
 // Returns limits that often rule something out, and seldom everything.
 pub fn random_limits(toy: Toy, seed: u64) -> Limits {
@@ -118,6 +127,7 @@ pub fn random_limits(toy: Toy, seed: u64) -> Limits {
   Limits {
     kept: List.filled_by(rng.below(3), _ => Size(rng.below(toy.things.size))),
     keeps_die: rng.below(2) == 0,
+    longest: if rng.below(3) > 0 { 1 + rng.below(6) } else { none },
   }
 }
 
@@ -125,12 +135,17 @@ pub fn random_limits(toy: Toy, seed: u64) -> Limits {
 pub fn Limits.options(self, toy: Toy) -> Text {
   var text = @kept.map(at => " --keep {toy.things[at].name}").join("")
   if @keeps_die { text.add(" --keep-die") }
+  if @longest is some(longest) { text.add(" --longest {longest}") }
   text
 }
 
 fn Limits.are_kept(self, before: Toy, after: Toy) -> Bool {
   @kept.all(at => after.sizes[at] == before.sizes[at])
     and (not @keeps_die or after.die == before.die)
+}
+
+fn Limits.is_too_long(self, entry: Entry) -> Bool {
+  @longest is some(longest) and entry.length.compare(times(entry.whole, longest)) > 0
 }
 
 // Returns the lines of the ranking, as plain_report.cells gives them.
@@ -142,11 +157,12 @@ pub fn ranking(
   top: Int,
   limits: Limits = Limits {},
 ) -> List<Text> {
+  as_it_is = Entry.of(none, toy, target, habits, turns)
   altered = changes(toy)
     .filter(change => limits.are_kept(toy, change.toy))
     .map(change => Entry.of(change.words, change.toy, target, habits, turns))
-  var entries =
-    [Entry.of(none, toy, target, habits, turns)] + altered.filter(entry => entry.can_be_won)
+    .filter(entry => not limits.is_too_long(entry) or entry.length.compare(as_it_is.length) < 0)
+  var entries = [as_it_is] + altered.filter(entry => entry.can_be_won)
   entries.sort_with((a, b) => a.miss.compare(b.miss) < 0)
 
   heading = "Changes nearest to winning {target}% of games"

@@ -2,6 +2,7 @@
 import ./bounds { Bounds }
 import ./fraction { Fraction }
 import ./ledger { Figures, Ledger, narrows_twice }
+import ./limits { Cap }
 import ./ratio { Ratio }
 
 // Working out a trial from its ledgers takes about a tenth of this much effort.
@@ -26,12 +27,14 @@ pub spec fn true_miss(ends: [Figures], target: Fraction) -> Ratio {
   ratio.mean(ends.map(end => end.win)).distance(target.value())
 }
 
+pub spec fn true_length(ends: [Figures]) -> Ratio { ratio.mean(ends.map(end => end.length)) }
+
 pub spec fn Trial.holds(self, ends: [Figures], target: Fraction) -> Bool {
   @by_habit.size == ends.size
     and (every at, chance in @by_habit { chance.holds(ends[at].win) })
     and @chance.holds(ratio.mean(ends.map(end => end.win)))
     and @miss.holds(true_miss(ends, target))
-    and @turns.holds(ratio.mean(ends.map(end => end.length)))
+    and @turns.holds(true_length(ends))
 }
 
 pub fn Trial.of(ledgers: [Ledger], target: Fraction) -> Trial {
@@ -41,8 +44,11 @@ pub fn Trial.of(ledgers: [Ledger], target: Fraction) -> Trial {
 
   by_habit = ledgers.map(ledger => ledger.win_chance())
   chance = bounds.average(by_habit)
-  turns = bounds.average(ledgers.map(ledger => ledger.average_turns()))
-  Trial { by_habit, chance, miss: chance.distance(target), turns }
+  Trial { by_habit, chance, miss: chance.distance(target), turns: average_length(ledgers) }
+}
+
+fn average_length(ledgers: [Ledger]) -> Bounds {
+  bounds.average(ledgers.map(ledger => ledger.average_turns()))
 }
 
 // Whether no later turn could change how the averages are printed.
@@ -55,23 +61,28 @@ pub type Verdict =
   | dropped
   | undecided
 
-// Drops the game as soon as it's sure to miss the target by more than the rival. It's left
-// undecided if it needs more turns than patience.
+// Drops the game as soon as it's sure to miss the target by more than the rival, or to be longer
+// than the cap allows. It's left undecided if it needs more turns than patience.
 pub fn Trial.settle(
   edit ledgers: [Ledger],
   target: Fraction,
   rival: Bounds?,
+  cap: Cap?,
   patience: Int,
 ) -> Verdict {
   claim every at, ledger in ledgers { ledger.narrows((old ledgers)[at]) }
 
   // However the games that are still going end, the true figures are within the trial's bounds,
-  // and a change that's dropped is farther from the target than its rival can be.
+  // and a change that's dropped is farther from the target than its rival can be, or else is both
+  // too long and no shorter than the game as it stands can be.
   claim every ends: List<Figures> {
     if may_end_with(ledgers, ends) {
       match result {
         :settled(trial) => trial.holds(ends, target)
-        :dropped => rival is some(miss) and miss.high.value().is_below(true_miss(ends, target))
+        :dropped => (rival is some(miss) and miss.high.value().is_below(true_miss(ends, target)))
+          or (cap is some(held)
+            and held.longest.value().is_below(true_length(ends))
+            and held.standing.high.value().is_at_most(true_length(ends)))
         :undecided => any ledger in ledgers { ledger.tallies.size > patience }
       }
     }
@@ -80,6 +91,7 @@ pub fn Trial.settle(
   loop {
     trial = Trial.of(ledgers, target)
     if rival is some(miss) and miss.is_below(trial.miss) { return :dropped }
+    if cap is some(held) and held.allows(trial.turns) == false { return :dropped }
 
     next = if trial.has_settled_averages() {
       trial.by_habit.find_where(chance => chance.percent() is none) else return :settled(trial)
@@ -92,6 +104,28 @@ pub fn Trial.settle(
     spec before = ledgers[next]
     narrow(edit ledgers[next])
     proof narrows_twice((old ledgers)[next], before, ledgers[next])
+  }
+}
+
+// Counts a changed game, and the game as it stands, until it's known whether the change is allowed
+// for its length. Returns none if that needs more turns than patience.
+pub fn is_short_enough(
+  edit changed: [Ledger],
+  edit standing: [Ledger],
+  longest: Fraction,
+  patience: Int,
+) -> Bool? {
+  var cap = Cap { longest, standing: average_length(standing) }
+  loop {
+    length = average_length(changed)
+    if cap.allows(length) is some(answer) { return answer }
+
+    is_wider = length.width().compare(cap.standing.width()) >= 0
+    edit ledgers = if is_wider { changed } else { standing }
+    next = most_doubt_for_effort(ledgers)
+    if ledgers[next].tallies.size > patience { return none }
+    narrow(edit ledgers[next])
+    cap.standing = average_length(standing)
   }
 }
 

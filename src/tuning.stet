@@ -12,7 +12,7 @@ import ./game { Game }
 import ./habits { Habit }
 import ./hunch
 import ./ledger { Ledger }
-import ./limits { Keep }
+import ./limits { Cap, Keep }
 import ./ratio
 import ./symmetry
 import ./trial { Trial, Verdict }
@@ -25,7 +25,14 @@ const patience_growth = 4
 pub type Percent = Int where 0 <= it <= 100
 
 // The target is for the average of these habits, and top is how many changes are wanted.
-pub data Goal { target: Percent, habits: List<Habit>, turns: Int, top: Int, keep: Keep = Keep {} }
+pub data Goal {
+  target: Percent,
+  habits: List<Habit>,
+  turns: Int,
+  top: Int,
+  keep: Keep = Keep {},
+  longest: Fraction? = none,  // A game is too long if its average length is above this.
+}
 
 // change is none for the game as it is.
 pub data Row { change: Suggestion?, trial: Trial }
@@ -44,9 +51,10 @@ type Placing { entry: Entry, trial: Trial }
 
 // as_it_is has the original's ledgers, for the goal's habits.
 pub fn rank(original: Game, take as_it_is: List<Ledger>, goal: Goal) -> Ranking {
-  :settled(trial) =
-    goal.settle(as_it_is, none, goal.turns) else panic("it has no rival, and all the turns")
-  unchanged = Entry { rules: Rules.new(original), changes: [(-1, none)] }
+  unchanged = Placing {
+    entry: Entry { rules: Rules.new(original), changes: [(-1, none)] },
+    trial: goal.settle(as_it_is),
+  }
 
   candidates = changes.candidates(original)
   twins = symmetry.find_twins(original, candidates.map(candidate => candidate.game))
@@ -65,8 +73,8 @@ pub fn rank(original: Game, take as_it_is: List<Ledger>, goal: Goal) -> Ranking 
     entry.changes.push((number, candidate.suggestion))
   }
 
-  var placings = contenders(likeliest_first(entries.values(), goal), goal)
-  placings.push(Placing { entry: unchanged, trial })
+  var placings = contenders(likeliest_first(entries.values(), goal), unchanged, goal)
+  placings.push(unchanged)
   put_top_in_order(edit placings, goal)
   Ranking { rows: top_rows(placings, goal.top), too_large }
 }
@@ -74,8 +82,14 @@ pub fn rank(original: Game, take as_it_is: List<Ledger>, goal: Goal) -> Ranking 
 fn Goal.chance(self) -> Fraction { Fraction.of(@target, 100) }
 
 // The ledgers are large, so they're freed here.
-fn Goal.settle(self, take ledgers: List<Ledger>, rival: Bounds?, patience: Int) -> Verdict {
-  Trial.settle(edit ledgers, @chance(), rival, patience)
+fn Goal.settle(self, take ledgers: List<Ledger>) -> Trial {
+  :settled(trial) = Trial.settle(edit ledgers, @chance(), none, none, @turns)
+    else panic("it has no rival or cap, and all the turns")
+  trial
+}
+
+fn Goal.open_ledgers(self, rules: Rules) -> List<Ledger> {
+  parallel.map(@habits, habit => Ledger.open(rules, habit, @turns, :not_counted))
 }
 
 fn likeliest_first(take entries: List<Entry>, goal: Goal) -> List<Entry> {
@@ -97,10 +111,10 @@ type Agenda { waiting: List<Entry>, placings: List<Placing> = [], put_off: List<
 //
 // Some changes, such as one that can't be lost, settle only on the last turn. So one that takes
 // long is put off to a later round, by when the others may have shown that it's not wanted.
-fn contenders(entries: [Entry], goal: Goal) -> List<Placing> {
+fn contenders(entries: [Entry], unchanged: Placing, goal: Goal) -> List<Placing> {
   var agenda = Agenda { waiting: entries.reversed() }, patience = first_patience(goal.turns)
   loop {
-    Agenda { placings, put_off, .. } = try_each(agenda, goal, patience)
+    Agenda { placings, put_off, .. } = try_each(agenda, unchanged, goal, patience)
     if put_off.is_empty() { return placings }
 
     agenda = Agenda { waiting: put_off.reversed(), placings }
@@ -119,12 +133,12 @@ fn first_patience(turns: Int) -> Int {
 }
 
 // Each core takes one entry at a time.
-fn try_each(take start: Agenda, goal: Goal, patience: Int) -> Agenda {
+fn try_each(take start: Agenda, unchanged: Placing, goal: Goal, patience: Int) -> Agenda {
   parallel.work_through(
     start,
     at_once: cores.count(),
     next: (edit agenda) => (try agenda.waiting.pop(), miss_to_beat(agenda.placings, goal.top)),
-    run: (take job) => (try_out(job.0, job.1, goal, patience), job.0),
+    run: (take job) => (try_out(job.0, job.1, unchanged, goal, patience), job.0),
     finish: (edit agenda, take result) => {
       (verdict, entry) = take result
       match take verdict {
@@ -138,13 +152,24 @@ fn try_each(take start: Agenda, goal: Goal, patience: Int) -> Agenda {
 
 // A change that leaves the children no way to win isn't worth suggesting, however low the target
 // is.
-fn try_out(entry: Entry, rival: Bounds?, goal: Goal, patience: Int) -> Verdict {
-  ledgers =
-    parallel.map(goal.habits, habit => Ledger.open(entry.rules, habit, goal.turns, :not_counted))
+fn try_out(entry: Entry, rival: Bounds?, unchanged: Placing, goal: Goal, patience: Int) -> Verdict {
+  var ledgers = goal.open_ledgers(entry.rules)
   if not ledgers.any(ledger => ledger.has_winning_move()) { return :dropped }
 
-  verdict = goal.settle(ledgers, rival, patience)
-  if verdict is :settled(trial) and trial.chance.high.top.is_zero() { :dropped } else { verdict }
+  cap = goal.longest.map(longest => Cap { longest, standing: unchanged.trial.turns })
+  verdict = Trial.settle(edit ledgers, goal.chance(), rival, cap, patience)
+  :settled(found) = verdict else return verdict
+  if found.chance.high.top.is_zero() { return :dropped }
+
+  // A length can be settled for printing, and still be too near the cap to judge.
+  if cap is some(held) and held.allows(found.turns) != true {
+    var standing = goal.open_ledgers(unchanged.entry.rules)
+    is_allowed = trial.is_short_enough(edit ledgers, edit standing, held.longest, patience)
+      else return :undecided
+    if not is_allowed { return :dropped }
+  }
+
+  verdict
 }
 
 // Returns a miss such that anything surely farther has top changes that are surely nearer.

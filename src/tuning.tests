@@ -118,7 +118,14 @@ test "in any order, finding the top changes takes no longer for a far-off last t
 
   var rng = random.new(seed)
   rng.shuffle(edit entries)
-  found = contenders(entries, Goal { target, habits: [:random], turns: Int.max_value(), top })
+  goal = Goal { target, habits: [:random], turns: Int.max_value(), top }
+  rules = Rules.new(description.parse(text))
+  unchanged = Placing {
+    entry: Entry { rules, changes: [] },
+    trial: goal.settle(goal.open_ledgers(rules)),
+  }
+
+  found = contenders(entries, unchanged, goal)
 
   // In hundredths of a percent, these are the five's chances.
   chances = [3333, 4138, 6366, 6366, 6977]
@@ -137,4 +144,38 @@ test "piles on either side of a kept one still share their counts" {
   ledgers: List<Ledger> = [Ledger.open(Rules.new(original), :random, goal.turns)]
   expect rank(original, ledgers, goal).rows.map(row => row.change?.change)
     == [:remove(0), :remove(2), none]
+}
+
+fn allowed(text: Str, longest: Int, turns: Int, target: Percent = 50, top: Int = 99) -> List<Text> {
+  original = description.parse(text)
+  goal = Goal { target, habits: [:random], turns, top, longest: Fraction.of(longest, 1) }
+  rank(original, goal.open_ledgers(Rules.new(original)), goal).rows
+    .filter_map(row => row.change.map(change => change.words))
+    .sorted()
+}
+
+test "a game of exactly the longest length isn't too long" {
+  text = "pile cones 2\nstorm rain 1 using sticks\nface gather cones\nhave 3 cones"
+  expect allowed(text, 3, 100).has("add a piece to cones (2 to 3)")
+  expect not allowed(text, 2, 100).has("add a piece to cones (2 to 3)")
+}
+
+// The wind never moves, so a change to it leaves the length just as it was.
+test "a change that leaves the game too long has to make it strictly shorter" {
+  text = "pile cones 4\nstorm wind 2\nface gather cones\nface gather 1 cones\nhave 5 cones"
+  expect allowed(text, 1, 100) == ["take a piece from cones (4 to 3)"]
+}
+
+// The wind arrives first in fewer than one game in a billion.
+test "lengths that print the same are still compared exactly" {
+  text = "pile cones 2\nstorm wind 40\nface gather cones\nface advance wind"
+  changed = allowed(text, 3, each(100, 1_000_000), target: 0, top: 2)
+  expect changed == ["take a piece from cones (2 to 1)", "take a step from wind (40 to 39)"]
+}
+
+// Without its rain face the game takes 8 turns or more. Its chance could be printed only after the
+// last turn, and no other change is as near.
+test "a change that's too long doesn't hold up the ranking" {
+  text = "pile cones 7\nstorm rain 2\nface gather cones\nface gather any or rest\nface advance rain"
+  expect allowed(text, 6, 1_000_000, target: 100, top: 1) == ["redraw face 2 as 'gather cones'"]
 }
