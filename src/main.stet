@@ -16,6 +16,7 @@ import ./game { Game }
 import ./habits { Habit }
 import ./ledger { Ledger }
 import ./limits { Keep }
+import ./plan
 import ./report
 import ./tuning { Goal, Percent }
 import ./turn { Rules, TooManyChoices }
@@ -25,6 +26,7 @@ data Options {
   file: cli.FileOrDash,
   target: Percent?,       // rank one-piece changes against winning N% of games
   top: Positive = 10,     // show the N best changes
+  plan: Positive?,        // in place of the ranking, make up to N changes one after another
   keep: List<Text>,       // don't change the size of this pile, path or storm
   keep_die: Bool,         // don't redraw any face
   longest: Positive?,     // allow a change only if games average at most T turns, or get shorter
@@ -33,6 +35,7 @@ data Options {
   ledger: Bool,           // print every turn's exact counts as CSV, and nothing else
 }
   where not ledger or target is none, "--ledger can't be used with --target",
+    plan is none or target is not none, "--plan needs --target",
     keep.is_empty() or target is not none, "--keep needs --target",
     not keep_die or target is not none, "--keep-die needs --target",
     longest is none or target is not none, "--longest needs --target"
@@ -51,9 +54,13 @@ fn find_kept(game: Game, name: Str) -> Size {
   game.tracks.find_where(track => track.name == key) else fail UnknownName { name }
 }
 
-// Every suggestion is for the game that was read, and so for the objects that it says they have.
-claim before changes.candidates(original) {
-  last description.parse(_) returned described and identical(described, original)
+// Every suggestion is for the game that was read, or for what a plan's last step made of it. Either
+// way, it's for the objects that the description says they have.
+claim before changes.candidates(standing) {
+  last description.parse(_) returned described
+    and identical(described.owned, standing.owned)
+    and (identical(described, standing)
+      or (last plan.after(_, _, _) returned made and identical(made, standing)))
 }
 
 fn run(options: Options) {
@@ -90,7 +97,11 @@ fn run(options: Options) {
   if options.target is some(target) {
     longest = options.longest.map(most => Fraction.of(most, 1))
     goal = Goal { target, habits, turns, top: options.top, keep, longest }
-    io.write_stdout("\n{report.suggestions(tuning.rank(game, ledgers, goal), goal)}")
+    if options.plan is some(most_steps) {
+      io.write_stdout("\n{report.steps(plan.make(game, ledgers, goal, most_steps), goal)}")
+    } else {
+      io.write_stdout("\n{report.suggestions(tuning.rank(game, ledgers, goal), goal)}")
+    }
   }
 }
 

@@ -91,6 +91,7 @@ fn can_spell_out(toy: Toy, option: Option, has_or: Bool) -> Bool {
 // they stand.
 type Entry {
   words: Text?,
+  toy: Toy,
   can_be_won: Bool,
   miss: Nat,
   length: Nat,  // The turns that all the outcomes take.
@@ -115,7 +116,7 @@ fn Entry.of(words: Text?, toy: Toy, target: Int, habits: [Habit], turns: Int) ->
     figures.append(ends.map(end => percent(end.won, end.whole())))
   }
 
-  Entry { words, can_be_won: not won.is_zero(), miss, length, whole, figures }
+  Entry { words, toy, can_be_won: not won.is_zero(), miss, length, whole, figures }
 }
 
 // kept has the positions of the things that keep their sizes.
@@ -148,6 +149,27 @@ fn Limits.is_too_long(self, entry: Entry) -> Bool {
   @longest is some(longest) and entry.length.compare(times(entry.whole, longest)) > 0
 }
 
+// Returns the game as it is and each change that's allowed, with the nearest first.
+fn ranked(toy: Toy, target: Int, habits: [Habit], turns: Int, limits: Limits) -> List<Entry> {
+  as_it_is = Entry.of(none, toy, target, habits, turns)
+  altered = changes(toy)
+    .filter(change => limits.are_kept(toy, change.toy))
+    .map(change => Entry.of(change.words, change.toy, target, habits, turns))
+    .filter(entry => not limits.is_too_long(entry) or entry.length.compare(as_it_is.length) < 0)
+  var entries = [as_it_is] + altered.filter(entry => entry.can_be_won)
+  entries.sort_with((a, b) => a.miss.compare(b.miss) < 0)
+  entries
+}
+
+fn headings(heading: Str, habits: [Habit]) -> List<Text> {
+  columns = "change | win | off by | turns"
+  if habits is [only] {
+    ["{heading}, for {only.name} children", columns]
+  } else {
+    ["{heading}, averaged over the habits", "{columns} | random | greedy | careful"]
+  }
+}
+
 // Returns the lines of the ranking, as plain_report.cells gives them.
 pub fn ranking(
   toy: Toy,
@@ -157,24 +179,8 @@ pub fn ranking(
   top: Int,
   limits: Limits = Limits {},
 ) -> List<Text> {
-  as_it_is = Entry.of(none, toy, target, habits, turns)
-  altered = changes(toy)
-    .filter(change => limits.are_kept(toy, change.toy))
-    .map(change => Entry.of(change.words, change.toy, target, habits, turns))
-    .filter(entry => not limits.is_too_long(entry) or entry.length.compare(as_it_is.length) < 0)
-  var entries = [as_it_is] + altered.filter(entry => entry.can_be_won)
-  entries.sort_with((a, b) => a.miss.compare(b.miss) < 0)
-
-  heading = "Changes nearest to winning {target}% of games"
-  columns = "change | win | off by | turns"
-  var lines: List<Text> = if habits is [only] {
-    ["{heading}, for {only.name} children", columns]
-  } else {
-    ["{heading}, averaged over the habits", "{columns} | random | greedy | careful"]
-  }
-
-  var place = 0
-  for entry in entries {
+  var lines = headings("Changes nearest to winning {target}% of games", habits), place = 0
+  for entry in ranked(toy, target, habits, turns, limits) {
     if entry.words is some(words) {
       place += 1
       if place <= top { lines.push("{place}. {words} | {entry.figures.join(" | ")}") }
@@ -184,4 +190,45 @@ pub fn ranking(
   }
 
   lines
+}
+
+// Returns the lines of the plan, and the game that it ends with, whose have lists all that's owned.
+pub fn plan(
+  original: Toy,
+  target: Int,
+  habits: [Habit],
+  turns: Int,
+  most_steps: Int,
+  limits: Limits,
+) -> (List<Text>, Toy) {
+  var toy = copy original
+  for thing in original.things {
+    if thing.made_of != "chalk" and not toy.have.has(thing.made_of) {
+      toy.have[thing.made_of] = original.uses(thing.made_of)
+    }
+  }
+
+  var now = Entry.of(none, toy, target, habits, turns), steps = 0
+  var lines = headings("Plan for winning {target}% of games", habits)
+  lines.push("(as it is) | {now.figures.join(" | ")}")
+  loop {
+    // A miss is in points, times the whole.
+    is_too_long = limits.is_too_long(now)
+    if now.miss.compare(now.whole) <= 0 and not is_too_long {
+      return (lines + ["Stopped: close enough"], now.toy)
+    }
+
+    if steps == most_steps { return (lines + ["Stopped: no steps left"], now.toy) }
+
+    allowed =
+      ranked(now.toy, target, habits, turns, limits).filter(entry => entry.words is not none)
+    if allowed.is_empty()
+        or (not is_too_long and allowed.all(entry => entry.miss.compare(now.miss) >= 0)) {
+      return (lines + ["Stopped: no change helps"], now.toy)
+    }
+
+    now = allowed[0]
+    steps += 1
+    lines.push("{steps}. {now.words else panic("it's a change")} | {now.figures.join(" | ")}")
+  }
 }

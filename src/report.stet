@@ -1,7 +1,10 @@
 // The text that's printed.
 import unicode { Align }
+import ./changes { Suggestion }
 import ./forecast { Forecast }
+import ./habits { Habit }
 import ./ledger { Ledger }
+import ./plan { Plan }
 import ./tuning { Goal, Ranking, Row }
 
 pub fn chances(forecasts: [Forecast], turns: Int) -> Text {
@@ -41,14 +44,37 @@ pub fn lengths(forecasts: [Forecast], turns: Int) -> Text {
 }
 
 pub fn suggestions(ranking: Ranking, goal: Goal) -> Text {
-  Goal { habits, target, .. } = goal
+  "Changes nearest to {aim(goal)}\n"
+    + table_of_changes(ranking.rows, "(leave it as it is)", goal.habits)
+    + not_tried(ranking.too_large)
+}
+
+pub fn steps(made: Plan, goal: Goal) -> Text {
+  "Plan for {aim(goal)}\n"
+    + table_of_changes(made.rows, "(as it is)", goal.habits)
+    + not_tried(made.too_large)
+    + "Stopped: {made.ending.words}\n"
+}
+
+fn aim(goal: Goal) -> Text {
+  whose = if goal.habits is [only] {
+    "for {only.name} children"
+  } else {
+    "averaged over the habits"
+  }
+
+  "winning {goal.target}% of games, {whose}"
+}
+
+// The changes are numbered, and the row that has none is given the words in unchanged.
+fn table_of_changes(changes: [Row], unchanged: Str, habits: [Habit]) -> Text {
   var heading: List<Text> = ["change", "win", "off by", "turns"]
   if habits.size > 1 { heading.append(habits.map(habit => Text(habit.name))) }
 
   var rows: List<List<Text>> = [heading], shown = 0
-  for Row { change, trial } in ranking.rows {
+  for Row { change, trial } in changes {
     var row: List<Text> = [
-      "(leave it as it is)",
+      unchanged,
       settled(trial.chance.percent()),
       settled(trial.miss.percent()),
       settled(trial.turns.decimal(1)),
@@ -65,13 +91,11 @@ pub fn suggestions(ranking: Ranking, goal: Goal) -> Text {
     rows.push(row)
   }
 
-  whose = if habits is [only] { "for {only.name} children" } else { "averaged over the habits" }
-  var text = "Changes nearest to winning {target}% of games, {whose}\n{format_table(rows)}"
-  for change in ranking.too_large {
-    text.add("Not tried, as it wouldn't fit in 64 bits: {change.words}\n")
-  }
+  format_table(rows)
+}
 
-  text
+fn not_tried(too_large: [Suggestion]) -> Text {
+  too_large.map(change => "Not tried, as it wouldn't fit in 64 bits: {change.words}\n").join("")
 }
 
 fn settled(take figure: Text?) -> Text { figure else panic("only settled trials are ranked") }

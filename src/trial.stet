@@ -107,6 +107,35 @@ pub fn Trial.settle(
   }
 }
 
+// Settles a game that's wanted whatever its figures are.
+pub fn Trial.settle_alone(edit ledgers: [Ledger], target: Fraction) -> Trial {
+  :settled(trial) = Trial.settle(edit ledgers, target, none, none, ledgers[0].turns)
+    else panic("it has no rival or cap, and all the turns")
+  trial
+}
+
+pub type Measure = miss | length
+
+// Counts until it's known whether the game's exact miss, or its average length, is at most this.
+pub fn is_at_most(
+  edit ledgers: [Ledger],
+  target: Fraction,
+  measure: Measure,
+  most: Fraction,
+) -> Bool {
+  loop {
+    trial = Trial.of(ledgers, target)
+    known = match measure {
+      :miss => trial.miss.is_at_most(most)
+      :length => trial.turns.is_at_most(most)
+    }
+
+    if known is some(answer) { return answer }
+    next = most_doubt_for_effort(ledgers)
+    narrow(edit ledgers[next])
+  }
+}
+
 // Counts a changed game, and the game as it stands, until it's known whether the change is allowed
 // for its length. Returns none if that needs more turns than patience.
 pub fn is_short_enough(

@@ -79,16 +79,14 @@ pub fn rank(original: Game, take as_it_is: List<Ledger>, goal: Goal) -> Ranking 
   Ranking { rows: top_rows(placings, goal.top), too_large }
 }
 
-fn Goal.chance(self) -> Fraction { Fraction.of(@target, 100) }
+pub fn Goal.chance(self) -> Fraction { Fraction.of(@target, 100) }
 
 // The ledgers are large, so they're freed here.
 fn Goal.settle(self, take ledgers: List<Ledger>) -> Trial {
-  :settled(trial) = Trial.settle(edit ledgers, @chance(), none, none, @turns)
-    else panic("it has no rival or cap, and all the turns")
-  trial
+  Trial.settle_alone(edit ledgers, @chance())
 }
 
-fn Goal.open_ledgers(self, rules: Rules) -> List<Ledger> {
+pub fn Goal.open_ledgers(self, rules: Rules) -> List<Ledger> {
   parallel.map(@habits, habit => Ledger.open(rules, habit, @turns, :not_counted))
 }
 
