@@ -187,12 +187,22 @@ fn parse_amount(line: Line, word: Str) -> Amount {
   fail line.mistake("'{word}' isn't a number from 1 to {game.max_amount.with_commas()}")
 }
 
+// Objects that several tracks share can come to more than an Amount, and a saved game has to be
+// able to say how many there were.
+fn parse_count(line: Line, word: Str, sharing: Int) -> Int {
+  if word.parse_digits(10) is some(number) and 1 <= number <= game.max_amount * sharing {
+    return Int(number)
+  }
+
+  parse_amount(line, word)
+}
+
 // Reads the lines such as "have 12 pinecones". Without one, there are just enough for the game.
 fn parse_owned(lines: [Line], tracks: [Track]) -> Map<Text, Int> {
   var owned = Map<Text, Int>()
   for line in lines {
     [number, objects] = line.words else fail line.mistake("write 'have NUMBER OBJECTS'")
-    count = parse_amount(line, number)
+    count = parse_count(line, number, tracks.count(track => track.objects == objects))
     needed = game.needed(tracks, objects)
     if needed == 0 and objects == chalk { fail line.mistake("chalk isn't counted") }
     if needed == 0 { fail line.mistake("nothing in the game uses '{objects}'") }

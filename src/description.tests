@@ -70,6 +70,15 @@ test "a mistake in what the teachers have is explained" {
   expect mistake_in("have 5 cones\nhave 6 cones") == "'cones' are counted twice"
 }
 
+test "a have line can count a billion for each track that uses the objects" {
+  wind = "storm wind 1000000000 using cones"
+  expect parse("{smallest_game}{wind}\nhave 2000000000 cones").owned.get("cones") == 2_000_000_000
+  expect mistake_in("{wind}\nhave 2000000001 cones")
+    == "'2000000001' isn't a number from 1 to 1,000,000,000"
+  expect mistake_in("have 1000000001 cones")
+    == "'1000000001' isn't a number from 1 to 1,000,000,000"
+}
+
 test "and binds more tightly than or, and or than then" {
   text = "gather 2 cones and advance rain or rest then calm rain"
   gamble = Choice {
