@@ -9,8 +9,12 @@ pub data Mistake { line: Int?, message: Text }
 const chalk = "chalk"
 const reserved_words: List<Text> = ["any", "and", "or", "then", "rest", "using", "after"]
 
-// A line that isn't blank, without its comment, in lower case.
-type Line { number: Int, keyword: Text, words: List<Text> }
+// A line that isn't blank, without its comment, in lower case. places has where each of the words
+// is in the description.
+pub data Line { number: Int, keyword: Text, words: List<Text>, places: List<Span> }
+
+// The bytes from start up to end.
+pub data Span { start: Size, end: Size }
 
 fn Line.mistake(self, take message: Text) -> Mistake { Mistake { line: @number, message } }
 
@@ -41,17 +45,28 @@ fn missing(example: Str) -> Mistake {
   Mistake { line: none, message: "the game needs a line such as '{example}'" }
 }
 
-fn split_lines(text: Str) -> List<Line> {
+pub fn split_lines(text: Str) -> List<Line> {
   plain = text.trim_prefix("\u{feff}").replace("\r\n", "\n")
-  var lines = List<Line>()
+  var lines = List<Line>(), at: Size = 0
   for index, line in unicode.split_where(plain, is_line_break) {
-    var words = unicode.words(line.cut('#').0).map(word => unicode.name_key(word))
-    if words.is_empty() { continue }
+    var in_line = find_next(text, edit at, line).start
+    typed = unicode.words(line.cut('#').0)
+    if typed.is_empty() { continue }
+
+    var words = typed.map(word => unicode.name_key(word))
+    places = typed.map(word => find_next(text, edit in_line, word))
     keyword = words.remove(0)
-    lines.push(Line { number: index + 1, keyword, words })
+    lines.push(Line { number: index + 1, keyword, words, places: places[1..] })
   }
 
   lines
+}
+
+// Returns the place of a line or a word that comes next in the text, and moves past it.
+fn find_next(text: Str, edit at: Size, part: Str) -> Span {
+  start = at + (text.bytes[at..].find_bytes(part) else panic("it was split from this text"))
+  at = start + part.size
+  Span { start, end: at }
 }
 
 // A word processor may end a line with any of these.
