@@ -1,7 +1,7 @@
 // pinecone GAME [OPTIONS]
 //
 // Exits with 1 if the game has a mistake or can't be counted, and with 2 for a wrong option, a file
-// that can't be read or output that can't be written.
+// that can't be read or saved, or output that can't be written.
 import cli
 import io
 import parallel
@@ -18,6 +18,7 @@ import ./ledger { Ledger }
 import ./limits { Keep }
 import ./plan
 import ./report
+import ./rewriting
 import ./tuning { Goal, Percent }
 import ./turn { Rules, TooManyChoices }
 
@@ -27,6 +28,7 @@ data Options {
   target: Percent?,       // rank one-piece changes against winning N% of games
   top: Positive = 10,     // show the N best changes
   plan: Positive?,        // in place of the ranking, make up to N changes one after another
+  save: cli.File?,        // write the game that the plan ends with to this new file
   keep: List<Text>,       // don't change the size of this pile, path or storm
   keep_die: Bool,         // don't redraw any face
   longest: Positive?,     // allow a change only if games average at most T turns, or get shorter
@@ -36,6 +38,7 @@ data Options {
 }
   where not ledger or target is none, "--ledger can't be used with --target",
     plan is none or target is not none, "--plan needs --target",
+    save is none or plan is not none, "--save needs --plan",
     keep.is_empty() or target is not none, "--keep needs --target",
     not keep_die or target is not none, "--keep-die needs --target",
     longest is none or target is not none, "--longest needs --target"
@@ -64,6 +67,9 @@ claim before changes.candidates(standing) {
 }
 
 fn run(options: Options) {
+  // Saving would refuse it too, but only after all the counting.
+  if options.save is some(file) and io.exists(file.path()) { fail io.error(file.path(), :exists) }
+
   bytes = io.reader_or_stdin(options.file.path()).read_all()
   text = bytes.utf8() else fail Mistake { line: none, message: "save the game as plain UTF-8 text" }
   game = description.parse(text)
@@ -91,18 +97,32 @@ fn run(options: Options) {
     if take kept is some(ledger) { ledgers.push(ledger) }
   }
 
-  // This is printed first, since ranking takes many times as long.
-  io.write_stdout("{report.chances(forecasts, turns)}\n{report.lengths(forecasts, turns)}")
+  summary = "{report.chances(forecasts, turns)}\n{report.lengths(forecasts, turns)}"
+  target = options.target else return io.write_stdout(summary)
+  longest = options.longest.map(most => Fraction.of(most, 1))
+  goal = Goal { target, habits, turns, top: options.top, keep, longest }
 
-  if options.target is some(target) {
-    longest = options.longest.map(most => Fraction.of(most, 1))
-    goal = Goal { target, habits, turns, top: options.top, keep, longest }
-    if options.plan is some(most_steps) {
-      io.write_stdout("\n{report.steps(plan.make(game, ledgers, goal, most_steps), goal)}")
-    } else {
-      io.write_stdout("\n{report.suggestions(tuning.rank(game, ledgers, goal), goal)}")
-    }
+  // This is printed first, since ranking takes many times as long. But a run that can't save its
+  // game prints nothing.
+  if options.save is none { io.write_stdout(summary) }
+  most_steps = options.plan
+    else return io.write_stdout("\n{report.suggestions(tuning.rank(game, ledgers, goal), goal)}")
+
+  made = plan.make(game, ledgers, goal, most_steps)
+  if options.save is some(file) {
+    save(file.path(), text, made.game)
+    io.write_stdout(summary)
   }
+
+  io.write_stdout("\n{report.steps(made, goal)}")
+}
+
+// text is the description of the game before it was changed.
+fn save(path: Path, text: Str, changed: Game) {
+  rewritten = rewriting.rewrite(text, changed)
+  read_back = description.parse(rewritten) catch _ { panic("the saved game would have a mistake") }
+  if read_back != changed { panic("the saved game wouldn't be the plan's") }
+  io.save_new(path, rewritten)
 }
 
 fn report_error(exit_code: u8, message: Str) -> u8 {
