@@ -51,6 +51,12 @@ pub fn Bounds.is_below(self, other: Bounds) -> Bool {
 
 // Returns none if that depends on where the number is between its ends.
 pub fn Bounds.is_at_most(self, most: Fraction) -> Bool? {
+  claim if result is some(answer) {
+    every number: Ratio {
+      if @holds(number) { answer == number.is_at_most(most.value()) }
+    }
+  }
+
   if @high.compare(most) <= 0 { true } else if @low.compare(most) > 0 { false } else { none }
 }
 

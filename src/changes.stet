@@ -26,8 +26,9 @@ pub fn candidates(original: Game) -> List<Candidate> {
     is_made_by(candidate.suggestion.change, original, candidate.game)
   }
 
-  // No suggestion needs more of anything than the teachers have.
+  // No suggestion needs more of anything than the teachers have, or changes what they have.
   claim every candidate in result { can_be_set_up(candidate.game.tracks, original.owned) }
+  claim every candidate in result { identical(candidate.game.owned, original.owned) }
 
   // Each is a suggestion for this game, and its words are for its own change.
   claim every candidate in result {
@@ -56,7 +57,7 @@ pub fn candidates(original: Game) -> List<Candidate> {
   found
 }
 
-spec fn can_be_set_up(tracks: [Track], owned: Map<Text, Int>) -> Bool {
+pub spec fn can_be_set_up(tracks: [Track], owned: Map<Text, Int>) -> Bool {
   every track in tracks {
     if track.objects is some(objects) {
       tracks.sum(other => if other.objects == objects { other.size } else { 0 })
@@ -65,7 +66,7 @@ spec fn can_be_set_up(tracks: [Track], owned: Map<Text, Int>) -> Bool {
   }
 }
 
-spec fn is_made_by(change: Change, before: Game, after: Game) -> Bool {
+pub spec fn is_made_by(change: Change, before: Game, after: Game) -> Bool {
   after.tracks.size == before.tracks.size
     and (every at, track in after.tracks {
       track == Track { ..before.tracks[at], size: track.size }
@@ -78,7 +79,7 @@ spec fn is_made_by(change: Change, before: Game, after: Game) -> Bool {
     }
 }
 
-spec fn is_one_piece(change: Change, game: Game) -> Bool {
+pub spec fn is_one_piece(change: Change, game: Game) -> Bool {
   match change {
     :remove(track) | :add(track) => track < game.tracks.size
     :move(from, to) => can_move(game.tracks, from, to)
@@ -225,6 +226,7 @@ fn has_same_choices(a: [Choice], b: [Choice]) -> Bool {
 // Returns none if a track would be left empty, or be too long.
 fn apply(original: Game, change: Change) -> Game? {
   claim if result is some(changed) { is_made_by(change, original, changed) }
+  claim if result is some(changed) { identical(changed.owned, original.owned) }
   claim if is_one_piece(change, original) and is_within_means(change, original) {
     result is not none
   }

@@ -66,6 +66,17 @@ claim before changes.candidates(standing) {
       or (last plan.after(_, _, _) returned made and identical(made, standing)))
 }
 
+// What's saved reads back as the game that the plan ended with, down to the objects that we own.
+claim before io.save_new(_, bytes, _) {
+  last plan.make(_, _, _, _) returned made
+    and last description.parse(text) returned read_back
+    and text.bytes == bytes
+    and read_back == made.game
+}
+
+// No file is replaced or removed, since save_new writes only under a name that's free.
+claim never uses files except [files.read, io.save_new]
+
 fn run(options: Options) {
   // Saving would refuse it too, but only after all the counting.
   if options.save is some(file) and io.exists(file.path()) { fail io.error(file.path(), :exists) }

@@ -1,8 +1,8 @@
 // Makes the ranking's first change, again and again, until the game is good enough.
-import ./changes { Suggestion }
+import ./changes { Suggestion, can_be_set_up, is_made_by }
 import ./fraction { Fraction }
 import ./game { Game }
-import ./ledger { Ledger }
+import ./ledger { Figures, Ledger }
 import ./limits { Keep }
 import ./trial { Trial }
 import ./tuning { Goal, Row }
@@ -23,10 +23,33 @@ pub data Plan {
 
 // as_it_is has the original's ledgers, for the goal's habits. The goal's top is ignored.
 pub fn make(original: Game, take as_it_is: List<Ledger>, goal: Goal, most_steps: Int) -> Plan {
+  require most_steps > 0
+
+  // We own the same objects throughout, and the game never needs more than those.
+  claim if succeeds {
+    identical(result.game.owned, original.owned)
+      and (identical(result.game, original) or can_be_set_up(result.game.tracks, original.owned))
+  }
+
+  claim if succeeds { goal.keep.is_kept(original, result.game) }
+
+  // There's a row for the game as it was, and one for each step.
+  claim if succeeds {
+    match result.ending {
+      :close_enough => 1 <= result.rows.size <= most_steps + 1
+      :no_steps_left => result.rows.size == most_steps + 1
+      :no_change_helps => 1 <= result.rows.size <= most_steps
+    }
+  }
+
   best_only = Goal { ..goal, top: 1 }
   var game = original, ledgers = as_it_is, step: Suggestion? = none
   var rows = List<Row>(), too_large = List<Suggestion>()
   loop {
+    invariant identical(game.owned, original.owned) and goal.keep.is_kept(original, game)
+    invariant identical(game, original) or can_be_set_up(game.tracks, original.owned)
+    invariant rows.size <= most_steps
+
     Standing { trial, is_too_long, is_close_enough } = Standing.of(edit ledgers, goal)
     rows.push(Row { change: step, trial })
     if is_close_enough { return Plan { rows, too_large, ending: :close_enough, game } }
@@ -52,6 +75,17 @@ pub fn make(original: Game, take as_it_is: List<Ledger>, goal: Goal, most_steps:
 type Standing { trial: Trial, is_too_long: Bool, is_close_enough: Bool }
 
 fn Standing.of(edit ledgers: [Ledger], goal: Goal) -> Standing {
+  // However the games that are still going end, these are true of the figures before rounding.
+  claim every ends: List<Figures> {
+    if trial.may_end_with(ledgers, ends) {
+      miss = trial.true_miss(ends, goal.chance())
+      result.trial.holds(ends, goal.chance())
+        and result.is_too_long
+          == (goal.longest is some(most) and most.value().is_below(trial.true_length(ends)))
+        and result.is_close_enough == (100 * miss.top <= miss.bottom and not result.is_too_long)
+    }
+  }
+
   target = goal.chance()
   is_too_long =
     goal.longest is some(longest) and not trial.is_at_most(edit ledgers, target, :length, longest)
@@ -71,6 +105,9 @@ fn next_step(ranked: [Row], is_too_long: Bool) -> Suggestion? {
 
 // The ranking only names the step. Its game is taken from those that we have the objects for.
 fn after(game: Game, step: Suggestion, keep: Keep) -> Game {
+  claim is_made_by(step.change, game, result) and keep.is_kept(game, result)
+  claim identical(result.owned, game.owned) and can_be_set_up(result.tracks, game.owned)
+
   for candidate in changes.candidates(game) {
     change = candidate.suggestion.change
     if change == step.change and keep.allows(change) { return candidate.game }

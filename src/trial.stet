@@ -48,6 +48,10 @@ pub fn Trial.of(ledgers: [Ledger], target: Fraction) -> Trial {
 }
 
 fn average_length(ledgers: [Ledger]) -> Bounds {
+  claim every ends: List<Figures> {
+    if may_end_with(ledgers, ends) { result.holds(true_length(ends)) }
+  }
+
   bounds.average(ledgers.map(ledger => ledger.average_turns()))
 }
 
@@ -109,6 +113,11 @@ pub fn Trial.settle(
 
 // Settles a game that's wanted whatever its figures are.
 pub fn Trial.settle_alone(edit ledgers: [Ledger], target: Fraction) -> Trial {
+  claim every at, ledger in ledgers { ledger.narrows((old ledgers)[at]) }
+  claim every ends: List<Figures> {
+    if may_end_with(ledgers, ends) { result.holds(ends, target) }
+  }
+
   :settled(trial) = Trial.settle(edit ledgers, target, none, none, ledgers[0].turns)
     else panic("it has no rival or cap, and all the turns")
   trial
@@ -123,6 +132,14 @@ pub fn is_at_most(
   measure: Measure,
   most: Fraction,
 ) -> Bool {
+  claim every at, ledger in ledgers { ledger.narrows((old ledgers)[at]) }
+  claim every ends: List<Figures> {
+    if may_end_with(ledgers, ends) {
+      exact = if measure is :miss { true_miss(ends, target) } else { true_length(ends) }
+      result == exact.is_at_most(most.value())
+    }
+  }
+
   loop {
     trial = Trial.of(ledgers, target)
     known = match measure {
@@ -132,7 +149,9 @@ pub fn is_at_most(
 
     if known is some(answer) { return answer }
     next = most_doubt_for_effort(ledgers)
+    spec before = ledgers[next]
     narrow(edit ledgers[next])
+    proof narrows_twice((old ledgers)[next], before, ledgers[next])
   }
 }
 
@@ -144,8 +163,21 @@ pub fn is_short_enough(
   longest: Fraction,
   patience: Int,
 ) -> Bool? {
+  claim every at, ledger in changed { ledger.narrows((old changed)[at]) }
+  claim every at, ledger in standing { ledger.narrows((old standing)[at]) }
+  claim if result is some(answer) {
+    every ends: List<Figures>, standing_ends: List<Figures> {
+      if may_end_with(changed, ends) and may_end_with(standing, standing_ends) {
+        answer == limits.is_allowed(true_length(ends), true_length(standing_ends), longest.value())
+      }
+    }
+  }
+
   var cap = Cap { longest, standing: average_length(standing) }
   loop {
+    invariant every at, ledger in changed { ledger.narrows((old changed)[at]) }
+    invariant every at, ledger in standing { ledger.narrows((old standing)[at]) }
+
     length = average_length(changed)
     if cap.allows(length) is some(answer) { return answer }
 
@@ -153,7 +185,14 @@ pub fn is_short_enough(
     edit ledgers = if is_wider { changed } else { standing }
     next = most_doubt_for_effort(ledgers)
     if ledgers[next].tallies.size > patience { return none }
+
+    spec before = ledgers[next]
     narrow(edit ledgers[next])
+    proof narrows_twice(
+      if is_wider { (old changed)[next] } else { (old standing)[next] },
+      before,
+      ledgers[next],
+    )
     cap.standing = average_length(standing)
   }
 }
