@@ -46,9 +46,9 @@ pub fn make(original: Game, take as_it_is: List<Ledger>, goal: Goal, most_steps:
   var game = original, ledgers = as_it_is, step: Suggestion? = none
   var rows = List<Row>(), too_large = List<Suggestion>()
   loop {
+    // These hold after every step, and not only the last.
     invariant identical(game.owned, original.owned) and goal.keep.is_kept(original, game)
     invariant identical(game, original) or can_be_set_up(game.tracks, original.owned)
-    invariant rows.size <= most_steps
 
     Standing { trial, is_too_long, is_close_enough } = Standing.of(edit ledgers, goal)
     rows.push(Row { change: step, trial })

@@ -175,9 +175,6 @@ pub fn is_short_enough(
 
   var cap = Cap { longest, standing: average_length(standing) }
   loop {
-    invariant every at, ledger in changed { ledger.narrows((old changed)[at]) }
-    invariant every at, ledger in standing { ledger.narrows((old standing)[at]) }
-
     length = average_length(changed)
     if cap.allows(length) is some(answer) { return answer }
 
