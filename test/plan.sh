@@ -1,0 +1,40 @@
+#!/bin/sh
+# Makes a long plan with real threads and a real disk, and reads the saved game back.
+set -eu
+games=$(dirname "$0")/../games
+
+plan() { "$PROGRAM" "$games/raven.txt" --target 75 --plan 30 --longest 25 --keep-die "$@"; }
+
+# Prints the figures on a table's row, without its words.
+figures() { grep -F "$1" | sed 's/^.*)  *//; s/  */ /g'; }
+
+plan --save tuned > report
+test "$(tail -n 1 report)" = 'Stopped: close enough'
+test "$(figures '26. ' < report)" = '74.81% 0.19% 22.5 74.86% 70.71% 78.87%'
+
+"$PROGRAM" tuned --target 75 --top 1 > again
+test "$(figures '(leave it as it is)' < again)" = "$(figures '26. ' < report)"
+test "$(grep '^have' tuned | xargs)" = 'have 12 apples have 11 pears have 10 plums have 10 cherries'
+
+# The steps don't depend on the order in which the cores finish.
+for cores in 1 2 4; do
+  (export STET_CORES=$cores; plan) | cmp report -
+done
+
+# Not even a link that leads nowhere is replaced or followed.
+cp tuned before
+ln -s nowhere link
+for name in tuned link; do
+  code=0
+  plan --save $name > out 2> error || code=$?
+  test $code = 2
+  test ! -s out
+  grep -q $name error
+done
+cmp tuned before
+test ! -e nowhere
+
+# A game with 350,000 positions, which has to be shortened.
+"$PROGRAM" "$games/yard.txt" --target 60 --plan 2 --keep-die --longest 30 > report
+test "$(figures '2. take a piece from berries (4 to 3)' < report)" \
+  = '30.48% 29.52% 34.0 21.64% 14.36% 55.46%'
