@@ -1,12 +1,7 @@
 # Notes
 
 ## Open questions
-- **May a `have` line count more than a billion?** A game with no `have` line can use more than a billion
-  stones, in two piles, paths or storms. Once a step takes one away, the saved game has to say how many we
-  own. So a `have` line may now count a billion for each thing that's made of those objects. It used to be a
-  mistake above one billion.
-- **Which changes does a plan list as not tried?** We took it to be those of every ranking that the plan
-  made, each once, in the order that they were met. So one may be listed that a later step made room for.
+None.
 
 ## Rules that must always hold
 1. At every turn, won, lost and unfinished outcomes add up exactly to the whole.
@@ -15,7 +10,8 @@
 4. The chances are those of the game that we described: nothing is sampled, dropped or rounded
    until it's printed, and two different positions are never taken for the same one. What's printed
    is what counting every position to the last turn would give.
-5. Changes are ranked by how near they really come to our target, and each alters just one piece.
+5. Changes are ranked by how near they really come to our target, and each alters just one piece, or with
+   `--even` one piece in each pile of a set.
 6. A mistake in our description is pointed out, and never guessed at.
 7. No child spends an `any` on a name where it does nothing, if there's one where it would do something.
 8. On a decision with no `or`, an action is never left out because an earlier one could do nothing.
@@ -23,6 +19,8 @@
 10. After every step of a plan, the game needs no more objects than we said we have.
 11. Nothing that we asked to keep is ever changed.
 12. Saving never replaces a file that exists.
+13. With `--even`, piles that began equal are still equal after any suggested change, and after every step of a plan.
+14. The figures beside a set's change are those of the game with all of its piles changed.
 
 ## Other rules
 - Greedy and careful are habits that a child could have, and look no further than the choice at hand. Careful is not perfect play, and in some games greedy does better.
@@ -37,6 +35,7 @@
 - Names are printed as they're compared, in lower case, so `Straße` is printed as `strasse`.
 - Any kind of space separates words, and any kind of line break ends a line and its comment, including a word processor's.
 - A size or an amount is from 1 to a billion. A game needs at least one pile, one storm and one face.
+- A `have` line may count a billion for each pile, path or storm that's made of those objects.
 - A `have` line is a mistake if it counts something that the game doesn't use, chalk that's only drawn with, or fewer than the game needs.
 - One choice can have only one `any`.
 - Pieces can be spilled onto a pile that's out of reach. Slipping back on a path puts what's after it out of reach again.
@@ -53,6 +52,10 @@
 - A face with `any` is the same face as its spelled-out form unless the rules for `any` and `or` tell them apart. So `gather any` is, and `gather any and advance rain` isn't, unless there's just one pile or it's beside an `or`.
 - Faces that only play alike on this board are different, so a redraw that changes nothing can be listed.
 - A change that wouldn't fit in the word is listed as not tried, unless `--keep` rules it out.
+- A plan lists the untried changes of every ranking that it made, each once, in the order that they were met. So one may be listed that a later step made room for.
+- Only size puts piles in a set, whatever they're made of and whichever path they're after.
+- Keeping one pile of a set keeps the whole set's size.
+- A set grows only if there's a spare object for every one of its piles, so two piles of stones need two spare stones.
 - `--keep` holds only a size. Faces that name the kept pile, path or storm may still be redrawn.
 - `--longest` judges the "turns" column, so it's for the average of the habits unless one is named. A game of exactly that length isn't too long.
 - The game as it is has its row in the ranking even if it's too long.
