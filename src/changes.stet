@@ -1,10 +1,13 @@
-// The one-piece changes that the teachers could make with what they have.
+// The changes that the teachers could make with what they have. Each alters one piece, or one in
+// each pile of a set.
 import ./game { Amount, Choice, Face, Game, Track, max_amount }
+import ./sets { Sets }
 
-// Each number is the position of a track, or in redraw of a face.
+// Each number is the position of a track, or in redraw of a face. A list has one track, or all the
+// piles of a set.
 pub type Change =
-  | remove(Size)
-  | add(Size)
+  | remove(List<Size>)
+  | add(List<Size>)
   | move(from: Size, to: Size)
   | redraw(face: Size, like: Size)
 
@@ -14,13 +17,14 @@ pub type Suggestion {
   pub readonly change: Change,
   pub readonly words: Text,
   original: ProofOnly<Game>,
+  sets: ProofOnly<Sets>,
 }
-  claim is_one_piece(@change, @original) and is_within_means(@change, @original)
+  claim is_one_change(@change, @original, @sets) and is_within_means(@change, @original)
 
 // game is what the change makes of the original.
 pub data Candidate { suggestion: Suggestion, game: Game }
 
-pub fn candidates(original: Game) -> List<Candidate> {
+pub fn candidates(original: Game, sets: Sets = Sets {}) -> List<Candidate> {
   // The game that's counted differs from the original just as the change says.
   claim every candidate in result {
     is_made_by(candidate.suggestion.change, original, candidate.game)
@@ -33,23 +37,30 @@ pub fn candidates(original: Game) -> List<Candidate> {
   // Each is a suggestion for this game, and its words are for its own change.
   claim every candidate in result {
     identical(candidate.suggestion.original, original)
+      and identical(candidate.suggestion.sets, sets)
       and candidate.suggestion.words == candidate.suggestion.change.describe(original)
   }
 
-  // Each is a one-piece change, and none that the teachers could make is left out.
-  claim every candidate in result { is_one_piece(candidate.suggestion.change, original) }
+  // Each is one change, and none that the teachers could make is left out.
+  claim every candidate in result { is_one_change(candidate.suggestion.change, original, sets) }
   claim every change: Change {
-    if is_one_piece(change, original) and is_within_means(change, original) {
+    if is_one_change(change, original, sets) and is_within_means(change, original) {
       any candidate in result { candidate.suggestion.change == change }
     }
   }
 
   var found = List<Candidate>()
-  for change in all_changes(original) {
+  for change in all_changes(original, sets) {
     changed = apply(original, change) else continue
     if has_enough(changed.tracks, original.owned) {
       words = change.describe(original)
-      suggestion = Suggestion { change, words, original: proof_only(original) }
+      suggestion = Suggestion {
+        change,
+        words,
+        original: proof_only(original),
+        sets: proof_only(sets),
+      }
+
       found.push(Candidate { suggestion, game: changed })
     }
   }
@@ -79,22 +90,28 @@ pub spec fn is_made_by(change: Change, before: Game, after: Game) -> Bool {
     }
 }
 
-pub spec fn is_one_piece(change: Change, game: Game) -> Bool {
+pub spec fn is_one_change(change: Change, game: Game, sets: Sets) -> Bool {
   match change {
-    :remove(track) | :add(track) => track < game.tracks.size
-    :move(from, to) => can_move(game.tracks, from, to)
+    :remove(group) | :add(group) => is_group(group, game, sets)
+    :move(from, to) => can_move(game, sets, from, to)
     :redraw(face, like) => face != like
       and is_first_of_its_kind(game.faces, face)
       and is_first_of_its_kind(game.faces, like)
   }
 }
 
-spec fn can_move(tracks: [Track], from: Int, to: Int) -> Bool {
+spec fn is_group(group: [Size], game: Game, sets: Sets) -> Bool {
+  group.first() is some(first) and first < game.tracks.size and group == sets.group(game, first)
+}
+
+spec fn can_move(game: Game, sets: Sets, from: Int, to: Int) -> Bool {
   from != to
-    and tracks.get(from) is some(source)
-    and tracks.get(to) is some(target)
+    and game.tracks.get(from) is some(source)
+    and game.tracks.get(to) is some(target)
     and source.objects is not none
     and source.objects == target.objects
+    and sets.is_alone(game, from)
+    and sets.is_alone(game, to)
 }
 
 spec fn is_first_of_its_kind(faces: [Face], at: Int) -> Bool {
@@ -129,8 +146,8 @@ spec fn needed_after(change: Change, tracks: [Track], objects: Str) -> Int {
 
 spec fn growth(change: Change, at: Int) -> Int {
   match change {
-    :remove(track) => -Int(at == track)
-    :add(track) => Int(at == track)
+    :remove(group) => -Int(group.any(track => track == at))
+    :add(group) => Int(group.any(track => track == at))
     :move(from, to) => Int(at == to) - Int(at == from)
     :redraw(_, _) => 0
   }
@@ -146,36 +163,44 @@ fn has_enough(tracks: [Track], owned: Map<Text, Int>) -> Bool {
 }
 
 // Those that need no more objects come first, so that they win a tie.
-fn all_changes(original: Game) -> List<Change> {
-  claim every change: Change { result.has(change) == is_one_piece(change, original) }
+fn all_changes(original: Game, sets: Sets) -> List<Change> {
+  claim every change: Change { result.has(change) == is_one_change(change, original, sets) }
 
-  tracks = original.tracks
-  removals = List.filled_by(tracks.size, track => Change.remove(track))
-  additions = List.filled_by(tracks.size, track => Change.add(track))
-  prove every track in 0..tracks.size {
-    removals[track] == :remove(track) and additions[track] == :add(track)
-  }
-
-  prove every track: Size { removals.has(:remove(track)) == (track < tracks.size) }
-
-  removals + moves(tracks) + redraws(different_faces(original)) + additions
+  resizable = groups(original, sets)
+  removals = resizable.map(group => Change.remove(group))
+  additions = resizable.map(group => Change.add(group))
+  removals + moves(original, sets) + redraws(different_faces(original)) + additions
 }
 
-fn moves(tracks: [Track]) -> List<Change> {
+// Returns each set, in its first pile's place, and each other track alone.
+fn groups(original: Game, sets: Sets) -> List<List<Size>> {
+  claim every group: List<Size> { result.has(group) == is_group(group, original, sets) }
+
+  var found = List<List<Size>>()
+  for track in 0..original.tracks.size {
+    group = sets.group(original, track)
+    if group.first() == track { found.push(group) }
+  }
+
+  found
+}
+
+fn moves(original: Game, sets: Sets) -> List<Change> {
   claim every change: Change {
-    result.has(change) == (change is :move(from, to) and can_move(tracks, from, to))
+    result.has(change) == (change is :move(from, to) and can_move(original, sets, from, to))
   }
 
   var changes = List<Change>()
-  for from, source in tracks {
-    for to, target in tracks {
+  for from, source in original.tracks {
+    for to, target in original.tracks {
       invariant every change: Change {
         changes.has(change)
           == (change is :move(a, b)
-            and can_move(tracks, a, b)
+            and can_move(original, sets, a, b)
             and (a < from or (a == from and b < to)))
       }
 
+      if not sets.is_alone(original, from) or not sets.is_alone(original, to) { continue }
       if from != to and source.objects is not none and source.objects == target.objects {
         changes.push(:move(from, to))
       }
@@ -227,14 +252,16 @@ fn has_same_choices(a: [Choice], b: [Choice]) -> Bool {
 fn apply(original: Game, change: Change) -> Game? {
   claim if result is some(changed) { is_made_by(change, original, changed) }
   claim if result is some(changed) { identical(changed.owned, original.owned) }
-  claim if is_one_piece(change, original) and is_within_means(change, original) {
-    result is not none
+  claim every sets: Sets {
+    if is_one_change(change, original, sets) and is_within_means(change, original) {
+      result is not none
+    }
   }
 
   var tracks = original.tracks, faces = original.faces
   match change {
-    :remove(track) => tracks[track].size = try Amount.of(tracks[track].size - 1)
-    :add(track) => tracks[track].size = try Amount.of(tracks[track].size + 1)
+    :remove(group) => tracks = try resize(tracks, group, -1)
+    :add(group) => tracks = try resize(tracks, group, 1)
     :move(from, to) => {
       tracks[from].size = try Amount.of(tracks[from].size - 1)
       tracks[to].size = try Amount.of(tracks[to].size + 1)
@@ -245,14 +272,28 @@ fn apply(original: Game, change: Change) -> Game? {
   Game { tracks, faces, owned: original.owned }
 }
 
+fn resize(take tracks: List<Track>, group: [Size], by: Int) -> List<Track>? {
+  for at in 0..tracks.size {
+    if group.has(at) { tracks[at].size = try Amount.of(tracks[at].size + by) }
+  }
+
+  tracks
+}
+
 fn Change.describe(self, original: Game) -> Text {
   tracks = original.tracks
   match self {
-    :remove(at) => "take a {tracks[at].kind.piece} from {resized(tracks[at], -1)}"
-    :add(at) => "add a {tracks[at].kind.piece} to {resized(tracks[at], 1)}"
-    :move(from, to) => "move one from {resized(tracks[from], -1)} to {resized(tracks[to], 1)}"
+    :remove(group) => "take a {tracks[group[0]].kind.piece} from {resized(tracks, group, -1)}"
+    :add(group) => "add a {tracks[group[0]].kind.piece} to {resized(tracks, group, 1)}"
+    :move(from, to) => "move one from {resized(tracks, [from], -1)} to {resized(tracks, [to], 1)}"
     :redraw(face, like) => "redraw face {face + 1} as '{original.faces[like].text}'"
   }
 }
 
-fn resized(track: Track, by: Int) -> Text { "{track.name} ({track.size} to {track.size + by})" }
+// The group's tracks are all one size.
+fn resized(tracks: [Track], group: [Size], by: Int) -> Text {
+  last = tracks[group[group.size - 1]]
+  others = group[..group.size - 1].map(at => tracks[at].name)
+  names = if others.is_empty() { last.name } else { "each of {others.join(", ")} and {last.name}" }
+  "{names} ({last.size} to {last.size + by})"
+}

@@ -72,7 +72,7 @@ test "a change alters one piece, and is offered just when there's enough for it"
       :stones => spare_stones > 0
     }
 
-    expect offered.any(candidate => candidate.suggestion.change == :add(i)) == has_spare
+    expect offered.any(candidate => candidate.suggestion.change == :add([i])) == has_spare
   }
 }
 
@@ -88,10 +88,12 @@ test "the changes are all those of the plain list, and each makes the game that 
 ) {
   toy = varied_toy(seed, 100_000)
   original = description.parse(toy.text())
-  expect candidates(original).map(candidate => {
+  (sets, plain_sets) =
+    each((Sets {}, List<List<Int>>()), (Sets.of(original), plain_ranking.equal_piles(toy)))
+  expect candidates(original, sets).map(candidate => {
     (candidate.suggestion.words, candidate.game.tracks, candidate.game.faces)
   })
-    == plain_ranking.changes(toy).map(change => {
+    == plain_ranking.changes(toy, plain_sets).map(change => {
       altered = description.parse(Toy { ..change.toy, have: Map() }.text())
       (change.words, altered.tracks, altered.faces)
     })
@@ -113,4 +115,44 @@ test "whatever a pile is called, a piece is added to it just when one is spare" 
   (stock, is_spare) = each(("", false), ("have 2 {name}", false), ("have 3 {name}", true))
   text = "pile {name} 2\nstorm rain 1\nface gather {name}\n{stock}"
   expect described(text).has("add a piece to {name} (2 to 3)") == is_spare
+}
+
+fn described_evenly(text: Str) -> List<Text> {
+  original = description.parse(text)
+  candidates(original, Sets.of(original)).map(candidate => candidate.suggestion.words)
+}
+
+test "equal piles change together, in the first one's place, and nothing moves to or from them" {
+  text = "pile c 2 using stones\npath lane 2 using stones\npile a 2 using chalk after lane\n"
+    + "pile gems 3 using stones\npile b 2\nstorm rain 2\nface rest\nhave 8 stones\nhave 3 b"
+  expect described_evenly(text) == [
+    "take a piece from each of c, a and b (2 to 1)",
+    "take a step from lane (2 to 1)",
+    "take a piece from gems (3 to 2)",
+    "take a step from rain (2 to 1)",
+    "move one from lane (2 to 1) to gems (3 to 4)",
+    "move one from gems (3 to 2) to lane (2 to 3)",
+    "add a piece to each of c, a and b (2 to 3)",
+    "add a step to lane (2 to 3)",
+    "add a piece to gems (3 to 4)",
+    "add a step to rain (2 to 3)",
+  ]
+}
+
+test "a set grows only if there's a spare for every pile" {
+  (stones, cones) = (each(2..=4), each(1, 2))
+  text = "pile a 1 using stones\npile b 1 using stones\npile cones 1\nstorm rain 1 using sticks\n"
+    + "face rest\nhave {stones} stones\nhave {cones} cones"
+  expect described_evenly(text)
+    == if stones == 4 and cones == 2 {
+      ["add a piece to each of a, b and cones (1 to 2)"]
+    } else {
+      []
+    }
+}
+
+test "a set at the largest size doesn't grow" {
+  piles = "pile a 1000000000 using chalk\npile b 1000000000 using chalk\n"
+  expect described_evenly("{piles}storm rain 1 using sticks\nface rest")
+    == ["take a piece from each of a and b (1000000000 to 999999999)"]
 }

@@ -1,9 +1,10 @@
 // The limits that the teachers can put on changes.
 import ./bounds { Bounds }
-import ./changes { Change, is_made_by, is_one_piece }
+import ./changes { Change, is_made_by, is_one_change }
 import ./fraction { Fraction }
 import ./game { Game }
 import ./ratio { Ratio }
+import ./sets { Sets }
 
 // The tracks that keep their sizes, by position, and whether the die keeps its faces.
 pub data Keep { tracks: List<Size> = [], die: Bool = false }
@@ -15,14 +16,14 @@ pub spec fn Keep.is_kept(self, before: Game, after: Game) -> Bool {
 
 pub fn Keep.allows(self, change: Change) -> Bool {
   // A change is ruled out just when it would alter something that's kept.
-  claim every before: Game, after: Game {
-    if is_one_piece(change, before) and is_made_by(change, before, after) {
+  claim every before: Game, after: Game, sets: Sets {
+    if is_one_change(change, before, sets) and is_made_by(change, before, after) {
       result == @is_kept(before, after)
     }
   }
 
   match change {
-    :remove(track) | :add(track) => not @tracks.has(track)
+    :remove(group) | :add(group) => not group.any(track => @tracks.has(track))
     :move(from, to) => not @tracks.has(from) and not @tracks.has(to)
     :redraw(_, _) => not @die
   }

@@ -9,16 +9,30 @@ import ./toys { Option, Side, Toy }
 
 pub data Altered { words: Text, toy: Toy }
 
+// Returns each set of two or more piles that have the same size.
+pub fn equal_piles(toy: Toy) -> List<List<Int>> {
+  var by_size = Map<Int, List<Int>>()
+  for at in toy.all(:pile) { by_size.get_or_insert(toy.sizes[at], []).push(at) }
+  by_size.values().filter(piles => piles.size >= 2)
+}
+
 // Returns every change that the teachers could make, in the order that settles a tie.
-pub fn changes(toy: Toy) -> List<Altered> {
+pub fn changes(toy: Toy, sets: [List<Int>] = []) -> List<Altered> {
+  in_sets = sets.flat_map(set => set)
   var all = List<Altered>()
   for at in 0..toy.things.size {
+    if sets.first_where(one => one[0] == at) is some(set) {
+      all.push(set_resized(toy, "take a piece from", set, -1))
+    }
+
+    if in_sets.has(at) { continue }
     words = "take a {piece(toy, at)} from {resizing(toy, at, -1)}"
     all.push(Altered { words, toy: resized(toy, at, -1) })
   }
 
   for from, source in toy.things {
     for to, target in toy.things {
+      if in_sets.has(from) or in_sets.has(to) { continue }
       if from != to and source.made_of != "chalk" and source.made_of == target.made_of {
         words = "move one from {resizing(toy, from, -1)} to {resizing(toy, to, 1)}"
         all.push(Altered { words, toy: resized(resized(toy, from, -1), to, 1) })
@@ -39,6 +53,11 @@ pub fn changes(toy: Toy) -> List<Altered> {
   }
 
   for at in 0..toy.things.size {
+    if sets.first_where(one => one[0] == at) is some(set) {
+      all.push(set_resized(toy, "add a piece to", set, 1))
+    }
+
+    if in_sets.has(at) { continue }
     words = "add a {piece(toy, at)} to {resizing(toy, at, 1)}"
     all.push(Altered { words, toy: resized(toy, at, 1) })
   }
@@ -63,6 +82,20 @@ fn resizing(toy: Toy, at: Int, by: Int) -> Text {
 fn resized(take toy: Toy, at: Int, by: Int) -> Toy {
   toy.sizes[at] += by
   toy
+}
+
+fn set_resized(toy: Toy, verb: Str, set: [Int], by: Int) -> Altered {
+  var words = "{verb} each of ", changed = copy toy
+  for place, at in set {
+    if place > 0 {
+      words.add(if place == set.size - 1 { " and " } else { ", " })
+    }
+
+    words.add(toy.things[at].name)
+    changed.sizes[at] += by
+  }
+
+  Altered { words: "{words} ({toy.sizes[set[0]]} to {changed.sizes[set[0]]})", toy: changed }
 }
 
 fn meaning(toy: Toy, side: Side) -> List<List<Text>> {

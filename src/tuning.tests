@@ -56,7 +56,7 @@ test "the target is for the average of the habits" {
 
 test "a change that wouldn't fit in a word is set aside" {
   text = "pile cones 1\nstorm a 999999999\nstorm b 999999999\nstorm c 7\nface gather cones"
-  expect ranking_for(text, 50).too_large.map(one => one.change) == [:add(3)]
+  expect ranking_for(text, 50).too_large.map(one => one.change) == [:add([3])]
 }
 
 // The chances differ by less than a millionth, and only from the twelfth turn on.
@@ -143,7 +143,7 @@ test "piles on either side of a kept one still share their counts" {
   goal = Goal { target: 90, habits: [:random], turns: 1_000_000, top: 2, keep }
   ledgers: List<Ledger> = [Ledger.open(Rules.new(original), :random, goal.turns)]
   expect rank(original, ledgers, goal).rows.map(row => row.change?.change)
-    == [:remove(0), :remove(2), none]
+    == [:remove([0]), :remove([2]), none]
 }
 
 fn allowed(text: Str, longest: Int, turns: Int, target: Percent = 50, top: Int = 99) -> List<Text> {
