@@ -19,6 +19,7 @@ import ./limits { Keep }
 import ./plan
 import ./report
 import ./rewriting
+import ./sets { Sets }
 import ./tuning { Goal, Percent }
 import ./turn { Rules, TooManyChoices }
 
@@ -31,6 +32,7 @@ data Options {
   save: cli.File?,        // write the game that the plan ends with to this new file
   keep: List<Text>,       // don't change the size of this pile, path or storm
   keep_die: Bool,         // don't redraw any face
+  even: Bool,             // keep piles of the same size equal, by changing them together
   longest: Positive?,     // allow a change only if games average at most T turns, or get shorter
   children: Habit?,       // count only children with this habit
   turns: Positive = 100,  // stop counting after N turns
@@ -41,6 +43,7 @@ data Options {
     save is none or plan is not none, "--save needs --plan",
     keep.is_empty() or target is not none, "--keep needs --target",
     not keep_die or target is not none, "--keep-die needs --target",
+    not even or target is not none, "--even needs --target",
     longest is none or target is not none, "--longest needs --target"
 
 type Positive = Int where 1 <= it
@@ -59,11 +62,11 @@ fn find_kept(game: Game, name: Str) -> Size {
 
 // Every suggestion is for the game that was read, or for what a plan's last step made of it. Either
 // way, it's for the objects that the description says they have.
-claim before changes.candidates(standing) {
+claim before changes.candidates(standing, _) {
   last description.parse(_) returned described
     and identical(described.owned, standing.owned)
     and (identical(described, standing)
-      or (last plan.after(_, _, _) returned made and identical(made, standing)))
+      or (last plan.after(_, _, _, _) returned made and identical(made, standing)))
 }
 
 // What's saved reads back as the game that the plan ended with, down to the objects that we own.
@@ -111,7 +114,8 @@ fn run(options: Options) {
   summary = "{report.chances(forecasts, turns)}\n{report.lengths(forecasts, turns)}"
   target = options.target else return io.write_stdout(summary)
   longest = options.longest.map(most => Fraction.of(most, 1))
-  goal = Goal { target, habits, turns, top: options.top, keep, longest }
+  sets = if options.even { Sets.of(game) } else { Sets {} }
+  goal = Goal { target, habits, turns, top: options.top, keep, sets, longest }
 
   // This is printed first, since ranking takes many times as long. But a run that can't save its
   // game prints nothing.

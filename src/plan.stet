@@ -4,6 +4,7 @@ import ./fraction { Fraction }
 import ./game { Game }
 import ./ledger { Figures, Ledger }
 import ./limits { Keep }
+import ./sets { Sets }
 import ./trial { Trial }
 import ./tuning { Goal, Row }
 import ./turn { Rules }
@@ -64,7 +65,7 @@ pub fn make(original: Game, take as_it_is: List<Ledger>, goal: Goal, most_steps:
 
     best = next_step(ranking.rows, is_too_long)
       else return Plan { rows, too_large, ending: :no_change_helps, game }
-    changed = after(game, best, goal.keep)
+    changed = after(game, best, goal.keep, goal.sets)
     ledgers = goal.open_ledgers(Rules.new(changed))
     game = changed
     step = best
@@ -104,11 +105,11 @@ fn next_step(ranked: [Row], is_too_long: Bool) -> Suggestion? {
 }
 
 // The ranking only names the step. Its game is taken from those that we have the objects for.
-fn after(game: Game, step: Suggestion, keep: Keep) -> Game {
+fn after(game: Game, step: Suggestion, keep: Keep, sets: Sets) -> Game {
   claim is_made_by(step.change, game, result) and keep.is_kept(game, result)
   claim identical(result.owned, game.owned) and can_be_set_up(result.tracks, game.owned)
 
-  for candidate in changes.candidates(game) {
+  for candidate in changes.candidates(game, sets) {
     change = candidate.suggestion.change
     if change == step.change and keep.allows(change) { return candidate.game }
   }

@@ -14,6 +14,7 @@ import ./hunch
 import ./ledger { Ledger }
 import ./limits { Cap, Keep }
 import ./ratio
+import ./sets { Sets }
 import ./symmetry
 import ./trial { Trial, Verdict }
 import ./turn { Rules }
@@ -31,6 +32,7 @@ pub data Goal {
   turns: Int,
   top: Int,
   keep: Keep = Keep {},
+  sets: Sets = Sets {},
   longest: Fraction? = none,  // A game is too long if its average length is above this.
 }
 
@@ -56,7 +58,7 @@ pub fn rank(original: Game, take as_it_is: List<Ledger>, goal: Goal) -> Ranking 
     trial: goal.settle(as_it_is),
   }
 
-  candidates = changes.candidates(original)
+  candidates = changes.candidates(original, goal.sets)
   twins = symmetry.find_twins(original, candidates.map(candidate => candidate.game))
   var entries = Map<Int, Entry>(), too_large = List<Suggestion>()
   for number, candidate in candidates {
