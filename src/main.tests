@@ -1,8 +1,8 @@
 // These tests run the real main on a simulated machine.
 import server/scenarios { CommandResult, read_file, run_command, write_file }
-import ./plain_ranking
+import ./plain_ranking { Limits }
 import ./plain_report
-import ./toys { varied_toy }
+import ./toys { toy_with_equal_piles, varied_toy }
 
 const tiny_game = "pile cones 1\nstorm rain 2\nface gather cones\nface advance rain\n"
 
@@ -1061,5 +1061,43 @@ test "a set that wouldn't fit is listed once as not tried" with scenarios {
     printed = run_command("- --target 50 --even", input: game).stdout
     expect printed.lines().filter(line => line.starts_with("Not tried"))
       == ["Not tried, as it wouldn't fit in 64 bits: add a piece to each of a and b (1 to 2)"]
+  })
+}
+
+// With every change shown, one that was given another's figures can't hide below the top.
+test "with --even, the whole ranking is what the plain version gives" (seed: u64, target: Percent)
+    with scenarios {
+  set_time_limit(120s)
+  toy = toy_with_equal_piles(seed, 72)
+  limits = Limits { ..plain_ranking.random_limits(toy, seed), sets: plain_ranking.equal_piles(toy) }
+  with_tool(() => {
+    options = "--target {target} --turns 10 --top 999{limits.options(toy)}"
+    expect plain_report.cells(run_command("- {options}", input: toy.text()).stdout)
+      == plain_report.forecasts(toy, Habit.all, 10)
+        + [""]
+        + plain_ranking.ranking(toy, target, Habit.all, 10, 999, limits)
+  })
+}
+
+test "and so are a plan and its saved game, whose equal piles are still equal" (
+  seed: u64,
+  target: Percent,
+  habit: Habit,
+  steps: Steps,
+) with scenarios {
+  set_time_limit(120s)
+  toy = toy_with_equal_piles(seed, 36)
+  limits = Limits { ..plain_ranking.random_limits(toy, seed), sets: plain_ranking.equal_piles(toy) }
+  (lines, end) = plain_ranking.plan(toy, target, [habit], 12, steps, limits)
+  with_tool(() => {
+    options = "--target {target} --children {habit.name} --turns 12 --plan {steps} --save tuned"
+    printed = run_command("- {options}{limits.options(toy)}", input: toy.text()).stdout
+    expect plain_report.cells(printed) == plain_report.forecasts(toy, [habit], 12) + [""] + lines
+
+    saved = description.parse(read_file("tuned") else "")
+    expect saved == description.parse(end.text())
+    for set in limits.sets {
+      expect Set.of(set.map(at => saved.tracks[at].size)).size == 1
+    }
   })
 }

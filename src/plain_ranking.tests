@@ -152,8 +152,13 @@ fn Entry.of(words: Text?, toy: Toy, target: Int, habits: [Habit], turns: Int) ->
   Entry { words, toy, can_be_won: not won.is_zero(), miss, length, whole, figures }
 }
 
-// kept has the positions of the things that keep their sizes.
-pub data Limits { kept: List<Size> = [], keeps_die: Bool = false, longest: Int? = none }
+// kept has the positions of the things that keep their sizes, and sets those that stay equal.
+pub data Limits {
+  kept: List<Size> = [],
+  keeps_die: Bool = false,
+  longest: Int? = none,
+  sets: List<List<Int>> = [],
+}
 
 // Returns limits that often rule something out, and seldom everything.
 pub fn random_limits(toy: Toy, seed: u64) -> Limits {
@@ -169,6 +174,7 @@ pub fn random_limits(toy: Toy, seed: u64) -> Limits {
 pub fn Limits.options(self, toy: Toy) -> Text {
   var text = @kept.map(at => " --keep {toy.things[at].name}").join("")
   if @keeps_die { text.add(" --keep-die") }
+  if not @sets.is_empty() { text.add(" --even") }
   if @longest is some(longest) { text.add(" --longest {longest}") }
   text
 }
@@ -185,7 +191,7 @@ fn Limits.is_too_long(self, entry: Entry) -> Bool {
 // Returns the game as it is and each change that's allowed, with the nearest first.
 fn ranked(toy: Toy, target: Int, habits: [Habit], turns: Int, limits: Limits) -> List<Entry> {
   as_it_is = Entry.of(none, toy, target, habits, turns)
-  altered = changes(toy)
+  altered = changes(toy, limits.sets)
     .filter(change => limits.are_kept(toy, change.toy))
     .map(change => Entry.of(change.words, change.toy, target, habits, turns))
     .filter(entry => not limits.is_too_long(entry) or entry.length.compare(as_it_is.length) < 0)

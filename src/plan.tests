@@ -88,7 +88,7 @@ test "a change that wouldn't fit is listed once, however many rankings met it" {
 // Returns the plan's lines, once they and its game have been compared with the plain version's.
 fn compared(seed: u64, target: Percent, habits: [Habit]) -> List<Text> {
   toy = varied_toy(seed, 16)
-  Limits { kept, keeps_die, longest } = plain_ranking.random_limits(toy, seed)
+  Limits { kept, keeps_die, longest, .. } = plain_ranking.random_limits(toy, seed)
   (turns, most_steps) = ([4, 12, 30][Int(seed % 3)], 1 + Int(seed % 4))
   keep = Keep { tracks: kept, die: keeps_die }
   goal = Goal { ..goal_of(target, turns, longest), habits, keep }

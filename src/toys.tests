@@ -212,3 +212,13 @@ fn Toy.sides_with_any(self, edit rng: random.Rng) -> List<Side> {
   if rng.below(2) == 0 { sides.push([@spelled_out(option) + others]) }
   sides
 }
+
+// Returns a game in which at least two piles are equal.
+pub fn toy_with_equal_piles(seed: u64, most_positions: Int) -> Toy {
+  var rng = random.new(seed)
+  loop {
+    toy = varied_toy(u64(rng.below(Int.max_value())), most_positions)
+    sizes = toy.all(:pile).map(at => toy.sizes[at])
+    if Set.of(sizes).size < sizes.size { return toy }
+  }
+}
