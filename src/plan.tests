@@ -117,3 +117,20 @@ test "and those plans have every kind of step and ending" {
     expect shown.count(words) >= 2
   }
 }
+
+// If the tied changes weren't known for twins, they'd be counted to the last turn.
+test "sets that come to match stay apart, and share their counts" {
+  (sizes, steps) = each(
+    (
+      [3, 3, 2, 2],
+      ["each of a and b (3 to 2)", "each of a and b (2 to 1)", "each of c and d (2 to 1)"],
+    ),
+    ([4, 1, 1, 3], ["a (4 to 3)", "a (3 to 2)", "d (3 to 2)"]),
+  )
+  var text = "storm rain 4\nface advance rain\n"
+  for at, name in ["a", "b", "c", "d"] { text.add("pile {name} {sizes[at]}\nface gather {name}\n") }
+
+  keep = Keep { tracks: [0], die: true }
+  goal = Goal { ..goal_of(95, 1_000_000), keep, sets: Sets.of(description.parse(text)) }
+  expect planned(text, goal, 3).words()[..3] == steps.map(step => "take a piece from {step}")
+}

@@ -189,8 +189,19 @@ pub fn find_twins(original: Game, games: [Game]) -> List<Int> {
       }
     }
 
-    twins.push(known.get_or_insert(Shape.of(game), twin))
+    // It takes more than one swap to turn one set's change into another's.
+    var shape = Shape.of(game)
+    if game.faces == original.faces { shape.sort_sizes(groups) }
+    twins.push(known.get_or_insert(shape, twin))
   }
 
   twins
+}
+
+// Piles that the die treats alike can trade sizes in any way, and it's still the same game.
+fn Shape.sort_sizes(edit self, groups: [List<Int>]) {
+  for group in groups {
+    sorted = group.map(at => @sizes[at]).sorted()
+    for place, at in group { @sizes[at] = sorted[place] }
+  }
 }

@@ -1,6 +1,7 @@
 import ./board { Board }
 import ./changes
 import ./description
+import ./sets { Sets }
 
 fn alike(lines: Str) -> List<List<Int>> {
   alike_piles(description.parse("path creek 2\npile a 2\npile b 2\nstorm rain 2\n{lines}"))
@@ -56,4 +57,12 @@ test "changes that differ only in the pile that they name are twins" {
   )
   games = changes.candidates(original).map(candidate => candidate.game)
   expect find_twins(original, games) == [0, 0, 0, 3, 4, 4, 4, 4, 4, 4, 10]
+}
+
+test "changes to two sets that have come to match are twins only if the die treats them alike" {
+  (face, twins) = each(("rest", [0, 0]), ("gather d", [0, 1]))
+  text = "pile a 3\npile b 2\npile c 3\npile d 2\nstorm rain 1\nface gather any\nface {face}"
+  matched = description.parse(text.replace("3", "2"))
+  games = changes.candidates(matched, Sets.of(description.parse(text))).map(one => one.game)
+  expect find_twins(matched, games)[..2] == twins
 }
