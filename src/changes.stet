@@ -1,7 +1,7 @@
 // The changes that the teachers could make with what they have. Each alters one piece, or one in
 // each pile of a set.
 import ./game { Amount, Choice, Face, Game, Track, max_amount }
-import ./sets { Sets }
+import ./sets { Sets, is_still_even }
 
 // Each number is the position of a track, or in redraw of a face. A list has one track, or all the
 // piles of a set.
@@ -20,6 +20,7 @@ pub type Suggestion {
   sets: ProofOnly<Sets>,
 }
   claim is_one_change(@change, @original, @sets) and is_within_means(@change, @original)
+  claim resizes_sets_evenly(@change, @original, @sets)
 
 // game is what the change makes of the original.
 pub data Candidate { suggestion: Suggestion, game: Game }
@@ -33,6 +34,11 @@ pub fn candidates(original: Game, sets: Sets = Sets {}) -> List<Candidate> {
   // No suggestion needs more of anything than the teachers have, or changes what they have.
   claim every candidate in result { can_be_set_up(candidate.game.tracks, original.owned) }
   claim every candidate in result { identical(candidate.game.owned, original.owned) }
+
+  // Piles that began equal stay so.
+  claim if is_still_even(sets.described, original.tracks) {
+    every candidate in result { is_still_even(sets.described, candidate.game.tracks) }
+  }
 
   // Each is a suggestion for this game, and its words are for its own change.
   claim every candidate in result {
@@ -50,7 +56,14 @@ pub fn candidates(original: Game, sets: Sets = Sets {}) -> List<Candidate> {
   }
 
   var found = List<Candidate>()
-  for change in all_changes(original, sets) {
+  all = all_changes(original, sets)
+  for done, change in all {
+    invariant every earlier in all[..done] {
+      if is_within_means(earlier, original) {
+        any candidate in found { candidate.suggestion.change == earlier }
+      }
+    }
+
     changed = apply(original, change) else continue
     if has_enough(changed.tracks, original.owned) {
       words = change.describe(original)
@@ -100,6 +113,14 @@ pub spec fn is_one_change(change: Change, game: Game, sets: Sets) -> Bool {
   }
 }
 
+spec fn resizes_sets_evenly(change: Change, game: Game, sets: Sets) -> Bool {
+  every a in 0..game.tracks.size {
+    every b in 0..game.tracks.size {
+      not sets.joins(a, b) or growth(change, a) == growth(change, b)
+    }
+  }
+}
+
 spec fn is_group(group: [Size], game: Game, sets: Sets) -> Bool {
   group.first() is some(first) and first < game.tracks.size and group == sets.group(game, first)
 }
@@ -110,8 +131,8 @@ spec fn can_move(game: Game, sets: Sets, from: Int, to: Int) -> Bool {
     and game.tracks.get(to) is some(target)
     and source.objects is not none
     and source.objects == target.objects
-    and sets.is_alone(game, from)
-    and sets.is_alone(game, to)
+    and not sets.is_in_one(game, from)
+    and not sets.is_in_one(game, to)
 }
 
 spec fn is_first_of_its_kind(faces: [Face], at: Int) -> Bool {

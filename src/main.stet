@@ -81,6 +81,17 @@ claim before io.save_new(_, bytes, _) {
 claim never uses files except [files.read, io.save_new]
 
 fn run(options: Options) {
+  // With --even, every suggestion is for the sets of the game that was read, however many steps a
+  // plan has taken. Without it, there are none.
+  claim before changes.candidates(_, held) {
+    last description.parse(_) returned described
+      and if options.even {
+        identical(held.described, described.tracks)
+      } else {
+        held.described.is_empty()
+      }
+  }
+
   // Saving would refuse it too, but only after all the counting.
   if options.save is some(file) and io.exists(file.path()) { fail io.error(file.path(), :exists) }
 

@@ -4,7 +4,7 @@ import ./fraction { Fraction }
 import ./game { Game }
 import ./ledger { Figures, Ledger }
 import ./limits { Keep }
-import ./sets { Sets }
+import ./sets { Sets, is_still_even }
 import ./trial { Trial }
 import ./tuning { Goal, Row }
 import ./turn { Rules }
@@ -34,6 +34,11 @@ pub fn make(original: Game, take as_it_is: List<Ledger>, goal: Goal, most_steps:
 
   claim if succeeds { goal.keep.is_kept(original, result.game) }
 
+  // Piles that began equal stay so.
+  claim if succeeds and identical(goal.sets.described, original.tracks) {
+    is_still_even(original.tracks, result.game.tracks)
+  }
+
   // There's a row for the game as it was, and one for each step.
   claim if succeeds {
     match result.ending {
@@ -50,6 +55,9 @@ pub fn make(original: Game, take as_it_is: List<Ledger>, goal: Goal, most_steps:
     // These hold after every step, and not only the last.
     invariant identical(game.owned, original.owned) and goal.keep.is_kept(original, game)
     invariant identical(game, original) or can_be_set_up(game.tracks, original.owned)
+    invariant if identical(goal.sets.described, original.tracks) {
+      is_still_even(original.tracks, game.tracks)
+    }
 
     Standing { trial, is_too_long, is_close_enough } = Standing.of(edit ledgers, goal)
     rows.push(Row { change: step, trial })
@@ -108,6 +116,9 @@ fn next_step(ranked: [Row], is_too_long: Bool) -> Suggestion? {
 fn after(game: Game, step: Suggestion, keep: Keep, sets: Sets) -> Game {
   claim is_made_by(step.change, game, result) and keep.is_kept(game, result)
   claim identical(result.owned, game.owned) and can_be_set_up(result.tracks, game.owned)
+  claim if is_still_even(sets.described, game.tracks) {
+    is_still_even(sets.described, result.tracks)
+  }
 
   for candidate in changes.candidates(game, sets) {
     change = candidate.suggestion.change
