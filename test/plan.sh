@@ -16,6 +16,14 @@ test "$(figures '26. ' < report)" = '74.81% 0.19% 22.5 74.86% 70.71% 78.87%'
 test "$(figures '(leave it as it is)' < again)" = "$(figures '26. ' < report)"
 test "$(grep '^have' tuned | xargs)" = 'have 12 apples have 11 pears have 10 plums have 10 cherries'
 
+# With --even, the four trees stay alike, and what's taken from them is still ours.
+plan --even --save even > even-report
+test "$(figures '8. ' < even-report)" = '74.93% 0.07% 22.7 75.52% 70.91% 78.36%'
+test "$(grep -c '^pile [a-z]* 5$' even)" = 4
+test "$(grep '^have' even)" = "$(grep '^have' tuned)"
+"$PROGRAM" even --target 75 --top 1 > again
+test "$(figures '(leave it as it is)' < again)" = "$(figures '8. ' < even-report)"
+
 # The steps don't depend on the order in which the cores finish.
 for cores in 1 2 4; do
   (export STET_CORES=$cores; plan) | cmp report -
