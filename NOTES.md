@@ -21,6 +21,9 @@ None.
 12. Saving never replaces a file that exists.
 13. With `--even`, piles that began equal are still equal after any suggested change, and after every step of a plan.
 14. The figures beside a set's change are those of the game with all of its piles changed.
+15. No suggested change, and no step of a plan, takes the last `advance` off the die.
+16. A game within the limits that README.md gives is never refused as too large.
+17. A large `--turns` costs a plain report little, except where README.md says otherwise.
 
 ## Other rules
 - Greedy and careful are habits that a child could have, and look no further than the choice at hand. Careful is not perfect play, and in some games greedy does better.
@@ -45,7 +48,8 @@ None.
 - "positions" counts the unfinished positions that those children can reach within the turns.
 - In the ledger, a game that has ended goes on being counted, so the whole grows by the same factor each turn. That factor is the number of faces, times what it takes to split ties evenly. The ledger stops once every game has ended.
 - An unfinished game isn't a win, so `--turns` also sets how long a game may take to count toward the target.
-- A change is never suggested if it empties a pile, path or storm, or leaves no way to win. One that leaves no way to lose may be.
+- A change is never suggested if it empties a pile, path or storm, or leaves no way to win. One that leaves no way to lose may be, unless it takes the last `advance` off the die.
+- An `advance` counts even if it could never happen, or could never bring its storm in.
 - `>99.99%` is told from `100%`, and changes are put in their exact order, even if that makes a very large `--turns` slow.
 - In a tie, leaving the game alone comes first, then taking away, moving, redrawing and adding.
 - Of faces with the same choices, in any order, only the first is offered for redrawing. Faces that reach the same end by other actions, as `gather 2 cones` and `gather cones and gather cones` do, count as different.
