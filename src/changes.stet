@@ -110,6 +110,25 @@ pub spec fn is_one_change(change: Change, game: Game, sets: Sets) -> Bool {
     :redraw(face, like) => face != like
       and is_first_of_its_kind(game.faces, face)
       and is_first_of_its_kind(game.faces, like)
+      and not takes_last_advance(game.faces, face, like)
+  }
+}
+
+// The die has an advance, and wouldn't once the face was redrawn.
+spec fn takes_last_advance(faces: [Face], face: Int, like: Int) -> Bool {
+  has_advance(faces)
+    and every at, other in faces { (at == face and at != like) or not is_stormy(other) }
+}
+
+pub spec fn has_advance(faces: [Face]) -> Bool {
+  any face in faces { is_stormy(face) }
+}
+
+spec fn is_stormy(face: Face) -> Bool {
+  any decision in face.decisions {
+    any choice in decision.choices {
+      any action in choice.actions { action.verb is :advance }
+    }
   }
 }
 
@@ -190,7 +209,10 @@ fn all_changes(original: Game, sets: Sets) -> List<Change> {
   resizable = groups(original, sets)
   removals = resizable.map(group => Change.remove(group))
   additions = resizable.map(group => Change.add(group))
-  removals + moves(original, sets) + redraws(different_faces(original)) + additions
+  different = different_faces(original)
+  kept = only_advancing_face(original.faces)
+  redrawable = different.filter(face => kept != face)
+  removals + moves(original, sets) + redraws(redrawable, different) + additions
 }
 
 // Returns each set, in its first pile's place, and each other track alone.
@@ -231,13 +253,27 @@ fn moves(original: Game, sets: Sets) -> List<Change> {
   changes
 }
 
-fn redraws(faces: [Size]) -> List<Change> {
+fn redraws(faces: [Size], likes: [Size]) -> List<Change> {
   claim every change: Change {
     result.has(change)
-      == (change is :redraw(face, like) and face != like and faces.has(face) and faces.has(like))
+      == (change is :redraw(face, like) and face != like and faces.has(face) and likes.has(like))
   }
 
-  faces.flat_map(face => faces.filter(like => like != face).map(like => Change.redraw(face, like)))
+  faces.flat_map(face => likes.filter(like => like != face).map(like => Change.redraw(face, like)))
+}
+
+// Returns the face that has an advance on it, if there's just one.
+fn only_advancing_face(faces: [Face]) -> Int? {
+  first = try faces.find_where(advances)
+  if faces.find_last_where(advances) == first { first } else { none }
+}
+
+fn advances(face: Face) -> Bool {
+  claim result == is_stormy(face)
+
+  face.decisions.any(decision => {
+    decision.choices.any(choice => choice.actions.any(action => action.verb is :advance))
+  })
 }
 
 // Faces that do the same thing would give the same changes, so only the first of them is returned.

@@ -156,3 +156,11 @@ test "a set at the largest size doesn't grow" {
   expect described_evenly("{piles}storm rain 1 using sticks\nface rest")
     == ["take a piece from each of a and b (1000000000 to 999999999)"]
 }
+
+test "a face is redrawn only if an advance is left, or there was none" {
+  text = "pile a 1\nstorm rain 1 using sticks\nface gather a\n"
+  face = each("advance rain", "gather a then rest or calm rain and advance 2 any")
+  expect described("{text}face {face}") == ["redraw face 1 as '{face}'"]
+  expect described("{text}face {face}\nface {face}").has("redraw face 2 as 'gather a'")
+  expect described("{text}face calm rain").has("redraw face 2 as 'gather a'")
+}

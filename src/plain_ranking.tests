@@ -47,7 +47,9 @@ pub fn changes(toy: Toy, sets: [List<Int>] = []) -> List<Altered> {
         var redrawn = copy toy
         redrawn.die[face] = toy.die[like]
         words = "redraw face {face + 1} as '{toy.side_text(toy.die[like])}'"
-        all.push(Altered { words, toy: redrawn })
+        if mentions_advance(redrawn) or not mentions_advance(toy) {
+          all.push(Altered { words, toy: redrawn })
+        }
       }
     }
   }
@@ -70,6 +72,8 @@ pub fn changes(toy: Toy, sets: [List<Int>] = []) -> List<Altered> {
     })
   )
 }
+
+fn mentions_advance(toy: Toy) -> Bool { toy.text().words().has("advance") }
 
 fn piece(toy: Toy, at: Int) -> Text {
   if toy.things[at].sort is :pile { "piece" } else { "step" }

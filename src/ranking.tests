@@ -10,7 +10,7 @@ import ./ledger { Ledger }
 import ./plain_ranking
 import ./plain_report
 import ./report
-import ./toys { Toy, varied_toy }
+import ./toys { Toy, idle_advance, idle_wind, varied_toy }
 import ./trial { Trial }
 import ./tuning { Goal, Percent, Ranking, Row }
 import ./turn { Rules }
@@ -116,7 +116,8 @@ test "every change has its own figures, and those games have every kind of chang
 // Without its rain face the game can't be lost, so those changes are in every round.
 test "a change that's put off still gets its place" {
   set_time_limit(120s)
-  text = "pile a 1\npile b 2\nstorm rain 2\nface gather a\nface gather any\nface advance rain"
+  text = "pile a 1\npile b 2\nstorm rain 2\n{idle_wind}"
+    + "face gather a\nface gather any{idle_advance}\nface advance rain"
   goal = Goal {
     target: each(80, 100),
     habits: [:random],

@@ -40,8 +40,9 @@ test "only a size's number is rewritten" {
 }
 
 test "a redrawn face is spelled like the one that it copies, and keeps its own comment" {
-  expect saved(ours, ["redraw face 2 as 'gather any'"])
-    == ours.replace("advance rain", "Gather  Any")
+  second_storm_face = "face advance 2 rain\n"
+  expect saved(ours + second_storm_face, ["redraw face 2 as 'gather any'"])
+    == ours.replace("advance rain", "Gather  Any") + second_storm_face
 }
 
 test "a face can be copied and then redrawn itself" {

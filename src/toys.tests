@@ -2,6 +2,11 @@
 // only as the text that a teacher would write.
 import random
 
+// A storm that can't change, and a choice that's never open. With these, a game plays as it did,
+// but its storm face isn't the last with an advance, and so can be redrawn.
+pub const idle_wind = "storm wind 1 using sticks\n"
+pub const idle_advance = " or calm wind and advance wind"
+
 pub table Sort | down: Str | up: Str {
   pile         | "gather"  | "spill"
   path         | "walk"    | "slip"

@@ -1,5 +1,6 @@
 import random
 import ./description
+import ./toys { idle_advance, idle_wind }
 
 fn ranking_for(text: Str, target: Percent, top: Int = 99, turns: Int = 20) -> Ranking {
   original = description.parse(text)
@@ -24,7 +25,6 @@ test "changes are ranked by their distance from the target, on either side" {
     "68.75% add a step to rain (2 to 3)",
     "75.00% take a piece from cones (2 to 1)",
     "50.00% as it is",
-    "100% redraw face 2 as 'gather cones'",
     "31.25% add a piece to cones (2 to 3)",
     "25.00% take a step from rain (2 to 1)",
   ]
@@ -86,7 +86,7 @@ test "a miss whose bounds only touch an exact one's is in doubt" {
 // games put that change first, when there's no other to compare it with.
 test "a change that can't be lost doesn't hold up a ranking that it's not in" {
   piles = ["a", "b", "c", "d"].map(name => "pile {name} 4\nface gather {name}\n").join("")
-  text = "{piles}storm rain 6\nface gather any\nface advance rain"
+  text = "{piles}{idle_wind}storm rain 6\nface gather any{idle_advance}\nface advance rain"
   expect ranked(text, 88, top: 2, turns: 1_000_000) == [
     "83.95% add a step to rain (6 to 7)",
     "76.41% take a piece from a (4 to 3)",
@@ -110,8 +110,8 @@ test "in any order, finding the top changes takes no longer for a far-off last t
   target: LowTarget,
   top: Few,
 ) {
-  text =
-    "pile a 2\npile b 2\nstorm rain 3\nhave 3 a\nface gather a\nface gather b\nface advance rain"
+  text = "pile a 2\npile b 2\nstorm rain 3\n{idle_wind}have 3 a\n"
+    + "face gather a{idle_advance}\nface gather b{idle_advance}\nface advance rain"
   var entries = changes.candidates(description.parse(text)).map(candidate => {
     Entry { rules: Rules.new(candidate.game), changes: [(0, candidate.suggestion)] }
   })
@@ -176,6 +176,7 @@ test "lengths that print the same are still compared exactly" {
 // Without its rain face the game takes 8 turns or more. Its chance could be printed only after the
 // last turn, and no other change is as near.
 test "a change that's too long doesn't hold up the ranking" {
-  text = "pile cones 7\nstorm rain 2\nface gather cones\nface gather any or rest\nface advance rain"
+  text = "pile cones 7\nstorm rain 2\n{idle_wind}"
+    + "face gather cones\nface gather any or rest{idle_advance}\nface advance rain"
   expect allowed(text, 6, 1_000_000, target: 100, top: 1) == ["redraw face 2 as 'gather cones'"]
 }
