@@ -21,6 +21,7 @@ pub type Suggestion {
 }
   claim is_one_change(@change, @original, @sets) and is_within_means(@change, @original)
   claim resizes_sets_evenly(@change, @original, @sets)
+  claim leaves_an_advance(@change, @original)
 
 // game is what the change makes of the original.
 pub data Candidate { suggestion: Suggestion, game: Game }
@@ -34,6 +35,11 @@ pub fn candidates(original: Game, sets: Sets = Sets {}) -> List<Candidate> {
   // No suggestion needs more of anything than the teachers have, or changes what they have.
   claim every candidate in result { can_be_set_up(candidate.game.tracks, original.owned) }
   claim every candidate in result { identical(candidate.game.owned, original.owned) }
+
+  // The storm stays on the die.
+  claim if has_advance(original.faces) {
+    every candidate in result { has_advance(candidate.game.faces) }
+  }
 
   // Piles that began equal stay so.
   claim if is_still_even(sets.described, original.tracks) {
@@ -137,6 +143,12 @@ spec fn resizes_sets_evenly(change: Change, game: Game, sets: Sets) -> Bool {
     every b in 0..game.tracks.size {
       not sets.joins(a, b) or growth(change, a) == growth(change, b)
     }
+  }
+}
+
+spec fn leaves_an_advance(change: Change, game: Game) -> Bool {
+  every after: Game {
+    if has_advance(game.faces) and is_made_by(change, game, after) { has_advance(after.faces) }
   }
 }
 
