@@ -1304,3 +1304,63 @@ test "a die that never had an advance has all its redraws" with scenarios {
       == CommandResult { stdout: expected }
   })
 }
+
+test "a number die picks up to five pieces from five piles" with scenarios {
+  game = """
+    pile cones 5
+    pile acorns 5
+    pile sticks 5
+    pile leaves 5
+    pile stones 5
+    storm rain 3
+    face gather any
+    face gather any then gather any
+    face gather any then gather any then gather any
+    face gather any then gather any then gather any then gather any
+    face gather any then gather any then gather any then gather any then gather any
+    face advance rain
+
+    """
+
+  expected = """
+    Chances within 100 turns
+    children     win    lose  unfinished  positions
+    random    73.67%  26.33%          0%     23,325
+    greedy    73.67%  26.33%          0%      1,053
+    careful   73.67%  26.33%          0%        465
+
+    Length in turns
+    children  average  quickest win  half over by  9 in 10 over by
+    random        9.3             5             9               12
+    greedy        9.3             5             9               12
+    careful       9.3             5             9               12
+
+    """
+
+  with_tool(() => {
+    expect run_command("-", input: game) == CommandResult { stdout: expected }
+  })
+}
+
+test "there's a tree, and a face, for each of 19 children" with scenarios {
+  trees = List.filled_by(19, at => "pile tree{at + 1} 1\nface gather tree{at + 1}\n").join("")
+  game = "{trees}storm rain 5\nface gather any\nface advance rain\n"
+  expected = """
+    Chances within 100 turns
+    children     win    lose  unfinished  positions
+    random    85.68%  14.00%       0.32%  2,621,435
+    greedy    85.68%  14.00%       0.32%  2,621,435
+    careful   85.68%  14.00%       0.32%  2,621,435
+
+    Length in turns (an unfinished game counts as 100)
+    children  average  quickest win  half over by  9 in 10 over by
+    random       52.1            19            50               70
+    greedy       52.1            19            50               70
+    careful      52.1            19            50               70
+
+    """
+
+  with_tool(() => {
+    expect run_command("-", input: game) == CommandResult { stdout: expected }
+  })
+}
