@@ -2,7 +2,7 @@
 import server/scenarios { CommandResult, read_file, run_command, write_file }
 import ./plain_ranking { Limits }
 import ./plain_report
-import ./toys { toy_with_equal_piles, varied_toy }
+import ./toys { toy_with_equal_piles, toy_with_many_ways, varied_toy }
 
 const tiny_game = "pile cones 1\nstorm rain 2\nface gather cones\nface advance rain\n"
 
@@ -1362,5 +1362,18 @@ test "there's a tree, and a face, for each of 19 children" with scenarios {
 
   with_tool(() => {
     expect run_command("-", input: game) == CommandResult { stdout: expected }
+  })
+}
+
+test "a game with very many ways is ranked as the plain version has it" (seed: u64, target: Percent)
+    with scenarios {
+  set_time_limit(120s)
+  toy = toy_with_many_ways(seed, 8)
+  with_tool(() => {
+    options = "--target {target} --turns 5 --top 999 --children random"
+    expect plain_report.cells(run_command("- {options}", input: toy.text()).stdout)
+      == plain_report.forecasts(toy, [:random], 5)
+        + [""]
+        + plain_ranking.ranking(toy, target, [:random], 5, 999)
   })
 }

@@ -7,7 +7,7 @@ import ./graph { Graph }
 import ./habits { Habit }
 import ./ledger { Ledger }
 import ./plain
-import ./toys { Act, Toy, random_toy, varied_toy }
+import ./toys { Act, Toy, random_toy, toy_with_many_ways, varied_toy }
 import ./turn { Rules }
 import ./weather
 
@@ -41,6 +41,11 @@ test "every turn's chances are the plain version's" (seed: u64, habit: Habit) {
 test "and are for games of any shape" (seed: u64, habit: Habit) {
   set_time_limit(120s)
   expect_agreement(varied_toy(seed, 400), habit, 9)
+}
+
+test "and are when a turn can go very many ways" (seed: u64, habit: Habit) {
+  set_time_limit(120s)
+  expect_agreement(toy_with_many_ways(seed, 60), habit, 12)
 }
 
 // Gives each side a twin, with the cones and the nuts swapped.

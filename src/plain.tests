@@ -4,9 +4,6 @@ import big { Nat }
 import ./habits { Habit }
 import ./toys { Act, Left, Option, Toy }
 
-// Every side has up to two decisions among up to six choices, and 60 splits evenly among those.
-const ways_per_side = 60 * 60
-
 fn jobs(toy: Toy, left: Left) -> List<Int> {
   (toy.all(:pile) + toy.all(:path)).map(track => left[track])
 }
@@ -96,7 +93,7 @@ fn roll(
 pub fn moves(toy: Toy, habit: Habit, left: Left) -> Map<Left, Int> {
   var found = Map<Left, Int>()
   for side in toy.die {
-    for (end, ways) in roll(toy, habit, left, side, ways_per_side) {
+    for (end, ways) in roll(toy, habit, left, side, toy.ways_per_side) {
       found.get_or_insert(end, 0) += ways
     }
   }
@@ -126,7 +123,7 @@ pub fn count(toy: Toy, habit: Habit, turns: Int) -> List<Standing> {
   ]
   var known = Map<Left, Map<Left, Int>>()
   for turn in 0..turns {
-    (now, all_ways) = (standings[turn], toy.die.size * ways_per_side)
+    (now, all_ways) = (standings[turn], toy.die.size * toy.ways_per_side)
     var reached = Map<Left, Nat>()
     for left, outcomes in now.unfinished {
       for end, ways in known.get_or_insert_by(left, () => moves(toy, habit, left)) {

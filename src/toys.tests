@@ -23,8 +23,15 @@ pub data Act { track: Int, change: Int, is_any: Bool = false }
 pub type Option = List<Act>
 pub type Side = List<List<Option>>
 
-// have is what the teachers say that they own.
-pub data Toy { things: List<Thing>, sizes: Left, die: List<Side>, have: Map<Text, Int> = Map() }
+pub data Toy {
+  things: List<Thing>,
+  sizes: Left,
+  die: List<Side>,
+  have: Map<Text, Int> = Map(),  // What the teachers say that they own.
+
+  // Most sides have up to two decisions among up to six choices, and 60 splits evenly among those.
+  ways_per_side: Int = 60 * 60,
+}
 
 pub fn Toy.text(self) -> Text {
   var text = ""
@@ -226,4 +233,16 @@ pub fn toy_with_equal_piles(seed: u64, most_positions: Int) -> Toy {
     sizes = toy.all(:pile).map(at => toy.sizes[at])
     if Set.of(sizes).size < sizes.size { return toy }
   }
+}
+
+// Returns a game with sides of up to 37 choices, whose turns go far more than 2^32 ways.
+pub fn toy_with_many_ways(seed: u64, most_positions: Int) -> Toy {
+  var rng = random.new(seed), toy = varied_toy(seed, most_positions)
+  for choices in [13, 17, 19, 23, 29, 31, 37] {
+    options = List.filled_by(2, _ => [random_act(edit rng, toy.things.size)].list())
+    toy.die.push([options + List.filled(choices - options.size, Option())])
+  }
+
+  toy.ways_per_side = 5_342_931_457_063_200  // Every number up to 37 goes into this.
+  toy
 }

@@ -1,3 +1,5 @@
+import big { Nat }
+import random
 import ./description
 
 const tracks = "pile cones 2\npile nuts 1\nstorm rain 1\n"
@@ -38,4 +40,52 @@ test "a turn whose ways don't fit in 32 bits is refused" {
   picks = "face gather any{" then gather any".repeat(30)}"
   expect rules_for(picks).ways_per_turn() == 1 << 31
   expect rules_for("{picks}\nface rest") fails TooManyChoices {}
+}
+
+fn least_multiple(a: Nat, b: Nat) -> Nat {
+  (a.mul(b).div_rem(a.gcd(b)) else panic("neither is zero")).quotient
+}
+
+// Works out a turn's ways as README.md does. Each face is the number of choices in each decision.
+fn stated_ways(die: [List<Int>]) -> Nat {
+  var shared = Nat.from_u64(1)
+  for face in die {
+    var product = Nat.from_u64(1)
+    for choices in face {
+      var split = Nat.from_u64(1)
+      for picks in 1..=choices { split = least_multiple(split, Nat.from_u64(u64(picks))) }
+      product = product.mul(split)
+    }
+
+    shared = least_multiple(shared, product)
+  }
+
+  shared.mul(Nat.from_u64(u64(die.size)))
+}
+
+fn rules_with(die: [List<Int>]) -> Rules {
+  faces =
+    die.map(face => face.map(choices => "rest{" or rest".repeat(choices - 1)}").join(" then "))
+  rules_for(faces.map(face => "face {face}\n").join(""))
+}
+
+test "a die is refused just when its ways don't fit in 63 bits" (seed: u64) {
+  var rng = random.new(seed), die = List<List<Int>>()
+  for _ in 0..1 + rng.below(3) {
+    decisions = 1 + rng.below(9)
+    face = List.filled_by(decisions, _ => 1 + rng.below(50 / decisions + 2))
+    die.grow_by(1 + rng.below(40), face)
+  }
+
+  if stated_ways(die).bit_length() <= 63 {
+    expect Nat.from_u64(u64(rules_with(die).ways_per_turn())) == stated_ways(die)
+  } else {
+    expect rules_with(die) fails TooManyChoices {}
+  }
+}
+
+test "12 faces may pick six pieces from six piles, and 100 may have 22 choices" {
+  number_die = List.filled_by(11, at => List.filled(1 + at % 6, 6))
+  expect rules_with(number_die + [[each(1..=22)]]) succeeds
+  expect rules_with(List.filled(100, [22].list())) succeeds
 }
