@@ -6,6 +6,7 @@
 import cpu/simd512
 import ./digits { Base }
 import ./graph { Edge, Graph, part_size }
+import ./turn { Ways }
 import ./weather { Weather, most_skies }
 
 const lanes = 8
@@ -28,7 +29,8 @@ pub type Layout {
   pub readonly skies: Width,
   pub readonly digits: Width,  // How many digits of each count a cell has.
   pub readonly size: Width,  // How many words it takes.
-  handed: Width,  // How many of those, ending with its top digit, go to the next plane.
+  handed: Width,  // How many of those, ending with its top digit, go to the next plane in a round.
+  pub readonly carries: Size,  // How many words each row hands up to the next plane in all.
   keep: List<u64>,  // For each of the graph's steps, a cell that masks its survivors.
 }
 
@@ -47,11 +49,14 @@ pub fn Layout.new(graph: Graph, weather: Weather) -> Layout {
   }))
 
   handed = if skies == 1 { 1 } else { skies.round_up(lanes) }
-  Layout { base: Base.for_ways(graph.most_ways_in), skies, digits, size, handed, keep }
-}
+  if graph.heavy_ways is not none {
+    base = Base.for_heavy(graph.rows.size, graph.ways_per_turn)
+    return Layout { base, skies, digits, size, handed, carries: 2 * skies, keep }
+  }
 
-// How many words each row hands up to the next plane.
-pub fn Layout.carries(self) -> Int { @base.rounds * @handed }
+  base = Base.for_ways(graph.most_ways_in)
+  Layout { base, skies, digits, size, handed, carries: base.rounds * handed, keep }
+}
 
 // One plane's share of a turn. Only the first few digits of a cell can be above zero before it.
 pub data Pass { turn: u32, is_lowest: Bool, is_highest: Bool, digits: Int }
@@ -75,10 +80,13 @@ pub fn Layout.push_part(
   edit carries: [u64],
   edit totals: [u64],
 ) {
-  if @skies == 1 {
-    push_narrow(self, graph, part * part_size, pass, source, edit cells, edit carries, edit totals)
+  first = part * part_size
+  if graph.heavy_ways is some(ways) {
+    push_heavy(self, graph, ways, first, pass, source, edit cells, edit carries, edit totals)
+  } else if @skies == 1 {
+    push_narrow(self, graph, first, pass, source, edit cells, edit carries, edit totals)
   } else {
-    push_wide(self, graph, part * part_size, pass, source, edit cells, edit carries, edit totals)
+    push_wide(self, graph, first, pass, source, edit cells, edit carries, edit totals)
   }
 }
 
@@ -307,5 +315,51 @@ inline fn copy_vectors(edit to: [u64], from: [u64]) {
     for lane in 0..lanes { words[lane] = source[lane] }
     edit target = to.chunk(vector, lanes)
     for lane in 0..lanes { target[lane] = words[lane] }
+  }
+}
+
+// A heavy graph's sums take two words each, so they don't go in vectors. Nor do they need rounds of
+// carrying: each sky's carry goes up through all its digits, and then on to the next plane.
+fn push_heavy(
+  layout: Layout,
+  graph: Graph,
+  ways: [Ways],
+  first: Size,
+  pass: Pass,
+  source: [u64],
+  edit cells: [u64],
+  edit carries: [u64],
+  edit totals: [u64],
+) {
+  (base, skies, size) = (layout.base, layout.skies, layout.size)
+  for at, row in graph.rows[first..].first_items(part_size) {
+    if not pass.writes(row.first_turn, row.last_turn) { continue }
+
+    var sums = [i128(0); widest_cell + most_skies]
+    for run, step in graph.steps {
+      index = (first + at) * graph.steps.size + run
+      keep = layout.keep[run * size..][..pass.digits * skies]
+      edit to = sums[step..step + keep.size]
+      for edge in graph.starts[index]..graph.starts[index + 1] {
+        from = source.chunk(graph.edges[edge].from, size)[..keep.size]
+        for word, digit in from { to[word] += i128(digit & keep[word]) * ways[edge] }
+      }
+    }
+
+    edit cell = cells.chunk(at, size)
+    edit total = totals.chunk(row.exit_set, size)
+    for sky in 0..skies {
+      edit halves = carries.chunk(at * skies + sky, 2)
+      var carry = if pass.is_lowest { i128(0) } else { (i128(halves[1]) << 64) + halves[0] }
+      for digit in 0..layout.digits {
+        word = digit * skies + sky
+        carry += sums[word]
+        cell[word] = u64.wrap(carry) & base.mask()
+        total[word] += cell[word]
+        carry >>= base.bits
+      }
+
+      (halves[0], halves[1]) = (u64.wrap(carry), u64(carry >> 64))
+    }
   }
 }

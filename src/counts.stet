@@ -46,7 +46,7 @@ pub fn Counts.start(graph: Graph, weather: Weather) -> Counts {
   Counts {
     planes: [plane],
     spare: empty_plane(graph, layout),
-    carries: List.filled(graph.rows.size * layout.carries(), 0),
+    carries: List.filled(graph.rows.size * layout.carries, 0),
     turn: 0,
     census: Census.of(graph, layout, [weigh(graph, part, totals, layout.size)]),
     layout,
@@ -68,7 +68,7 @@ pub fn Counts.add_turn(edit self, graph: Graph) {
   // No count is more than the total.
   total = @census.total()
   digits_before = @layout.base.digits_in(total)
-  digits_after = @layout.base.digits_in(total.mul(Nat.from_u64(graph.ways_per_turn)))
+  digits_after = @layout.base.digits_in(total.mul(Nat.from_u64(u64(graph.ways_per_turn))))
   while @planes.size * @layout.digits < digits_after { @planes.push(empty_plane(graph, @layout)) }
 
   sums = List.filled_by(@planes.size, plane => {
@@ -85,7 +85,7 @@ pub fn Counts.add_turn(edit self, graph: Graph) {
 
 fn Counts.push_plane(edit self, graph: Graph, plane: Int, pass: Pass) -> Sums {
   layout = @layout
-  (part_cells, part_carries) = (part_size * layout.size, part_size * layout.carries())
+  (part_cells, part_carries) = (part_size * layout.size, part_size * layout.carries)
   source = @planes[plane][..]
   edit cells = @spare[..]
   edit carries = @carries[..]

@@ -1,10 +1,10 @@
 import random
 import ./description
 import ./exploring { Exit, Link, Row, Survey }
-import ./turn { Rules }
+import ./turn { Rules, Ways }
 
 // Makes a graph from each row's links. What's left of a row's ways win if it's even, or else lose.
-fn graph_of(links: [List<Link>], ways_per_turn: u32) -> Graph {
+fn graph_of(links: [List<Link>], ways_per_turn: Ways) -> Graph {
   var survey = Survey { exit_sets: [], unit: 1 }
   for row, out in links {
     (first_link, end_link) = (survey.links.size, survey.links.size + out.size)
@@ -13,14 +13,14 @@ fn graph_of(links: [List<Link>], ways_per_turn: u32) -> Graph {
     survey.links.extend(out)
     survey.steps.grow_by(out.size, 0)
 
-    ways = ways_per_turn - u32(out.sum(link => Int(link.ways)))
+    ways = ways_per_turn - out.sum(link => link.ways)
     survey.exit_sets.push([Exit { status: if row % 2 == 0 { :won } else { :lost }, step: 0, ways }])
   }
 
   Graph.new(survey, ways_per_turn)
 }
 
-fn expect_agreement(links: [List<Link>], ways_per_turn: u32, turns: Int) {
+fn expect_agreement(links: [List<Link>], ways_per_turn: Ways, turns: Int) {
   graph = graph_of(links, ways_per_turn)
   var counts = Counts.start(graph, Weather.plain()), plain = List.filled(links.size, Nat.zero())
   plain[0] = Nat.from_u64(1)
@@ -29,10 +29,10 @@ fn expect_agreement(links: [List<Link>], ways_per_turn: u32, turns: Int) {
     var ending = List.filled(2, Nat.zero())
     for row, count in plain {
       all = all.add(count)
-      left = ways_per_turn - u32(links[row].sum(link => Int(link.ways)))
-      ending[row % 2] = ending[row % 2].add(count.mul(Nat.from_u64(left)))
+      left = ways_per_turn - links[row].sum(link => link.ways)
+      ending[row % 2] = ending[row % 2].add(count.mul(Nat.from_u64(u64(left))))
       for link in links[row] {
-        next[link.to] = next[link.to].add(count.mul(Nat.from_u64(link.ways)))
+        next[link.to] = next[link.to].add(count.mul(Nat.from_u64(u64(link.ways))))
       }
     }
 
@@ -42,15 +42,15 @@ fn expect_agreement(links: [List<Link>], ways_per_turn: u32, turns: Int) {
   }
 }
 
-test "counts agree with the library's big numbers" (picks: [[(u8, u32); 2]; 4], shift: u8) {
-  most = u32.max_value() >> Int(shift % 31)
+test "counts agree with the library's big numbers" (picks: [[(u8, Ways); 2]; 4], shift: u8) {
+  most = each(Int(u32.max_value()), Int.max_value()) >> Int(shift % 31)
   links = picks.map(out => out.map(((to, ways)) => Link { to: to % 4, ways: ways % (most / 2) }))
   expect_agreement(links, most, 40)
 }
 
 // Every row sends nearly all of its ways to the first, and one to the next.
 test "the most ways into one row don't overflow a lane" {
-  ways: u32 = each(3, 0x1000_0000, 0x5555_5555, u32.max_value())
+  ways = each(3, 0x1000_0000, 0x5555_5555, 0xffff_ffff, 1 << 32, Int.max_value())
   links = List.filled_by(9, row => {
     [Link { to: 0, ways: ways - 2 }, Link { to: u32((row + 1) % 9), ways: 1 }].list()
   })
@@ -59,21 +59,23 @@ test "the most ways into one row don't overflow a lane" {
 }
 
 test "a row is left at zero after its last turn, in every plane" {
-  ways = u32.max_value() / 2
+  most = each(0xffff_ffff, Int.max_value())
+  ways = most / 2
   links = List.filled_by(50, row => {
     [row + 1, row + 2].filter(to => to < 50).map(to => Link { to: u32(to), ways })
   })
 
-  expect_agreement(links, u32.max_value(), 55)
+  expect_agreement(links, most, 55)
 }
 
+// With the most ways, this many rows need smaller digits.
 test "the rows of several parts are added up" {
-  rows = part_size + 7
+  (rows, most) = (part_size + 7, each(0xffff_ffff, Int.max_value()))
   links = List.filled_by(rows, row => {
-    List.filled_by(4, step => Link { to: u32((4 * row + step + 1) % rows), ways: 0x3fff_ffff })
+    List.filled_by(4, step => Link { to: u32((4 * row + step + 1) % rows), ways: most / 4 })
   })
 
-  expect_agreement(links, u32.max_value(), 10)
+  expect_agreement(links, most, 10)
 }
 
 // The weather for one storm that the rows' faces move, so that a sky is how far it has come.
@@ -96,7 +98,7 @@ fn stormy_survey(rows: Int, skies: Int, most_ways: Int, edit rng: random.Rng) ->
 
     var exits = List<Exit>()
     for (to, step) in [((row + 1) % rows, 0), (0, 1 % skies), (rng.below(rows), rng.below(skies))] {
-      ways = u32(most_ways - rng.below(most_ways / 4))
+      ways = most_ways - rng.below(most_ways / 4)
       survey.links.push(Link { to: u32(to), ways })
       survey.steps.push(u8(step))
       if step > 0 { exits.push(Exit { status: :playing, step: u8(step), ways }) }
@@ -120,15 +122,17 @@ fn Counts.at(self, row: Int, sky: Int) -> Nat {
   count
 }
 
-// The fewer ways need one round of carrying, and the more need several.
+// The fewest ways need one round of carrying, the next need several, and the most are heavy.
 test "every row's count is right under each sky, for every width of cell" {
   set_time_limit(120s)
-  (rows, skies, most_ways) = (4, each(1..=64), each(1 << 20, 0x5555_5555))
+  (rows, skies, most_ways) = (4, each(1..=64), each(1 << 20, 0x5555_5555, Int.max_value() / 3))
   var rng = random.new(u64(skies))
   survey = stormy_survey(rows, skies, most_ways, edit rng)
-  graph = Graph.new(survey, u32(3 * most_ways))
+  graph = Graph.new(survey, 3 * most_ways)
   var counts = Counts.start(graph, weather_of(skies))
-  expect counts.layout.skies == skies and (counts.layout.base.rounds > 1) == (most_ways > 1 << 20)
+  expect counts.layout.skies == skies
+    and (counts.layout.base.rounds > 1) == (most_ways == 0x5555_5555)
+  expect (graph.heavy_ways is none) == (most_ways <= 0x5555_5555)
 
   nothing = List.filled(rows, List.filled(skies, Nat.zero()))
   var plain = copy nothing
@@ -140,7 +144,7 @@ test "every row's count is right under each sky, for every width of cell" {
         step = Int(survey.steps_from(row)[at])
         for sky in 0..skies - step {
           edit there = next[link.to][sky + step]
-          there = there.add(plain[row][sky].mul(Nat.from_u64(link.ways)))
+          there = there.add(plain[row][sky].mul(Nat.from_u64(u64(link.ways))))
         }
       }
     }

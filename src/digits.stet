@@ -3,6 +3,7 @@
 // once, so a digit can be a little over the base.
 import big { Nat }
 import ./graph { part_size }
+import ./turn { Ways }
 
 // With digits below 2^53, a word can also add up one from each row of a part.
 const most_bits = 52
@@ -41,6 +42,18 @@ pub fn Base.for_ways(ways: u64) -> Base {
   }
 
   Base { bits, rounds }
+}
+
+// Returns the base for a heavy graph, whose sums take two words and are carried all the way, and
+// not in rounds.
+pub fn Base.for_heavy(rows: Size, ways_per_turn: Ways) -> Base {
+  require rows <= 1 << 32
+
+  // Even if every row sends all its ways to one place, the sum and its carry fit in an i128.
+  claim (1 << result.bits) * rows * ways_per_turn <= 1 << 126
+
+  has_room = i128(rows) * ways_per_turn <= i128(1) << (126 - most_bits)
+  Base { bits: if has_room { most_bits } else { 126 - 32 - 63 }, rounds: 0 }
 }
 
 // Returns the most that a digit can be after a round of carrying, given the most before it.

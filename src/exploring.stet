@@ -7,7 +7,7 @@ import ./board { Status }
 import ./habits { Habit }
 import ./numbering { Numbering }
 import ./packing { State }
-import ./turn { Move, Rules, Scratch }
+import ./turn { Move, Rules, Scratch, Ways }
 import ./weather { Weather }
 
 // A thread works out the moves of one piece of states at a time. Batches keep its lists in the
@@ -19,11 +19,11 @@ const prefetch_distance = 16
 pub const never_reached = u32.max_value()
 
 // So many of a turn's ways lead to the row with this number.
-pub data Link { to: u32, ways: u32 }
+pub data Link { to: u32, ways: Ways }
 
 // So many of a turn's ways come to this status from sky 0, with this step. From a sky that doesn't
 // survive the step they lose instead, so a move that plays on with a step is an exit too.
-pub data Exit { status: Status, step: u8, ways: u32 }
+pub data Exit { status: Status, step: u8, ways: Ways }
 
 // A row is an unfinished position under any sky, and its mirror images. Nothing leaves one that
 // isn't reached before the last turn.
@@ -42,7 +42,7 @@ pub data Survey {
   steps: List<u8> = [],                // Each link's step.
   exit_sets: List<List<Exit>> = [[]],  // Few rows differ in their exits, so each set is kept once.
   positions: u64? = none,
-  unit: u32,  // The largest number that divides the ways of a face, and of each move.
+  unit: Ways,  // The largest number that divides the ways of a face, and of each move.
 }
 
 pub inline fn Survey.links_from(self, row: Int) -> [Link] {
@@ -54,11 +54,11 @@ pub inline fn Survey.steps_from(self, row: Int) -> [u8] {
 }
 
 // So many of a turn's ways lead to the row that has this state, with this step.
-type RowMove { state: State, step: u8, ways: u32 }
+type RowMove { state: State, step: u8, ways: Ways }
 
 // The moves out of some rows. ends has where each row's moves and exits end.
 type Piece {
-  unit: u32,
+  unit: Ways,
   moves: List<RowMove> = [],
   exits: List<Exit> = [],
   ends: List<(Int, Int)> = [],

@@ -2,6 +2,7 @@
 // count, and no two threads write to one place.
 import ./board { Status }
 import ./exploring { Survey }
+import ./turn { Ways }
 import ./weather { Sky, most_skies }
 
 // How many rows a thread takes at a time.
@@ -10,7 +11,8 @@ pub const part_size = 2048
 // No game is followed this far without going around a circle.
 pub const forever = u32.max_value()
 
-// So many of a turn's ways lead here from the row with this number.
+// So many of a turn's ways lead here from the row with this number. Counting spends its time
+// reading edges, so they're kept small. In a heavy graph, they leave their ways at 0.
 pub data Edge { from: u32, ways: u32 }
 
 // A row's count is zero before its first turn and after its last. exit_set is a position in its
@@ -18,17 +20,20 @@ pub data Edge { from: u32, ways: u32 }
 pub data Row { first_turn: u32, last_turn: u32, exit_set: u16 }
 
 // Each set has the ways of its exits, by their kind.
-pub data Part { first_turn: u32, last_turn: u32, exit_sets: List<List<(Int, u32)>> }
+pub data Part { first_turn: u32, last_turn: u32, exit_sets: List<List<(Int, Ways)>> }
 
 pub data Graph {
-  ways_per_turn: u32,
+  ways_per_turn: Ways,
   start: Int,
   rows: List<Row>,
   parts: List<Part>,
   steps: List<Sky>,   // Each step that a turn can have, starting with 0.
   edges: List<Edge>,  // The edges into row 0 with each of those in turn, then row 1's, and so on.
   starts: List<Int>,  // Where each of those runs starts, and where the last one ends.
-  most_ways_in: u64,  // The largest sum of the ways into one row.
+  most_ways_in: u64,  // The largest sum of the edges' ways into one row.
+
+  // A graph is heavy if a turn has more ways than an edge has room for. Each edge's are then here.
+  heavy_ways: List<Ways>?,
 }
 
 // Exits have a kind for each status and step. Kind 0 plays on with no step, so no exit has it.
@@ -46,7 +51,7 @@ pub fn Graph.has_winning_move(self) -> Bool {
 
 // The rules allow for every split that could happen. Dividing out those that these children never
 // make keeps the counts shorter, and leaves every chance as it was.
-pub fn Graph.new(take survey: Survey, ways_per_turn: u32) -> Graph {
+pub fn Graph.new(take survey: Survey, ways_per_turn: Ways) -> Graph {
   // Every move with a step is also an exit.
   var steps: List<Sky> = [0]
   for exits in survey.exit_sets {
@@ -55,7 +60,7 @@ pub fn Graph.new(take survey: Survey, ways_per_turn: u32) -> Graph {
 
   var runs = [0; most_skies]
   for at, step in steps { runs[step] = at }
-  exit_sets = survey.exit_sets.map(exits => {
+  exit_sets: List<List<(Int, Ways)>> = survey.exit_sets.map(exits => {
     exits.map(exit => (Int(exit.status) * steps.size + runs[exit.step], exit.ways / survey.unit))
   })
 
@@ -70,7 +75,9 @@ pub fn Graph.new(take survey: Survey, ways_per_turn: u32) -> Graph {
   var places = List.filled(order.size, u32(0))
   for place, row in order { places[row] = u32(place) }
 
-  (edges, starts) = turn_around(survey, order, places, runs, steps.size)
+  is_heavy = ways_per_turn / survey.unit > u32.max_value()
+  var heavy_ways = if is_heavy { some(List.filled(survey.links.size, Ways(0))) } else { none }
+  (edges, starts) = turn_around(survey, order, places, runs, steps.size, edit heavy_ways)
   var most_ways_in: u64 = 0
   for place in 0..order.size {
     into = edges[starts[place * steps.size]..starts[(place + 1) * steps.size]]
@@ -87,6 +94,7 @@ pub fn Graph.new(take survey: Survey, ways_per_turn: u32) -> Graph {
     edges,
     starts,
     most_ways_in,
+    heavy_ways,
   }
 }
 
@@ -98,6 +106,7 @@ fn turn_around(
   places: [u32],
   runs: [Int],
   runs_per_row: Int,
+  edit heavy_ways: List<Ways>?,
 ) -> (List<Edge>, List<Int>) {
   var starts = List.filled(order.size * runs_per_row + 1, 0)
   for at, link in survey.links {
@@ -112,7 +121,12 @@ fn turn_around(
     for at, link in survey.links_from(row) {
       edit start = starts[places[link.to] * runs_per_row + runs[steps[at]]]
       start -= 1
-      edges[start] = Edge { from: u32(place), ways: link.ways / survey.unit }
+      edges[start].from = u32(place)
+      if edit heavy_ways is some(all) {
+        all[start] = link.ways / survey.unit
+      } else {
+        edges[start].ways = u32(link.ways / survey.unit)
+      }
     }
   }
 
@@ -146,7 +160,7 @@ fn divide(
   survey: Survey,
   order: [u32],
   last_turn_of: [u32],
-  exit_sets: [List<(Int, u32)>],
+  exit_sets: [List<(Int, Ways)>],
 ) -> (List<Row>, List<Part>) {
   var rows = List<Row>(), parts = List<Part>()
   rows.reserve_exact(order.size)

@@ -6,6 +6,7 @@
 import big { Nat }
 import ./counts { Census }
 import ./graph { Graph }
+import ./turn { Ways }
 import ./weather { Sky, Weather }
 
 // One of a census's numbers counts so many times.
@@ -24,7 +25,7 @@ pub type Interleaving {
 // unit is how many of the rules' ways make one of the graph's.
 pub fn Interleaving.new(
   weather: Weather,
-  unit: u32,
+  unit: Ways,
   graph: Graph,
   take start: Census,
 ) -> Interleaving {
@@ -33,7 +34,7 @@ pub fn Interleaving.new(
   var fatal = List.filled_by(weather.skies, sky => {
     deadly =
       weather.gusts.filter(gust => not (gust.step is some(step) and weather.survives(sky, step)))
-    Nat.from_u64(u64(deadly.sum(gust => Int(gust.ways / unit))))
+    Nat.from_u64(u64(deadly.sum(gust => gust.ways / unit)))
   })
 
   var mixes = List<Mix>()
@@ -47,12 +48,12 @@ pub fn Interleaving.new(
 
 // Takes the ways for something to happen from each sky, and returns the ways for it to happen after
 // one more storm face.
-fn one_face_earlier(weather: Weather, unit: u32, ways: [Nat]) -> List<Nat> {
+fn one_face_earlier(weather: Weather, unit: Ways, ways: [Nat]) -> List<Nat> {
   List.filled_by(weather.skies, sky => {
     var total = Nat.zero()
     for gust in weather.gusts {
       if gust.step is some(step) and weather.survives(sky, step) {
-        total = total.add(ways[sky + step].mul(Nat.from_u64(gust.ways / unit)))
+        total = total.add(ways[sky + step].mul(Nat.from_u64(u64(gust.ways / unit))))
       }
     }
 

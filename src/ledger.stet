@@ -97,7 +97,7 @@ fn Ledger.under(
   survey = exploring.explore(rules, habit, storms, turns, positions)
   (unit, found) = (survey.unit, survey.positions)
   graph = Graph.new(survey, rules.ways_per_turn())
-  storm_ways = storms.gusts.sum(gust => Int(gust.ways / unit))
+  storm_ways = storms.gusts.sum(gust => gust.ways / unit)
   counts = Counts.start(graph, storms)
   one = Nat.from_u64(1)
   Ledger {

@@ -165,8 +165,10 @@ fn main() -> u8 {
         1,
         "the piles, paths and storms don't fit in 64 bits: use fewer or smaller ones",
       )
-      TooManyChoices(_) =>
-        report_error(1, "one turn can go too many ways to count: put fewer choices on a face")
+      TooManyChoices(_) => report_error(
+        1,
+        "one turn can go too many ways to count: lower the number of faces, or of choices on a face",
+      )
       UnknownName { name } =>
         report_error(2, "--keep: there's no pile, path or storm called '{name}'")
       io.Error(error) => report_error(2, "{error}")

@@ -79,8 +79,10 @@ test "a game that's too large to count is refused" with scenarios {
   with_tool(() => {
     expect run_command("-", input: "{tiny_game}pile a 1000000000\npile b 1000000000\npile c 2")
       == refusal(1, "the piles, paths and storms don't fit in 64 bits: use fewer or smaller ones")
-    expect run_command("-", input: "{tiny_game}face rest{" or rest".repeat(22)}")
-      == refusal(1, "one turn can go too many ways to count: put fewer choices on a face")
+    expect run_command("-", input: "{tiny_game}face rest{" or rest".repeat(42)}") == refusal(
+      1,
+      "one turn can go too many ways to count: lower the number of faces, or of choices on a face",
+    )
   })
 }
 

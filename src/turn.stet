@@ -11,22 +11,24 @@ import ./habits { Habit }
 import ./packing { State }
 import ./symmetry { Symmetry }
 
-// So many of a turn's ways lead to this state.
-pub data Move { state: State, ways: u32 }
+pub type Ways = Int where 0 <= it
 
-// The ways that a turn can go don't fit in 32 bits.
+// So many of a turn's ways lead to this state.
+pub data Move { state: State, ways: Ways }
+
+// The ways that a turn can go don't fit in 63 bits.
 pub data TooManyChoices {}
 
 pub type Rules {
   pub readonly board: Board,
   pub readonly symmetry: Symmetry,
   pub readonly faces: List<Face>,
-  pub readonly ways_per_face: u32,
+  pub readonly ways_per_face: Ways,
 }
   claim every face in @faces { splits_evenly(@ways_per_face, face.decisions, 0) }
 
 pub fn Rules.new(game: Game) -> Rules {
-  var ways_per_face: u32 = 1
+  var ways_per_face: Ways = 1
   for at, face in game.faces {
     needed = ways_to_split(face)
     common = common_multiple(ways_per_face, needed)
@@ -46,13 +48,13 @@ pub fn Rules.keeping(self, is_kept: fn(Face) -> Bool) -> Rules {
   Rules { ..self, faces: @faces.filter(is_kept) }
 }
 
-pub fn Rules.ways_per_turn(self) -> u32 { u32(@faces.size * @ways_per_face) }
+pub fn Rules.ways_per_turn(self) -> Ways { @faces.size * @ways_per_face }
 
 // Returns a number that splits evenly at each decision, however many of its choices are picked.
-fn ways_to_split(face: Face) -> u32 {
+fn ways_to_split(face: Face) -> Ways {
   claim if succeeds { result > 0 and splits_evenly(result, face.decisions, 0) }
 
-  var ways: u32 = 1
+  var ways: Ways = 1
   for at, decision in reverse face.decisions {
     multiple = multiple_of_all_up_to(max(decision.choices.size, 1))
     proof one_more_decision(ways, multiple, face.decisions, at)
@@ -62,26 +64,26 @@ fn ways_to_split(face: Face) -> u32 {
   ways
 }
 
-fn multiple_of_all_up_to(most: Size) -> u32 {
+fn multiple_of_all_up_to(most: Size) -> Ways {
   claim if succeeds {
     result > 0 and every picks in 1..most + 1 { result % picks == 0 }
   }
 
-  var multiple: u32 = 1
+  var multiple: Ways = 1
   for picks in 1..most + 1 { multiple = common_multiple(multiple, picks) }
 
   multiple
 }
 
-fn common_multiple(a: u32, b: Int) -> u32 {
+fn common_multiple(a: Ways, b: Int) -> Ways {
   require a > 0, b > 0
   claim if succeeds { result > 0 and result % a == 0 and result % b == 0 }
 
-  factor = Int(a).gcd(b)
+  factor = a.gcd(b)
   multiply(a, b / factor)
 }
 
-fn multiply(a: u32, b: Int) -> u32 { u32.of(i128(a) * b) else fail TooManyChoices {} }
+fn multiply(a: Ways, b: Ways) -> Ways { a.checked_mul(b) else fail TooManyChoices {} }
 
 // Lists that are kept from one state to the next, so that a turn doesn't allocate.
 pub type Scratch { picks: List<State> = [], before: List<Move> = [], after: List<Move> = [] }
@@ -139,7 +141,7 @@ fn decide(
     }
 
     habit.choose(board, move.state, face.decisions[at], edit picks)
-    ways = move.ways / u32(picks.size)
+    ways = move.ways / picks.size
     for given, state in picks {
       invariant total(after) == total(before[..done]) + given * ways
       invariant all_split(after, face.decisions, at + 1)

@@ -7,7 +7,7 @@ const tracks = "pile cones 2\npile nuts 1\nstorm rain 1\n"
 fn rules_for(faces: Str) -> Rules { Rules.new(description.parse("{tracks}{faces}")) }
 
 // Returns the cones, nuts and steps of rain that are left after the first turn, with their ways.
-fn first_turn(habit: Habit, faces: Str) -> List<(List<Int>, u32)> {
+fn first_turn(habit: Habit, faces: Str) -> List<(List<Int>, Ways)> {
   rules = rules_for(faces)
   var moves = List<Move>(), scratch = Scratch.new()
   rules.play(habit, rules.board.start, edit moves, edit scratch)
@@ -33,12 +33,12 @@ test "no decision is made once the game is over" {
     == [([0, 0, 1], 2)]
 }
 
-test "a turn whose ways don't fit in 32 bits is refused" {
-  expect rules_for("face rest{" or rest".repeat(21)}").ways_per_turn() == 232_792_560
-  expect rules_for("face rest{" or rest".repeat(22)}") fails TooManyChoices {}
+test "a turn whose ways don't fit in 63 bits is refused" {
+  expect rules_for("face rest{" or rest".repeat(41)}").ways_per_turn() == 219_060_189_739_591_200
+  expect rules_for("face rest{" or rest".repeat(42)}") fails TooManyChoices {}
 
-  picks = "face gather any{" then gather any".repeat(30)}"
-  expect rules_for(picks).ways_per_turn() == 1 << 31
+  picks = "face gather any{" then gather any".repeat(61)}"
+  expect rules_for(picks).ways_per_turn() == 1 << 62
   expect rules_for("{picks}\nface rest") fails TooManyChoices {}
 }
 

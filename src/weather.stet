@@ -7,7 +7,7 @@
 import ./game { Choice, Decision, Face, Verb }
 import ./habits { Habit }
 import ./packing { Field, State }
-import ./turn { Move, Rules, Scratch }
+import ./turn { Move, Rules, Scratch, Ways }
 
 // A set of skies is one word, with a bit for each.
 pub const most_skies = 64
@@ -17,7 +17,7 @@ pub type Sky = Int where 0 <= it < most_skies
 type Storm { field: Field, size: Int, stride: Int }
 
 // So many of a turn's ways take this step, or with none, bring a storm in from any sky.
-pub data Gust { step: Sky?, ways: u32 }
+pub data Gust { step: Sky?, ways: Ways }
 
 // A storm face does nothing but advance these storms. It does the same to every row, so the rows
 // needn't be pushed through it, and have counts only for the skies that the other faces can make.

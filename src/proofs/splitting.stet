@@ -23,7 +23,7 @@ proof fn sum_splits(a: Int, b: Int, decisions: [Decision], from: Int) {
 
 // Merging two moves gives one that still splits evenly.
 proof fn sums_split(decisions: [Decision], from: Int) {
-  claim every a: u32, b: u32 {
+  claim every a: Ways, b: Ways {
     if splits_evenly(a, decisions, from) and splits_evenly(b, decisions, from) {
       splits_evenly(a + b, decisions, from)
     }
