@@ -7,11 +7,11 @@ import ./toys { Toy, varied_toy }
 fn rules_for(text: Str) -> Rules { Rules.new(description.parse(text)) }
 
 // Returns the forecast and the turns that it took, having compared it with a complete ledger's.
-fn settled(text: Str, turns: Int) -> (Forecast, Int) {
+fn settled(text: Str, turns: Int, habit: Habit = :random) -> (Forecast, Int) {
   rules = rules_for(text)
-  var ledger = Ledger.open(rules, :random, turns)
+  var ledger = Ledger.open(rules, habit, turns)
   forecast = Forecast.settle(rules, edit ledger)
-  expect forecast == Forecast.if_settled(Ledger.count(rules, :random, turns), false)
+  expect forecast == Forecast.if_settled(Ledger.count(rules, habit, turns), false)
   (forecast, ledger.tallies.size - 1)
 }
 
@@ -20,6 +20,14 @@ const toss = "pile cones 1\nstorm rain 1\nface gather cones\nface advance rain\n
 test "counting stops when the games that are left can't change the report" {
   (forecast, turns) = settled("{toss}face rest", 100)
   expect forecast.win == "50.00%" and forecast.unfinished == "<0.01%" and turns == 10
+}
+
+// The games that last are those that keep calming the rain, which has to come nearer first.
+test "and does when a game has to get worse before it can go on for ever" {
+  text = "pile cones 4\npile acorns 4\nstorm rain 4\n"
+    + "face gather any\nface gather any or calm rain\nface advance rain"
+  (forecast, turns) = settled(text, 500, :careful)
+  expect forecast.win == "63.56%" and forecast.unfinished == "<0.01%" and turns < 100
 }
 
 test "it goes on while all of those games might end in time" {
