@@ -1,8 +1,8 @@
 import ./description
-import ./plain
-import ./plain_report
+import ./plain { times }
+import ./plain_report { percent, tenths }
 import ./report
-import ./toys { Toy, varied_toy }
+import ./toys { Toy, random_toy, varied_toy }
 
 fn rules_for(text: Str) -> Rules { Rules.new(description.parse(text)) }
 
@@ -98,13 +98,41 @@ test "and is however near to the last turn counting stops" {
   expect stopped_early >= 40
 }
 
-// The proof that stopping early changes nothing takes this on trust.
-test "if the slowest game is said to last, then some game does" (seed: u64, habit: Habit) {
+// Whether the plain version's last standing leaves no figure in doubt, with so many turns to come.
+fn leaves_no_doubt(standings: [plain.Standing], turns_left: Int) -> Bool {
+  now = standings[standings.size - 1]
+  (going, whole, length) = (now.going(), now.whole(), plain_report.total_length(standings))
+  percent(going, whole) == "<0.01%"
+    and [now.won, now.lost].all(part => percent(part, whole) == percent(part.add(going), whole))
+    and tenths(length, whole) == tenths(length.add(times(going, turns_left)), whole)
+}
+
+test "however far off the last turn is, counting stops once no figure is in doubt" {
   set_time_limit(120s)
-  toy = varied_toy(seed, 100)
+  (habit, turns, enough) = (each(Habit.all), 500, 40)
+  var tried = 0
+  for seed in 0..60 {
+    for toy in [varied_toy(u64(seed), 60), random_toy(u64(seed))] {
+      if not leaves_no_doubt(plain.count(toy, habit, enough), turns - enough) { continue }
+
+      rules = rules_for(toy.text())
+      var ledger = Ledger.open(rules, habit, turns)
+      _ = Forecast.settle(rules, edit ledger)
+      expect ledger.tallies.size - 1 <= enough
+      tried += 1
+    }
+  }
+
+  expect tried >= 15
+}
+
+// The proof that stopping early changes nothing takes this on trust.
+test "a game is said to last just when one does" (seed: u64, habit: Habit) {
+  set_time_limit(120s)
+  toy = each(varied_toy(seed, 100), random_toy(seed))
   rules = rules_for(toy.text())
   for turns, standing in plain.count(toy, habit, 16) {
-    if slowest_game_lasts(rules, habit, turns) { expect not standing.unfinished.is_empty() }
+    expect slowest_game_lasts(rules, habit, turns) == not standing.unfinished.is_empty()
   }
 }
 
