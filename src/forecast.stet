@@ -4,11 +4,10 @@
 // still going are too few to change anything that's printed, however they end.
 part proofs/stopping
 
+import ./fraction { Fraction }
 import ./habits { Habit }
 import ./ledger { Ledger }
-import ./packing { State }
 import ./ratio { Ratio }
-import ./turn { Move, Rules, Scratch }
 
 pub data Forecast {
   habit: Habit,
@@ -24,27 +23,27 @@ pub data Forecast {
 }
 
 // Adds as many turns to the ledger as it takes.
-pub fn Forecast.settle(rules: Rules, edit ledger: Ledger) -> Forecast {
-  claim Forecast.if_settled(ledger, slowest_game_lasts(rules, ledger.habit, ledger.turns)) == result
+pub fn Forecast.settle(edit ledger: Ledger) -> Forecast {
+  claim Forecast.if_settled(ledger, (old ledger).some_game_lasts()) == result
 
-  is_sure_to_last = slowest_game_lasts(rules, ledger.habit, ledger.turns)
+  some_game_lasts = ledger.some_game_lasts()
   loop {
-    if Forecast.if_settled(ledger, is_sure_to_last) is some(forecast) { return forecast }
+    if Forecast.if_settled(ledger, some_game_lasts) is some(forecast) { return forecast }
     ledger.add_turn()
   }
 }
 
 // A report that stops early is the one that counting to the last turn gives, whatever those turns
-// bring. Ledger.complete claims that it makes such an end. That some game does last, when the
-// slowest game says so, is only tested.
-pub proof fn stopping_early_changes_nothing(early: Ledger, is_sure_to_last: Bool, end: Ledger) {
+// bring. Ledger.complete claims that it makes such an end. That Ledger.some_game_lasts is right
+// about it is only tested.
+pub proof fn stopping_early_changes_nothing(early: Ledger, some_game_lasts: Bool, end: Ledger) {
   require not early.is_complete(), end.narrows(early), end.is_complete()
-  require not is_sure_to_last or end.unfinished_share().top > 0
-  claim if Forecast.if_settled(early, is_sure_to_last) is some(forecast) {
+  require some_game_lasts == (end.unfinished_share().top > 0)
+  claim if Forecast.if_settled(early, some_game_lasts) is some(forecast) {
     forecast.win == end.win_chance().low.percent()
       and forecast.loss == end.loss_chance().low.percent()
       and forecast.unfinished == end.last().unfinished_chance().percent()
-      and forecast.is_cut_short
+      and forecast.is_cut_short == (end.unfinished_share().top > 0)
       and forecast.positions == end.positions
       and forecast.average_turns == end.average_turns().low.decimal(1)
       and forecast.quickest_win == end.quickest_win()
@@ -52,22 +51,25 @@ pub proof fn stopping_early_changes_nothing(early: Ledger, is_sure_to_last: Bool
       and forecast.nine_in_ten_over_by == end.first_turn_over(90)
   }
 
-  if Forecast.if_settled(early, is_sure_to_last) is not none {
+  if Forecast.if_settled(early, some_game_lasts) is not none {
     same_figures(early, end)
     same_turns(early, end)
-    still_tiny(early, end)
+    if some_game_lasts { still_tiny(early, end) }
   }
 }
 
-fn Forecast.if_settled(ledger: Ledger, is_sure_to_last: Bool) -> Forecast? {
+fn Forecast.if_settled(ledger: Ledger, some_game_lasts: Bool) -> Forecast? {
   // It stops early only when fewer than one game in 20,000 is left, and one has already been won.
   claim if result is not none and not ledger.is_complete() {
-    is_sure_to_last and is_tiny(ledger.unfinished_share()) and ledger.figures().win.top > 0
+    is_tiny(ledger.unfinished_share()) and ledger.figures().win.top > 0
   }
 
   // The unfinished share only shrinks, so a tiny one is final unless it shrinks to nothing.
-  unfinished = ledger.last().unfinished_chance().percentage()
-  if not ledger.is_complete() and not (is_sure_to_last and unfinished.is_tiny()) { return none }
+  var unfinished = ledger.last().unfinished_chance().percentage()
+  if not ledger.is_complete() {
+    if not unfinished.is_tiny() { return none }
+    if not some_game_lasts { unfinished = Fraction.of(0, 1).percentage() }
+  }
 
   // Nine games in ten have ended by now. If none was won but one still could be, win has no text.
   Forecast {
@@ -75,7 +77,7 @@ fn Forecast.if_settled(ledger: Ledger, is_sure_to_last: Bool) -> Forecast? {
     win: try ledger.win_chance().percent(),
     loss: try ledger.loss_chance().percent(),
     unfinished: unfinished.text(),
-    is_cut_short: not ledger.last().unfinished.is_zero(),
+    is_cut_short: not unfinished.is_zero,
     positions: ledger.positions else panic("a forecast's ledger counts its positions"),
     average_turns: try ledger.average_turns().decimal(1),
     quickest_win: ledger.quickest_win(),
@@ -85,26 +87,3 @@ fn Forecast.if_settled(ledger: Ledger, is_sure_to_last: Bool) -> Forecast? {
 }
 
 spec fn is_tiny(share: Ratio) -> Bool { 0 < 20_000 * share.top < share.bottom }
-
-// Plays the game in which each turn leaves the most to do. If it's unfinished after the last turn,
-// then that can happen. If it isn't, another game might be.
-fn slowest_game_lasts(rules: Rules, habit: Habit, turns: Int) -> Bool {
-  board = rules.board
-  var state = board.start, seen = Set<State>(), moves = List<Move>(), scratch = Scratch.new()
-  for _ in 0..turns {
-    if seen.has(state) { break }  // It can go around that circle for ever.
-    seen.add(state)
-
-    rules.play(habit, state, edit moves, edit scratch)
-    moves.retain(move => board.status(move.state) is :playing)
-    slowest = moves.max_by(
-      move => (
-        board.storms.sum(storm => storm.get(move.state)),
-        board.jobs.sum(job => job.get(move.state)),
-      )
-    ) else return false
-    state = slowest.state
-  }
-
-  true
-}

@@ -3,14 +3,19 @@ import ./plain { times }
 import ./plain_report { percent, tenths }
 import ./report
 import ./toys { Toy, random_toy, varied_toy }
+import ./turn { Rules }
 
 fn rules_for(text: Str) -> Rules { Rules.new(description.parse(text)) }
+
+fn lasts(rules: Rules, habit: Habit, turns: Int) -> Bool {
+  Ledger.open(rules, habit, turns).some_game_lasts()
+}
 
 // Returns the forecast and the turns that it took, having compared it with a complete ledger's.
 fn settled(text: Str, turns: Int, habit: Habit = :random) -> (Forecast, Int) {
   rules = rules_for(text)
   var ledger = Ledger.open(rules, habit, turns)
-  forecast = Forecast.settle(rules, edit ledger)
+  forecast = Forecast.settle(edit ledger)
   expect forecast == Forecast.if_settled(Ledger.count(rules, habit, turns), false)
   (forecast, ledger.tallies.size - 1)
 }
@@ -30,10 +35,18 @@ test "and does when a game has to get worse before it can go on for ever" {
   expect forecast.win == "63.56%" and forecast.unfinished == "<0.01%" and turns < 100
 }
 
-test "it goes on while all of those games might end in time" {
+test "it tells whether all of those games end in time" {
   race = "pile cones 1\nstorm rain 30\nface gather cones\nface advance rain"
   expect settled(race, 100).0.unfinished == "0%"
   expect settled(race, 29).0.unfinished == "<0.01%"
+}
+
+// The slowest game gathers one cone at a time, and ends on the 300th turn.
+test "and stops early either way" {
+  text = "pile cones 300\nstorm rain 1\nface gather cones\nface gather 300 cones\nface advance rain"
+  (last_turn, unfinished) = each((299, "<0.01%"), (300, "0%"))
+  (forecast, turns) = settled(text, last_turn)
+  expect forecast.unfinished == unfinished and turns < 20
 }
 
 test "it goes on while a first win or loss might yet come" {
@@ -46,20 +59,20 @@ test "it goes on while a first win or loss might yet come" {
   expect settled(far_loss, 24).0.loss == "0%"
 }
 
-test "the slowest game lasts only if it can be played" {
-  expect not slowest_game_lasts(rules_for(toss), :random, 1)
-  expect slowest_game_lasts(rules_for("{toss}face rest"), :random, Int.max_value())
+test "a game lasts only if it can be played" {
+  expect not lasts(rules_for(toss), :random, 1)
+  expect lasts(rules_for("{toss}face rest"), :random, Int.max_value())
 
   rules = rules_for("pile cones 2\nstorm rain 1\nface gather cones or rest")
-  expect slowest_game_lasts(rules, :random, 9) and slowest_game_lasts(rules, :greedy, 1)
-  expect not slowest_game_lasts(rules, :greedy, 2)
+  expect lasts(rules, :random, 9) and lasts(rules, :greedy, 1)
+  expect not lasts(rules, :greedy, 2)
 }
 
 // Returns whether counting stopped early.
 fn expect_plain_report(toy: Toy, habit: Habit, turns: Int) -> Bool {
   rules = rules_for(toy.text())
   var ledger = Ledger.open(rules, habit, turns)
-  forecasts = [Forecast.settle(rules, edit ledger)]
+  forecasts = [Forecast.settle(edit ledger)]
   printed = "{report.chances(forecasts, turns)}\n{report.lengths(forecasts, turns)}"
   expect plain_report.cells(printed) == plain_report.forecasts(toy, [habit], turns)
   not ledger.is_complete()
@@ -86,7 +99,7 @@ test "and is however near to the last turn counting stops" {
     stop = {
       rules = rules_for(toy.text())
       var ledger = Ledger.open(rules, habit, 60)
-      _ = Forecast.settle(rules, edit ledger)
+      _ = Forecast.settle(edit ledger)
       ledger.tallies.size - 1
     }
 
@@ -117,7 +130,7 @@ test "however far off the last turn is, counting stops once no figure is in doub
 
       rules = rules_for(toy.text())
       var ledger = Ledger.open(rules, habit, turns)
-      _ = Forecast.settle(rules, edit ledger)
+      _ = Forecast.settle(edit ledger)
       expect ledger.tallies.size - 1 <= enough
       tried += 1
     }
@@ -132,7 +145,7 @@ test "a game is said to last just when one does" (seed: u64, habit: Habit) {
   toy = each(varied_toy(seed, 100), random_toy(seed))
   rules = rules_for(toy.text())
   for turns, standing in plain.count(toy, habit, 16) {
-    expect slowest_game_lasts(rules, habit, turns) == not standing.unfinished.is_empty()
+    expect lasts(rules, habit, turns) == not standing.unfinished.is_empty()
   }
 }
 
@@ -140,6 +153,6 @@ test "a game is said to last just when one does" (seed: u64, habit: Habit) {
 test "a long game that has to end isn't said to last" {
   text = "pile cones 60\nstorm rain 1\nface gather cones or rest\nface advance rain"
   habit = each(Habit.all)
-  expect slowest_game_lasts(rules_for(text), habit, 59)
-  expect slowest_game_lasts(rules_for(text), habit, 60) == (habit is :random)
+  expect lasts(rules_for(text), habit, 59)
+  expect lasts(rules_for(text), habit, 60) == (habit is :random)
 }

@@ -9,6 +9,7 @@ import ./fraction { Fraction }
 import ./graph { Graph }
 import ./habits { Habit }
 import ./interleaving { Interleaving }
+import ./lasting
 import ./ratio { Ratio }
 import ./turn { Rules }
 import ./weather { Weather }
@@ -30,6 +31,7 @@ pub type Ledger {
   pub readonly tallies: List<Tally>,  // One for the start, and one for each turn so far.
   turns_taken: Nat,                   // The turns that all of the last tally's outcomes have had.
   ways_per_turn: Nat,
+  weather: Weather,
   graph: Graph,
   counts: Counts,
   interleaving: Interleaving,
@@ -108,6 +110,7 @@ fn Ledger.under(
     turns_taken: Nat.zero(),
     ways_per_turn: Nat.from_u64(u64(graph.ways_per_turn + storm_ways)),
     interleaving: Interleaving.new(storms, unit, graph, counts.census),
+    weather: storms,
     graph,
     counts,
   }
@@ -160,6 +163,12 @@ pub fn Ledger.effort(self) -> Int { @counts.effort(@graph) }
 
 // If there's none, no game is won by the last turn. If there's one, a storm may yet come first.
 pub fn Ledger.has_winning_move(self) -> Bool { @graph.has_winning_move() }
+
+// Whether any game is unfinished after the last turn, however few turns have been counted.
+pub fn Ledger.some_game_lasts(self) -> Bool {
+  most = lasting.most_turns(@graph, @weather) else return true
+  most >= @turns
+}
 
 pub fn Ledger.last(self) -> read Tally { @tallies[@tallies.size - 1] }
 

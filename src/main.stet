@@ -113,7 +113,7 @@ fn run(options: Options) {
   var forecasts = List<Forecast>(), ledgers = List<Ledger>()
   counted = parallel.map(habits, habit => {
     var ledger = Ledger.open(rules, habit, turns)
-    forecast = Forecast.settle(rules, edit ledger)
+    forecast = Forecast.settle(edit ledger)
     (forecast, if options.target is none { none } else { some(ledger) })
   })
 

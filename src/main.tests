@@ -1379,3 +1379,34 @@ test "a game with very many ways is ranked as the plain version has it" (seed: u
         + plain_ranking.ranking(toy, target, [:random], 5, 999)
   })
 }
+
+test "a small game with a calm is answered for a million turns" with scenarios {
+  game = """
+    pile cones 4
+    pile acorns 4
+    storm rain 4
+    face gather any
+    face gather any or calm rain
+    face advance rain
+
+    """
+
+  expected = """
+    Chances within 1,000,000 turns
+    children     win    lose  unfinished  positions
+    random    52.18%  47.82%      <0.01%         96
+    greedy    47.26%  52.74%          0%         60
+    careful   63.56%  36.44%      <0.01%         48
+
+    Length in turns (an unfinished game counts as 1000000)
+    children  average  quickest win  half over by  9 in 10 over by
+    random       10.6             8            11               14
+    greedy        9.1             8            10               11
+    careful      13.1             8            13               19
+
+    """
+
+  with_tool(() => {
+    expect run_command("- --turns 1000000", input: game) == CommandResult { stdout: expected }
+  })
+}
