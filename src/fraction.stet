@@ -22,27 +22,32 @@ pub fn Fraction.compare(self, other: Fraction) -> Int {
   @top.mul(other.bottom).compare(other.top.mul(@bottom))
 }
 
-// A stable sort, smallest first. std's sorts are only proved to give an order if the comparison is
-// known to return, and one that multiplies numbers of any size isn't.
-pub fn sort<T>(edit items: List<T>, key: fn(T) -> read Fraction) {
-  claim is_permutation(items, old items)
-  claim every later in 0..items.size {
+pub spec fn is_sorted<T>(items: [T], key: fn(T) -> read Fraction) -> Bool {
+  every later in 0..items.size {
     every at in 0..later { key(items[at]).value().is_at_most(key(items[later]).value()) }
   }
+}
+
+// A stable sort, smallest first, that's quick for items that are nearly in order. std's sorts are
+// only proved to give an order if the comparison is known to return, and one that multiplies
+// numbers of any size isn't.
+pub fn sort<T>(edit items: List<T>, key: fn(T) -> read Fraction) {
+  claim is_permutation(items, old items) and is_sorted(items, key)
+
+  unsorted = replace(edit items, [])
+  for item in take unsorted { insert_in_order(edit items, item, key) }
+}
+
+// The item goes after any that are equal to it.
+pub fn insert_in_order<T>(edit items: List<T>, take item: T, key: fn(T) -> read Fraction) {
+  proved require is_sorted(items, key)
+  claim is_sorted(items, key)
 
   proof ratio.always_in_order()
-  for next in 1..items.size {
-    invariant is_permutation(items, old items)
-    invariant every later in 0..next {
-      every at in 0..later { key(items[at]).value().is_at_most(key(items[later]).value()) }
-    }
-
-    item = items.remove(next)
-    place = items[..next].partition_point(other => key(other).compare(key(item)) <= 0)
-    prove every at in 0..place { key(items[at]).value().is_at_most(key(item).value()) }
-    prove every at in place..next { key(item).value().is_at_most(key(items[at]).value()) }
-    items.insert(place, item)
-  }
+  place = items.partition_point(other => key(other).compare(key(item)) <= 0)
+  prove every at in 0..place { key(items[at]).value().is_at_most(key(item).value()) }
+  prove every at in place..items.size { key(item).value().is_at_most(key(items[at]).value()) }
+  items.insert(place, item)
 }
 
 pub fn Fraction.distance(self, other: Fraction) -> Fraction {

@@ -105,6 +105,10 @@ fn likeliest_first(take entries: List<Entry>, goal: Goal) -> List<Entry> {
 
 // The next entry is the last one that's waiting.
 type Agenda { waiting: List<Entry>, placings: List<Placing> = [], put_off: List<Entry> = [] }
+  claim fraction.is_sorted(@placings, greatest_miss)
+
+fn least_miss(placing: Placing) -> read Fraction { placing.trial.miss.low }
+fn greatest_miss(placing: Placing) -> read Fraction { placing.trial.miss.high }
 
 // Returns every entry that may be among the top. Which others are returned depends on the order in
 // which the cores finish, but the ranking doesn't.
@@ -142,7 +146,8 @@ fn try_each(take start: Agenda, unchanged: Placing, goal: Goal, patience: Int) -
     finish: (edit agenda, take result) => {
       (verdict, entry) = take result
       match take verdict {
-        :settled(trial) => agenda.placings.push(Placing { entry, trial })
+        :settled(trial) =>
+          fraction.insert_in_order(edit agenda.placings, Placing { entry, trial }, greatest_miss)
         :undecided => agenda.put_off.push(entry)
         :dropped => {}
       }
@@ -175,24 +180,21 @@ fn try_out(entry: Entry, rival: Bounds?, unchanged: Placing, goal: Goal, patienc
 // Returns a miss such that anything surely farther has top changes that are surely nearer.
 fn miss_to_beat(placings: [Placing], top: Int) -> Bounds? {
   require top > 0
+  proved require fraction.is_sorted(placings, greatest_miss)
   claim if result is some(rival) { changes_as_near_as(rival, placings) >= top }
 
-  var misses = List<Bounds>()
+  var passed = 0
   for done, placing in placings {
-    invariant every rival: Bounds {
-      misses.count(miss => is_as_near(miss, rival)) == changes_as_near_as(rival, placings[..done])
-    }
+    invariant passed == placings[..done].sum(one => one.entry.changes.size)
 
-    misses.grow_by(placing.entry.changes.size, placing.trial.miss)
+    passed += placing.entry.changes.size
+    if passed >= top {
+      prove changes_as_near_as(placing.trial.miss, placings[..done + 1]) == passed
+      return placing.trial.miss
+    }
   }
 
-  spec unsorted = misses
-  fraction.sort(edit misses, miss => miss.high)
-  if misses.size < top { return none }
-  prove misses[..top].count(miss => is_as_near(miss, misses[top - 1])) == top
-  prove misses.count(miss => is_as_near(miss, misses[top - 1])) >= top
-  prove unsorted.count(miss => is_as_near(miss, misses[top - 1])) >= top
-  misses.swap_remove(top - 1)
+  none
 }
 
 spec fn is_as_near(miss: Bounds, rival: Bounds) -> Bool {
@@ -213,20 +215,17 @@ fn put_top_in_order(edit placings: List<Placing>, goal: Goal) {
   claim is_in_order(placings, shown_count(placings, goal.top))
 
   loop {
-    fraction.sort(edit placings, placing => placing.trial.miss.low)
-    at = find_doubtful(placings, shown_count(placings, goal.top)) else return
-    rules = placings[at].entry.rules
-    ledgers = parallel.map(goal.habits, habit => Ledger.count(rules, habit, goal.turns))
-    placings[at].trial = Trial.of(ledgers, goal.chance())
+    fraction.sort(edit placings, least_miss)
+    doubtful = find_doubtful(placings, shown_count(placings, goal.top))
+    if doubtful.is_empty() { return }
+
+    trials = parallel.map(doubtful, at => goal.count_in_full(placings[at].entry.rules))
+    for place, trial in take trials { placings[doubtful[place]].trial = trial }
   }
 }
 
-spec fn is_sorted_by_least_miss(placings: [Placing]) -> Bool {
-  every later in 0..placings.size {
-    every at in 0..later {
-      placings[at].trial.miss.low.value().is_at_most(placings[later].trial.miss.low.value())
-    }
-  }
+fn Goal.count_in_full(self, rules: Rules) -> Trial {
+  Trial.of(parallel.map(@habits, habit => Ledger.count(rules, habit, @turns)), @chance())
 }
 
 spec fn is_in_order(placings: [Placing], shown: Int) -> Bool {
@@ -262,35 +261,24 @@ spec fn changes_in(placings: [Placing]) -> Int {
   placings.sum(placing => placing.entry.changes.count(((_, change)) => change is not none))
 }
 
-// Returns a placing that has to be exact before the first few are known to be in order.
-fn find_doubtful(placings: [Placing], shown: Int) -> Int? {
-  proved require is_sorted_by_least_miss(placings)
-  claim if result is none { is_in_order(placings, shown) }
-
-  for at in 0..shown {
-    if find_doubtful_from(placings, at) is some(doubtful) { return doubtful }
-  }
-
-  none
-}
-
-// Returns this placing or a later one, if it has to be exact before their order is known.
-fn find_doubtful_from(placings: [Placing], at: Size) -> Int? {
-  proved require is_sorted_by_least_miss(placings)
-  claim if result is none {
-    every later in at + 1..placings.size { is_no_farther(placings[at], placings[later]) }
-  }
+// Returns placings that have to be exact before the first few are known to be in order. Counting
+// those may show that others have to be too.
+fn find_doubtful(placings: [Placing], shown: Int) -> List<Int> {
+  proved require fraction.is_sorted(placings, least_miss)
+  claim if result.is_empty() { is_in_order(placings, shown) }
 
   proof ratio.always_in_order()
-  for later in at + 1..placings.size {
-    invariant every done in at + 1..later { is_no_farther(placings[at], placings[done]) }
+  List.filled_by(placings.size, at => at).filter(at => is_doubtful(placings, shown, at))
+}
 
-    if placings[at].trial.miss.is_below(placings[later].trial.miss) { break }
-    if not placings[at].trial.miss.is_exact() { return at }
-    if not placings[later].trial.miss.is_exact() { return later }
-  }
-
-  none
+// A placing that isn't exact is in doubt if it's shown and may be no nearer than the next. It's
+// also in doubt if it may be as near as a shown one before it, however near that turns out to be.
+fn is_doubtful(placings: [Placing], shown: Int, at: Int) -> Bool {
+  miss = placings[at].trial.miss
+  before = min(at, shown) - 1
+  not miss.is_exact()
+    and ((at < shown and at + 1 < placings.size and not miss.is_below(placings[at + 1].trial.miss))
+      or (before >= 0 and miss.low.compare(placings[before].trial.miss.low) <= 0))
 }
 
 fn top_rows(placings: [Placing], top: Int) -> List<Row> {

@@ -79,7 +79,7 @@ test "a miss whose bounds only touch an exact one's is in doubt" {
     Placing { entry: Entry { rules, changes: [] }, trial }
   })
 
-  expect find_doubtful(placings, 1) == 1
+  expect find_doubtful(placings, 1) == [1]
 }
 
 // Without its rain face, only the last turn can tell whether the game is sure to be won. The sample
