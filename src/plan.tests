@@ -3,6 +3,7 @@ import ./habits { Habit }
 import ./plain_ranking { Limits }
 import ./plain_report
 import ./report
+import ./samples { tiny_game }
 import ./toys { Toy, varied_toy }
 import ./tuning { Percent }
 
@@ -25,9 +26,6 @@ fn goal_of(target: Percent, turns: Int = 100, longest: Int? = none) -> Goal {
 fn Plan.words(self) -> List<Text> {
   @rows.filter_map(row => row.change.map(change => change.words)) + [Text(@ending.words)]
 }
-
-// It's won three times in four, and takes one turn or two.
-const tiny_game = "pile cones 1\nstorm rain 2\nface gather cones\nface advance rain\n"
 
 test "off by exactly one point is close enough" {
   expect planned(tiny_game, goal_of(each(74, 75, 76)), 5).words() == ["close enough"]
