@@ -1,40 +1,66 @@
 // Compares all that's printed and saved with the plain version, for generated games.
 import server/scenarios { read_file, run_command }
 import ../description
+import ../game { Game }
 import ../habits { Habit }
 import ../main { with_tool }
-import ../plain_ranking { Limits }
+import ../plain_ranking { Limits, random_limits }
 import ../plain_report
-import ../toys { toy_with_equal_piles, toy_with_many_ways, varied_toy }
+import ../toys { Toy, toy_with_equal_piles, toy_with_many_ways, varied_toy }
 import ../tuning { Percent }
+
+// What's asked of both versions. With no habit, it's for all three.
+type Request {
+  toy: Toy,
+  target: Percent,
+  turns: Int,
+  habit: Habit? = none,
+  limits: Limits = Limits {},
+}
+
+fn Request.habits(self) -> List<Habit> { Habit.all.filter(one => @habit is none or @habit == one) }
+
+// Expects the command to print the plain version's report, and then these lines.
+fn Request.expect_printed(self, more_options: Str, lines: [Text]) {
+  children = @habit.map(habit => " --children {habit.name}") else ""
+  options = "--target {@target} --turns {@turns}{children}{@limits.options(@toy)} {more_options}"
+  expect plain_report.cells(run_command("- {options}", input: @toy.text()).stdout)
+    == plain_report.forecasts(@toy, @habits(), @turns) + [""] + lines
+}
+
+fn Request.expect_plain_ranking(self, top: Int) {
+  lines = plain_ranking.ranking(@toy, @target, @habits(), @turns, top, @limits)
+  @expect_printed("--top {top}", lines)
+}
+
+// Returns the game that was saved.
+fn Request.expect_plain_plan(self, steps: Int) -> Game {
+  (lines, end) = plain_ranking.plan(@toy, @target, @habits(), @turns, steps, @limits)
+  @expect_printed("--plan {steps} --save tuned", lines)
+
+  saved = description.parse(read_file("tuned") else "")
+  expect saved == description.parse(end.text())
+  saved
+}
+
+fn even_limits(toy: Toy, seed: u64) -> Limits {
+  Limits { ..random_limits(toy, seed), sets: plain_ranking.equal_piles(toy) }
+}
 
 // The ranking goes on with the ledgers that the report stopped counting.
 test "all that's printed is what the plain version gives" (seed: u64, target: Percent)
     with scenarios {
   set_time_limit(120s)
-  toy = varied_toy(seed, 16)
-  with_tool(() => {
-    printed = run_command("- --target {target} --turns 35 --top 3", input: toy.text()).stdout
-    expect plain_report.cells(printed)
-      == plain_report.forecasts(toy, Habit.all, 35)
-        + [""]
-        + plain_ranking.ranking(toy, target, Habit.all, 35, 3)
-  })
+  request = Request { toy: varied_toy(seed, 16), target, turns: 35 }
+  with_tool(() => request.expect_plain_ranking(top: 3))
 }
 
 test "a ranking within limits is what the plain version gives" (seed: u64, target: Percent)
     with scenarios {
   set_time_limit(120s)
-  toy = varied_toy(seed, 16)
-  (limits, turns) = (plain_ranking.random_limits(toy, seed), [4, 12, 35][Int(seed % 3)])
-  with_tool(() => {
-    options = "--target {target} --turns {turns} --top 3{limits.options(toy)}"
-    printed = run_command("- {options}", input: toy.text()).stdout
-    expect plain_report.cells(printed)
-      == plain_report.forecasts(toy, Habit.all, turns)
-        + [""]
-        + plain_ranking.ranking(toy, target, Habit.all, turns, 3, limits)
-  })
+  (toy, turns) = (varied_toy(seed, 16), [4, 12, 35][Int(seed % 3)])
+  request = Request { toy, target, turns, limits: random_limits(toy, seed) }
+  with_tool(() => request.expect_plain_ranking(top: 3))
 }
 
 // With every change shown, one that was given another's figures can't hide below the top.
@@ -42,27 +68,15 @@ test "with --even, the whole ranking is what the plain version gives" (seed: u64
     with scenarios {
   set_time_limit(120s)
   toy = toy_with_equal_piles(seed, 72)
-  limits = Limits { ..plain_ranking.random_limits(toy, seed), sets: plain_ranking.equal_piles(toy) }
-  with_tool(() => {
-    options = "--target {target} --turns 10 --top 999{limits.options(toy)}"
-    expect plain_report.cells(run_command("- {options}", input: toy.text()).stdout)
-      == plain_report.forecasts(toy, Habit.all, 10)
-        + [""]
-        + plain_ranking.ranking(toy, target, Habit.all, 10, 999, limits)
-  })
+  request = Request { toy, target, turns: 10, limits: even_limits(toy, seed) }
+  with_tool(() => request.expect_plain_ranking(top: 999))
 }
 
 test "a game with very many ways is ranked as the plain version has it" (seed: u64, target: Percent)
     with scenarios {
   set_time_limit(120s)
-  toy = toy_with_many_ways(seed, 8)
-  with_tool(() => {
-    options = "--target {target} --turns 5 --top 999 --children random"
-    expect plain_report.cells(run_command("- {options}", input: toy.text()).stdout)
-      == plain_report.forecasts(toy, [:random], 5)
-        + [""]
-        + plain_ranking.ranking(toy, target, [:random], 5, 999)
-  })
+  request = Request { toy: toy_with_many_ways(seed, 8), target, turns: 5, habit: :random }
+  with_tool(() => request.expect_plain_ranking(top: 999))
 }
 
 type Steps = Int where 1 <= it <= 4
@@ -74,17 +88,11 @@ test "a plan and its saved game are what the plain version gives" (
 ) with scenarios {
   set_time_limit(120s)
   toy = varied_toy(seed, 16)
-  limits = plain_ranking.random_limits(toy, seed)
-  (lines, end) = plain_ranking.plan(toy, target, Habit.all, 12, steps, limits)
-  with_tool(() => {
-    options = "--target {target} --turns 12 --plan {steps} --save tuned{limits.options(toy)}"
-    expect plain_report.cells(run_command("- {options}", input: toy.text()).stdout)
-      == plain_report.forecasts(toy, Habit.all, 12) + [""] + lines
-    expect description.parse(read_file("tuned") else "") == description.parse(end.text())
-  })
+  request = Request { toy, target, turns: 12, limits: random_limits(toy, seed) }
+  with_tool(() => { _ = request.expect_plain_plan(steps) })
 }
 
-test "and so are a plan and its saved game, whose equal piles are still equal" (
+test "with --even, a plan and its saved game are the plain version's, and equal piles stay equal" (
   seed: u64,
   target: Percent,
   habit: Habit,
@@ -92,16 +100,10 @@ test "and so are a plan and its saved game, whose equal piles are still equal" (
 ) with scenarios {
   set_time_limit(120s)
   toy = toy_with_equal_piles(seed, 36)
-  limits = Limits { ..plain_ranking.random_limits(toy, seed), sets: plain_ranking.equal_piles(toy) }
-  (lines, end) = plain_ranking.plan(toy, target, [habit], 12, steps, limits)
+  request = Request { toy, target, turns: 12, habit, limits: even_limits(toy, seed) }
   with_tool(() => {
-    options = "--target {target} --children {habit.name} --turns 12 --plan {steps} --save tuned"
-    printed = run_command("- {options}{limits.options(toy)}", input: toy.text()).stdout
-    expect plain_report.cells(printed) == plain_report.forecasts(toy, [habit], 12) + [""] + lines
-
-    saved = description.parse(read_file("tuned") else "")
-    expect saved == description.parse(end.text())
-    for set in limits.sets {
+    saved = request.expect_plain_plan(steps)
+    for set in request.limits.sets {
       expect Set.of(set.map(at => saved.tracks[at].size)).size == 1
     }
   })
