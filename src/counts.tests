@@ -1,7 +1,7 @@
 import random
-import ./description
 import ./exploring { Exit, Link, Row, Survey }
-import ./turn { Rules, Ways }
+import ./setups { rules_for }
+import ./turn { Ways }
 
 // Makes a graph from each row's links. What's left of a row's ways win if it's even, or else lose.
 fn graph_of(links: [List<Link>], ways_per_turn: Ways) -> Graph {
@@ -81,7 +81,7 @@ test "the rows of several parts are added up" {
 // The weather for one storm that the rows' faces move, so that a sky is how far it has come.
 fn weather_of(skies: Int) -> Weather {
   text = "pile cones 1\nstorm rain {skies}\nface advance rain\nface advance rain and gather cones"
-  weather.set_apart(Rules.new(description.parse(text)), :random).0
+  weather.set_apart(rules_for(text), :random).0
 }
 
 // Each row has three links, which may have steps. The first goes around a circle of all the rows.

@@ -1,7 +1,7 @@
-import ./description
+import ./setups { rules_for }
 
 fn survey_of(text: Str, habit: Habit, turns: Size) -> Survey {
-  explore(Rules.new(description.parse(text)), habit, Weather.plain(), turns, :counted)
+  explore(rules_for(text), habit, Weather.plain(), turns, :counted)
 }
 
 const race = "pile cones 2\nstorm rain 2\nface gather cones\nface advance rain\nface rest\n"
@@ -27,7 +27,7 @@ test "all of a turn's ways leave each position, in a large game too" {
   // No two are alike.
   spills = "abcdefghijklmnop".char_list().map(name => "spill {name}").join(" and ")
   text = "{piles}storm rain 3\nstorm wind 3\nface gather any\nface advance any\nface {spills}"
-  rules = Rules.new(description.parse(text))
+  rules = rules_for(text)
   survey = explore(rules, :random, Weather.plain(), 6, :counted)
   expect survey.rows.count(row => row.first_turn == 5) > piece_size
 
@@ -39,10 +39,8 @@ test "all of a turn's ways leave each position, in a large game too" {
 }
 
 test "a row that's only reached once a storm has arrived isn't explored" {
-  rules = Rules.new(
-    description.parse(
-      "pile cones 1000\nstorm rain 3\nface gather cones and advance rain\nface advance rain"
-    )
+  rules = rules_for(
+    "pile cones 1000\nstorm rain 3\nface gather cones and advance rain\nface advance rain"
   )
   (storms, row_rules) = weather.set_apart(rules, :random)
   survey = explore(row_rules, :random, storms, 99, :counted)

@@ -6,7 +6,8 @@ import ./changes
 import ./description
 import ./game { Verb }
 import ./packing { State }
-import ./turn { Move, Rules, Scratch }
+import ./setups { rules_for }
+import ./turn { Move, Scratch }
 
 // Each verb has two names, and either can have room or none, whatever the other has.
 const open_board =
@@ -43,7 +44,7 @@ fn unfinished_positions(board: Board) -> List<State> {
 
 // Returns where the face leads random children from each position, and in how many ways out of 12.
 fn outcomes(tracks: Str, face: Str) -> List<List<(State, Int)>> {
-  rules = Rules.new(description.parse("{tracks}face {face}"))
+  rules = rules_for("{tracks}face {face}")
   var moves = List<Move>(), scratch = Scratch.new()
   unfinished_positions(rules.board).map(state => {
     rules.play(:random, state, edit moves, edit scratch)

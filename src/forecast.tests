@@ -1,11 +1,9 @@
-import ./description
 import ./plain { times }
 import ./plain_report { percent, tenths }
 import ./report
+import ./setups { rules_for }
 import ./toys { Toy, random_toy, varied_toy }
 import ./turn { Rules }
-
-fn rules_for(text: Str) -> Rules { Rules.new(description.parse(text)) }
 
 fn lasts(rules: Rules, habit: Habit, turns: Int) -> Bool {
   Ledger.open(rules, habit, turns).some_game_lasts()

@@ -1,11 +1,10 @@
-import ./description
 import ./exploring
 import ./habits { Habit }
-import ./turn { Rules }
+import ./setups { rules_for }
 import ./weather { Weather }
 
 fn graph_of(text: Str, habit: Habit) -> Graph {
-  rules = Rules.new(description.parse(text))
+  rules = rules_for(text)
   Graph.new(exploring.explore(rules, habit, Weather.plain(), 9, :counted), rules.ways_per_turn())
 }
 

@@ -1,9 +1,9 @@
-import ./description
 import ./plain
+import ./setups { rules_for }
 import ./toys { varied_toy }
 
 fn count(text: Str, habit: Habit, turns: Size) -> Ledger {
-  Ledger.count(Rules.new(description.parse(text)), habit, turns)
+  Ledger.count(rules_for(text), habit, turns)
 }
 
 fn rows(ledger: Ledger) -> List<Text> {
@@ -67,7 +67,7 @@ test "a die that has only storm faces" {
 // A change without one is dropped before any turn is counted.
 test "a game that can be won by the last turn has a winning move" (seed: u64, habit: Habit) {
   toy = varied_toy(seed, 100)
-  rules = Rules.new(description.parse(toy.text()))
+  rules = rules_for(toy.text())
   for turns, standing in plain.count(toy, habit, 8) {
     ledger = Ledger.open(rules, habit, turns, :not_counted)
     expect standing.won.is_zero() or ledger.has_winning_move()

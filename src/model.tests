@@ -1,18 +1,17 @@
 // Compares each turn's counts with those of the plain version.
 import big { Nat }
-import ./description
 import ./digits { Base }
 import ./exploring
 import ./graph { Graph }
 import ./habits { Habit }
 import ./ledger { Ledger }
 import ./plain
+import ./setups { rules_for }
 import ./toys { Act, Toy, random_toy, toy_with_many_ways, varied_toy }
-import ./turn { Rules }
 import ./weather
 
 fn count(toy: Toy, habit: Habit, turns: Size) -> Ledger {
-  Ledger.count(Rules.new(description.parse(toy.text())), habit, turns)
+  Ledger.count(rules_for(toy.text()), habit, turns)
 }
 
 fn expect_agreement(toy: Toy, habit: Habit, turns: Size) {
@@ -28,7 +27,7 @@ fn expect_agreement(toy: Toy, habit: Habit, turns: Size) {
 
   expect ledger.positions == u64(plain.positions(standings))
 
-  var uncounted = Ledger.open(Rules.new(description.parse(toy.text())), habit, turns, :not_counted)
+  var uncounted = Ledger.open(rules_for(toy.text()), habit, turns, :not_counted)
   uncounted.complete()
   expect uncounted.tallies == tallies
 }
@@ -64,7 +63,7 @@ fn Toy.mirrored(self) -> Toy {
 test "and are when two piles share their counts" (seed: u64, habit: Habit) {
   set_time_limit(120s)
   toy = random_toy(seed).mirrored()
-  expect not Rules.new(description.parse(toy.text())).symmetry.is_none()
+  expect not rules_for(toy.text()).symmetry.is_none()
   expect_agreement(toy, habit, 5)
 }
 
@@ -98,7 +97,7 @@ test "and are for every width of cell, across several planes" {
   text = "pile cones 2\npile nuts 1\nstorm rain {each(2, 3, 8, 10, 13, 28, 33, 55, 64)}\n"
     + "face gather any and advance 2 rain or advance rain\nface spill any or rest\nface advance rain\n"
     + "face rest\nface rest{" then gather nuts or rest".repeat(splits)}"
-  rules = Rules.new(description.parse(text))
+  rules = rules_for(text)
   (storms, row_rules) = weather.set_apart(rules, :random)
   graph = Graph.new(
     exploring.explore(row_rules, :random, storms, 70, :counted),
@@ -139,12 +138,12 @@ test "no habit guesses the next roll better than a coin does" {
   game = "pile a 1\npile b 1\npath gate 1\nstorm rain 1\n"
     + "face walk gate and gather a or walk gate and gather b\n"
     + "face gather a then advance rain\nface gather b then advance rain"
-  last = Ledger.count(Rules.new(description.parse(game)), each(Habit.all), 2).last()
+  last = Ledger.count(rules_for(game), each(Habit.all), 2).last()
   expect last.won.mul(Nat.from_u64(9)) == last.whole  // Seeing ahead would make it 2 in 9.
 }
 
 test "the bounds after each turn hold what the last turn gives" (seed: u64, habit: Habit) {
-  rules = Rules.new(description.parse(random_toy(seed).text()))
+  rules = rules_for(random_toy(seed).text())
   end = Ledger.count(rules, habit, 9)
   var ledger = Ledger.open(rules, habit, 9)
   while not ledger.is_complete() {

@@ -4,12 +4,12 @@ import ./plain_ranking { Limits }
 import ./plain_report
 import ./report
 import ./samples { tiny_game }
+import ./setups { rules_for }
 import ./toys { Toy, varied_toy }
 import ./tuning { Percent }
 
 fn planned(text: Str, goal: Goal, most_steps: Int) -> Plan {
-  original = description.parse(text)
-  make(original, goal.open_ledgers(Rules.new(original)), goal, most_steps)
+  make(description.parse(text), goal.open_ledgers(rules_for(text)), goal, most_steps)
 }
 
 fn goal_of(target: Percent, turns: Int = 100, longest: Int? = none) -> Goal {

@@ -1,11 +1,11 @@
 // Compares each position's moves with the plain version's. A sum of all the outcomes can't tell
 // where they went, or a win from a loss.
 import ./board { Status }
-import ./description
 import ./exploring { Survey }
 import ./habits { Habit }
 import ./packing { State }
 import ./plain
+import ./setups { rules_for }
 import ./toys { Act, Left, Side, Thing, Toy, varied_toy }
 import ./turn { Rules }
 import ./weather { Weather }
@@ -16,7 +16,7 @@ type Place = won | lost | cell(state: State, sky: Int)
 type Explored { rules: Rules, storms: Weather, survey: Survey }
 
 fn Explored.of(toy: Toy, habit: Habit, turns: Int) -> Explored {
-  rules = Rules.new(description.parse(toy.text()))
+  rules = rules_for(toy.text())
   (storms, row_rules) = weather.set_apart(rules, habit)
   survey = exploring.explore(row_rules, habit, storms, turns, :counted)
   Explored { rules, storms, survey }

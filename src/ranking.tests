@@ -10,6 +10,7 @@ import ./ledger { Ledger }
 import ./plain_ranking
 import ./plain_report
 import ./report
+import ./setups { ranking_for }
 import ./toys { Toy, idle_advance, idle_wind, varied_toy }
 import ./trial { Trial }
 import ./tuning { Goal, Percent, Ranking, Row }
@@ -39,10 +40,8 @@ fn complete_ranking(original: Game, goal: Goal) -> Ranking {
 }
 
 fn expect_agreement(text: Str, goal: Goal) {
-  original = description.parse(text)
-  ledgers = goal.habits.map(habit => Ledger.open(Rules.new(original), habit, goal.turns))
-  expect report.suggestions(tuning.rank(original, ledgers, goal), goal)
-    == report.suggestions(complete_ranking(original, goal), goal)
+  expect report.suggestions(ranking_for(text, goal), goal)
+    == report.suggestions(complete_ranking(description.parse(text), goal), goal)
 }
 
 const faces: List<Text> = [
@@ -74,9 +73,7 @@ test "the changes that are shown are those of the complete ranking" (seed: u64, 
 }
 
 fn ranked(toy: Toy, goal: Goal) -> List<Text> {
-  original = description.parse(toy.text())
-  ledgers = goal.habits.map(habit => Ledger.open(Rules.new(original), habit, goal.turns))
-  plain_report.cells(report.suggestions(tuning.rank(original, ledgers, goal), goal))
+  plain_report.cells(report.suggestions(ranking_for(toy.text(), goal), goal))
 }
 
 type Top = Int where 1 <= it <= 12

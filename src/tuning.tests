@@ -1,17 +1,14 @@
 import random
 import ./description
+import ./setups { ranking_for, rules_for }
 import ./toys { idle_advance, idle_wind }
 
-fn ranking_for(text: Str, target: Percent, top: Int = 99, turns: Int = 20) -> Ranking {
-  original = description.parse(text)
-  goal = Goal { target, habits: Habit.all.list(), turns, top }
-  ledgers = goal.habits.map(habit => Ledger.open(Rules.new(original), habit, goal.turns))
-  rank(original, ledgers, goal)
+fn goal_of(target: Percent, top: Int = 99, turns: Int = 20) -> Goal {
+  Goal { target, habits: Habit.all.list(), turns, top }
 }
 
 fn ranked(text: Str, target: Percent, top: Int = 99, turns: Int = 20) -> List<Text> {
-  ranking = ranking_for(text, target, top, turns)
-  ranking.rows.map(row => {
+  ranking_for(text, goal_of(target, top, turns)).rows.map(row => {
     chance = row.trial.chance.percent() else "unsettled"
     "{chance} {row.change.map(change => change.words) else "as it is"}"
   })
@@ -48,7 +45,8 @@ test "leaving the game alone wins a tie" {
 }
 
 test "the target is for the average of the habits" {
-  ranking = ranking_for("pile cones 1\nstorm rain 1\nface gather cones or advance rain", 80)
+  ranking =
+    ranking_for("pile cones 1\nstorm rain 1\nface gather cones or advance rain", goal_of(80))
   trial = ranking.rows[0].trial
   expect trial.by_habit.filter_map(chance => chance.percent()) == ["50.00%", "100%", "100%"]
   expect trial.miss.is_exact() and trial.miss.low.compare(Fraction.of(1, 30)) == 0
@@ -56,7 +54,7 @@ test "the target is for the average of the habits" {
 
 test "a change that wouldn't fit in a word is set aside" {
   text = "pile cones 1\nstorm a 999999999\nstorm b 999999999\nstorm c 7\nface gather cones"
-  expect ranking_for(text, 50).too_large.map(one => one.change) == [:add([3])]
+  expect ranking_for(text, goal_of(50)).too_large.map(one => one.change) == [:add([3])]
 }
 
 // The chances differ by less than a millionth, and only from the twelfth turn on.
@@ -72,7 +70,7 @@ test "changes that print the same are still in their true order" {
 
 // Left as it is, it would be taken for a tie, and might come first.
 test "a miss whose bounds only touch an exact one's is in doubt" {
-  rules = Rules.new(description.parse(coin_race))
+  rules = rules_for(coin_race)
   placings = [1, 2].map(high => {
     miss = Bounds { low: Fraction.of(1, 9), high: Fraction.of(high, 9) }
     trial = Trial { by_habit: [], chance: miss, miss, turns: miss }
@@ -119,7 +117,7 @@ test "in any order, finding the top changes takes no longer for a far-off last t
   var rng = random.new(seed)
   rng.shuffle(edit entries)
   goal = Goal { target, habits: [:random], turns: Int.max_value(), top }
-  rules = Rules.new(description.parse(text))
+  rules = rules_for(text)
   unchanged = Placing {
     entry: Entry { rules, changes: [] },
     trial: goal.settle(goal.open_ledgers(rules)),
@@ -138,20 +136,16 @@ test "in any order, finding the top changes takes no longer for a far-off last t
 // If the changes to a and c weren't known for twins, their tie would be counted to the last turn.
 test "piles on either side of a kept one still share their counts" {
   piles = ["a", "b", "c"].map(name => "pile {name} 2\nface gather {name}\n").join("")
-  original = description.parse("{piles}storm rain 3\nface advance rain")
+  text = "{piles}storm rain 3\nface advance rain"
   keep = Keep { tracks: [1, 3], die: true }
   goal = Goal { target: 90, habits: [:random], turns: 1_000_000, top: 2, keep }
-  ledgers: List<Ledger> = [Ledger.open(Rules.new(original), :random, goal.turns)]
-  expect rank(original, ledgers, goal).rows.map(row => row.change?.change)
+  expect ranking_for(text, goal).rows.map(row => row.change?.change)
     == [:remove([0]), :remove([2]), none]
 }
 
 fn allowed(text: Str, longest: Int, turns: Int, target: Percent = 50, top: Int = 99) -> List<Text> {
-  original = description.parse(text)
   goal = Goal { target, habits: [:random], turns, top, longest: Fraction.of(longest, 1) }
-  rank(original, goal.open_ledgers(Rules.new(original)), goal).rows
-    .filter_map(row => row.change.map(change => change.words))
-    .sorted()
+  ranking_for(text, goal).rows.filter_map(row => row.change.map(change => change.words)).sorted()
 }
 
 test "a game of exactly the longest length isn't too long" {

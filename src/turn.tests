@@ -1,14 +1,14 @@
 import big { Nat }
 import random
-import ./description
+import ./setups { rules_for }
 
 const tracks = "pile cones 2\npile nuts 1\nstorm rain 1\n"
 
-fn rules_for(faces: Str) -> Rules { Rules.new(description.parse("{tracks}{faces}")) }
+fn rules_for_faces(faces: Str) -> Rules { rules_for("{tracks}{faces}") }
 
 // Returns the cones, nuts and steps of rain that are left after the first turn, with their ways.
 fn first_turn(habit: Habit, faces: Str) -> List<(List<Int>, Ways)> {
-  rules = rules_for(faces)
+  rules = rules_for_faces(faces)
   var moves = List<Move>(), scratch = Scratch.new()
   rules.play(habit, rules.board.start, edit moves, edit scratch)
   expect moves.sum(move => Int(move.ways)) == rules.ways_per_turn()
@@ -34,12 +34,13 @@ test "no decision is made once the game is over" {
 }
 
 test "a turn whose ways don't fit in 63 bits is refused" {
-  expect rules_for("face rest{" or rest".repeat(41)}").ways_per_turn() == 219_060_189_739_591_200
-  expect rules_for("face rest{" or rest".repeat(42)}") fails TooManyChoices {}
+  expect rules_for_faces("face rest{" or rest".repeat(41)}").ways_per_turn()
+    == 219_060_189_739_591_200
+  expect rules_for_faces("face rest{" or rest".repeat(42)}") fails TooManyChoices {}
 
   picks = "face gather any{" then gather any".repeat(61)}"
-  expect rules_for(picks).ways_per_turn() == 1 << 62
-  expect rules_for("{picks}\nface rest") fails TooManyChoices {}
+  expect rules_for_faces(picks).ways_per_turn() == 1 << 62
+  expect rules_for_faces("{picks}\nface rest") fails TooManyChoices {}
 }
 
 fn least_multiple(a: Nat, b: Nat) -> Nat {
@@ -66,7 +67,7 @@ fn stated_ways(die: [List<Int>]) -> Nat {
 fn rules_with(die: [List<Int>]) -> Rules {
   faces =
     die.map(face => face.map(choices => "rest{" or rest".repeat(choices - 1)}").join(" then "))
-  rules_for(faces.map(face => "face {face}\n").join(""))
+  rules_for_faces(faces.map(face => "face {face}\n").join(""))
 }
 
 test "a die is refused just when its ways don't fit in 63 bits" (seed: u64) {

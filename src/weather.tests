@@ -1,9 +1,8 @@
 import ./board { Board }
-import ./description
+import ./setups { rules_for }
 
 fn weather_for(faces: Str, habit: Habit) -> (Board, Weather) {
-  described = description.parse("pile cones 2\nstorm wind 3\nstorm rain 4\n{faces}")
-  rules = Rules.new(described)
+  rules = rules_for("pile cones 2\nstorm wind 3\nstorm rain 4\n{faces}")
   (rules.board, set_apart(rules, habit).0)
 }
 
@@ -69,7 +68,7 @@ test "and does for every sky and step of all the storms that can be set apart" {
   for sizes in storm_sizes(6, most_skies).filter(sizes => not sizes.is_empty()) {
     var text = "pile cones 1\nface advance any\nface advance s0 and gather cones\n"
     for at, size in sizes { text.add("storm s{at} {size}\n") }
-    rules = Rules.new(description.parse(text))
+    rules = rules_for(text)
     (weather, storms) = (set_apart(rules, :random).0, rules.board.storms)
 
     var states: List<State> = [rules.board.start]
