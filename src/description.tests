@@ -79,7 +79,7 @@ test "a have line can count a billion for each track that uses the objects" {
     == "'1000000001' isn't a number from 1 to 1,000,000,000"
 }
 
-test "and binds more tightly than or, and or than then" {
+test "'and' binds more tightly than 'or', and 'or' than 'then'" {
   text = "gather 2 cones and advance rain or rest then calm rain"
   gamble = Choice {
     actions: [

@@ -26,28 +26,28 @@ test "counting stops when the games that are left can't change the report" {
 }
 
 // The games that last are those that keep calming the rain, which has to come nearer first.
-test "and does when a game has to get worse before it can go on for ever" {
+test "counting stops early when a game has to get worse before it can go on for ever" {
   text = "pile cones 4\npile acorns 4\nstorm rain 4\n"
     + "face gather any\nface gather any or calm rain\nface advance rain"
   (forecast, turns) = settled(text, 500, :careful)
   expect forecast.win == "63.56%" and forecast.unfinished == "<0.01%" and turns < 100
 }
 
-test "it tells whether all of those games end in time" {
+test "a report tells whether the last few games all end in time" {
   race = "pile cones 1\nstorm rain 30\nface gather cones\nface advance rain"
   expect settled(race, 100).0.unfinished == "0%"
   expect settled(race, 29).0.unfinished == "<0.01%"
 }
 
 // The slowest game gathers one cone at a time, and ends on the 300th turn.
-test "and stops early either way" {
+test "counting stops early whether or not the slowest game ends in time" {
   text = "pile cones 300\nstorm rain 1\nface gather cones\nface gather 300 cones\nface advance rain"
   (last_turn, unfinished) = each((299, "<0.01%"), (300, "0%"))
   (forecast, turns) = settled(text, last_turn)
   expect forecast.unfinished == unfinished and turns < 20
 }
 
-test "it goes on while a first win or loss might yet come" {
+test "counting goes on while a first win or loss might yet come" {
   far_win = "pile cones 25\nstorm rain 1\nface gather cones\nface advance rain\nface rest"
   expect settled(far_win, 25).0.quickest_win == 25
   expect settled(far_win, 24).0.win == "0%"
@@ -88,7 +88,7 @@ test "the report is what the plain version gives by the last turn" (
 }
 
 // Around the turn at which counting stops, a game that's left can still tip a figure or end.
-test "and is however near to the last turn counting stops" {
+test "the report is the plain version's however near to the last turn counting stops" {
   set_time_limit(120s)
   habit = each(Habit.all)
   var stopped_early = 0

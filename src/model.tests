@@ -37,12 +37,15 @@ test "every turn's chances are the plain version's" (seed: u64, habit: Habit) {
   expect_agreement(random_toy(seed), habit, 7)
 }
 
-test "and are for games of any shape" (seed: u64, habit: Habit) {
+test "each turn's chances are the plain version's for games of any shape" (
+  seed: u64,
+  habit: Habit,
+) {
   set_time_limit(120s)
   expect_agreement(varied_toy(seed, 400), habit, 9)
 }
 
-test "and are when a turn can go very many ways" (seed: u64, habit: Habit) {
+test "each turn's chances are the plain version's with very many ways" (seed: u64, habit: Habit) {
   set_time_limit(120s)
   expect_agreement(toy_with_many_ways(seed, 60), habit, 12)
 }
@@ -60,7 +63,7 @@ fn Toy.mirrored(self) -> Toy {
   toy
 }
 
-test "and are when two piles share their counts" (seed: u64, habit: Habit) {
+test "each turn's chances are the plain version's with two piles alike" (seed: u64, habit: Habit) {
   set_time_limit(120s)
   toy = random_toy(seed).mirrored()
   expect not rules_for(toy.text()).symmetry.is_none()
@@ -85,13 +88,13 @@ fn gathering_storms(seed: u64) -> Toy {
   toy
 }
 
-test "and are when storms are set apart" (seed: u64, habit: Habit) {
+test "each turn's chances are the plain version's with storms set apart" (seed: u64, habit: Habit) {
   set_time_limit(120s)
   expect_agreement(gathering_storms(seed), habit, 8)
 }
 
 // The longer last side sends over 2^31 ways into a row, so carrying takes several rounds.
-test "and are for every width of cell, across several planes" {
+test "setting a storm apart changes no chance, for every width of cell, across several planes" {
   set_time_limit(120s)
   splits = each(0, 28)
   text = "pile cones 2\npile nuts 1\nstorm rain {each(2, 3, 8, 10, 13, 28, 33, 55, 64)}\n"
@@ -114,7 +117,7 @@ test "and are for every width of cell, across several planes" {
   }
 }
 
-test "and still are when the counts are several planes deep" {
+test "each turn's chances are the plain version's when the counts are several planes deep" {
   set_time_limit(120s)
   var toy = random_toy(1)
   toy.sizes = [1, 2, 1, 1, 2, 1]

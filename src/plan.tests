@@ -105,7 +105,7 @@ test "a plan is what the plain version gives" (seed: u64, target: Percent, habit
   _ = compared(seed, target, Habit.all.filter(one => habit is none or habit == one))
 }
 
-test "and those plans have every kind of step and ending" {
+test "plans with every kind of step and ending are what the plain version gives" {
   set_time_limit(120s)
   shown =
     List.filled_by(80, seed => compared(u64(seed), 10 + seed, [:careful]).join("\n")).join("\n")

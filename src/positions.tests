@@ -86,7 +86,7 @@ test "each position's ways go just where the plain version sends them" (seed: u6
   _ = expect_same_moves(varied_toy(seed, 400), habit, 10)
 }
 
-test "and those games often take each shortcut" {
+test "ways go where the plain version sends them in games that take each shortcut" {
   set_time_limit(120s)
   habit = each(Habit.all)
   all = List.filled_by(100, seed => expect_same_moves(varied_toy(u64(seed), 200), habit, 6))

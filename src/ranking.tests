@@ -79,7 +79,7 @@ fn ranked(toy: Toy, goal: Goal) -> List<Text> {
 type Top = Int where 1 <= it <= 12
 
 // With no habit, the target is for all three.
-test "and of the plain one, for games of any shape" (
+test "the changes that are shown are those of the plain ranking, for games of any shape" (
   seed: u64,
   target: Percent,
   habit: Habit?,

@@ -92,7 +92,7 @@ test "a change that can't be lost doesn't hold up a ranking that it's not in" {
   ]
 }
 
-test "nor does one that can't be won" {
+test "a change that can't be won doesn't hold up a ranking" {
   text = "pile a 2\npile b 2\nstorm rain 3\nface gather a\nface gather b\nface advance rain"
   expect ranked(text, 0, top: 1, turns: 1_000_000)
     == ["33.33% take a step from rain (3 to 2)", "53.55% as it is"]

@@ -16,7 +16,7 @@ test "storms that only advance are set apart" {
   expect skies("storm hail 16\nface advance any", :random) == 64
 }
 
-test "but not for children who weigh them in a choice" {
+test "storms aren't set apart for children who weigh them in a choice" {
   habit = each(Habit.greedy, Habit.careful)
   expect skies("face advance rain\nface gather cones or rest then advance wind", habit) == 12
   expect skies("face advance rain\nface gather cones or advance wind", habit) == 1
@@ -63,7 +63,7 @@ fn storm_sizes(storms: Int, most: Int) -> List<List<Int>> {
 
 // No more than six storms fit in 64 skies. The first is moved by the rows' faces too, which can
 // put it ahead of a longer one.
-test "and does for every sky and step of all the storms that can be set apart" {
+test "a step adds to the sky for every sky and step of all the storms that can be set apart" {
   set_time_limit(120s)
   for sizes in storm_sizes(6, most_skies).filter(sizes => not sizes.is_empty()) {
     var text = "pile cones 1\nface advance any\nface advance s0 and gather cones\n"
