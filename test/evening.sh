@@ -2,7 +2,7 @@
 # Runs a teacher's evening of tuning. What's expected is what the program printed when it counted
 # every game to the last turn, with a count for each position.
 set -eu
-games=$(dirname "$0")/../games
+. "$(dirname "$0")/helpers.sh"
 
 "$PROGRAM" "$games/yard.txt" --target 60 > report
 diff - report <<TEXT

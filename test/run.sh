@@ -1,22 +1,7 @@
 #!/bin/sh
 # Runs the built program, $PROGRAM, on a well-known game, with real threads and vectors.
 set -eu
-
-# These are the rules of the board game Orchard: ten of each fruit, nine steps for the raven, and a
-# basket that picks two.
-cat > orchard <<GAME
-pile apples 10
-pile pears 10
-pile plums 10
-pile cherries 10
-storm raven 9
-face gather apples
-face gather pears
-face gather plums
-face gather cherries
-face gather any then gather any
-face advance raven
-GAME
+. "$(dirname "$0")/helpers.sh"
 
 cat > expected <<TEXT
 Chances within 100 turns
@@ -26,16 +11,15 @@ greedy    53.24%  46.76%      <0.01%    131,760
 careful   68.40%  31.60%      <0.01%    131,760
 TEXT
 
-"$PROGRAM" orchard > report
+"$PROGRAM" "$games/raven.txt" > report
 head -n 5 report | diff expected -
 
 # The exact counts don't depend on how many cores share the work.
-"$PROGRAM" orchard --ledger > ledger
-STET_CORES=1 "$PROGRAM" orchard --ledger | cmp ledger -
+"$PROGRAM" "$games/raven.txt" --ledger > ledger
+STET_CORES=1 "$PROGRAM" "$games/raven.txt" --ledger | cmp ledger -
 
 # Nor does the ranking, though several changes are counted at once and may finish in any order. This
 # is what the program printed when it counted every change to the last turn, one after another.
-printf 'have 12 apples\nhave 11 pears\n' >> orchard
 cat > expected <<TEXT
 Changes nearest to winning 60% of games, averaged over the habits
 change                                                win  off by  turns  random  greedy  careful
@@ -53,5 +37,5 @@ change                                                win  off by  turns  random
 TEXT
 
 for cores in 1 2 4 4 4; do
-  STET_CORES=$cores "$PROGRAM" orchard --target 60 | tail -n 13 | diff expected -
+  STET_CORES=$cores "$PROGRAM" "$games/raven.txt" --target 60 | tail -n 13 | diff expected -
 done
