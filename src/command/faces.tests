@@ -178,3 +178,39 @@ test "beside an or, a choice is closed if its first action can do nothing" with 
     expect run_command("-", input: game) == CommandResult { stdout: expected }
   })
 }
+
+test "slipping back shuts only what's directly after that path" with scenarios {
+  game = """
+    path creek 1
+    path hill 1 after creek
+    pile berries 2 after hill
+    pile nuts 1 after creek
+    storm rain 3
+    face walk any
+    face walk any
+    face gather any
+    face gather any
+    face slip creek
+    face advance rain
+
+    """
+
+  expected = """
+    Chances within 100 turns
+    children     win    lose  unfinished  positions
+    random    53.76%  46.24%      <0.01%         45
+    greedy    54.26%  45.74%      <0.01%         45
+    careful   53.26%  46.74%      <0.01%         45
+
+    Length in turns (an unfinished game counts as 100)
+    children  average  quickest win  half over by  9 in 10 over by
+    random       12.0             5            11               18
+    greedy       12.0             5            11               18
+    careful      12.1             5            11               18
+
+    """
+
+  with_tool(() => {
+    expect run_command("-", input: game) == CommandResult { stdout: expected }
+  })
+}

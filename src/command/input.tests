@@ -44,3 +44,20 @@ test "an option is refused without the one that it needs" with scenarios {
     expect result.exit_code == 2 and result.stdout.is_empty() and result.stderr.contains(message)
   })
 }
+
+test "a have line that counts too few of a shared object is pointed out" with scenarios {
+  game = """
+    # Our game.
+    pile cones 4 using stones
+    storm rain 3 using stones
+
+    face gather cones
+    face advance rain
+    have 6 stones
+
+    """
+
+  with_tool(() => {
+    expect run_command("-", input: game) == refusal(1, "line 7: the game needs 7 stones, not 6")
+  })
+}

@@ -66,3 +66,38 @@ test "the ledger has every turn's exact counts" with scenarios {
         + "careful,0,0,0,1,1\ncareful,1,1,0,1,2\ncareful,2,3,1,0,4\n"
   })
 }
+
+test "each habit's ledger splits a turn only as finely as its children's ties need" with scenarios {
+  game = """
+    pile cones 2
+    pile nuts 1
+    storm rain 2
+    face gather any
+    face advance rain
+
+    """
+
+  expected = """
+    children,turn,won,lost,unfinished,whole
+    random,0,0,0,1,1
+    random,1,0,0,4,4
+    random,2,0,4,12,16
+    random,3,8,32,24,64
+    random,4,80,176,0,256
+    greedy,0,0,0,1,1
+    greedy,1,0,0,2,2
+    greedy,2,0,1,3,4
+    greedy,3,1,4,3,8
+    greedy,4,5,11,0,16
+    careful,0,0,0,1,1
+    careful,1,0,0,4,4
+    careful,2,0,4,12,16
+    careful,3,8,32,24,64
+    careful,4,80,176,0,256
+
+    """
+
+  with_tool(() => {
+    expect run_command("- --ledger", input: game) == CommandResult { stdout: expected }
+  })
+}
