@@ -31,7 +31,7 @@ pub type Layout {
   pub readonly size: Width,  // How many words it takes.
   handed: Width,  // How many of those, ending with its top digit, go to the next plane in a round.
   pub readonly carries: Size,  // How many words each row hands up to the next plane in all.
-  keep: List<u64>,  // For each of the graph's steps, a cell that masks its survivors.
+  keep: List<u64>,  // For each of the graph's shifts, a cell that masks its survivors.
 }
 
 pub fn Layout.new(graph: Graph, weather: Weather) -> Layout {
@@ -44,8 +44,8 @@ pub fn Layout.new(graph: Graph, weather: Weather) -> Layout {
   }
 
   size = (digits * skies).round_up(lanes)
-  keep = graph.steps.flat_map(step => List.filled_by(size, at => {
-    if at < digits * skies and weather.survives(at % skies, step) { u64.max_value() } else { 0 }
+  keep = graph.shifts.flat_map(shift => List.filled_by(size, at => {
+    if at < digits * skies and weather.survives(at % skies, shift) { u64.max_value() } else { 0 }
   }))
 
   handed = if skies == 1 { 1 } else { skies.round_up(lanes) }
@@ -165,7 +165,7 @@ simd fn push_wide(
 ) {
   simd512.enable()
   (base, rounds) = (layout.base, layout.base.rounds)
-  (skies, size, runs) = (layout.skies, layout.size, graph.steps.size)
+  (skies, size, runs) = (layout.skies, layout.size, graph.shifts.size)
   vectors = (pass.digits * skies).ceil_div(lanes)
 
   var sums = [u64(0); low + widest_cell + most_skies]
@@ -179,11 +179,11 @@ simd fn push_wide(
       carries.prefetch((at + rows_ahead) * handed + vector * lanes)
     }
 
-    for run, step in graph.steps {
+    for run, shift in graph.shifts {
       index = (first + at) * runs + run
       edges = graph.edges[graph.starts[index]..graph.starts[index + 1]]
       ahead = edges_ahead(graph, graph.starts[index], edges.size)
-      edit to = sums[low + step..]
+      edit to = sums[low + shift..]
       keep = layout.keep[run * size..]
       match vectors {
         0 => {}
@@ -336,10 +336,10 @@ fn push_heavy(
     if not pass.writes(row.first_turn, row.last_turn) { continue }
 
     var sums = [i128(0); widest_cell + most_skies]
-    for run, step in graph.steps {
-      index = (first + at) * graph.steps.size + run
+    for run, shift in graph.shifts {
+      index = (first + at) * graph.shifts.size + run
       keep = layout.keep[run * size..][..pass.digits * skies]
-      edit to = sums[step..step + keep.size]
+      edit to = sums[shift..shift + keep.size]
       for edge in graph.starts[index]..graph.starts[index + 1] {
         from = source.chunk(graph.edges[edge].from, size)[..keep.size]
         for word, digit in from { to[word] += i128(digit & keep[word]) * ways[edge] }

@@ -11,10 +11,12 @@ fn graph_of(links: [List<Link>], ways_per_turn: Ways) -> Graph {
     survey.states.push(u64(links.size - row))
     survey.rows.push(Row { first_turn: 0, exit_set: u32(row), first_link, end_link })
     survey.links.extend(out)
-    survey.steps.grow_by(out.size, 0)
+    survey.shifts.grow_by(out.size, 0)
 
     ways = ways_per_turn - out.sum(link => link.ways)
-    survey.exit_sets.push([Exit { status: if row % 2 == 0 { :won } else { :lost }, step: 0, ways }])
+    survey.exit_sets.push([
+      Exit { status: if row % 2 == 0 { :won } else { :lost }, shift: 0, ways },
+    ])
   }
 
   Graph.new(survey, ways_per_turn)
@@ -72,7 +74,7 @@ test "a row is left at zero after its last turn, in every plane" {
 test "the rows of several parts are added up" {
   (rows, most) = (part_size + 7, each(0xffff_ffff, Int.max_value()))
   links = List.filled_by(rows, row => {
-    List.filled_by(4, step => Link { to: u32((4 * row + step + 1) % rows), ways: most / 4 })
+    List.filled_by(4, at => Link { to: u32((4 * row + at + 1) % rows), ways: most / 4 })
   })
 
   expect_agreement(links, most, 10)
@@ -84,7 +86,7 @@ fn weather_of(skies: Int) -> Weather {
   weather.set_apart(rules_for(text), :random).0
 }
 
-// Each row has three links, which may have steps. The first goes around a circle of all the rows.
+// Each row has three links, which may have shifts. The first goes around a circle of all the rows.
 fn stormy_survey(rows: Int, skies: Int, most_ways: Int, edit rng: random.Rng) -> Survey {
   var survey = Survey { exit_sets: [], unit: 1 }
   for row in 0..rows {
@@ -97,11 +99,17 @@ fn stormy_survey(rows: Int, skies: Int, most_ways: Int, edit rng: random.Rng) ->
     })
 
     var exits = List<Exit>()
-    for (to, step) in [((row + 1) % rows, 0), (0, 1 % skies), (rng.below(rows), rng.below(skies))] {
+    for (to, shift) in [
+      ((row + 1) % rows, 0),
+      (0, 1 % skies),
+      (rng.below(rows), rng.below(skies)),
+    ] {
       ways = most_ways - rng.below(most_ways / 4)
       survey.links.push(Link { to: u32(to), ways })
-      survey.steps.push(u8(step))
-      if step > 0 { exits.push(Exit { status: :playing, step: u8(step), ways }) }
+      survey.shifts.push(u8(shift))
+      if shift > 0 {
+        exits.push(Exit { status: :playing, shift: u8(shift), ways })
+      }
     }
 
     survey.exit_sets.push(exits)
@@ -141,9 +149,9 @@ test "every row's count is right under each sky, for every width of cell" {
     var next = copy nothing
     for row in 0..rows {
       for at, link in survey.links_from(row) {
-        step = Int(survey.steps_from(row)[at])
-        for sky in 0..skies - step {
-          edit there = next[link.to][sky + step]
+        shift = Int(survey.shifts_from(row)[at])
+        for sky in 0..skies - shift {
+          edit there = next[link.to][sky + shift]
           there = there.add(plain[row][sky].mul(Nat.from_u64(u64(link.ways))))
         }
       }

@@ -21,9 +21,9 @@ pub const never_reached = u32.max_value()
 // So many of a turn's ways lead to the row with this number.
 pub data Link { to: u32, ways: Ways }
 
-// So many of a turn's ways come to this status from sky 0, with this step. From a sky that doesn't
-// survive the step they lose instead, so a move that plays on with a step is an exit too.
-pub data Exit { status: Status, step: u8, ways: Ways }
+// So many of a turn's ways come to this status from sky 0, with this shift. From a sky that doesn't
+// survive the shift they lose instead, so a move that plays on with a shift is an exit too.
+pub data Exit { status: Status, shift: u8, ways: Ways }
 
 // A row is an unfinished position under any sky, and its mirror images. Nothing leaves one that
 // isn't reached before the last turn.
@@ -39,7 +39,7 @@ pub data Survey {
   states: List<State> = [],
   rows: List<Row> = [],
   links: List<Link> = [],
-  steps: List<u8> = [],                // Each link's step.
+  shifts: List<u8> = [],               // Each link's shift.
   exit_sets: List<List<Exit>> = [[]],  // Few rows differ in their exits, so each set is kept once.
   positions: u64? = none,
   unit: Ways,  // The largest number that divides the ways of a face, and of each move.
@@ -49,12 +49,12 @@ pub inline fn Survey.links_from(self, row: Int) -> [Link] {
   @links[@rows[row].first_link..@rows[row].end_link]
 }
 
-pub inline fn Survey.steps_from(self, row: Int) -> [u8] {
-  @steps[@rows[row].first_link..@rows[row].end_link]
+pub inline fn Survey.shifts_from(self, row: Int) -> [u8] {
+  @shifts[@rows[row].first_link..@rows[row].end_link]
 }
 
-// So many of a turn's ways lead to the row that has this state, with this step.
-type RowMove { state: State, step: u8, ways: Ways }
+// So many of a turn's ways lead to the row that has this state, with this shift.
+type RowMove { state: State, shift: u8, ways: Ways }
 
 // The moves out of some rows. ends has where each row's moves and exits end.
 type Piece {
@@ -129,14 +129,14 @@ inline fn Explorer.covered_by(self, skies: u64, weather: Weather) -> u64 {
 fn Explorer.spread(edit self, arrivals: [Arrival], weather: Weather, turn: u32) -> List<Arrival> {
   var reached = List<u32>()
   for Arrival { row, skies } in arrivals {
-    steps = @survey.steps_from(row)
+    shifts = @survey.shifts_from(row)
     for at, link in @survey.links_from(row) {
-      arrive(edit @skies, link.to, weather.after(skies, steps[at]), edit reached)
+      arrive(edit @skies, link.to, weather.after(skies, shifts[at]), edit reached)
     }
 
     for gust in weather.gusts {
-      if gust.step is some(step) {
-        arrive(edit @skies, row, weather.after(skies, step), edit reached)
+      if gust.shift is some(shift) {
+        arrive(edit @skies, row, weather.after(skies, shift), edit reached)
       }
     }
   }
@@ -201,34 +201,34 @@ inline fn Piece.add(
   claim @exits[..first_exit] == (old @exits)[..first_exit]
 
   // Ways that win are counted as wins, and ways that lose as losses.
-  claim every status: Status, step: u8 {
+  claim every status: Status, shift: u8 {
     is_its_exit = rules.board.status(move.state) == status and match status {
-      :lost => step == 0
-      :won => step == weather.sky_of(move.state)
-      :playing => step == weather.sky_of(move.state) and step > 0
+      :lost => shift == 0
+      :won => shift == weather.sky_of(move.state)
+      :playing => shift == weather.sky_of(move.state) and shift > 0
     }
 
-    exit_ways(@exits[first_exit..], status, step)
-      == exit_ways((old @exits)[first_exit..], status, step)
+    exit_ways(@exits[first_exit..], status, shift)
+      == exit_ways((old @exits)[first_exit..], status, shift)
         + if is_its_exit { move.ways } else { 0 }
   }
 
   // Ways that play on go to the row and the sky of their own position, and to no other.
-  claim every row: State, step: u8 {
+  claim every row: State, shift: u8 {
     is_its_link = rules.board.status(move.state) is :playing
-      and step == weather.sky_of(move.state)
+      and shift == weather.sky_of(move.state)
       and row == rules.symmetry.sorted(weather.cleared(move.state))
-    move_ways(@moves[first_move..], row, step)
-      == move_ways((old @moves)[first_move..], row, step) + if is_its_link { move.ways } else { 0 }
+    move_ways(@moves[first_move..], row, shift)
+      == move_ways((old @moves)[first_move..], row, shift) + if is_its_link { move.ways } else { 0 }
   }
 
   Move { state: next, ways } = move
   if ways % @unit != 0 { @unit = @unit.gcd(ways) }
 
   status = rules.board.status(next)
-  step = if status is :lost { u8(0) } else { u8(weather.sky_of(next)) }
-  if status is not :playing or step > 0 {
-    add_exit(edit @exits, first_exit, Exit { status, step, ways })
+  shift = if status is :lost { u8(0) } else { u8(weather.sky_of(next)) }
+  if status is not :playing or shift > 0 {
+    add_exit(edit @exits, first_exit, Exit { status, shift, ways })
   }
 
   if status is not :playing { return }
@@ -236,21 +236,21 @@ inline fn Piece.add(
   // Only mirror images can make two moves the same.
   since = if rules.symmetry.is_none() { @moves.size } else { first_move }
   row = rules.symmetry.sorted(weather.cleared(next))
-  add_move(edit @moves, since, RowMove { state: row, step, ways })
+  add_move(edit @moves, since, RowMove { state: row, shift, ways })
 }
 
-spec fn exit_ways(exits: [Exit], status: Status, step: u8) -> Int {
-  exits.sum(exit => if exit.status == status and exit.step == step { exit.ways } else { 0 })
+spec fn exit_ways(exits: [Exit], status: Status, shift: u8) -> Int {
+  exits.sum(exit => if exit.status == status and exit.shift == shift { exit.ways } else { 0 })
 }
 
-spec fn move_ways(moves: [RowMove], row: State, step: u8) -> Int {
-  moves.sum(move => if move.state == row and move.step == step { move.ways } else { 0 })
+spec fn move_ways(moves: [RowMove], row: State, shift: u8) -> Int {
+  moves.sum(move => if move.state == row and move.shift == shift { move.ways } else { 0 })
 }
 
 // These two merge what they add with any like it, from since on.
 inline fn add_exit(edit exits: List<Exit>, since: Size, exit: Exit) {
   for at in since..exits.size {
-    if exits[at].status == exit.status and exits[at].step == exit.step {
+    if exits[at].status == exit.status and exits[at].shift == exit.shift {
       exits[at].ways += exit.ways
       return
     }
@@ -261,7 +261,7 @@ inline fn add_exit(edit exits: List<Exit>, since: Size, exit: Exit) {
 
 inline fn add_move(edit moves: List<RowMove>, since: Size, move: RowMove) {
   for at in since..moves.size {
-    if moves[at].state == move.state and moves[at].step == move.step {
+    if moves[at].state == move.state and moves[at].shift == move.shift {
       moves[at].ways += move.ways
       return
     }
@@ -273,7 +273,7 @@ inline fn add_move(edit moves: List<RowMove>, since: Size, move: RowMove) {
 fn Explorer.add(edit self, piece: Piece, rows: [u32]) {
   // Each move becomes a link with its ways, to the row that has its state. No row changes its
   // state.
-  claim @survey.steps == old @survey.steps + piece.moves.map(move => move.step)
+  claim @survey.shifts == old @survey.shifts + piece.moves.map(move => move.shift)
   claim (old @survey.links).is_prefix_of(@survey.links)
     and are_links_for(@survey.links[(old @survey.links).size..], piece.moves, @numbering.states)
   claim (old @numbering.states).is_prefix_of(@numbering.states)
@@ -281,7 +281,7 @@ fn Explorer.add(edit self, piece: Piece, rows: [u32]) {
   @survey.unit = @survey.unit.gcd(piece.unit)
 
   offset = @survey.links.size
-  for move in piece.moves { @survey.steps.push(move.step) }
+  for move in piece.moves { @survey.shifts.push(move.shift) }
   for at, move in piece.moves {
     if piece.moves.get(at + prefetch_distance) is some(later) { @numbering.prefetch(later.state) }
     @survey.links.push(Link { to: @numbering.number(move.state), ways: move.ways })

@@ -27,7 +27,7 @@ pub data Graph {
   start: Int,
   rows: List<Row>,
   parts: List<Part>,
-  steps: List<Sky>,   // Each step that a turn can have, starting with 0.
+  shifts: List<Sky>,  // Each shift that a turn can have, starting with 0.
   edges: List<Edge>,  // The edges into row 0 with each of those in turn, then row 1's, and so on.
   starts: List<Int>,  // Where each of those runs starts, and where the last one ends.
   most_ways_in: u64,  // The largest sum of the edges' ways into one row.
@@ -36,11 +36,11 @@ pub data Graph {
   heavy_ways: List<Ways>?,
 }
 
-// Exits have a kind for each status and step. Kind 0 plays on with no step, so no exit has it.
-pub fn Graph.kinds(self) -> Int { Status.all.size * @steps.size }
+// Exits have a kind for each status and shift. Kind 0 plays on with no shift, so no exit has it.
+pub fn Graph.kinds(self) -> Int { Status.all.size * @shifts.size }
 
 pub fn Graph.meaning(self, kind: Int) -> (Status, Sky) {
-  (Status.all[kind / @steps.size], @steps[kind % @steps.size])
+  (Status.all[kind / @shifts.size], @shifts[kind % @shifts.size])
 }
 
 pub fn Graph.has_winning_move(self) -> Bool {
@@ -52,16 +52,16 @@ pub fn Graph.has_winning_move(self) -> Bool {
 // The rules allow for every split that could happen. Dividing out those that these children never
 // make keeps the counts shorter, and leaves every chance as it was.
 pub fn Graph.new(take survey: Survey, ways_per_turn: Ways) -> Graph {
-  // Every move with a step is also an exit.
-  var steps: List<Sky> = [0]
+  // Every move with a shift is also an exit.
+  var shifts: List<Sky> = [0]
   for exits in survey.exit_sets {
-    for exit in exits { steps.push_unique(exit.step) }
+    for exit in exits { shifts.push_unique(exit.shift) }
   }
 
   var runs = [0; most_skies]
-  for at, step in steps { runs[step] = at }
+  for at, shift in shifts { runs[shift] = at }
   exit_sets: List<List<(Int, Ways)>> = survey.exit_sets.map(exits => {
-    exits.map(exit => (Int(exit.status) * steps.size + runs[exit.step], exit.ways / survey.unit))
+    exits.map(exit => (Int(exit.status) * shifts.size + runs[exit.shift], exit.ways / survey.unit))
   })
 
   // In the order of their states, rows that are next to each other pull from the same few places.
@@ -77,10 +77,10 @@ pub fn Graph.new(take survey: Survey, ways_per_turn: Ways) -> Graph {
 
   is_heavy = ways_per_turn / survey.unit > u32.max_value()
   var heavy_ways = if is_heavy { some(List.filled(survey.links.size, Ways(0))) } else { none }
-  (edges, starts) = turn_around(survey, order, places, runs, steps.size, edit heavy_ways)
+  (edges, starts) = turn_around(survey, order, places, runs, shifts.size, edit heavy_ways)
   var most_ways_in: u64 = 0
   for place in 0..order.size {
-    into = edges[starts[place * steps.size]..starts[(place + 1) * steps.size]]
+    into = edges[starts[place * shifts.size]..starts[(place + 1) * shifts.size]]
     most_ways_in = max(most_ways_in, u64(into.sum(edge => Int(edge.ways))))
   }
 
@@ -90,7 +90,7 @@ pub fn Graph.new(take survey: Survey, ways_per_turn: Ways) -> Graph {
     start: places[0],
     rows,
     parts,
-    steps,
+    shifts,
     edges,
     starts,
     most_ways_in,
@@ -99,7 +99,7 @@ pub fn Graph.new(take survey: Survey, ways_per_turn: Ways) -> Graph {
 }
 
 // A counting sort. It fills each run from the back, so its edges stay in order of from. runs has
-// each step's place among a row's runs.
+// each shift's place among a row's runs.
 fn turn_around(
   survey: Survey,
   order: [u32],
@@ -110,16 +110,16 @@ fn turn_around(
 ) -> (List<Edge>, List<Int>) {
   var starts = List.filled(order.size * runs_per_row + 1, 0)
   for at, link in survey.links {
-    starts[places[link.to] * runs_per_row + runs[survey.steps[at]]] += 1
+    starts[places[link.to] * runs_per_row + runs[survey.shifts[at]]] += 1
   }
 
   for run in 1..starts.size { starts[run] += starts[run - 1] }
 
   var edges = List.filled(survey.links.size, Edge { from: 0, ways: 0 })
   for place, row in reverse order {
-    steps = survey.steps_from(row)
+    shifts = survey.shifts_from(row)
     for at, link in survey.links_from(row) {
-      edit start = starts[places[link.to] * runs_per_row + runs[steps[at]]]
+      edit start = starts[places[link.to] * runs_per_row + runs[shifts[at]]]
       start -= 1
       edges[start].from = u32(place)
       if edit heavy_ways is some(all) {

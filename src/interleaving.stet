@@ -33,7 +33,7 @@ pub fn Interleaving.new(
   var safe = List.filled(weather.skies, Nat.from_u64(1))
   var fatal = List.filled_by(weather.skies, sky => {
     deadly =
-      weather.gusts.filter(gust => not (gust.step is some(step) and weather.survives(sky, step)))
+      weather.gusts.filter(gust => not (gust.shift is some(shift) and weather.survives(sky, shift)))
     Nat.from_u64(u64(deadly.sum(gust => gust.ways / unit)))
   })
 
@@ -52,8 +52,8 @@ fn one_face_earlier(weather: Weather, unit: Ways, ways: [Nat]) -> List<Nat> {
   List.filled_by(weather.skies, sky => {
     var total = Nat.zero()
     for gust in weather.gusts {
-      if gust.step is some(step) and weather.survives(sky, step) {
-        total = total.add(ways[sky + step].mul(Nat.from_u64(u64(gust.ways / unit))))
+      if gust.shift is some(shift) and weather.survives(sky, shift) {
+        total = total.add(ways[sky + shift].mul(Nat.from_u64(u64(gust.ways / unit))))
       }
     }
 
@@ -68,9 +68,9 @@ fn Mix.new(weather: Weather, graph: Graph, safe: [Nat], fatal: [Nat]) -> Mix {
     mix.losing.push(Term { kind: 0, sky, times: fatal[sky] })
 
     for kind in 1..graph.kinds() {
-      (status, step) = graph.meaning(kind)
-      survives = status is not :lost and weather.survives(sky, step)
-      safe_after = if survives { safe[sky + step] } else { Nat.zero() }
+      (status, shift) = graph.meaning(kind)
+      survives = status is not :lost and weather.survives(sky, shift)
+      safe_after = if survives { safe[sky + shift] } else { Nat.zero() }
       caught = safe[sky].checked_sub(safe_after) else panic("a nearer storm is never safer")
       mix.losing.push(Term { kind, sky, times: caught })
       if status is :won { mix.winning.push(Term { kind, sky, times: safe_after }) }

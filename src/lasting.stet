@@ -12,12 +12,13 @@ pub fn most_turns(graph: Graph, weather: Weather) -> Int? {
   var most =
     most_storm_faces(weather)[..weather.row_skies].map(turns => List.filled(graph.rows.size, turns))
 
-  // A step leads to a later sky, which is already done. Step 0 stays in this one, so it comes last.
+  // A shift leads to a later sky, which is already done. Shift 0 stays in this one, so it comes
+  // last.
   for sky in reverse 0..weather.row_skies {
-    for run, step in reverse graph.steps {
-      if not weather.survives(sky, step) { continue }
+    for run, shift in reverse graph.shifts {
+      if not weather.survives(sky, shift) { continue }
       for row in order {
-        turns = most[sky + step][row] + 1
+        turns = most[sky + shift][row] + 1
         for edge in edges_into(graph, row, run) {
           most[sky][edge.from] = max(most[sky][edge.from], turns)
         }
@@ -33,8 +34,8 @@ fn most_storm_faces(weather: Weather) -> List<Int> {
   var most = List.filled(weather.skies, 0)
   for sky in reverse 0..weather.skies {
     for gust in weather.gusts {
-      if gust.step is some(step) and weather.survives(sky, step) {
-        most[sky] = max(most[sky], most[sky + step] + 1)
+      if gust.shift is some(shift) and weather.survives(sky, shift) {
+        most[sky] = max(most[sky], most[sky + shift] + 1)
       }
     }
   }
@@ -42,8 +43,8 @@ fn most_storm_faces(weather: Weather) -> List<Int> {
   most
 }
 
-// Puts each row after all those that it leads to with no step. Returns none if such moves go around
-// a circle. No circle has a step, since a storm that's set apart never goes back.
+// Puts each row after all those that it leads to with no shift. Returns none if such moves go
+// around a circle. No circle has a shift, since a storm that's set apart never goes back.
 fn last_rows_first(graph: Graph) -> List<Int>? {
   var waiting = List.filled(graph.rows.size, 0)
   for row in 0..waiting.size {
@@ -66,8 +67,8 @@ fn last_rows_first(graph: Graph) -> List<Int>? {
   if order.size == waiting.size { order } else { none }
 }
 
-// run is the place of the edges' step among the graph's.
+// run is the place of the edges' shift among the graph's.
 inline fn edges_into(graph: Graph, row: Int, run: Int) -> [Edge] {
-  index = row * graph.steps.size + run
+  index = row * graph.shifts.size + run
   graph.edges[graph.starts[index]..graph.starts[index + 1]]
 }

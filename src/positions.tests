@@ -36,21 +36,21 @@ fn Explored.moves(self, state: State, sky: Int) -> Map<Place, Int> {
   row = @survey.states.find(state) else panic("a position that's reached has no row")
   var found = Map<Place, Int>()
   for at, link in @survey.links_from(row) {
-    step = @survey.steps_from(row)[at]
-    if @storms.survives(sky, step) {
-      found.get_or_insert(:cell(@survey.states[link.to], sky + step), 0) += link.ways
+    shift = @survey.shifts_from(row)[at]
+    if @storms.survives(sky, shift) {
+      found.get_or_insert(:cell(@survey.states[link.to], sky + shift), 0) += link.ways
     }
   }
 
   for exit in @survey.exit_sets[@survey.rows[row].exit_set] {
-    status = if @storms.survives(sky, exit.step) { exit.status } else { Status.lost }
+    status = if @storms.survives(sky, exit.shift) { exit.status } else { Status.lost }
     if status is :won { found.get_or_insert(:won, 0) += exit.ways }
     if status is :lost { found.get_or_insert(:lost, 0) += exit.ways }
   }
 
   for gust in @storms.gusts {
-    if gust.step is some(step) and @storms.survives(sky, step) {
-      found.get_or_insert(:cell(state, sky + step), 0) += gust.ways
+    if gust.shift is some(shift) and @storms.survives(sky, shift) {
+      found.get_or_insert(:cell(state, sky + shift), 0) += gust.ways
     } else {
       found.get_or_insert(:lost, 0) += gust.ways
     }

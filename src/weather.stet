@@ -3,7 +3,7 @@
 // However far those have come, a turn moves the rest of the board in the same way. So the moves are
 // worked out once, with them at their start, and a row keeps a count for each way that they can
 // stand. Each of those is a sky. Skies are numbered from 0, in such a way that a turn which takes
-// sky 0 to sky n adds n to any other sky, unless it brings a storm in. That n is the turn's step.
+// sky 0 to sky n adds n to any other sky, unless it brings a storm in. That n is the turn's shift.
 import ./game { Choice, Decision, Face, Verb }
 import ./habits { Habit }
 import ./packing { Field, State }
@@ -13,11 +13,11 @@ import ./turn { Move, Rules, Scratch, Ways }
 pub const most_skies = 64
 pub type Sky = Int where 0 <= it < most_skies
 
-// Each step that this storm takes adds stride to the sky.
+// Each time that this storm advances by one, it adds stride to the sky.
 type Storm { field: Field, size: Int, stride: Int }
 
-// So many of a turn's ways take this step, or with none, bring a storm in from any sky.
-pub data Gust { step: Sky?, ways: Ways }
+// So many of a turn's ways make this shift, or with none, bring a storm in from any sky.
+pub data Gust { shift: Sky?, ways: Ways }
 
 // A storm face does nothing but advance these storms. It does the same to every row, so the rows
 // needn't be pushed through it, and have counts only for the skies that the other faces can make.
@@ -28,7 +28,7 @@ pub type Weather {
   pub readonly skies: Int = 1,
   pub readonly row_skies: Int = 1,  // How many of the skies a row has counts for.
   pub readonly gusts: List<Gust> = [],  // What the storm faces do.
-  survivors: List<u64> = [1],  // For each step, the skies from which it brings no storm in.
+  survivors: List<u64> = [1],  // For each shift, the skies from which it brings no storm in.
 }
 
 // Sets no storm apart, so there's just one sky.
@@ -53,13 +53,13 @@ pub fn set_apart(rules: Rules, habit: Habit) -> (Weather, Rules) {
   }
 
   weather.start = start & weather.mask
-  weather.survivors = List.filled_by(weather.skies, step => weather.find_survivors(step))
+  weather.survivors = List.filled_by(weather.skies, shift => weather.find_survivors(shift))
 
   var blown = List<Move>(), scratch = Scratch.new()
   storm_rules.play(habit, start, edit blown, edit scratch)
   weather.gusts = blown.map(move => {
     is_lost = rules.board.status(move.state) is :lost
-    Gust { step: if is_lost { none } else { weather.sky_of(move.state) }, ways: move.ways }
+    Gust { shift: if is_lost { none } else { weather.sky_of(move.state) }, ways: move.ways }
   })
 
   (weather, row_rules)
@@ -160,10 +160,10 @@ fn only_advances(choice: Choice) -> Bool {
   not choice.actions.is_empty() and choice.actions.all(action => action.verb is :advance)
 }
 
-fn Weather.find_survivors(self, step: Int) -> u64 {
+fn Weather.find_survivors(self, shift: Int) -> u64 {
   var survivors: u64 = 0
   for sky in 0..@skies {
-    if @storms.all(storm => storm.steps_in(sky) + storm.steps_in(step) < storm.size) {
+    if @storms.all(storm => storm.advances_in(sky) + storm.advances_in(shift) < storm.size) {
       survivors |= u64(1) << sky
     }
   }
@@ -171,7 +171,7 @@ fn Weather.find_survivors(self, step: Int) -> u64 {
   survivors
 }
 
-fn Storm.steps_in(self, sky: Int) -> Int { sky / @stride % @size }
+fn Storm.advances_in(self, sky: Int) -> Int { sky / @stride % @size }
 
 // No storm may have arrived in this state.
 pub inline fn Weather.sky_of(self, state: State) -> Sky {
@@ -182,11 +182,11 @@ pub inline fn Weather.sky_of(self, state: State) -> Sky {
 // Puts the storms that are set apart back at their start.
 pub inline fn Weather.cleared(self, state: State) -> State { (state & ~@mask) | @start }
 
-pub fn Weather.survives(self, sky: Sky, step: Sky) -> Bool { (@survivors[step] >> sky) & 1 == 1 }
+pub fn Weather.survives(self, sky: Sky, shift: Sky) -> Bool { (@survivors[shift] >> sky) & 1 == 1 }
 
-// Returns the skies that a step makes of these, leaving out those in which a storm arrives.
-pub inline fn Weather.after(self, skies: u64, step: Sky) -> u64 {
-  (skies & @survivors[step]) << step
+// Returns the skies that a shift makes of these, leaving out those in which a storm arrives.
+pub inline fn Weather.after(self, skies: u64, shift: Sky) -> u64 {
+  (skies & @survivors[shift]) << shift
 }
 
 // Adds every sky in which no storm is farther off than it is in one of these.

@@ -29,23 +29,23 @@ test "rows have no counts for a storm that only storm faces move" {
   )
   expect weather.skies == 12 and weather.row_skies == 3
   expect weather.gusts
-    == [Gust { step: 1, ways: 1 }, Gust { step: 3, ways: 1 }, Gust { step: none, ways: 2 }]
+    == [Gust { shift: 1, ways: 1 }, Gust { shift: 3, ways: 1 }, Gust { shift: none, ways: 2 }]
   expect weather_for("face advance rain or rest", :random).1.gusts.is_empty()
 }
 
-test "a step adds to the sky, unless it brings a storm in" {
+test "a shift adds to the sky, unless it brings a storm in" {
   (board, weather) = weather_for("face advance any", :random)
   [wind, rain] = board.storms else panic("there are two storms")
-  (wind_now, rain_now, wind_step, rain_step) = (each(0..3), each(0..4), each(0..3), each(0..4))
+  (wind_now, rain_now, wind_move, rain_move) = (each(0..3), each(0..4), each(0..3), each(0..4))
   now = rain.set(wind.set(board.start, 3 - wind_now), 4 - rain_now)
-  step = weather.sky_of(rain.set(wind.set(board.start, 3 - wind_step), 4 - rain_step))
+  shift = weather.sky_of(rain.set(wind.set(board.start, 3 - wind_move), 4 - rain_move))
   expect weather.cleared(now) == board.start
 
-  after = weather.after(u64(1) << weather.sky_of(now), step)
-  if wind_now + wind_step >= 3 or rain_now + rain_step >= 4 {
+  after = weather.after(u64(1) << weather.sky_of(now), shift)
+  if wind_now + wind_move >= 3 or rain_now + rain_move >= 4 {
     expect after == 0
   } else {
-    later = rain.set(wind.set(now, 3 - wind_now - wind_step), 4 - rain_now - rain_step)
+    later = rain.set(wind.set(now, 3 - wind_now - wind_move), 4 - rain_now - rain_move)
     expect after == u64(1) << weather.sky_of(later)
   }
 }
@@ -63,7 +63,7 @@ fn storm_sizes(storms: Int, most: Int) -> List<List<Int>> {
 
 // No more than six storms fit in 64 skies. The first is moved by the rows' faces too, which can
 // put it ahead of a longer one.
-test "a step adds to the sky for every sky and step of all the storms that can be set apart" {
+test "a shift adds to the sky for every sky and shift of all the storms that can be set apart" {
   set_time_limit(120s)
   for sizes in storm_sizes(6, most_skies).filter(sizes => not sizes.is_empty()) {
     var text = "pile cones 1\nface advance any\nface advance s0 and gather cones\n"
@@ -83,13 +83,13 @@ test "a step adds to the sky for every sky and step of all the storms that can b
 
     for sky, now in states {
       var worse: u64 = 0
-      for step, moved in states {
+      for shift, moved in states {
         left =
           List.filled_by(sizes.size, at => storms[at].get(now) + storms[at].get(moved) - sizes[at])
-        expect weather.survives(sky, step) == left.all(steps => steps > 0)
-        if weather.survives(sky, step) {
-          expect storms.map(storm => storm.get(states[sky + step])) == left
-          worse |= u64(1) << (sky + step)
+        expect weather.survives(sky, shift) == left.all(distance => distance > 0)
+        if weather.survives(sky, shift) {
+          expect storms.map(storm => storm.get(states[sky + shift])) == left
+          worse |= u64(1) << (sky + shift)
         }
       }
 
