@@ -1,5 +1,5 @@
 import random
-import ./exploring { Exit, Link, Row, Survey }
+import ./exploring { Exit, Link, SurveyRow, Survey }
 import ./setups { rules_for }
 import ./turn { Ways }
 
@@ -9,7 +9,7 @@ fn graph_of(links: [List<Link>], ways_per_turn: Ways) -> Graph {
   for row, out in links {
     (first_link, end_link) = (survey.links.size, survey.links.size + out.size)
     survey.states.push(u64(links.size - row))
-    survey.rows.push(Row { first_turn: 0, exit_set: u32(row), first_link, end_link })
+    survey.rows.push(SurveyRow { first_turn: 0, exit_set: u32(row), first_link, end_link })
     survey.links.extend(out)
     survey.shifts.grow_by(out.size, 0)
 
@@ -91,7 +91,7 @@ fn stormy_survey(rows: Int, skies: Int, most_ways: Int, edit rng: random.Rng) ->
   var survey = Survey { exit_sets: [], unit: 1 }
   for row in 0..rows {
     survey.states.push(u64(row + 1))
-    survey.rows.push(Row {
+    survey.rows.push(SurveyRow {
       first_turn: 0,
       exit_set: u32(row),
       first_link: 3 * row,

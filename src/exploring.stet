@@ -27,7 +27,7 @@ pub data Exit { status: Status, shift: u8, ways: Ways }
 
 // A row is an unfinished position under any sky, and its mirror images. Nothing leaves one that
 // isn't reached before the last turn.
-pub data Row {
+pub data SurveyRow {
   first_turn: u32 = never_reached,
   exit_set: u32 = 0,
   first_link: Int = 0,
@@ -37,7 +37,7 @@ pub data Row {
 // Rows are numbered from 0 for the start.
 pub data Survey {
   states: List<State> = [],
-  rows: List<Row> = [],
+  rows: List<SurveyRow> = [],
   links: List<Link> = [],
   shifts: List<u8> = [],               // Each link's shift.
   exit_sets: List<List<Exit>> = [[]],  // Few rows differ in their exits, so each set is kept once.
@@ -93,7 +93,7 @@ pub fn explore(
   var explorer = Explorer { survey: Survey { unit: rules.ways_per_face }, positions }
   for gust in weather.gusts { explorer.survey.unit = explorer.survey.unit.gcd(gust.ways) }
   _ = explorer.numbering.number(rules.board.start)
-  explorer.survey.rows.push(Row { first_turn: 0 })
+  explorer.survey.rows.push(SurveyRow { first_turn: 0 })
   explorer.skies.push(Skies { all: explorer.covered_by(1, weather) })
 
   var arrivals: List<Arrival> = [Arrival { row: 0, skies: 1 }], turn = 0
@@ -167,7 +167,7 @@ fn Explorer.expand(edit self, rules: Rules, habit: Habit, weather: Weather, rows
     for at, piece in pieces { @add(piece, batch.chunk_up_to(at, piece_size)) }
   }
 
-  @survey.rows.grow_to(@numbering.states.size, Row {})
+  @survey.rows.grow_to(@numbering.states.size, SurveyRow {})
   @skies.grow_to(@numbering.states.size, Skies {})
 }
 

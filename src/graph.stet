@@ -17,7 +17,7 @@ pub data Edge { from: u32, ways: u32 }
 
 // A row's count is zero before its first turn and after its last. exit_set is a position in its
 // part's list.
-pub data Row { first_turn: u32, last_turn: u32, exit_set: u16 }
+pub data GraphRow { first_turn: u32, last_turn: u32, exit_set: u16 }
 
 // Each set has the ways of its exits, by their kind.
 pub data Part { first_turn: u32, last_turn: u32, exit_sets: List<List<(Int, Ways)>> }
@@ -25,7 +25,7 @@ pub data Part { first_turn: u32, last_turn: u32, exit_sets: List<List<(Int, Ways
 pub data Graph {
   ways_per_turn: Ways,
   start: Int,
-  rows: List<Row>,
+  rows: List<GraphRow>,
   parts: List<Part>,
   shifts: List<Sky>,  // Each shift that a turn can have, starting with 0.
   edges: List<Edge>,  // The edges into row 0 with each of those in turn, then row 1's, and so on.
@@ -161,8 +161,8 @@ fn divide(
   order: [u32],
   last_turn_of: [u32],
   exit_sets: [List<(Int, Ways)>],
-) -> (List<Row>, List<Part>) {
-  var rows = List<Row>(), parts = List<Part>()
+) -> (List<GraphRow>, List<Part>) {
+  var rows = List<GraphRow>(), parts = List<Part>()
   rows.reserve_exact(order.size)
   for members in order.chunks(part_size) {
     var part = Part { first_turn: forever, last_turn: 0, exit_sets: [] }, sets = List<u32>()
@@ -175,7 +175,7 @@ fn divide(
       }
 
       (first_turn, last_turn) = (survey.rows[member].first_turn, last_turn_of[member])
-      rows.push(Row { first_turn, last_turn, exit_set: u16(exit_set) })
+      rows.push(GraphRow { first_turn, last_turn, exit_set: u16(exit_set) })
       part.first_turn = min(part.first_turn, first_turn)
       part.last_turn = max(part.last_turn, last_turn)
     }

@@ -21,7 +21,7 @@ import ./report
 import ./rewriting
 import ./sets { Sets }
 import ./tuning { Goal, Percent }
-import ./turn { Rules, TooManyChoices }
+import ./turn { Rules, TooManyWays }
 
 // Works out the exact chances of winning a cooperative game, and suggests small changes.
 data Options {
@@ -165,7 +165,7 @@ fn main() -> u8 {
         1,
         "the piles, paths and storms don't fit in 64 bits: use fewer or smaller ones",
       )
-      TooManyChoices(_) => report_error(
+      TooManyWays(_) => report_error(
         1,
         "one turn can go too many ways to count: lower the number of faces, or of choices on a face",
       )

@@ -6,7 +6,7 @@ import ./ledger { Figures, Ledger }
 import ./limits { Keep }
 import ./sets { Sets, is_still_even }
 import ./trial { Trial }
-import ./tuning { Goal, Row }
+import ./tuning { Goal, Rating }
 import ./turn { Rules }
 
 pub table Ending  | words: Str {
@@ -16,7 +16,7 @@ pub table Ending  | words: Str {
 }
 
 pub data Plan {
-  rows: List<Row>,              // The game as it was, and then as it is after each step.
+  ratings: List<Rating>,        // The game as it was, and then as it is after each step.
   too_large: List<Suggestion>,  // What any step's ranking couldn't try, each once.
   game: Game,                   // What all the steps make.
   ending: Ending,
@@ -42,18 +42,18 @@ pub fn make(original: Game, take as_it_is: List<Ledger>, goal: Goal, most_steps:
     is_still_even(original.tracks, result.game.tracks)
   }
 
-  // There's a row for the game as it was, and one for each step.
+  // There's a rating for the game as it was, and one for each step.
   claim if succeeds {
     match result.ending {
-      :close_enough => 1 <= result.rows.size <= most_steps + 1
-      :no_steps_left => result.rows.size == most_steps + 1
-      :no_change_helps => 1 <= result.rows.size <= most_steps
+      :close_enough => 1 <= result.ratings.size <= most_steps + 1
+      :no_steps_left => result.ratings.size == most_steps + 1
+      :no_change_helps => 1 <= result.ratings.size <= most_steps
     }
   }
 
   best_only = Goal { ..goal, top: 1 }
   var game = original, ledgers = as_it_is, step: Suggestion? = none
-  var rows = List<Row>(), too_large = List<Suggestion>()
+  var ratings = List<Rating>(), too_large = List<Suggestion>()
   loop {
     // These hold after every step, and not only the last.
     invariant identical(game.owned, original.owned) and goal.keep.is_kept(original, game)
@@ -64,10 +64,13 @@ pub fn make(original: Game, take as_it_is: List<Ledger>, goal: Goal, most_steps:
     }
 
     Standing { trial, is_too_long, is_close_enough } = Standing.of(edit ledgers, goal)
-    rows.push(Row { change: step, trial })
-    if is_close_enough { return Plan { rows, too_large, ending: :close_enough, game } }
-    if rows.size > most_steps {
-      return Plan { rows, too_large, ending: :no_steps_left, game }
+    ratings.push(Rating { change: step, trial })
+    if is_close_enough {
+      return Plan { ratings, too_large, ending: :close_enough, game }
+    }
+
+    if ratings.size > most_steps {
+      return Plan { ratings, too_large, ending: :no_steps_left, game }
     }
 
     ranking = tuning.rank(game, ledgers, best_only)
@@ -75,8 +78,8 @@ pub fn make(original: Game, take as_it_is: List<Ledger>, goal: Goal, most_steps:
       if not too_large.any(listed => listed.words == untried.words) { too_large.push(untried) }
     }
 
-    best = next_step(ranking.rows, is_too_long)
-      else return Plan { rows, too_large, ending: :no_change_helps, game }
+    best = next_step(ranking.ratings, is_too_long)
+      else return Plan { ratings, too_large, ending: :no_change_helps, game }
     changed = after(game, best, goal.keep, goal.sets)
     ledgers = goal.open_ledgers(Rules.new(changed))
     game = changed
@@ -108,9 +111,9 @@ fn Standing.of(edit ledgers: [Ledger], goal: Goal) -> Standing {
 }
 
 // The game as it stands wins a tie, so a change is above it only if it's strictly nearer.
-fn next_step(ranked: [Row], is_too_long: Bool) -> Suggestion? {
+fn next_step(ranked: [Rating], is_too_long: Bool) -> Suggestion? {
   if is_too_long {
-    ranked.first_where(row => row.change is not none)?.change
+    ranked.first_where(rating => rating.change is not none)?.change
   } else {
     ranked[0].change
   }

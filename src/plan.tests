@@ -24,7 +24,7 @@ fn goal_of(target: Percent, turns: Int = 100, longest: Int? = none) -> Goal {
 }
 
 fn Plan.words(self) -> List<Text> {
-  @rows.filter_map(row => row.change.map(change => change.words)) + [Text(@ending.words)]
+  @ratings.filter_map(rating => rating.change.map(change => change.words)) + [Text(@ending.words)]
 }
 
 test "off by exactly one point is close enough" {

@@ -13,30 +13,30 @@ import ./report
 import ./setups { ranking_for }
 import ./toys { Toy, idle_advance, idle_wind, varied_toy }
 import ./trial { Trial }
-import ./tuning { Goal, Percent, Ranking, Row }
+import ./tuning { Goal, Percent, Ranking, Rating }
 import ./turn { Rules }
 
-fn complete_row(change: Suggestion?, changed: Game, goal: Goal) -> Row {
+fn complete_rating(change: Suggestion?, changed: Game, goal: Goal) -> Rating {
   ledgers =
     goal.habits.map(habit => Ledger.count_in_plain_weather(Rules.new(changed), habit, goal.turns))
-  Row { change, trial: Trial.of(ledgers, Fraction.of(goal.target, 100)) }
+  Rating { change, trial: Trial.of(ledgers, Fraction.of(goal.target, 100)) }
 }
 
 fn complete_ranking(original: Game, goal: Goal) -> Ranking {
-  var all: List<Row> = [complete_row(none, original, goal)]
+  var all: List<Rating> = [complete_rating(none, original, goal)]
   for candidate in changes.candidates(original) {
-    row = complete_row(candidate.suggestion, candidate.game, goal)
-    if not row.trial.chance.low.top.is_zero() { all.push(row) }
+    rating = complete_rating(candidate.suggestion, candidate.game, goal)
+    if not rating.trial.chance.low.top.is_zero() { all.push(rating) }
   }
 
   all.sort_with((a, b) => a.trial.miss.low.compare(b.trial.miss.low) < 0)
-  var rows = List<Row>()
-  for row in all {
-    shown = rows.count(earlier => earlier.change is not none)
-    if row.change is none or shown < goal.top { rows.push(row) }
+  var ratings = List<Rating>()
+  for rating in all {
+    shown = ratings.count(earlier => earlier.change is not none)
+    if rating.change is none or shown < goal.top { ratings.push(rating) }
   }
 
-  Ranking { rows, too_large: [] }
+  Ranking { ratings, too_large: [] }
 }
 
 fn expect_agreement(text: Str, goal: Goal) {

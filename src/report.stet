@@ -5,7 +5,7 @@ import ./forecast { Forecast }
 import ./habits { Habit }
 import ./ledger { Ledger }
 import ./plan { Plan }
-import ./tuning { Goal, Ranking, Row }
+import ./tuning { Goal, Ranking, Rating }
 
 pub fn chances(forecasts: [Forecast], turns: Int) -> Text {
   var rows: List<List<Text>> = [["children", "win", "lose", "unfinished", "positions"]]
@@ -45,13 +45,13 @@ pub fn lengths(forecasts: [Forecast], turns: Int) -> Text {
 
 pub fn suggestions(ranking: Ranking, goal: Goal) -> Text {
   "Changes nearest to {aim(goal)}\n"
-    + table_of_changes(ranking.rows, "(leave it as it is)", goal.habits)
+    + table_of_changes(ranking.ratings, "(leave it as it is)", goal.habits)
     + not_tried(ranking.too_large)
 }
 
 pub fn steps(made: Plan, goal: Goal) -> Text {
   "Plan for {aim(goal)}\n"
-    + table_of_changes(made.rows, "(as it is)", goal.habits)
+    + table_of_changes(made.ratings, "(as it is)", goal.habits)
     + not_tried(made.too_large)
     + "Stopped: {made.ending.words}\n"
 }
@@ -67,12 +67,12 @@ fn aim(goal: Goal) -> Text {
 }
 
 // The changes are numbered, and the row that has none is given the words in unchanged.
-fn table_of_changes(changes: [Row], unchanged: Str, habits: [Habit]) -> Text {
+fn table_of_changes(ratings: [Rating], unchanged: Str, habits: [Habit]) -> Text {
   var heading: List<Text> = ["change", "win", "off by", "turns"]
   if habits.size > 1 { heading.append(habits.map(habit => Text(habit.name))) }
 
   var rows: List<List<Text>> = [heading], shown = 0
-  for Row { change, trial } in changes {
+  for Rating { change, trial } in ratings {
     var row: List<Text> = [
       unchanged,
       settled(trial.chance.percent()),

@@ -36,13 +36,13 @@ pub data Goal {
   longest: Fraction? = none,  // A game is too long if its average length is above this.
 }
 
-// change is none for the game as it is.
-pub data Row { change: Suggestion?, trial: Trial }
+// The figures for a change, or with none, for the game as it is.
+pub data Rating { change: Suggestion?, trial: Trial }
 
-// The nearest row comes first. The game as it is wins a tie, and is there even if it's below the
+// The nearest rating comes first. The game as it is wins a tie, and is there even if it's below the
 // top changes.
 pub data Ranking {
-  rows: List<Row>,
+  ratings: List<Rating>,
   too_large: List<Suggestion>,  // These would take the board past one word, so they weren't tried.
 }
 
@@ -78,7 +78,7 @@ pub fn rank(original: Game, take as_it_is: List<Ledger>, goal: Goal) -> Ranking 
   var placings = contenders(likeliest_first(entries.values(), goal), unchanged, goal)
   placings.push(unchanged)
   put_top_in_order(edit placings, goal)
-  Ranking { rows: top_rows(placings, goal.top), too_large }
+  Ranking { ratings: top_ratings(placings, goal.top), too_large }
 }
 
 pub fn Goal.chance(self) -> Fraction { Fraction.of(@target, 100) }
@@ -281,22 +281,24 @@ fn is_doubtful(placings: [Placing], shown: Int, at: Int) -> Bool {
       or (before >= 0 and miss.low.compare(placings[before].trial.miss.low) <= 0))
 }
 
-fn top_rows(placings: [Placing], top: Int) -> List<Row> {
+fn top_ratings(placings: [Placing], top: Int) -> List<Rating> {
   var numbered = placings.flat_map(placing => {
-    placing.entry.changes.map(((number, change)) => (number, Row { change, trial: placing.trial }))
+    placing.entry.changes.map(
+      ((number, change)) => (number, Rating { change, trial: placing.trial })
+    )
   })
 
   numbered.sort_with((a, b) => (a.1.trial.miss.low.compare(b.1.trial.miss.low), a.0) < (0, b.0))
 
-  var rows = List<Row>(), shown = 0
-  for (_, row) in take numbered {
-    if row.change is not none {
+  var ratings = List<Rating>(), shown = 0
+  for (_, rating) in take numbered {
+    if rating.change is not none {
       if shown == top { continue }
       shown += 1
     }
 
-    rows.push(row)
+    ratings.push(rating)
   }
 
-  rows
+  ratings
 }

@@ -8,9 +8,9 @@ fn goal_of(target: Percent, top: Int = 99, turns: Int = 20) -> Goal {
 }
 
 fn ranked(text: Str, target: Percent, top: Int = 99, turns: Int = 20) -> List<Text> {
-  ranking_for(text, goal_of(target, top, turns)).rows.map(row => {
-    chance = row.trial.chance.percent() else "unsettled"
-    "{chance} {row.change.map(change => change.words) else "as it is"}"
+  ranking_for(text, goal_of(target, top, turns)).ratings.map(rating => {
+    chance = rating.trial.chance.percent() else "unsettled"
+    "{chance} {rating.change.map(change => change.words) else "as it is"}"
   })
 }
 
@@ -47,7 +47,7 @@ test "leaving the game alone wins a tie" {
 test "the target is for the average of the habits" {
   ranking =
     ranking_for("pile cones 1\nstorm rain 1\nface gather cones or advance rain", goal_of(80))
-  trial = ranking.rows[0].trial
+  trial = ranking.ratings[0].trial
   expect trial.by_habit.filter_map(chance => chance.percent()) == ["50.00%", "100%", "100%"]
   expect trial.miss.is_exact() and trial.miss.low.compare(Fraction.of(1, 30)) == 0
 }
@@ -139,13 +139,15 @@ test "piles on either side of a kept one still share their counts" {
   text = "{piles}storm rain 3\nface advance rain"
   keep = Keep { tracks: [1, 3], die: true }
   goal = Goal { target: 90, habits: [:random], turns: 1_000_000, top: 2, keep }
-  expect ranking_for(text, goal).rows.map(row => row.change?.change)
+  expect ranking_for(text, goal).ratings.map(rating => rating.change?.change)
     == [:remove([0]), :remove([2]), none]
 }
 
 fn allowed(text: Str, longest: Int, turns: Int, target: Percent = 50, top: Int = 99) -> List<Text> {
   goal = Goal { target, habits: [:random], turns, top, longest: Fraction.of(longest, 1) }
-  ranking_for(text, goal).rows.filter_map(row => row.change.map(change => change.words)).sorted()
+  ranking_for(text, goal).ratings
+    .filter_map(rating => rating.change.map(change => change.words))
+    .sorted()
 }
 
 test "a game of exactly the longest length isn't too long" {

@@ -16,8 +16,8 @@ pub type Ways = Int where 0 <= it
 // So many of a turn's ways lead to this state.
 pub data Move { state: State, ways: Ways }
 
-// The ways that a turn can go don't fit in 63 bits.
-pub data TooManyChoices {}
+// The ways that a turn can go don't fit in 63 bits. Both the faces and their choices add to them.
+pub data TooManyWays {}
 
 pub type Rules {
   pub readonly board: Board,
@@ -83,7 +83,7 @@ fn common_multiple(a: Ways, b: Int) -> Ways {
   multiply(a, b / factor)
 }
 
-fn multiply(a: Ways, b: Ways) -> Ways { a.checked_mul(b) else fail TooManyChoices {} }
+fn multiply(a: Ways, b: Ways) -> Ways { a.checked_mul(b) else fail TooManyWays {} }
 
 // Lists that are kept from one state to the next, so that a turn doesn't allocate.
 pub type Scratch { picks: List<State> = [], before: List<Move> = [], after: List<Move> = [] }

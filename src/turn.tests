@@ -36,11 +36,11 @@ test "no decision is made once the game is over" {
 test "a turn whose ways don't fit in 63 bits is refused" {
   expect rules_for_faces("face rest{" or rest".repeat(41)}").ways_per_turn()
     == 219_060_189_739_591_200
-  expect rules_for_faces("face rest{" or rest".repeat(42)}") fails TooManyChoices {}
+  expect rules_for_faces("face rest{" or rest".repeat(42)}") fails TooManyWays {}
 
   picks = "face gather any{" then gather any".repeat(61)}"
   expect rules_for_faces(picks).ways_per_turn() == 1 << 62
-  expect rules_for_faces("{picks}\nface rest") fails TooManyChoices {}
+  expect rules_for_faces("{picks}\nface rest") fails TooManyWays {}
 }
 
 fn least_multiple(a: Nat, b: Nat) -> Nat {
@@ -81,7 +81,7 @@ test "a die is refused just when its ways don't fit in 63 bits" (seed: u64) {
   if stated_ways(die).bit_length() <= 63 {
     expect Nat.from_u64(u64(rules_with(die).ways_per_turn())) == stated_ways(die)
   } else {
-    expect rules_with(die) fails TooManyChoices {}
+    expect rules_with(die) fails TooManyWays {}
   }
 }
 
