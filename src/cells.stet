@@ -4,8 +4,9 @@
 // for each sky, and so on, and is padded to a whole number of vectors. Base leaves room for all the
 // sums here, so none of them wraps.
 import cpu/simd512
-import ./digits { Base }
-import ./graph { Edge, Graph, part_size }
+import ./digits { Base, Rounds }
+import ./edges { Edge, Edges }
+import ./graph { Graph, part_size }
 import ./turn { Ways }
 import ./weather { Weather, most_skies }
 
@@ -29,8 +30,7 @@ pub type Layout {
   pub readonly skies: Width,
   pub readonly digits: Width,  // How many digits of each count a cell has.
   pub readonly size: Width,  // How many words it takes.
-  handed: Width,  // How many of those, ending with its top digit, go to the next plane in a round.
-  pub readonly carries: Size,  // How many words each row hands up to the next plane in all.
+  pub readonly carry_words: Size,  // How much room a row needs for its carries between planes.
   keep: List<u64>,  // For each of the graph's shifts, a cell that masks its survivors.
 }
 
@@ -48,14 +48,12 @@ pub fn Layout.new(graph: Graph, weather: Weather) -> Layout {
     if at < digits * skies and weather.survives(at % skies, shift) { u64.max_value() } else { 0 }
   }))
 
-  handed = if skies == 1 { 1 } else { skies.round_up(lanes) }
-  if graph.heavy_ways is not none {
-    base = Base.for_heavy(graph.rows.size, graph.ways_per_turn)
-    return Layout { base, skies, digits, size, handed, carries: 2 * skies, keep }
+  (base, carry_words) = match graph.inflow {
+    :light(_, rounds) => (rounds.base, rounds.count * words_per_round(skies))
+    :heavy(_, heavy_base) => (heavy_base, skies * words_per_heavy_carry)
   }
 
-  base = Base.for_ways(graph.most_ways_in)
-  Layout { base, skies, digits, size, handed, carries: base.rounds * handed, keep }
+  Layout { base, skies, digits, size, carry_words, keep }
 }
 
 // One plane's share of a turn. Only the first few digits of a cell can be above zero before it.
@@ -68,8 +66,7 @@ pub inline fn Pass.writes(self, first_turn: u32, last_turn: u32) -> Bool {
 }
 
 // Works out a part's cells from the plane before the turn, and adds each to the total for its set
-// of exits. carries has the top digits of the plane below before they were carried, and gets this
-// one's.
+// of exits. carries has what the plane below hands up, and gets what this one does.
 pub fn Layout.push_part(
   self,
   graph: Graph,
@@ -81,19 +78,37 @@ pub fn Layout.push_part(
   edit totals: [u64],
 ) {
   first = part * part_size
-  if graph.heavy_ways is some(ways) {
-    push_heavy(self, graph, ways, first, pass, source, edit cells, edit carries, edit totals)
-  } else if @skies == 1 {
-    push_narrow(self, graph, first, pass, source, edit cells, edit carries, edit totals)
-  } else {
-    push_wide(self, graph, first, pass, source, edit cells, edit carries, edit totals)
+  match graph.inflow {
+    :light(edges, rounds) if @skies == 1 =>
+      push_narrow(graph, edges, rounds, first, pass, source, edit cells, edit carries, edit totals)
+    :light(edges, rounds) => push_wide(
+      self,
+      graph,
+      edges,
+      rounds,
+      first,
+      pass,
+      source,
+      edit cells,
+      edit carries,
+      edit totals,
+    )
+    :heavy(edges, _) =>
+      push_heavy(self, graph, edges, first, pass, source, edit cells, edit carries, edit totals)
   }
 }
 
-// With one sky, a cell is one vector, and never leaves its register.
+// In each round of carrying, a row hands the next plane this many of its cell's words. They end
+// with its top digit, as it was before that round.
+inline fn words_per_round(skies: Width) -> Width {
+  if skies == 1 { 1 } else { skies.round_up(lanes) }
+}
+
+// With one sky, a row has one run of edges. Its cell is one vector, and never leaves its register.
 simd fn push_narrow(
-  layout: Layout,
   graph: Graph,
+  edges: Edges<u32>,
+  rounds: Rounds,
   first: Size,
   pass: Pass,
   source: [u64],
@@ -102,13 +117,12 @@ simd fn push_narrow(
   edit totals: [u64],
 ) {
   simd512.enable()
-  (base, rounds) = (layout.base, layout.base.rounds)
+  base = rounds.base
   for at, row in graph.rows[first..].first_items(part_size) {
     if not pass.writes(row.first_turn, row.last_turn) { continue }
 
-    edges = graph.edges[graph.starts[first + at]..graph.starts[first + at + 1]]
-    var sums = pull_narrow(edges, source)
-    for edit carry in carries.chunk(at, rounds) {
+    var sums = pull_narrow(edges.into(first + at, 0), source)
+    for edit carry in carries.chunk(at, rounds.count) {
       incoming = if pass.is_lowest { 0 } else { carry }
       carry = sums[lanes - 1]
       below = [incoming, sums[0], sums[1], sums[2], sums[3], sums[4], sums[5], sums[6]]
@@ -122,7 +136,7 @@ simd fn push_narrow(
   }
 }
 
-inline fn pull_narrow(edges: [Edge], source: [u64]) -> [u64; lanes] {
+inline fn pull_narrow(edges: [Edge<u32>], source: [u64]) -> [u64; lanes] {
   claim every lane in 0..lanes { is_exact(result[lane], products(edges, source, lanes, lane)) }
 
   var sums = [u64(0); lanes]
@@ -135,7 +149,7 @@ inline fn pull_narrow(edges: [Edge], source: [u64]) -> [u64; lanes] {
 }
 
 // The sum of one word of each edge's cell, times its ways.
-spec fn products(edges: [Edge], source: [u64], size: Int, word: Int) -> Int {
+spec fn products(edges: [Edge<u32>], source: [u64], size: Int, word: Int) -> Int {
   claim result >= 0
 
   edges.sum(edge => (source.get(edge.from * size + word) else 0) * edge.ways)
@@ -143,19 +157,27 @@ spec fn products(edges: [Edge], source: [u64], size: Int, word: Int) -> Int {
 
 spec fn is_exact(word: u64, sum: Int) -> Bool { sum > u64.max_value() or word == sum }
 
-// This is the bound that Base.for_ways leaves room for, so those sums do fit.
-pub proof fn products_are_bounded(edges: [Edge], source: [u64], size: Int, word: Int, base: Base) {
-  require every digit in source { digit <= base.largest_digit() }
-  claim products(edges, source, size, word) <= base.largest_digit() * edges.sum(edge => edge.ways)
+// This is the bound that Rounds.for_ways leaves room for, so those sums do fit.
+pub proof fn products_are_bounded(
+  edges: [Edge<u32>],
+  source: [u64],
+  size: Int,
+  word: Int,
+  rounds: Rounds,
+) {
+  require every digit in source { digit <= rounds.largest_digit() }
+  claim products(edges, source, size, word) <= rounds.largest_digit() * edges.sum(edge => edge.ways)
 
   if edges.size > 0 {
-    products_are_bounded(edges[..edges.size - 1], source, size, word, base)
+    products_are_bounded(edges[..edges.size - 1], source, size, word, rounds)
   }
 }
 
 simd fn push_wide(
   layout: Layout,
   graph: Graph,
+  edges: Edges<u32>,
+  rounds: Rounds,
   first: Size,
   pass: Pass,
   source: [u64],
@@ -164,12 +186,12 @@ simd fn push_wide(
   edit totals: [u64],
 ) {
   simd512.enable()
-  (base, rounds) = (layout.base, layout.base.rounds)
-  (skies, size, runs) = (layout.skies, layout.size, graph.shifts.size)
+  (base, skies, size) = (rounds.base, layout.skies, layout.size)
   vectors = (pass.digits * skies).ceil_div(lanes)
 
   var sums = [u64(0); low + widest_cell + most_skies]
-  (handed, top) = (layout.handed, low + layout.digits * skies - layout.handed)
+  handed = words_per_round(skies)
+  top = low + layout.digits * skies - handed
 
   for at, row in graph.rows[first..].first_items(part_size) {
     if not pass.writes(row.first_turn, row.last_turn) { continue }
@@ -180,26 +202,25 @@ simd fn push_wide(
     }
 
     for run, shift in graph.shifts {
-      index = (first + at) * runs + run
-      edges = graph.edges[graph.starts[index]..graph.starts[index + 1]]
-      ahead = edges_ahead(graph, graph.starts[index], edges.size)
+      incoming = edges.into(first + at, run)
+      ahead = edges.ahead(first + at, run, fetch_distance)
       edit to = sums[low + shift..]
       keep = layout.keep[run * size..]
       match vectors {
         0 => {}
-        1 => pull<1>(edit to, edges, ahead, source, size, keep)
-        2 => pull<2>(edit to, edges, ahead, source, size, keep)
-        3 => pull<3>(edit to, edges, ahead, source, size, keep)
-        4 => pull<4>(edit to, edges, ahead, source, size, keep)
-        5 => pull<5>(edit to, edges, ahead, source, size, keep)
-        6 => pull<6>(edit to, edges, ahead, source, size, keep)
-        7 => pull<7>(edit to, edges, ahead, source, size, keep)
-        else => pull<8>(edit to, edges, ahead, source, size, keep)
+        1 => pull<1>(edit to, incoming, ahead, source, size, keep)
+        2 => pull<2>(edit to, incoming, ahead, source, size, keep)
+        3 => pull<3>(edit to, incoming, ahead, source, size, keep)
+        4 => pull<4>(edit to, incoming, ahead, source, size, keep)
+        5 => pull<5>(edit to, incoming, ahead, source, size, keep)
+        6 => pull<6>(edit to, incoming, ahead, source, size, keep)
+        7 => pull<7>(edit to, incoming, ahead, source, size, keep)
+        else => pull<8>(edit to, incoming, ahead, source, size, keep)
       }
     }
 
-    for round in 0..rounds {
-      edit carry = carries.chunk(at * rounds + round, handed)
+    for round in 0..rounds.count {
+      edit carry = carries.chunk(at * rounds.count + round, handed)
       if not pass.is_lowest { copy_vectors(edit sums[low - handed..low], carry) }
       if not pass.is_highest { copy_vectors(edit carry, sums[top..top + handed]) }
       for vector in reverse 0..size / lanes {
@@ -226,17 +247,11 @@ simd fn push_wide(
   }
 }
 
-// Returns as many edges as a run has, from a little after its start.
-inline fn edges_ahead(graph: Graph, start: Int, size: Size) -> [Edge] {
-  later = min(start + fetch_distance, graph.edges.size - size)
-  graph.edges[later..later + size]
-}
-
 // Adds the first n vectors of each edge's cell, times its ways, to the sums, where keep allows.
 inline fn pull<n>(
   edit sums: [u64],
-  edges: [Edge],
-  ahead: [Edge],
+  edges: [Edge<u32>],
+  ahead: [Edge<u32>],
   source: [u64],
   size: Width,
   keep: [u64],
@@ -290,7 +305,7 @@ inline fn pull<n>(
 spec fn has_pulled(
   pulled: [[u64; lanes]],
   words: Int,
-  edges: [Edge],
+  edges: [Edge<u32>],
   index: Int,
   source: [u64],
   size: Int,
@@ -318,12 +333,15 @@ inline fn copy_vectors(edit to: [u64], from: [u64]) {
   }
 }
 
+// A row hands the next plane one carry for each sky, as the low and high halves of an i128.
+const words_per_heavy_carry = 2
+
 // A heavy graph's sums take two words each, so they don't go in vectors. Nor do they need rounds of
 // carrying: each sky's carry goes up through all its digits, and then on to the next plane.
 fn push_heavy(
   layout: Layout,
   graph: Graph,
-  ways: [Ways],
+  edges: Edges<Ways>,
   first: Size,
   pass: Pass,
   source: [u64],
@@ -337,19 +355,18 @@ fn push_heavy(
 
     var sums = [i128(0); widest_cell + most_skies]
     for run, shift in graph.shifts {
-      index = (first + at) * graph.shifts.size + run
       keep = layout.keep[run * size..][..pass.digits * skies]
       edit to = sums[shift..shift + keep.size]
-      for edge in graph.starts[index]..graph.starts[index + 1] {
-        from = source.chunk(graph.edges[edge].from, size)[..keep.size]
-        for word, digit in from { to[word] += i128(digit & keep[word]) * ways[edge] }
+      for edge in edges.into(first + at, run) {
+        from = source.chunk(edge.from, size)[..keep.size]
+        for word, digit in from { to[word] += i128(digit & keep[word]) * edge.ways }
       }
     }
 
     edit cell = cells.chunk(at, size)
     edit total = totals.chunk(row.exit_set, size)
     for sky in 0..skies {
-      edit halves = carries.chunk(at * skies + sky, 2)
+      edit halves = carries.chunk(at * skies + sky, words_per_heavy_carry)
       var carry = if pass.is_lowest { i128(0) } else { (i128(halves[1]) << 64) + halves[0] }
       for digit in 0..layout.digits {
         word = digit * skies + sky

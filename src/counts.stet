@@ -46,7 +46,7 @@ pub fn Counts.start(graph: Graph, weather: Weather) -> Counts {
   Counts {
     planes: [plane],
     spare: empty_plane(graph, layout),
-    carries: List.filled(graph.rows.size * layout.carries, 0),
+    carries: List.filled(graph.rows.size * layout.carry_words, 0),
     turn: 0,
     census: Census.of(graph, layout, [weigh(graph, part, totals, layout.size)]),
     layout,
@@ -59,7 +59,7 @@ fn empty_plane(graph: Graph, layout: Layout) -> List<u64> {
 
 // Roughly how many words the next turn has to add up.
 pub fn Counts.effort(self, graph: Graph) -> Int {
-  (graph.edges.size + graph.rows.size) * @planes.size * @layout.size
+  (graph.edge_count() + graph.rows.size) * @planes.size * @layout.size
 }
 
 pub fn Counts.add_turn(edit self, graph: Graph) {
@@ -85,7 +85,7 @@ pub fn Counts.add_turn(edit self, graph: Graph) {
 
 fn Counts.push_plane(edit self, graph: Graph, plane: Int, pass: Pass) -> Sums {
   layout = @layout
-  (part_cells, part_carries) = (part_size * layout.size, part_size * layout.carries)
+  (part_cells, part_carries) = (part_size * layout.size, part_size * layout.carry_words)
   source = @planes[plane][..]
   edit cells = @spare[..]
   edit carries = @carries[..]

@@ -139,8 +139,8 @@ test "every row's count is right under each sky, for every width of cell" {
   graph = Graph.new(survey, 3 * most_ways)
   var counts = Counts.start(graph, weather_of(skies))
   expect counts.layout.skies == skies
-    and (counts.layout.base.rounds > 1) == (most_ways == 0x5555_5555)
-  expect (graph.heavy_ways is none) == (most_ways <= 0x5555_5555)
+  expect (graph.inflow is :light(_, rounds) and rounds.count > 1) == (most_ways == 0x5555_5555)
+  expect (graph.inflow is :light(_, _)) == (most_ways <= 0x5555_5555)
 
   nothing = List.filled(rows, List.filled(skies, Nat.zero()))
   var plain = copy nothing

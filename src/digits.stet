@@ -1,6 +1,5 @@
 // How the long counts are written. A digit takes up only part of its word, which leaves room to add
-// up all of a row's products before any carry. Carries then move just one place at a time, all at
-// once, so a digit can be a little over the base.
+// up all of a row's products before any carry.
 import big { Nat }
 import ./graph { part_size }
 import ./turn { Ways }
@@ -8,11 +7,14 @@ import ./turn { Ways }
 // With digits below 2^53, a word can also add up one from each row of a part.
 const most_bits = 52
 
-// It takes this many rounds of carrying to make every digit small enough for another turn.
-pub type Base { pub readonly bits: Bits, pub readonly rounds: Size }
+pub type Base { pub readonly bits: Bits }
 pub type Bits = Int where 1 <= it <= most_bits
 
-pub spec fn Base.largest_digit(self) -> Int { largest_after_rounds(@bits, @rounds) }
+// How a light graph carries. In a round, every carry moves just one place, all at once, so a digit
+// can be a little over the base. It takes this many to make each small enough for another turn.
+pub type Rounds { pub readonly base: Base, pub readonly count: Size }
+
+pub spec fn Rounds.largest_digit(self) -> Int { largest_after_rounds(@base.bits, @count) }
 
 spec fn largest_after_rounds(bits: Bits, rounds: Int) -> Int {
   claim result >= 0
@@ -21,8 +23,8 @@ spec fn largest_after_rounds(bits: Bits, rounds: Int) -> Int {
   (1 << bits) - 1 + (largest_after_rounds(bits, rounds - 1) >> bits)
 }
 
-// Returns the largest base in which digits can be multiplied by this many ways in all.
-pub fn Base.for_ways(ways: u64) -> Base {
+// Uses the largest base in which digits can be multiplied by this many ways in all.
+pub fn Rounds.for_ways(ways: u64) -> Rounds {
   // Neither a row's sum of products nor a part's total of its rows can overflow a word.
   claim result.largest_digit() * ways <= u64.max_value()
   claim result.largest_digit() * part_size <= u64.max_value()
@@ -30,7 +32,7 @@ pub fn Base.for_ways(ways: u64) -> Base {
   // One more bit is usually fine, as a digit is seldom much over the base.
   bits: Bits = min(63 - ways.bit_width(), most_bits)
   if bits < most_bits and ways.checked_mul(largest_after(u64.max_value(), bits + 1)) is not none {
-    return Base { bits: bits + 1, rounds: 1 }
+    return Rounds { base: Base { bits: bits + 1 }, count: 1 }
   }
 
   var largest = u64.max_value(), rounds = 0
@@ -41,11 +43,10 @@ pub fn Base.for_ways(ways: u64) -> Base {
     rounds += 1
   }
 
-  Base { bits, rounds }
+  Rounds { base: Base { bits }, count: rounds }
 }
 
-// Returns the base for a heavy graph, whose sums take two words and are carried all the way, and
-// not in rounds.
+// Returns the base for a heavy graph, whose sums take two words and are carried all the way.
 pub fn Base.for_heavy(rows: Size, ways_per_turn: Ways) -> Base {
   require rows <= 1 << 32
 
@@ -53,7 +54,7 @@ pub fn Base.for_heavy(rows: Size, ways_per_turn: Ways) -> Base {
   claim (1 << result.bits) * rows * ways_per_turn <= 1 << 126
 
   has_room = i128(rows) * ways_per_turn <= i128(1) << (126 - most_bits)
-  Base { bits: if has_room { most_bits } else { 126 - 32 - 63 }, rounds: 0 }
+  Base { bits: if has_room { most_bits } else { 126 - 32 - 63 } }
 }
 
 // Returns the most that a digit can be after a round of carrying, given the most before it.

@@ -1,19 +1,17 @@
 // Arranges a survey for counting. Each row lists the rows that lead to it, so it can pull its own
 // count, and no two threads write to one place.
 import ./board { Status }
+import ./digits { Base, Rounds }
+import ./edges { Edges, RowOrder }
 import ./exploring { Survey }
 import ./turn { Ways }
-import ./weather { Sky, most_skies }
+import ./weather { Sky }
 
 // How many rows a thread takes at a time.
 pub const part_size = 2048
 
 // No game is followed this far without going around a circle.
 pub const forever = u32.max_value()
-
-// So many of a turn's ways lead here from the row with this number. Counting spends its time
-// reading edges, so they're kept small. In a heavy graph, they leave their ways at 0.
-pub data Edge { from: u32, ways: u32 }
 
 // A row's count is zero before its first turn and after its last. exit_set is a position in its
 // part's list.
@@ -22,18 +20,17 @@ pub data GraphRow { first_turn: u32, last_turn: u32, exit_set: u16 }
 // Each set has the ways of its exits, by their kind.
 pub data Part { first_turn: u32, last_turn: u32, exit_sets: List<List<(Int, Ways)>> }
 
+// Counting spends its time reading edges, so their ways are kept in 32 bits if a turn's fit. That
+// graph is light, and any other is heavy. Each kind has digits that leave room for its sums.
+pub type Inflow = light(Edges<u32>, Rounds) | heavy(Edges<Ways>, Base)
+
 pub data Graph {
   ways_per_turn: Ways,
   start: Int,
   rows: List<GraphRow>,
   parts: List<Part>,
   shifts: List<Sky>,  // Each shift that a turn can have, starting with 0.
-  edges: List<Edge>,  // The edges into row 0 with each of those in turn, then row 1's, and so on.
-  starts: List<Int>,  // Where each of those runs starts, and where the last one ends.
-  most_ways_in: u64,  // The largest sum of the edges' ways into one row.
-
-  // A graph is heavy if a turn has more ways than an edge has room for. Each edge's are then here.
-  heavy_ways: List<Ways>?,
+  inflow: Inflow,
 }
 
 // Exits have a kind for each status and shift. Kind 0 plays on with no shift, so no exit has it.
@@ -41,6 +38,13 @@ pub fn Graph.kinds(self) -> Int { Status.all.size * @shifts.size }
 
 pub fn Graph.meaning(self, kind: Int) -> (Status, Sky) {
   (Status.all[kind / @shifts.size], @shifts[kind % @shifts.size])
+}
+
+pub fn Graph.edge_count(self) -> Size {
+  match @inflow {
+    :light(light, _) => light.count()
+    :heavy(heavy, _) => heavy.count()
+  }
 }
 
 pub fn Graph.has_winning_move(self) -> Bool {
@@ -52,85 +56,55 @@ pub fn Graph.has_winning_move(self) -> Bool {
 // The rules allow for every split that could happen. Dividing out those that these children never
 // make keeps the counts shorter, and leaves every chance as it was.
 pub fn Graph.new(take survey: Survey, ways_per_turn: Ways) -> Graph {
-  // Every move with a shift is also an exit.
+  reduced_ways = ways_per_turn / survey.unit
+  shifts = shifts_in(survey)
+  last_turn_of = last_turns(survey)
+  order = order_rows(survey, last_turn_of)
+  inflow = Inflow.new(survey, order, shifts, reduced_ways)
+  (rows, parts) = divide(survey, order.rows, last_turn_of, exits_by_kind(survey, shifts))
+  Graph { ways_per_turn: reduced_ways, start: order.places[0], rows, parts, shifts, inflow }
+}
+
+// Every move with a shift is also an exit.
+fn shifts_in(survey: Survey) -> List<Sky> {
   var shifts: List<Sky> = [0]
   for exits in survey.exit_sets {
     for exit in exits { shifts.push_unique(exit.shift) }
   }
 
-  var runs = [0; most_skies]
-  for at, shift in shifts { runs[shift] = at }
-  exit_sets: List<List<(Int, Ways)>> = survey.exit_sets.map(exits => {
-    exits.map(exit => (Int(exit.status) * shifts.size + runs[exit.shift], exit.ways / survey.unit))
-  })
-
-  // In the order of their states, rows that are next to each other pull from the same few places.
-  // Those that last for ever are kept together, since they're soon the only ones left.
-  last_turn_of = last_turns(survey)
-  var order = List.filled_by(survey.states.size, row => u32(row))
-  order.sort_by_int(row => Int.wrap(survey.states[row]))
-  order = order.filter(row => last_turn_of[row] == forever)
-    + order.filter(row => last_turn_of[row] != forever)
-
-  var places = List.filled(order.size, u32(0))
-  for place, row in order { places[row] = u32(place) }
-
-  is_heavy = ways_per_turn / survey.unit > u32.max_value()
-  var heavy_ways = if is_heavy { some(List.filled(survey.links.size, Ways(0))) } else { none }
-  (edges, starts) = turn_around(survey, order, places, runs, shifts.size, edit heavy_ways)
-  var most_ways_in: u64 = 0
-  for place in 0..order.size {
-    into = edges[starts[place * shifts.size]..starts[(place + 1) * shifts.size]]
-    most_ways_in = max(most_ways_in, u64(into.sum(edge => Int(edge.ways))))
-  }
-
-  (rows, parts) = divide(survey, order, last_turn_of, exit_sets)
-  Graph {
-    ways_per_turn: ways_per_turn / survey.unit,
-    start: places[0],
-    rows,
-    parts,
-    shifts,
-    edges,
-    starts,
-    most_ways_in,
-    heavy_ways,
-  }
+  shifts
 }
 
-// A counting sort. It fills each run from the back, so its edges stay in order of from. runs has
-// each shift's place among a row's runs.
-fn turn_around(
-  survey: Survey,
-  order: [u32],
-  places: [u32],
-  runs: [Int],
-  runs_per_row: Int,
-  edit heavy_ways: List<Ways>?,
-) -> (List<Edge>, List<Int>) {
-  var starts = List.filled(order.size * runs_per_row + 1, 0)
-  for at, link in survey.links {
-    starts[places[link.to] * runs_per_row + runs[survey.shifts[at]]] += 1
+fn exits_by_kind(survey: Survey, shifts: [Sky]) -> List<List<(Int, Ways)>> {
+  survey.exit_sets.map(exits => exits.map(exit => {
+    place = shifts.find(exit.shift) else panic("the shifts are those of the exits")
+    (Int(exit.status) * shifts.size + place, exit.ways / survey.unit)
+  }))
+}
+
+// In the order of their states, rows that are next to each other pull from the same few places.
+// Those that last for ever are kept together, since they're soon the only ones left.
+fn order_rows(survey: Survey, last_turn_of: [u32]) -> RowOrder {
+  var rows = List.filled_by(survey.states.size, row => u32(row))
+  rows.sort_by_int(row => Int.wrap(survey.states[row]))
+  rows = rows.filter(row => last_turn_of[row] == forever)
+    + rows.filter(row => last_turn_of[row] != forever)
+
+  var places = List.filled(rows.size, u32(0))
+  for place, row in rows { places[row] = u32(place) }
+  RowOrder { rows, places }
+}
+
+// ways_per_turn is in the survey's units.
+fn Inflow.new(survey: Survey, order: RowOrder, shifts: [Sky], ways_per_turn: Ways) -> Inflow {
+  if ways_per_turn > u32.max_value() {
+    heavy = edges.from_links(survey, order, shifts, ways => Ways(ways / survey.unit))
+    return :heavy(heavy, Base.for_heavy(order.rows.size, ways_per_turn))
   }
 
-  for run in 1..starts.size { starts[run] += starts[run - 1] }
-
-  var edges = List.filled(survey.links.size, Edge { from: 0, ways: 0 })
-  for place, row in reverse order {
-    shifts = survey.shifts_from(row)
-    for at, link in survey.links_from(row) {
-      edit start = starts[places[link.to] * runs_per_row + runs[shifts[at]]]
-      start -= 1
-      edges[start].from = u32(place)
-      if edit heavy_ways is some(all) {
-        all[start] = link.ways / survey.unit
-      } else {
-        edges[start].ways = u32(link.ways / survey.unit)
-      }
-    }
-  }
-
-  (edges, starts)
+  light = edges.from_links(survey, order, shifts, ways => u32(ways / survey.unit))
+  rounds = Rounds.for_ways(edges.most_ways_in(light))
+  :light(light, rounds)
 }
 
 // Returns the length of the longest route to each row. A row is done once all that lead to it are,

@@ -10,11 +10,10 @@ fn graph_of(text: Str, habit: Habit) -> Graph {
 
 test "rows are in order of their states, and list the rows that lead to them" {
   graph = graph_of("pile cones 4\nstorm rain 1\nface gather cones\nface gather 2 cones", :random)
-  expect graph.start == 3 and graph.most_ways_in == 2
-  expect List.filled_by(
-    4,
-    row => graph.edges[graph.starts[row]..graph.starts[row + 1]].map(edge => Int(edge.from)),
-  ) == [[1, 2], [2, 3], [3], []]
+  :light(light, _) = graph.inflow else panic("a turn has two ways")
+  expect graph.start == 3 and edges.most_ways_in(light) == 2
+  expect List.filled_by(4, row => light.into(row, 0).map(edge => Int(edge.from)))
+    == [[1, 2], [2, 3], [3], []]
   expect graph.rows.map(row => (row.first_turn, row.last_turn)) == [(2, 3), (1, 2), (1, 1), (0, 0)]
 }
 

@@ -1,11 +1,19 @@
 // Works out how long a game can go on, without counting any outcomes.
-import ./graph { Edge, Graph }
+import ./edges { Edges }
+import ./graph { Graph }
 import ./weather { Weather }
 
 // Returns the most turns after which some game is still unfinished, or none if one can go on for
 // ever. A graph ends at the turns that were explored, so from there on the true answer may be more.
 pub fn most_turns(graph: Graph, weather: Weather) -> Int? {
-  order = try last_rows_first(graph)
+  match graph.inflow {
+    :light(light, _) => most_turns_along(light, graph, weather)
+    :heavy(heavy, _) => most_turns_along(heavy, graph, weather)
+  }
+}
+
+fn most_turns_along<W>(edges: Edges<W>, graph: Graph, weather: Weather) -> Int? {
+  order = try last_rows_first(edges, graph.rows.size)
 
   // For each sky and row, the most turns that a game can go on from there. The rolls can come in
   // any order, so the storm faces are left until last.
@@ -19,9 +27,7 @@ pub fn most_turns(graph: Graph, weather: Weather) -> Int? {
       if not weather.survives(sky, shift) { continue }
       for row in order {
         turns = most[sky + shift][row] + 1
-        for edge in edges_into(graph, row, run) {
-          most[sky][edge.from] = max(most[sky][edge.from], turns)
-        }
+        for edge in edges.into(row, run) { most[sky][edge.from] = max(most[sky][edge.from], turns) }
       }
     }
   }
@@ -45,10 +51,10 @@ fn most_storm_faces(weather: Weather) -> List<Int> {
 
 // Puts each row after all those that it leads to with no shift. Returns none if such moves go
 // around a circle. No circle has a shift, since a storm that's set apart never goes back.
-fn last_rows_first(graph: Graph) -> List<Int>? {
-  var waiting = List.filled(graph.rows.size, 0)
+fn last_rows_first<W>(edges: Edges<W>, rows: Size) -> List<Int>? {
+  var waiting = List.filled(rows, 0)
   for row in 0..waiting.size {
-    for edge in edges_into(graph, row, 0) { waiting[edge.from] += 1 }
+    for edge in edges.into(row, 0) { waiting[edge.from] += 1 }
   }
 
   var order = List<Int>(), ready = List<Int>()
@@ -58,17 +64,11 @@ fn last_rows_first(graph: Graph) -> List<Int>? {
 
   while ready.pop() is some(row) {
     order.push(row)
-    for edge in edges_into(graph, row, 0) {
+    for edge in edges.into(row, 0) {
       waiting[edge.from] -= 1
       if waiting[edge.from] == 0 { ready.push(edge.from) }
     }
   }
 
   if order.size == waiting.size { order } else { none }
-}
-
-// run is the place of the edges' shift among the graph's.
-inline fn edges_into(graph: Graph, row: Int, run: Int) -> [Edge] {
-  index = row * graph.shifts.size + run
-  graph.edges[graph.starts[index]..graph.starts[index + 1]]
 }

@@ -1,6 +1,5 @@
 // Compares each turn's counts with those of the plain version.
 import big { Nat }
-import ./digits { Base }
 import ./exploring
 import ./graph { Graph }
 import ./habits { Habit }
@@ -106,7 +105,8 @@ test "setting a storm apart changes no chance, for every width of cell, across s
     exploring.explore(row_rules, :random, storms, 70, :counted),
     row_rules.ways_per_turn(),
   )
-  expect storms.row_skies > 1 and (Base.for_ways(graph.most_ways_in).rounds > 1) == (splits > 0)
+  expect storms.row_skies > 1
+  expect graph.inflow is :light(_, rounds) and (rounds.count > 1) == (splits > 0)
 
   slower = Ledger.count_in_plain_weather(rules, :random, 70)
   ledger = Ledger.count(rules, :random, 70)
