@@ -46,15 +46,17 @@ pub data Ranking {
   too_large: List<Suggestion>,  // These would take the board past one word, so they weren't tried.
 }
 
-// Changes that make the same game but for its names, and so are counted once. Each has a number,
-// and in a tie the lower comes first.
-type Entry { rules: Rules, changes: List<(Int, Suggestion?)> }
+// A change, and its position in the list of candidates.
+data Numbered { number: Int, change: Suggestion }
+
+// A game to count, and the changes that make it but for its names. The game as it is has none.
+type Entry { rules: Rules, changes: List<Numbered> }
 type Placing { entry: Entry, trial: Trial }
 
 // as_it_is has the original's ledgers, for the goal's habits.
 pub fn rank(original: Game, take as_it_is: List<Ledger>, goal: Goal) -> Ranking {
   unchanged = Placing {
-    entry: Entry { rules: Rules.new(original), changes: [(-1, none)] },
+    entry: Entry { rules: Rules.new(original), changes: [] },
     trial: goal.settle(as_it_is),
   }
 
@@ -72,7 +74,7 @@ pub fn rank(original: Game, take as_it_is: List<Ledger>, goal: Goal) -> Ranking 
       continue
     }
 
-    entry.changes.push((number, candidate.suggestion))
+    entry.changes.push(Numbered { number, change: candidate.suggestion })
   }
 
   var placings = contenders(likeliest_first(entries.values(), goal), unchanged, goal)
@@ -136,15 +138,24 @@ fn first_patience(turns: Int) -> Int {
   patience
 }
 
+// The entry is dropped if it's sure to miss the target by more than the rival.
+type Job { entry: Entry, rival: Bounds? }
+type Finished { entry: Entry, verdict: Verdict }
+
 // Each core takes one entry at a time.
 fn try_each(take start: Agenda, unchanged: Placing, goal: Goal, patience: Int) -> Agenda {
   parallel.work_through(
     start,
     at_once: cores.count(),
-    next: (edit agenda) => (try agenda.waiting.pop(), miss_to_beat(agenda.placings, goal.top)),
-    run: (take job) => (try_out(job.0, job.1, unchanged, goal, patience), job.0),
-    finish: (edit agenda, take result) => {
-      (verdict, entry) = take result
+    next: (edit agenda) => {
+      Job { entry: try agenda.waiting.pop(), rival: miss_to_beat(agenda.placings, goal.top) }
+    },
+    run: (take job) => {
+      verdict = try_out(job, unchanged, goal, patience)
+      Finished { entry: job.entry, verdict }
+    },
+    finish: (edit agenda, take finished) => {
+      Finished { entry, verdict } = take finished
       match take verdict {
         :settled(trial) =>
           fraction.insert_in_order(edit agenda.placings, Placing { entry, trial }, greatest_miss)
@@ -157,12 +168,12 @@ fn try_each(take start: Agenda, unchanged: Placing, goal: Goal, patience: Int) -
 
 // A change that leaves the children no way to win isn't worth suggesting, however low the target
 // is.
-fn try_out(entry: Entry, rival: Bounds?, unchanged: Placing, goal: Goal, patience: Int) -> Verdict {
-  var ledgers = goal.open_ledgers(entry.rules)
+fn try_out(job: Job, unchanged: Placing, goal: Goal, patience: Int) -> Verdict {
+  var ledgers = goal.open_ledgers(job.entry.rules)
   if not ledgers.any(ledger => ledger.has_winning_move()) { return :dropped }
 
   cap = goal.longest.map(longest => Cap { longest, standing: unchanged.trial.turns })
-  verdict = Trial.settle(edit ledgers, goal.chance(), rival, cap, patience)
+  verdict = Trial.settle(edit ledgers, goal.chance(), job.rival, cap, patience)
   :settled(found) = verdict else return verdict
   if found.chance.high.top.is_zero() { return :dropped }
 
@@ -251,14 +262,14 @@ fn shown_count(placings: [Placing], top: Int) -> Int {
   var shown = 0
   for at, placing in placings {
     if shown >= top { return at }
-    shown += placing.entry.changes.count(((_, change)) => change is not none)
+    shown += placing.entry.changes.size
   }
 
   placings.size
 }
 
 spec fn changes_in(placings: [Placing]) -> Int {
-  placings.sum(placing => placing.entry.changes.count(((_, change)) => change is not none))
+  placings.sum(placing => placing.entry.changes.size)
 }
 
 // Returns placings that have to be exact before the first few are known to be in order. Counting
@@ -281,24 +292,40 @@ fn is_doubtful(placings: [Placing], shown: Int, at: Int) -> Bool {
       or (before >= 0 and miss.low.compare(placings[before].trial.miss.low) <= 0))
 }
 
-fn top_ratings(placings: [Placing], top: Int) -> List<Rating> {
-  var numbered = placings.flat_map(placing => {
-    placing.entry.changes.map(
-      ((number, change)) => (number, Rating { change, trial: placing.trial })
-    )
-  })
+// One change, or with none the game as it is, on its way to a place in the ranking.
+type Contestant { numbered: Numbered?, trial: Trial }
 
-  numbered.sort_with((a, b) => (a.1.trial.miss.low.compare(b.1.trial.miss.low), a.0) < (0, b.0))
+// Returns the top changes and the game as it is, the nearest first.
+fn top_ratings(placings: [Placing], top: Int) -> List<Rating> {
+  var all = placings.flat_map(contestants)
+  all.sort_with(comes_before)
 
   var ratings = List<Rating>(), shown = 0
-  for (_, rating) in take numbered {
-    if rating.change is not none {
+  for Contestant { numbered, trial } in take all {
+    if numbered is not none {
       if shown == top { continue }
       shown += 1
     }
 
-    ratings.push(rating)
+    ratings.push(Rating { change: numbered?.change, trial })
   }
 
   ratings
+}
+
+fn contestants(placing: Placing) -> List<Contestant> {
+  Placing { entry, trial } = placing
+  if entry.changes.is_empty() { return [Contestant { numbered: none, trial }] }
+  entry.changes.map(numbered => Contestant { numbered, trial })
+}
+
+// Once the top placings are in order, their least misses give that order, and are equal only in a
+// true tie. The game as it is wins a tie, and otherwise the earlier candidate does.
+fn comes_before(one: Contestant, other: Contestant) -> Bool {
+  by_miss = one.trial.miss.low.compare(other.trial.miss.low)
+  if by_miss != 0 { return by_miss < 0 }
+
+  theirs = other.numbered else return false
+  ours = one.numbered else return true
+  ours.number < theirs.number
 }

@@ -111,7 +111,10 @@ test "in any order, finding the top changes takes no longer for a far-off last t
   text = "pile a 2\npile b 2\nstorm rain 3\n{idle_wind}have 3 a\n"
     + "face gather a{idle_advance}\nface gather b{idle_advance}\nface advance rain"
   var entries = changes.candidates(description.parse(text)).map(candidate => {
-    Entry { rules: Rules.new(candidate.game), changes: [(0, candidate.suggestion)] }
+    Entry {
+      rules: Rules.new(candidate.game),
+      changes: [Numbered { number: 0, change: candidate.suggestion }],
+    }
   })
 
   var rng = random.new(seed)
