@@ -13,6 +13,7 @@ import ./description { Mistake }
 import ./forecast { Forecast }
 import ./fraction { Fraction }
 import ./game { Game }
+import ./goal { Goal, Percent }
 import ./habits { Habit }
 import ./ledger { Ledger }
 import ./limits { Keep }
@@ -20,7 +21,7 @@ import ./plan
 import ./report
 import ./rewriting
 import ./sets { Sets }
-import ./tuning { Goal, Percent }
+import ./tuning
 import ./turn { Rules, TooManyWays }
 
 // Works out the exact chances of winning a cooperative game, and suggests small changes.

@@ -2,11 +2,13 @@
 import ./changes { Suggestion, can_be_set_up, has_advance, is_made_by }
 import ./fraction { Fraction }
 import ./game { Game }
+import ./goal { Goal }
 import ./ledger { Figures, Ledger }
 import ./limits { Keep }
+import ./ordering { Rating }
 import ./sets { Sets, is_still_even }
 import ./trial { Trial }
-import ./tuning { Goal, Rating }
+import ./tuning
 import ./turn { Rules }
 
 pub table Ending  | words: Str {

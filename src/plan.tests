@@ -1,4 +1,5 @@
 import ./description
+import ./goal { Percent }
 import ./habits { Habit }
 import ./plain_ranking { Limits }
 import ./plain_report
@@ -6,7 +7,6 @@ import ./report
 import ./samples { tiny_game }
 import ./setups { rules_for }
 import ./toys { Toy, varied_toy }
-import ./tuning { Percent }
 
 fn planned(text: Str, goal: Goal, most_steps: Int) -> Plan {
   make(description.parse(text), goal.open_ledgers(rules_for(text)), goal, most_steps)

@@ -5,15 +5,17 @@ import ./changes { Suggestion }
 import ./description
 import ./fraction { Fraction }
 import ./game { Game }
+import ./goal { Goal, Percent }
 import ./habits { Habit }
 import ./ledger { Ledger }
+import ./ordering { Rating }
 import ./plain_ranking
 import ./plain_report
 import ./report
 import ./setups { ranking_for }
 import ./toys { Toy, idle_advance, idle_wind, varied_toy }
 import ./trial { Trial }
-import ./tuning { Goal, Percent, Ranking, Rating }
+import ./tuning { Ranking }
 import ./turn { Rules }
 
 fn complete_rating(change: Suggestion?, changed: Game, goal: Goal) -> Rating {

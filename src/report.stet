@@ -2,10 +2,12 @@
 import unicode { Align }
 import ./changes { Suggestion }
 import ./forecast { Forecast }
+import ./goal { Goal }
 import ./habits { Habit }
 import ./ledger { Ledger }
+import ./ordering { Rating }
 import ./plan { Plan }
-import ./tuning { Goal, Ranking, Rating }
+import ./tuning { Ranking }
 
 pub fn chances(forecasts: [Forecast], turns: Int) -> Text {
   var rows: List<List<Text>> = [["children", "win", "lose", "unfinished", "positions"]]

@@ -43,3 +43,6 @@ pub const snack_game = """
   face advance rain
 
   """
+
+// With a fair coin, the chances are sums from Pascal's triangle.
+pub const coin_race = "pile cones 2\nstorm rain 2\nface gather cones\nface advance rain\n"

@@ -1,7 +1,8 @@
 // Takes a description as far as the part of the real code that a test is about.
 import ./description
+import ./goal { Goal }
 import ./ledger { Ledger }
-import ./tuning { Goal, Ranking }
+import ./tuning { Ranking }
 import ./turn { Rules }
 
 pub fn rules_for(text: Str) -> Rules { Rules.new(description.parse(text)) }

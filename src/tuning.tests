@@ -1,6 +1,9 @@
-import random
-import ./description
-import ./setups { ranking_for, rules_for }
+import ./fraction { Fraction }
+import ./goal { Percent }
+import ./habits { Habit }
+import ./limits { Keep }
+import ./samples { coin_race }
+import ./setups { ranking_for }
 import ./toys { idle_advance, idle_wind }
 
 fn goal_of(target: Percent, top: Int = 99, turns: Int = 20) -> Goal {
@@ -13,9 +16,6 @@ fn ranked(text: Str, target: Percent, top: Int = 99, turns: Int = 20) -> List<Te
     "{chance} {rating.change.map(change => change.words) else "as it is"}"
   })
 }
-
-// With a fair coin, the chances are sums from Pascal's triangle.
-const coin_race = "pile cones 2\nstorm rain 2\nface gather cones\nface advance rain\n"
 
 test "changes are ranked by their distance from the target, on either side" {
   expect ranked("{coin_race}have 3 cones", 70) == [
@@ -68,18 +68,6 @@ test "changes that print the same are still in their true order" {
   ]
 }
 
-// Left as it is, it would be taken for a tie, and might come first.
-test "a miss whose bounds only touch an exact one's is in doubt" {
-  rules = rules_for(coin_race)
-  placings = [1, 2].map(high => {
-    miss = Bounds { low: Fraction.of(1, 9), high: Fraction.of(high, 9) }
-    trial = Trial { by_habit: [], chance: miss, miss, turns: miss }
-    Placing { entry: Entry { rules, changes: [] }, trial }
-  })
-
-  expect find_doubtful(placings, 1) == [1]
-}
-
 // Without its rain face, only the last turn can tell whether the game is sure to be won. The sample
 // games put that change first, when there's no other to compare it with.
 test "a change that can't be lost doesn't hold up a ranking that it's not in" {
@@ -96,44 +84,6 @@ test "a change that can't be won doesn't hold up a ranking" {
   text = "pile a 2\npile b 2\nstorm rain 3\nface gather a\nface gather b\nface advance rain"
   expect ranked(text, 0, top: 1, turns: 1_000_000)
     == ["33.33% take a step from rain (3 to 2)", "53.55% as it is"]
-}
-
-type LowTarget = Int where 0 <= it <= 50
-type Few = Int where 1 <= it <= 5
-
-// The cores may finish in any order. Of this game's changes, four can't be won and two can't be
-// lost, and the other five are nearer than those two to a low target.
-test "in any order, finding the top changes takes no longer for a far-off last turn" (
-  seed: u64,
-  target: LowTarget,
-  top: Few,
-) {
-  text = "pile a 2\npile b 2\nstorm rain 3\n{idle_wind}have 3 a\n"
-    + "face gather a{idle_advance}\nface gather b{idle_advance}\nface advance rain"
-  var entries = changes.candidates(description.parse(text)).map(candidate => {
-    Entry {
-      rules: Rules.new(candidate.game),
-      changes: [Numbered { number: 0, change: candidate.suggestion }],
-    }
-  })
-
-  var rng = random.new(seed)
-  rng.shuffle(edit entries)
-  goal = Goal { target, habits: [:random], turns: Int.max_value(), top }
-  rules = rules_for(text)
-  unchanged = Placing {
-    entry: Entry { rules, changes: [] },
-    trial: goal.settle(goal.open_ledgers(rules)),
-  }
-
-  found = contenders(entries, unchanged, goal)
-
-  // In hundredths of a percent, these are the five's chances.
-  chances = [3333, 4138, 6366, 6366, 6977]
-  misses =
-    found.map(placing => placing.trial.miss.low.rounded(4).units.to_u64() else panic("small"))
-  expect misses.map(miss => Int(miss)).sorted().first_items(top)
-    == chances.map(chance => (chance - 100 * target).abs()).sorted().first_items(top)
 }
 
 // If the changes to a and c weren't known for twins, their tie would be counted to the last turn.

@@ -2,12 +2,12 @@
 import server/scenarios { read_file, run_command }
 import ../description
 import ../game { Game }
+import ../goal { Percent }
 import ../habits { Habit }
 import ../main { with_tool }
 import ../plain_ranking { Limits, random_limits }
 import ../plain_report
 import ../toys { Toy, toy_with_equal_piles, toy_with_many_ways, varied_toy }
-import ../tuning { Percent }
 
 // What's asked of both versions. With no habit, it's for all three.
 type Request {
