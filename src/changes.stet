@@ -1,5 +1,7 @@
 // The changes that the teachers could make with what they have. Each alters one piece, or one in
-// each pile of a set.
+// each pile of a set. change_rules.stet defines the terms that the claims use.
+part change_rules
+
 import ./game { Amount, Choice, Face, Game, Track, max_amount }
 import ./sets { Sets, is_still_even }
 
@@ -85,124 +87,6 @@ pub fn candidates(original: Game, sets: Sets = Sets {}) -> List<Candidate> {
   }
 
   found
-}
-
-pub spec fn can_be_set_up(tracks: [Track], owned: Map<Text, Int>) -> Bool {
-  every track in tracks {
-    if track.objects is some(objects) {
-      tracks.sum(other => if other.objects == objects { other.size } else { 0 })
-        <= (owned.get(objects) else 0)
-    }
-  }
-}
-
-pub spec fn is_made_by(change: Change, before: Game, after: Game) -> Bool {
-  after.tracks.size == before.tracks.size
-    and (every at, track in after.tracks {
-      track == Track { ..before.tracks[at], size: track.size }
-        and track.size == before.tracks[at].size + growth(change, at)
-    })
-    and after.faces.size == before.faces.size
-    and every at, face in after.faces {
-      before.faces.get(if change is :redraw(redrawn, like) and at == redrawn { like } else { at })
-        == face
-    }
-}
-
-pub spec fn is_one_change(change: Change, game: Game, sets: Sets) -> Bool {
-  match change {
-    :remove(group) | :add(group) => is_group(group, game, sets)
-    :move(from, to) => can_move(game, sets, from, to)
-    :redraw(face, like) => face != like
-      and is_first_of_its_kind(game.faces, face)
-      and is_first_of_its_kind(game.faces, like)
-      and not takes_last_advance(game.faces, face, like)
-  }
-}
-
-// The die has an advance, and wouldn't once the face was redrawn.
-spec fn takes_last_advance(faces: [Face], face: Int, like: Int) -> Bool {
-  has_advance(faces)
-    and every at, other in faces { (at == face and at != like) or not is_stormy(other) }
-}
-
-pub spec fn has_advance(faces: [Face]) -> Bool {
-  any face in faces { is_stormy(face) }
-}
-
-spec fn is_stormy(face: Face) -> Bool {
-  any decision in face.decisions {
-    any choice in decision.choices {
-      any action in choice.actions { action.verb is :advance }
-    }
-  }
-}
-
-spec fn resizes_sets_evenly(change: Change, game: Game, sets: Sets) -> Bool {
-  every a in 0..game.tracks.size {
-    every b in 0..game.tracks.size {
-      not sets.joins(a, b) or growth(change, a) == growth(change, b)
-    }
-  }
-}
-
-spec fn leaves_an_advance(change: Change, game: Game) -> Bool {
-  every after: Game {
-    if has_advance(game.faces) and is_made_by(change, game, after) { has_advance(after.faces) }
-  }
-}
-
-spec fn is_group(group: [Size], game: Game, sets: Sets) -> Bool {
-  group.first() is some(first) and first < game.tracks.size and group == sets.group(game, first)
-}
-
-spec fn can_move(game: Game, sets: Sets, from: Int, to: Int) -> Bool {
-  from != to
-    and game.tracks.get(from) is some(source)
-    and game.tracks.get(to) is some(target)
-    and source.objects is not none
-    and source.objects == target.objects
-    and not sets.is_in_one(game, from)
-    and not sets.is_in_one(game, to)
-}
-
-spec fn is_first_of_its_kind(faces: [Face], at: Int) -> Bool {
-  0 <= at < faces.size and every earlier in 0..at { not is_alike(faces[earlier], faces[at]) }
-}
-
-spec fn is_alike(a: Face, b: Face) -> Bool {
-  a.decisions.size == b.decisions.size and every at, decision in a.decisions {
-    is_permutation(decision.choices, b.decisions[at].choices)
-  }
-}
-
-// The change leaves no track empty or too long, and there are enough objects for it.
-spec fn is_within_means(change: Change, game: Game) -> Bool {
-  every at, track in game.tracks {
-    1 <= track.size + growth(change, at) <= max_amount
-      and if track.objects is some(objects) {
-        needed_after(change, game.tracks, objects) <= (game.owned.get(objects) else 0)
-      }
-  }
-}
-
-spec fn needed_after(change: Change, tracks: [Track], objects: Str) -> Int {
-  range_list(0, tracks.size).sum(at => {
-    if tracks.get(at) is some(track) and track.objects == objects {
-      track.size + growth(change, at)
-    } else {
-      0
-    }
-  })
-}
-
-spec fn growth(change: Change, at: Int) -> Int {
-  match change {
-    :remove(group) => -Int(group.any(track => track == at))
-    :add(group) => Int(group.any(track => track == at))
-    :move(from, to) => Int(at == to) - Int(at == from)
-    :redraw(_, _) => 0
-  }
 }
 
 fn has_enough(tracks: [Track], owned: Map<Text, Int>) -> Bool {

@@ -104,10 +104,7 @@ pub fn Trial.settle(
     }
 
     if ledgers[next].tallies.size > patience { return :undecided }
-
-    spec before = ledgers[next]
-    narrow(edit ledgers[next])
-    proof narrows_twice((old ledgers)[next], before, ledgers[next])
+    narrow_one(edit ledgers, next)
   }
 }
 
@@ -148,10 +145,7 @@ pub fn is_at_most(
     }
 
     if known is some(answer) { return answer }
-    next = most_doubt_for_effort(ledgers)
-    spec before = ledgers[next]
-    narrow(edit ledgers[next])
-    proof narrows_twice((old ledgers)[next], before, ledgers[next])
+    narrow_one(edit ledgers, most_doubt_for_effort(ledgers))
   }
 }
 
@@ -183,13 +177,7 @@ pub fn is_short_enough(
     next = most_doubt_for_effort(ledgers)
     if ledgers[next].tallies.size > patience { return none }
 
-    spec before = ledgers[next]
-    narrow(edit ledgers[next])
-    proof narrows_twice(
-      if is_wider { (old changed)[next] } else { (old standing)[next] },
-      before,
-      ledgers[next],
-    )
+    narrow_one(edit ledgers, next)
     cap.standing = average_length(standing)
   }
 }
@@ -203,6 +191,23 @@ fn most_doubt_for_effort(ledgers: [Ledger]) -> Int {
 // The share of games that are unfinished, as a power of two.
 fn doubt(ledger: Ledger) -> Int {
   ledger.last().unfinished.bit_length() - ledger.last().whole.bit_length()
+}
+
+fn narrow_one(edit ledgers: [Ledger], next: Int) {
+  // Whatever a ledger narrowed before, it still does. So a loop may call this again and again.
+  claim every at, ledger in ledgers {
+    every earlier: Ledger {
+      if (old ledgers)[at].narrows(earlier) { ledger.narrows(earlier) }
+    }
+  }
+
+  narrow(edit ledgers[next])
+  spec before = (old ledgers)[next]
+  prove every earlier: Ledger {
+    if before.narrows(earlier) { ledgers[next].narrows(earlier) }
+  } by {
+    narrows_twice(earlier, before, ledgers[next])
+  }
 }
 
 // Adds a turn, or several if they're cheap or the count is already long.
