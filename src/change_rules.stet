@@ -2,26 +2,11 @@
 // them.
 part of changes
 
-pub spec fn can_be_set_up(tracks: [Track], owned: Map<Text, Int>) -> Bool {
-  every track in tracks {
-    if track.objects is some(objects) {
-      tracks.sum(other => if other.objects == objects { other.size } else { 0 })
-        <= (owned.get(objects) else 0)
-    }
-  }
-}
-
-pub spec fn is_made_by(change: Change, before: Game, after: Game) -> Bool {
-  after.tracks.size == before.tracks.size
-    and (every at, track in after.tracks {
-      track == Track { ..before.tracks[at], size: track.size }
-        and track.size == before.tracks[at].size + growth(change, at)
-    })
-    and after.faces.size == before.faces.size
-    and every at, face in after.faces {
-      before.faces.get(if change is :redraw(redrawn, like) and at == redrawn { like } else { at })
-        == face
-    }
+// The teachers may make a change just if it keeps to these three rules.
+spec fn may_be_made(change: Change, game: Game, sets: Sets) -> Bool {
+  is_one_change(change, game, sets)
+    and is_within_means(change, game)
+    and storm_stays_on_die(game.faces, faces_after(change, game.faces))
 }
 
 pub spec fn is_one_change(change: Change, game: Game, sets: Sets) -> Bool {
@@ -31,39 +16,6 @@ pub spec fn is_one_change(change: Change, game: Game, sets: Sets) -> Bool {
     :redraw(face, like) => face != like
       and is_first_of_its_kind(game.faces, face)
       and is_first_of_its_kind(game.faces, like)
-      and not takes_last_advance(game.faces, face, like)
-  }
-}
-
-// The die has an advance, and wouldn't once the face was redrawn.
-spec fn takes_last_advance(faces: [Face], face: Int, like: Int) -> Bool {
-  has_advance(faces)
-    and every at, other in faces { (at == face and at != like) or not is_stormy(other) }
-}
-
-pub spec fn has_advance(faces: [Face]) -> Bool {
-  any face in faces { is_stormy(face) }
-}
-
-spec fn is_stormy(face: Face) -> Bool {
-  any decision in face.decisions {
-    any choice in decision.choices {
-      any action in choice.actions { action.verb is :advance }
-    }
-  }
-}
-
-spec fn resizes_sets_evenly(change: Change, game: Game, sets: Sets) -> Bool {
-  every a in 0..game.tracks.size {
-    every b in 0..game.tracks.size {
-      not sets.joins(a, b) or growth(change, a) == growth(change, b)
-    }
-  }
-}
-
-spec fn leaves_an_advance(change: Change, game: Game) -> Bool {
-  every after: Game {
-    if has_advance(game.faces) and is_made_by(change, game, after) { has_advance(after.faces) }
   }
 }
 
@@ -109,6 +61,59 @@ spec fn needed_after(change: Change, tracks: [Track], objects: Str) -> Int {
       0
     }
   })
+}
+
+// A die that had an advance still has one.
+pub spec fn storm_stays_on_die(before: [Face], after: [Face]) -> Bool {
+  not has_advance(before) or has_advance(after)
+}
+
+spec fn faces_after(change: Change, faces: [Face]) -> [Face] {
+  if change is :redraw(face, like) and face < faces.size and like < faces.size {
+    faces.with_item_at(face, faces[like])
+  } else {
+    faces
+  }
+}
+
+spec fn has_advance(faces: [Face]) -> Bool {
+  any face in faces {
+    any decision in face.decisions {
+      any choice in decision.choices {
+        any action in choice.actions { action.verb is :advance }
+      }
+    }
+  }
+}
+
+pub spec fn can_be_set_up(tracks: [Track], owned: Map<Text, Int>) -> Bool {
+  every track in tracks {
+    if track.objects is some(objects) {
+      tracks.sum(other => if other.objects == objects { other.size } else { 0 })
+        <= (owned.get(objects) else 0)
+    }
+  }
+}
+
+spec fn resizes_sets_evenly(change: Change, game: Game, sets: Sets) -> Bool {
+  every a in 0..game.tracks.size {
+    every b in 0..game.tracks.size {
+      not sets.joins(a, b) or growth(change, a) == growth(change, b)
+    }
+  }
+}
+
+pub spec fn is_made_by(change: Change, before: Game, after: Game) -> Bool {
+  after.tracks.size == before.tracks.size
+    and (every at, track in after.tracks {
+      track == Track { ..before.tracks[at], size: track.size }
+        and track.size == before.tracks[at].size + growth(change, at)
+    })
+    and after.faces.size == before.faces.size
+    and every at, face in after.faces {
+      before.faces.get(if change is :redraw(redrawn, like) and at == redrawn { like } else { at })
+        == face
+    }
 }
 
 spec fn growth(change: Change, at: Int) -> Int {

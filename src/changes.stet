@@ -21,9 +21,8 @@ pub type Suggestion {
   original: ProofOnly<Game>,
   sets: ProofOnly<Sets>,
 }
-  claim is_one_change(@change, @original, @sets) and is_within_means(@change, @original)
+  claim may_be_made(@change, @original, @sets)
   claim resizes_sets_evenly(@change, @original, @sets)
-  claim leaves_an_advance(@change, @original)
 
 // game is what the change makes of the original.
 pub data Candidate { suggestion: Suggestion, game: Game }
@@ -38,10 +37,7 @@ pub fn candidates(original: Game, sets: Sets = Sets {}) -> List<Candidate> {
   claim every candidate in result { can_be_set_up(candidate.game.tracks, original.owned) }
   claim every candidate in result { identical(candidate.game.owned, original.owned) }
 
-  // The storm stays on the die.
-  claim if has_advance(original.faces) {
-    every candidate in result { has_advance(candidate.game.faces) }
-  }
+  claim every candidate in result { storm_stays_on_die(original.faces, candidate.game.faces) }
 
   // Piles that began equal stay so.
   claim if is_still_even(sets.described, original.tracks) {
@@ -55,10 +51,10 @@ pub fn candidates(original: Game, sets: Sets = Sets {}) -> List<Candidate> {
       and candidate.suggestion.words == candidate.suggestion.change.describe(original)
   }
 
-  // Each is one change, and none that the teachers could make is left out.
-  claim every candidate in result { is_one_change(candidate.suggestion.change, original, sets) }
+  // The teachers may make each, and none that they may make is left out.
+  claim every candidate in result { may_be_made(candidate.suggestion.change, original, sets) }
   claim every change: Change {
-    if is_one_change(change, original, sets) and is_within_means(change, original) {
+    if may_be_made(change, original, sets) {
       any candidate in result { candidate.suggestion.change == change }
     }
   }
@@ -67,23 +63,24 @@ pub fn candidates(original: Game, sets: Sets = Sets {}) -> List<Candidate> {
   all = all_changes(original, sets)
   for done, change in all {
     invariant every earlier in all[..done] {
-      if is_within_means(earlier, original) {
+      if may_be_made(earlier, original, sets) {
         any candidate in found { candidate.suggestion.change == earlier }
       }
     }
 
     changed = apply(original, change) else continue
-    if has_enough(changed.tracks, original.owned) {
-      words = change.describe(original)
-      suggestion = Suggestion {
-        change,
-        words,
-        original: proof_only(original),
-        sets: proof_only(sets),
-      }
+    if not has_enough(changed.tracks, original.owned) { continue }
+    if can_advance(original.faces) and not can_advance(changed.faces) { continue }
 
-      found.push(Candidate { suggestion, game: changed })
+    words = change.describe(original)
+    suggestion = Suggestion {
+      change,
+      words,
+      original: proof_only(original),
+      sets: proof_only(sets),
     }
+
+    found.push(Candidate { suggestion, game: changed })
   }
 
   found
@@ -98,6 +95,14 @@ fn has_enough(tracks: [Track], owned: Map<Text, Int>) -> Bool {
   })
 }
 
+fn can_advance(faces: [Face]) -> Bool {
+  claim result == has_advance(faces)
+
+  faces.any(face => face.decisions.any(decision => {
+    decision.choices.any(choice => choice.actions.any(action => action.verb is :advance))
+  }))
+}
+
 // Those that need no more objects come first, so that they win a tie.
 fn all_changes(original: Game, sets: Sets) -> List<Change> {
   claim every change: Change { result.has(change) == is_one_change(change, original, sets) }
@@ -105,10 +110,7 @@ fn all_changes(original: Game, sets: Sets) -> List<Change> {
   resizable = groups(original, sets)
   removals = resizable.map(group => Change.remove(group))
   additions = resizable.map(group => Change.add(group))
-  different = different_faces(original)
-  kept = only_advancing_face(original.faces)
-  redrawable = different.filter(face => kept != face)
-  removals + moves(original, sets) + redraws(redrawable, different) + additions
+  removals + moves(original, sets) + redraws(different_faces(original)) + additions
 }
 
 // Returns each set, in its first pile's place, and each other track alone.
@@ -149,27 +151,13 @@ fn moves(original: Game, sets: Sets) -> List<Change> {
   changes
 }
 
-fn redraws(faces: [Size], likes: [Size]) -> List<Change> {
+fn redraws(faces: [Size]) -> List<Change> {
   claim every change: Change {
     result.has(change)
-      == (change is :redraw(face, like) and face != like and faces.has(face) and likes.has(like))
+      == (change is :redraw(face, like) and face != like and faces.has(face) and faces.has(like))
   }
 
-  faces.flat_map(face => likes.filter(like => like != face).map(like => Change.redraw(face, like)))
-}
-
-// Returns the face that has an advance on it, if there's just one.
-fn only_advancing_face(faces: [Face]) -> Int? {
-  first = try faces.find_where(advances)
-  if faces.find_last_where(advances) == first { first } else { none }
-}
-
-fn advances(face: Face) -> Bool {
-  claim result == is_stormy(face)
-
-  face.decisions.any(decision => {
-    decision.choices.any(choice => choice.actions.any(action => action.verb is :advance))
-  })
+  faces.flat_map(face => faces.filter(like => like != face).map(like => Change.redraw(face, like)))
 }
 
 // Faces that do the same thing would give the same changes, so only the first of them is returned.
@@ -204,6 +192,10 @@ fn has_same_choices(a: [Choice], b: [Choice]) -> Bool {
 // Returns none if a track would be left empty, or be too long.
 fn apply(original: Game, change: Change) -> Game? {
   claim if result is some(changed) { is_made_by(change, original, changed) }
+  claim if result is some(changed) {
+    identical(changed.faces, faces_after(change, original.faces))
+  }
+
   claim if result is some(changed) { identical(changed.owned, original.owned) }
   claim every sets: Sets {
     if is_one_change(change, original, sets) and is_within_means(change, original) {

@@ -1,5 +1,5 @@
 // Makes the ranking's first change, again and again, until the game is good enough.
-import ./changes { Suggestion, can_be_set_up, has_advance, is_made_by }
+import ./changes { Suggestion, can_be_set_up, is_made_by, storm_stays_on_die }
 import ./fraction { Fraction }
 import ./game { Game }
 import ./goal { Goal }
@@ -36,8 +36,7 @@ pub fn make(original: Game, take as_it_is: List<Ledger>, goal: Goal, most_steps:
 
   claim if succeeds { goal.keep.is_kept(original, result.game) }
 
-  // The storm stays on the die.
-  claim if succeeds and has_advance(original.faces) { has_advance(result.game.faces) }
+  claim if succeeds { storm_stays_on_die(original.faces, result.game.faces) }
 
   // Piles that began equal stay so.
   claim if succeeds and identical(goal.sets.described, original.tracks) {
@@ -60,7 +59,7 @@ pub fn make(original: Game, take as_it_is: List<Ledger>, goal: Goal, most_steps:
     // These hold after every step, and not only the last.
     invariant identical(game.owned, original.owned) and goal.keep.is_kept(original, game)
     invariant identical(game, original) or can_be_set_up(game.tracks, original.owned)
-    invariant if has_advance(original.faces) { has_advance(game.faces) }
+    invariant storm_stays_on_die(original.faces, game.faces)
     invariant if identical(goal.sets.described, original.tracks) {
       is_still_even(original.tracks, game.tracks)
     }
@@ -125,7 +124,7 @@ fn next_step(ranked: [Rating], is_too_long: Bool) -> Suggestion? {
 fn after(game: Game, step: Suggestion, keep: Keep, sets: Sets) -> Game {
   claim is_made_by(step.change, game, result) and keep.is_kept(game, result)
   claim identical(result.owned, game.owned) and can_be_set_up(result.tracks, game.owned)
-  claim if has_advance(game.faces) { has_advance(result.faces) }
+  claim storm_stays_on_die(game.faces, result.faces)
   claim if is_still_even(sets.described, game.tracks) {
     is_still_even(sets.described, result.tracks)
   }
