@@ -53,6 +53,23 @@ Options is cli.Cli {
   file as "GAME", keep as "--keep NAME", longest as "--longest T", children as "--children"
 }
 
+fn Options.habits(self) -> List<Habit> {
+  Habit.all.filter(habit => @children is none or @children == habit)
+}
+
+// Returns none if there's no target.
+fn Options.goal(self, game: Game) -> Goal? {
+  Goal {
+    target: try @target,
+    habits: @habits(),
+    turns: @turns,
+    top: @top,
+    keep: Keep { tracks: @keep.map(name => find_kept(game, name)), die: @keep_die },
+    sets: if @even { Sets.of(game) } else { Sets {} },
+    longest: @longest.map(most => Fraction.of(most, 1)),
+  }
+}
+
 // --keep was given a name that isn't in the game.
 type UnknownName { name: Text }
 
@@ -96,52 +113,67 @@ fn run(options: Options) {
   // Saving would refuse it too, but only after all the counting.
   if options.save is some(file) and io.exists(file.path()) { fail io.error(file.path(), :exists) }
 
-  bytes = io.reader_or_stdin(options.file.path()).read_all()
-  text = bytes.utf8() else fail Mistake { line: none, message: "save the game as plain UTF-8 text" }
+  text = read_description(options.file)
   game = description.parse(text)
-  keep = Keep { tracks: options.keep.map(name => find_kept(game, name)), die: options.keep_die }
+  if options.ledger { print_ledgers(game, options) } else { print_report(text, game, options) }
+}
 
-  turns = options.turns
-  habits = Habit.all.filter(habit => options.children is none or options.children == habit)
+fn read_description(file: cli.FileOrDash) -> Text {
+  io.reader_or_stdin(file.path()).read_all().into_text()
+    else fail Mistake { line: none, message: "save the game as plain UTF-8 text" }
+}
+
+fn print_ledgers(game: Game, options: Options) {
   rules = Rules.new(game)
-  if options.ledger {
-    rows =
-      habits.map(habit => report.ledger_rows(Ledger.count_in_plain_weather(rules, habit, turns)))
-    return io.write_stdout("{report.ledger_heading}{rows.join("")}")
+  rows = options.habits().map(habit => {
+    report.ledger_rows(Ledger.count_in_plain_weather(rules, habit, options.turns))
+  })
+
+  io.write_stdout("{report.ledger_heading}{rows.join("")}")
+}
+
+// Prints the summary, and then any ranking or plan. text is the game's description.
+fn print_report(text: Str, game: Game, options: Options) {
+  goal = options.goal(game)
+  (summary, ledgers) = summarize(Rules.new(game), options)
+
+  // The summary doesn't wait for the advice, which takes many times as long. But a run that can't
+  // save its game prints nothing.
+  var output = if options.save is none { Output.at_once } else { Output.held("") }
+  output.add(summary)
+  if goal is some(wanted) {
+    output.add("\n{advise(text, game, ledgers, wanted, options)}")
   }
 
-  // Each ledger is large, so it's kept only if a ranking will go on with it.
-  var forecasts = List<Forecast>(), ledgers = List<Ledger>()
-  counted = parallel.map(habits, habit => {
-    var ledger = Ledger.open(rules, habit, turns)
+  output.finish()
+}
+
+// Returns the tables of chances and lengths, and each habit's ledger. Those are large, so they're
+// kept only if a ranking will go on with them.
+fn summarize(rules: Rules, options: Options) -> (Text, List<Ledger>) {
+  counted = parallel.map(options.habits(), habit => {
+    var ledger = Ledger.open(rules, habit, options.turns)
     forecast = Forecast.settle(edit ledger)
     (forecast, if options.target is none { none } else { some(ledger) })
   })
 
+  var forecasts = List<Forecast>(), ledgers = List<Ledger>()
   for (forecast, kept) in take counted {
     forecasts.push(forecast)
     if take kept is some(ledger) { ledgers.push(ledger) }
   }
 
-  summary = "{report.chances(forecasts, turns)}\n{report.lengths(forecasts, turns)}"
-  target = options.target else return io.write_stdout(summary)
-  longest = options.longest.map(most => Fraction.of(most, 1))
-  sets = if options.even { Sets.of(game) } else { Sets {} }
-  goal = Goal { target, habits, turns, top: options.top, keep, sets, longest }
+  turns = options.turns
+  ("{report.chances(forecasts, turns)}\n{report.lengths(forecasts, turns)}", ledgers)
+}
 
-  // This is printed first, since ranking takes many times as long. But a run that can't save its
-  // game prints nothing.
-  if options.save is none { io.write_stdout(summary) }
-  most_steps = options.plan
-    else return io.write_stdout("\n{report.suggestions(tuning.rank(game, ledgers, goal), goal)}")
+// Returns the ranking, or else the plan, whose game it saves if that's asked for.
+fn advise(text: Str, game: Game, take ledgers: List<Ledger>, goal: Goal, options: Options) -> Text {
+  most_steps = options.plan else return report.suggestions(tuning.rank(game, ledgers, goal), goal)
 
   made = plan.make(game, ledgers, goal, most_steps)
-  if options.save is some(file) {
-    save(file.path(), text, made.game)
-    io.write_stdout(summary)
-  }
-
-  io.write_stdout("\n{report.steps(made, goal)}")
+  if options.save is some(file) { save(file.path(), text, made.game) }
+  report.steps(made, goal)
 }
 
 // text is the description of the game before it was changed.
@@ -150,6 +182,20 @@ fn save(path: Path, text: Str, changed: Game) {
   read_back = description.parse(rewritten) catch _ { panic("the saved game would have a mistake") }
   if read_back != changed { panic("the saved game wouldn't be the plan's") }
   io.save_new(path, rewritten)
+}
+
+// Standard output, which may be held back until the run has succeeded.
+type Output = at_once | held(Text)
+
+fn Output.add(edit self, text: Str) {
+  match edit self {
+    :at_once => io.write_stdout(text)
+    :held(so_far) => so_far.add(text)
+  }
+}
+
+fn Output.finish(self) {
+  if self is :held(text) { io.write_stdout(text) }
 }
 
 fn report_error(exit_code: u8, message: Str) -> u8 {
